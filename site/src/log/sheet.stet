@@ -1,0 +1,122 @@
+// Splits pasted text into cells, and guesses which cells hold the case, the status and the time.
+import csv
+import json { Json }
+import unicode
+import ./timestamps { DateOrder }
+
+// A guess looks no further than this, so that it stays quick while someone types.
+const rows_to_guess_from = 200
+
+const status_words = ["status", "stage", "state", "step", "activity", "event"]
+const case_words = ["case", "complaint", "ticket", "ref", "number", "id"]
+
+pub data Row { line: Int, cells: List<Text> }
+
+pub fn Row.cell(self, field: Int) -> Text { unicode.trim(@cells.get(field) else "") }
+
+// Says where each fact is in a row, counting its cells from 0.
+pub data Layout {
+  case: Int,
+  status: Int,
+  time: Int,
+  // Some logs keep the time of day in a cell of its own.
+  clock: Int? = none,
+  has_header: Bool,
+  date_order: DateOrder = :day_first,
+}
+
+pub Layout is Json
+
+pub fn Layout.time_text(self, row: Row) -> Text {
+  clock = @clock else return row.cell(@time)
+  "{row.cell(@time)} {row.cell(clock)}"
+}
+
+pub fn Layout.body(self, rows: [Row]) -> [Row] {
+  if @has_header and not rows.is_empty() { rows[1..] } else { rows }
+}
+
+// Returns the rows that aren't blank.
+pub fn split(text: Str) -> List<Row> {
+  separator = csv.guess_separator(text)
+  leniency = csv.Leniency { quotes: :allow_stray, trim_around_quotes: true }
+  repaired = csv.repair(text, separator, leniency: leniency)
+  var reader = csv.reader(repaired, separator), rows = List<Row>()
+  while reader.next() {
+    if reader.row.all(cell => cell.is_blank()) { continue }
+    rows.push(Row { line: reader.line, cells: reader.row })
+  }
+
+  rows
+}
+
+pub fn width(rows: [Row]) -> Int { rows.map(row => row.cells.size).max() else 0 }
+
+// Returns none if the rows have fewer than three cells.
+pub fn guess_layout(rows: [Row]) -> Layout? {
+  sample = rows.first_items(rows_to_guess_from)
+  top = try sample.first()
+  var unused = List.filled_by(width(sample), field => field)
+  time = try unused.max_by(field => times_in(sample, field))
+  unused.retain(field => field != time)
+  clock = unused.first_where(field => holds_clocks(sample, time, field))
+  unused.retain(field => field != clock)
+
+  has_header = not is_time(top.cell(time))
+  header = if has_header { top } else { Row { line: 0, cells: [] } }
+  named_status = field_named(header, unused, status_words)
+  unused.retain(field => field != named_status)
+  case = field_named(header, unused, case_words)
+    else try unused.max_by(field => (sample.count(row => has_digit(row.cell(field))), -field))
+  status = named_status else try unused.first_where(field => field != case)
+
+  layout = Layout { case, status, time, clock, has_header }
+  Layout { ..layout, date_order: likelier_order(rows, layout) }
+}
+
+// Whether the dates read equally well with the day first and the month first, but differently.
+pub fn is_order_unclear(rows: [Row], layout: Layout) -> Bool {
+  (day_first, month_first) = (times(rows, layout, :day_first), times(rows, layout, :month_first))
+  day_first.size == month_first.size and day_first != month_first
+}
+
+// Dates that are read the wrong way round either fail, or scatter a few days over many months.
+fn likelier_order(rows: [Row], layout: Layout) -> DateOrder {
+  DateOrder.all.min_by(order => {
+    found = times(rows, layout, order)
+    (-found.size, Int(found.max() else 0) - (found.min() else 0))
+  }) else :day_first
+}
+
+fn times(rows: [Row], layout: Layout, order: DateOrder) -> List<Int> {
+  rows.filter_map(row => timestamps.parse(layout.time_text(row), order)?.at)
+}
+
+// Counts the times, and then the different ones, since an event's time varies more than a date
+// that belongs to the whole case.
+fn times_in(rows: [Row], field: Int) -> (Int, Int) {
+  found = rows.map(row => row.cell(field)).filter(cell => is_time(cell))
+  (found.size, Set.of(found).size)
+}
+
+fn holds_clocks(rows: [Row], time: Int, field: Int) -> Bool {
+  fitting =
+    rows.count(row => row.cell(field).has(':') and is_time("{row.cell(time)} {row.cell(field)}"))
+  fitting * 2 >= rows.size
+}
+
+// Earlier words are better evidence than later ones.
+fn field_named(header: Row, fields: [Int], words: [Str]) -> Int? {
+  for word in words {
+    named = fields.first_where(field => header.cell(field).lower_ascii().contains(word))
+    if named is some(field) { return field }
+  }
+
+  none
+}
+
+fn is_time(text: Str) -> Bool {
+  DateOrder.all.any(order => timestamps.parse(text, order) is not none)
+}
+
+fn has_digit(text: Str) -> Bool { text.bytes.any(byte => byte.is_digit()) }

@@ -1,0 +1,45 @@
+fn guessed(text: Str) -> Layout {
+  guess_layout(split(text)) else panic("there are three cells")
+}
+
+test "commas, tabs and semicolons all split, and blank lines are still counted" {
+  mark = each(",", "\t", ";")
+  rows = split("a{mark}b{mark}c\n\n{mark}{mark}\n1{mark} \"x, y\" {mark}3\r\n")
+  expect rows.map(row => (row.line, row.cell(1))) == [(1, "b"), (4, "x, y")]
+}
+
+test "a header names the fields, in any order" {
+  layout = guessed("When,Officer,Complaint status,Case no\n2026-03-01,Ana,Intake,A\n")
+  expect layout == Layout { case: 3, status: 2, time: 0, has_header: true }
+}
+
+test "without a header, the cells with digits are the case numbers" {
+  layout = guessed("Intake,C-1,2026-03-01\nCarrier,C-1,2026-03-02\n")
+  expect layout == Layout { case: 1, status: 0, time: 2, has_header: false }
+}
+
+test "the event's time is preferred to the date on which the case was filed" {
+  text = "Case,Changed,Filed,Status\n1,2026-03-01,2026-03-01,a\n1,2026-03-02,2026-03-01,b\n"
+  expect guessed(text).time == 1
+}
+
+test "a time of day in its own cell is joined to the date" {
+  text = "Case,Status,Date,Time\n1,Intake,2026-03-01,09:30\n"
+  expect guessed(text).time_text(split(text)[1]) == "2026-03-01 09:30"
+}
+
+test "a day past the twelfth settles the order of day and month" {
+  text = "1,a,03/04/2026\n1,b,03/25/2026\n"
+  expect guessed(text).date_order == :month_first
+  expect not is_order_unclear(split(text), guessed(text))
+}
+
+test "dates that read both ways are taken to be close together, and are called unclear" {
+  text = "1,a,03/04/2026\n1,b,03/09/2026\n"
+  expect guessed(text).date_order == :month_first
+  expect is_order_unclear(split(text), guessed(text))
+}
+
+test "two cells aren't enough" {
+  expect guess_layout(split(each("", "hello", "1,2026-03-01\n"))) is none
+}
