@@ -1,0 +1,52 @@
+const layout = Layout { case: 0, status: 1, time: 2, has_header: false }
+
+fn read_text(text: Str) -> Log { read(sheet.split(text), layout) }
+
+test "rows are gathered by case, and spellings of a status are one status" {
+  log = read_text("A,With carrier,2026-03-05\nB,Intake,2026-03-01\nA, WITH  Carrier,2026-03-03\n")
+  expect log.statuses.map(status => status.name) == ["With carrier", "Intake"]
+  expect log.cases.map(case => case.id) == ["A", "B"]
+  expect log.cases[0].entries.map(entry => (entry.status, entry.line)) == [(0, 1), (0, 3)]
+  expect log.end - log.start == 4 * day
+}
+
+test "a row that can't be used is listed, and marks its case" {
+  log = read_text(
+    "A,Intake,2026-03-01\nA,Reopened,soon\n,Intake,2026-03-01\nB,,2026-03-01\nC,x,1/3/26"
+  )
+  expect log.skipped.map(row => row.line) == [2, 3, 4]
+  expect log.skipped.map(row => row.fault) == [:bad_time("soon"), :no_case, :no_status]
+  expect log.cases.map(case => case.has_skipped_rows) == [true, false]
+}
+
+test "a date without a clock ties with the case's other rows that day, and with no others" {
+  log = read_text(
+    "A,Intake,2026-03-01 09:00\nA,Carrier,2026-03-01\nA,Decision,2026-03-02 12:00\nB,Intake,2026-03-01 06:00"
+  )
+  expect log.cases[0].entries.map(entry => entry.at - log.start) == [0, 0, day * 3 / 2]
+  expect log.cases[1].entries[0].at - log.start == day / 4
+}
+
+test "a log needs an event, and no more statuses than a board can show" {
+  expect read_text("A,Intake,soon") fails Unusable.no_events
+  lines = List.filled_by(max_statuses + 1, n => "A,status {n},2026-03-01")
+  expect read_text(lines[1..].join("\n")).statuses.size == max_statuses
+  expect read_text(lines.join("\n")) fails Unusable.too_many_statuses(81)
+}
+
+test "a mistyped year is pointed out" {
+  expect read_text("A,x,2026-03-01\nA,y,2062-03-02\nB,x,2026-03-04").entry_after_silence()?.line
+    == 2
+  expect read_text("A,x,2026-03-01\nA,y,2026-06-02").entry_after_silence() is none
+}
+
+type Small = Int where 0 <= it <= 3
+
+test "every row becomes an entry or is listed as skipped" (rows: List<(Small, Small, Small)>) {
+  // A day of 0 is no date.
+  lines = rows.map(((case, status, date)) => "C{case},S{status},2026-03-0{date}")
+  log = read_text((lines + ["Z,S0,2026-03-01"]).join("\n"))
+  used = log.cases.flat_map(case => case.entries.map(entry => entry.line))
+  expect (used + log.skipped.map(row => row.line)).sorted()
+    == List.filled_by(rows.size + 1, i => i + 1)
+}
