@@ -1,0 +1,77 @@
+const intake = 0
+const carrier = 1
+const decision = 2
+const needs_info = 3
+const withdrawn = 4
+const official = Process { route: [intake, carrier, decision], closing: [decision, withdrawn] }
+
+fn ordered(events: [(Int, Int)]) -> List<Int> {
+  in_order(events.map(((at, column)) => Event { at, column }), official, 99).map(it => it.column)
+}
+
+test "a tie that can follow the route does, though its rows are the other way round" {
+  expect ordered([(5, decision), (5, carrier), (1, intake)]) == [intake, carrier, decision]
+}
+
+test "a tie inside a loop doesn't double the loop" {
+  events = [(0, intake), (1, carrier), (2, intake), (2, carrier), (3, intake), (4, carrier)]
+  expect ordered(events) == [intake, carrier, carrier, intake, intake, carrier]
+}
+
+test "a case that's withdrawn as it reaches the carrier doesn't come back from being withdrawn" {
+  expect ordered([(0, intake), (1, withdrawn), (1, carrier)]) == [intake, carrier, withdrawn]
+}
+
+test "days that may have been spent on the route aren't blamed on a detour" {
+  events = [(0, intake), (1, carrier), (1, needs_info), (9, decision)]
+  expect ordered(events) == [intake, needs_info, carrier, decision]
+}
+
+test "a case begins on the route if it can" {
+  expect ordered([(0, needs_info), (0, intake), (1, carrier)]) == [intake, needs_info, carrier]
+}
+
+test "times that differ are never reordered" {
+  expect ordered([(2, intake), (1, carrier)]) == [carrier, intake]
+}
+
+type Day = Int where 0 <= it <= 3
+type Column = Int where 0 <= it <= 5
+
+// Counts the steps that leave the route or go back on it, without using Process.
+fn detour_steps(columns: [Int]) -> Int {
+  path = columns.chunks_by(column => column).map(run => run[0])
+  var furthest = -1, steps = 0
+  for i, column in path {
+    if furthest < column <= decision {
+      furthest = column
+    } else if column != withdrawn or i < path.size - 1 {
+      steps += 1
+    }
+  }
+
+  steps
+}
+
+// Tries every order that the times allow.
+fn fewest_detour_steps(done: [Int], left: [(Int, Int)]) -> Int {
+  now = left.map(event => event.0).min() else return detour_steps(done)
+  var fewest = Int.max_value()
+  for i, (at, column) in left {
+    if at == now {
+      fewest = min(fewest, fewest_detour_steps(done + [column], left[..i] + left[i + 1..]))
+    }
+  }
+
+  fewest
+}
+
+test "no order of the ties has fewer detour steps" (drawn: List<(Day, Column)>) {
+  events = drawn.first_items(7).map(((at, column)) => (Int(at), Int(column)))
+  expect detour_steps(ordered(events)) == fewest_detour_steps([], events)
+}
+
+test "the order of the rows makes no difference" (drawn: List<(Day, Column)>) {
+  events = drawn.map(((at, column)) => (Int(at), Int(column)))
+  expect ordered(events) == ordered(events.reversed())
+}
