@@ -1,9 +1,4 @@
-const intake = 0
-const carrier = 1
-const decision = 2
-const needs_info = 3
-const withdrawn = 4
-const official = Process { route: [intake, carrier, decision], closing: [decision, withdrawn] }
+import ./examples { Column, Day, carrier, decision, intake, needs_info, official, withdrawn }
 
 fn ordered(events: [(Int, Int)]) -> List<Int> {
   in_order(events.map(((at, column)) => Event { at, column }), official, 99).map(it => it.column)
@@ -34,9 +29,6 @@ test "a case begins on the route if it can" {
 test "times that differ are never reordered" {
   expect ordered([(2, intake), (1, carrier)]) == [carrier, intake]
 }
-
-type Day = Int where 0 <= it <= 3
-type Column = Int where 0 <= it <= 5
 
 // Counts the steps that leave the route or go back on it, without using Process.
 fn detour_steps(columns: [Int]) -> Int {

@@ -1,0 +1,173 @@
+// One case's way across the board: the columns that it visited, for how long, and how it ended.
+import ../log/timestamps { Time }
+import ./process { Process, Step }
+import ./ties { Event }
+
+// A stay in one column. It's uncertain if one of its events has the same time as an event in
+// another column, so that the log doesn't say which came first.
+pub data Visit { column: Int, from: Time, to: Time, step: Step, is_uncertain: Bool }
+  where from <= to
+
+pub fn Visit.time(self) -> Int { Int(@to) - @from }
+
+// A case is `probably_closed` if it ended in a closing column, but may have been reopened by a
+// tied event or by a row that couldn't be read.
+pub type Outcome = open | probably_closed | closed
+
+pub type Journey {
+  pub readonly id: Text,
+  pub readonly visits: List<Visit>,
+  pub readonly started: Time,
+  // This is the case's last event if it's closed, and the end of the log if it's open.
+  pub readonly ended: Time,
+  pub readonly outcome: Outcome,
+}
+  claim @visits.size > 0
+  claim every i in 1..@visits.size { @visits[i].from == @visits[i - 1].to }
+  // A case's time in columns adds up to its duration.
+  claim @visits.sum(visit => visit.time()) == @ended - @started
+
+pub fn Journey.duration(self) -> Int { Int(@ended) - @started }
+
+pub fn Journey.path(self) -> List<Int> { @visits.map(visit => visit.column) }
+
+pub fn Journey.is_uncertain(self) -> Bool { @visits.any(visit => visit.is_uncertain) }
+
+pub fn Journey.detour_time(self) -> Int {
+  @visits.sum(visit => if visit.step.is_detour() { visit.time() } else { 0 })
+}
+
+pub fn Journey.is_quick(self, limit: Int) -> Bool {
+  claim result == (@outcome == :closed and @ended - @started <= limit)
+
+  @outcome == :closed and @duration() <= limit
+}
+
+spec fn is_latest(event: Event, events: [Event]) -> Bool {
+  every other in events { other.at <= event.at }
+}
+
+spec fn is_tied(event: Event, events: [Event]) -> Bool {
+  any other in events { other.at == event.at and other.column != event.column }
+}
+
+// Some visit is in the event's column at the event's time, and is marked if it has to be.
+spec fn shows(visits: [Visit], event: Event, must_be_marked: Bool) -> Bool {
+  any visit in visits {
+    visit.column == event.column
+      and visit.from <= event.at <= visit.to
+      and (visit.is_uncertain or not must_be_marked)
+  }
+}
+
+// The visits run from the first of these events to the last, and leave no time out.
+spec fn spans(visits: [Visit], ordered: [Event]) -> Bool {
+  first = ordered.first() else return false
+  last = ordered.last() else return false
+  current = visits.last() else return false
+  visits[0].from == first.at
+    and current.to == last.at
+    and current.column == last.column
+    and visits.sum(visit => visit.time()) == last.at - first.at
+    and every i in 1..visits.size { visits[i].from == visits[i - 1].to }
+}
+
+pub fn trace(
+  id: Str,
+  events: [Event],
+  has_skipped_rows: Bool,
+  process: Process,
+  log_end: Time,
+) -> Journey {
+  require events.size > 0
+
+  // The duration is the logged one.
+  claim every event in events { result.started <= event.at <= result.ended }
+  claim any event in events { event.at == result.started }
+  claim every event in events {
+    if is_latest(event, events) {
+      result.ended == if result.outcome == :open { max(event.at, log_end) } else { event.at }
+    }
+  }
+
+  // A case is open unless one of its latest events closes it, and isn't open if they all do.
+  claim result.outcome == :open
+    or any event in events { is_latest(event, events) and process.closes(event.column) }
+  claim result.outcome != :open or any event in events {
+    is_latest(event, events) and not process.closes(event.column)
+  }
+
+  claim if has_skipped_rows { result.outcome != :closed }
+
+  // Every event is shown in its column, and marked if it's tied.
+  claim every event in events { shows(result.visits, event, is_tied(event, events)) }
+
+  // No detour is invented.
+  claim if ties.could_follow(events, process) {
+    every visit in result.visits { not visit.step.is_detour() }
+  }
+
+  ordered = ties.in_order(events, process, log_end)
+  var visits = visits_of(ordered, process)
+  outcome = outcome_of(ordered, has_skipped_rows, process)
+  edit last = visits[visits.size - 1]
+  if outcome == :open {
+    last.to = max(last.to, log_end)
+  } else if last.step == :aside {
+    last.step = :exit
+  }
+
+  Journey { id, started: visits[0].from, ended: visits[visits.size - 1].to, visits, outcome }
+}
+
+// Events that repeat a column carry on the same visit. The last visit ends at the last event.
+fn visits_of(ordered: [Event], process: Process) -> List<Visit> {
+  proved require ordered.size > 0
+  proved require every i in 0..ordered.size {
+    every j in i..ordered.size { ordered[i].at <= ordered[j].at }
+  }
+
+  claim spans(result, ordered)
+  claim every event in ordered { shows(result, event, is_tied(event, ordered)) }
+  claim if ties.follows(ordered, process) {
+    every visit in result { visit.step is :onward(_) }
+  }
+
+  tied = ties.tied_times(ordered)
+  var visits = List<Visit>(), passed = 0
+  for i, event in ordered {
+    invariant if i == 0 { visits.is_empty() and passed == 0 } else { spans(visits, ordered[..i]) }
+    invariant every seen in ordered[..i] { shows(visits, seen, tied.has(seen.at)) }
+    invariant if i > 0 and ties.follows(ordered, process) {
+      passed == process.rank(ordered[i - 1].column) + 1
+        and every visit in visits { visit.step is :onward(_) }
+    }
+
+    is_uncertain = tied.has(event.at)
+    if edit visits.last() is some(current) {
+      current.to = event.at
+      if current.column == event.column {
+        current.is_uncertain = current.is_uncertain or is_uncertain
+        continue
+      }
+    }
+
+    step = process.step_to(event.column, edit passed)
+    visits.push(Visit { column: event.column, from: event.at, to: event.at, step, is_uncertain })
+  }
+
+  visits
+}
+
+fn outcome_of(ordered: [Event], has_skipped_rows: Bool, process: Process) -> Outcome {
+  last = ordered[ordered.size - 1]
+  if not process.closes(last.column) { return :open }
+
+  // Only the route can say that a tied event came before the closing one.
+  may_be_reopened = ordered.any(
+    event => event.at == last.at
+      and not process.closes(event.column)
+      and not 0 <= process.rank(event.column) < process.rank(last.column)
+  )
+  if may_be_reopened or has_skipped_rows { :probably_closed } else { :closed }
+}
