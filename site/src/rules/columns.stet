@@ -1,0 +1,66 @@
+// Infers the board's columns from a log: which there are, their order, and which close a case.
+import ../log/log { Case, Log, Status }
+import ./setup { Setup }
+
+const closing_words = [
+  "closed", "resolved", "decision", "decided", "withdrawn", "dismissed", "rejected", "upheld",
+  "settled", "completed", "done", "canceled", "cancelled", "archived",
+]
+
+// These turn a closing word around, as in "Awaiting decision" or "Not resolved".
+const waiting_words = [
+  "awaiting", "waiting", "pending", "draft", "not", "no", "un", "pre", "for", "to", "be", "due",
+  "ready", "review", "proposed", "partly", "partially", "appealed", "reopened",
+]
+
+pub data Column { key key: Text, name: Text, statuses: List<Status>, closes: Bool }
+
+// How the cases use one column. `depth` adds up how many columns each of them had seen before it.
+data Use { cases: Int = 0, endings: Int = 0, depth: Int = 0 }
+
+// The columns are in the order in which cases tend to reach them, with the closing ones last.
+pub fn infer(log: Log, setup: Setup) -> List<Column> {
+  keys = log.statuses.map(status => setup.column_of(status.key))
+  var uses = Map<Text, Use>()
+  for case in log.cases { count_uses(edit uses, case, keys) }
+
+  columns = uses.map((key, use) => {
+    statuses = log.statuses
+      .filter(status => setup.column_of(status.key) == key)
+      .sorted_by(status => status.key != key)
+    name = statuses[0].name
+    closes = setup.closes.get(key) else (sounds_closing(name) and use.endings * 2 > use.cases)
+    Column { key, name, statuses, closes }
+  })
+
+  columns.sorted_by(column => {
+    use = uses[column.key]
+    (column.closes, use.depth * 1000 / use.cases, column.key[..])
+  })
+}
+
+fn count_uses(edit uses: Map<Text, Use>, case: Case, keys: [Text]) {
+  var arrivals = Map<Text, Int>(), last_seen = Map<Text, Int>(), end = 0
+  for entry in case.entries.sorted_by(entry => entry.at) {
+    _ = arrivals.get_or_insert(keys[entry.status], entry.at)
+    last_seen[keys[entry.status]] = entry.at
+    end = entry.at
+  }
+
+  for key, arrival in arrivals {
+    edit use = uses.get_or_insert(key, Use {})
+    use.cases += 1
+    use.depth += arrivals.count((_, other) => other < arrival)
+    if last_seen[key] == end { use.endings += 1 }
+  }
+}
+
+// That cases stop in a column isn't enough to call it closing, since open cases pile up too.
+fn sounds_closing(name: Str) -> Bool {
+  words = words_of(name)
+  words.any(word => closing_words.has(word)) and not words.any(word => waiting_words.has(word))
+}
+
+pub fn words_of(name: Str) -> List<Text> {
+  name.lower_ascii().split_in(ascii_set(" -_/:,.()")).map(word => Text(word))
+}

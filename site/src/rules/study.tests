@@ -1,0 +1,84 @@
+import ../log/sheet
+
+// Each case is its statuses, one day apart, as in "Intake>Carrier".
+fn log_of(cases: [Str]) -> Log {
+  var text = ""
+  for number, case in cases {
+    for day, status in case.split('>').list() { text.add("C{number},{status},2026-03-{day + 1}\n") }
+  }
+
+  log.read(sheet.split(text), sheet.Layout { case: 0, status: 1, time: 2, has_header: false })
+}
+
+fn Study.names(self, numbers: [Int]) -> Text { numbers.map(number => @name(number)).join(">") }
+
+const mixed = [
+  "Intake>Withdrawn", "Intake>Carrier>Info>Carrier>Decision", "Intake>Carrier>Decision",
+  "Intake>Carrier>Decision", "Intake>Provider>Decision", "Intake", "Intake", "Intake",
+]
+
+test "columns come in the order that cases reach them, and closing ones last" {
+  study = of(log_of(mixed), Setup {})
+  expect study.names([0, 1, 2, 3, 4, 5]) == "Intake>Carrier>Provider>Info>Withdrawn>Decision"
+  expect study.names(study.process.closing) == "Withdrawn>Decision"
+}
+
+test "the route is guessed from the closed cases, until one is drawn" {
+  guessed = of(log_of(mixed), Setup {})
+  expect guessed.is_route_guessed
+    and guessed.names(guessed.process.route) == "Intake>Carrier>Decision"
+  drawn = of(log_of(mixed), Setup { route: ["intake", "decision"] })
+  expect not drawn.is_route_guessed and drawn.names(drawn.process.route) == "Intake>Decision"
+  expect of(log_of(mixed), Setup { route: ["intake", "hearing"] }).is_route_guessed
+}
+
+test "a column where open cases pile up isn't taken to close them" {
+  status =
+    each("With carrier", "Awaiting decision", "Not resolved", "Unresolved", "READY_FOR_DECISION")
+  expect of(log_of(["Intake>{status}"]), Setup {}).journeys[0].outcome == :open
+}
+
+test "nor is one that sounds final, if cases mostly go on from it" {
+  study = of(log_of(["Decision>Closed", "Decision>Closed", "Decision"]), Setup {})
+  expect study.names(study.process.closing) == "Closed"
+}
+
+test "the supervisor's word on closing overrules the guess" {
+  var setup = Setup {}
+  setup.closes["cerrado"] = true
+  setup.closes["decision"] = false
+  study = of(log_of(["Intake>Cerrado", "Intake>Decision"]), setup)
+  expect study.journeys.map(journey => journey.outcome) == [:closed, :open]
+}
+
+test "merged statuses are one column, and separating them undoes that" {
+  var setup = Setup {}
+  setup.merge("provider", "carrier")
+  study = of(log_of(mixed), setup)
+  expect study.names(study.journeys[4].path()) == "Intake>Carrier>Decision"
+  setup.separate("provider")
+  expect setup == Setup {}
+}
+
+test "a merge carries earlier merges and the route along" {
+  var setup = Setup { route: ["a", "b", "d"] }
+  setup.merge("x", "b")
+  setup.merge("b", "c")
+  expect setup.column_of("x") == "c" and setup.route == ["a", "c", "d"]
+  setup.merge("a", "d")
+  expect setup.route == ["c", "d"]
+}
+
+type Letter = Int where 0 <= it <= 3
+
+test "no merging changes how long an open case has taken" (merges: List<(Letter, Letter)>) {
+  var setup = Setup {}
+  for (from, into) in merges {
+    setup.merge(setup.column_of("s{from}"), setup.column_of("s{into}"))
+  }
+
+  study = of(log_of(["s0>s1>s2>s3", "s3>s0"]), setup)
+  expect study.journeys.map(journey => journey.duration())
+    == [3 * timestamps.day, 3 * timestamps.day]
+  expect study.columns.sum(column => column.statuses.size) == 4
+}
