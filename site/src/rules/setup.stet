@@ -10,11 +10,10 @@ pub data Setup {
   // This is empty until she has drawn one.
   route: List<Text> = [],
 }
+
 pub Setup is Json
 
-pub fn Setup.column_of(self, status: Str) -> Text {
-  @merged_into.get(status) else status
-}
+pub fn Setup.column_of(self, status: Str) -> Text { @merged_into.get(status) else status }
 
 // Moves all the statuses of one column into another, which takes its place on the route.
 pub fn Setup.merge(edit self, from: Str, into: Str) {
@@ -32,6 +31,4 @@ pub fn Setup.merge(edit self, from: Str, into: Str) {
 }
 
 // Gives a status its own column again.
-pub fn Setup.separate(edit self, status: Str) {
-  @merged_into.swap_remove(status)
-}
+pub fn Setup.separate(edit self, status: Str) { @merged_into.swap_remove(status) }
