@@ -1,25 +1,12 @@
 // A board that builds its own columns from a log of complaint handling.
-import ./state/workspace
+import widgets/dialog
 import ./views/board { Board }
-import ./views/words
+import ./views/masthead { Masthead }
 
 view Page() {
   <main class="page">
     <Masthead/>
     <section class="stage" aria-label="The board"><Board/></section>
+    <dialog.ConfirmDialog/>
   </main>
-}
-
-view Masthead() {
-  live study = workspace.current
-
-  <header class="masthead">
-    <hgroup>
-      <h1>"How complaints " <em>"really"</em> " travel"</h1>
-      <p class="about">
-        "An invented sample: {@study.journeys.size.with_noun("case", "cases")}, "
-        "{words.date(@study.start)} to {words.date(@study.end)}"
-      </p>
-    </hgroup>
-  </header>
 }

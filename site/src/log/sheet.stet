@@ -58,9 +58,7 @@ pub fn guess_layout(rows: [Row]) -> Layout? {
   top = try sample.first()
   var unused = List.filled_by(width(sample), field => field)
   time = try unused.max_by(field => times_in(sample, field))
-  unused.retain(field => field != time)
-  clock = unused.first_where(field => holds_clocks(sample, time, field))
-  unused.retain(field => field != clock)
+  unused.retain(field => field != time and not holds_clocks(sample, time, field))
 
   has_header = not is_time(top.cell(time))
   header = if has_header { top } else { Row { line: 0, cells: [] } }
@@ -70,7 +68,16 @@ pub fn guess_layout(rows: [Row]) -> Layout? {
     else try unused.max_by(field => (sample.count(row => has_digit(row.cell(field))), -field))
   status = named_status else try unused.first_where(field => field != case)
 
-  layout = Layout { case, status, time, clock, has_header }
+  Layout { case, status, time, has_header }.with_time(time, rows)
+}
+
+// Takes the time from another field, which may have its own clock beside it and its own order.
+pub fn Layout.with_time(self, time: Int, rows: [Row]) -> Layout {
+  sample = rows.first_items(rows_to_guess_from)
+  clock = List
+    .filled_by(width(sample), field => field)
+    .find_where(field => holds_clocks(sample, time, field))
+  layout = Layout { ..self, time, clock }
   Layout { ..layout, date_order: likelier_order(rows, layout) }
 }
 

@@ -1,12 +1,41 @@
-// The log that's open, and what has been decided about it.
+// The log that's open, and what has been decided about it. Both are kept in this browser.
+import json { Json }
+import storage
 import ../log/log { Log }
 import ../log/sample
-import ../log/sheet
+import ../log/sheet { Layout }
 import ../rules/setup { Setup }
 import ../rules/study
 
-pub live current_log = sample_log()
-pub live current = study.of(@current_log, Setup {})
+pub data Source { text: Text, layout: Layout }
+Source is Json
+
+data SavedLog { source: Source? = none }
+SavedLog is Json
+
+// These are saved apart, so that a merge doesn't write the whole log again.
+live saved_log = storage.slot("log", SavedLog {}, shows_notice: false)
+live saved_setup = storage.slot("setup", Setup {}, shows_notice: false)
+
+pub live source = @saved_log.value.source
+pub live decisions = @saved_setup.value
+pub live has_save_failed = @saved_log.has_failed or @saved_setup.has_failed
+
+live own_log = if @source is some(pasted) { read(pasted) } else { none }
+pub live is_sample = @own_log is none
+pub live current_log = @own_log else sample_log()
+pub live current = study.of(@current_log, @decisions)
+
+// With no source, this goes back to the sample.
+pub fn open(pasted: Source?, keeps_decisions: Bool = false) {
+  if not keeps_decisions { @saved_setup.set(Setup {}) }
+  @saved_log.set(SavedLog { source: pasted })
+}
+
+// Only a log that reads is saved, but what's saved may have been changed by hand.
+fn read(pasted: Source) -> Log? {
+  log.read(sheet.split(pasted.text), pasted.layout) catch _ { return none }
+}
 
 fn sample_log() -> Log {
   rows = sheet.split(sample.text) catch _ { panic("the sample is well formed") }

@@ -1,0 +1,190 @@
+// The dialog in which a log is pasted, checked and opened.
+import uploads
+import widgets/dialog
+import ../log/log { Log }
+import ../log/preview
+import ../log/sheet { Layout, Row }
+import ../log/timestamps { DateOrder }
+import ../rules/setup { Setup }
+import ../state/workspace { Source }
+import ./words
+
+const example = "Case,Status,Time\nTC-1,Intake,2026-03-02 09:15\nTC-1,With carrier,2026-03-04 14:00"
+const skipped_rows_shown = 50
+
+// `start` is the log that's open, if she's reviewing that and not pasting another.
+pub view PasteDialog(start: Source?, on.close) {
+  var text = start?.text else ""
+  var keeps_decisions = true
+  var file_problem: Text? = none
+
+  // Her choice of fields lasts for as long as the first line does.
+  var chosen: (Text, Layout)? = start.map(it => (first_line(it.text), it.layout))
+
+  live split = preview.rows_of(@text)
+  live rows = if @split is :ready(found) { found } else { [] }
+  live layout = if @chosen is some((line, it)) and line == first_line(@text) {
+    some(it)
+  } else {
+    sheet.guess_layout(@rows)
+  }
+
+  live attempt = @layout.map(it => preview.log_of(@rows, it))
+  live has_decisions = not workspace.is_sample and workspace.decisions != Setup {}
+
+  action read_file(file: File) {
+    restart if running
+
+    contents = await Files.read_text(file)
+    @file_problem = if contents is none {
+      "That file isn't UTF-8 text. Save it as CSV UTF-8, or copy its cells and paste them."
+    } else {
+      none
+    }
+
+    @text = contents else return
+  }
+
+  fn open() {
+    fields = @layout else return
+    workspace.open(
+      Source { text: @text, layout: fields },
+      keeps_decisions: @has_decisions and @keeps_decisions,
+    )
+    on.close()
+  }
+
+  <dialog.AlertDialog class="paste" aria-label="Your log" on.close={on.close()}>
+    <h2>"Your log"</h2>
+    <p class="muted">
+      "One row for each change of status, in any order, from a spreadsheet or a CSV file. "
+      "It stays in this browser."
+    </p>
+    <uploads.DropZone on.files={if value.first() is some(file) { read_file(file) }}>
+      <textarea
+        aria-label="Rows of the log"
+        placeholder={example}
+        wrap="off"
+        spellcheck="false"
+        autofocus
+        value={edit @text}
+        on.input={@file_problem = none}
+      ></textarea>
+    </uploads.DropZone>
+    if @file_problem is some(message) { <Problem message={message}/> }
+    if @split is :refused(message) {
+      <Problem message={message}/>
+    } else if @layout is some(fields) {
+      <Fields rows={@rows} layout={fields} on.choose={@chosen = (first_line(@text), value)}/>
+    } else if not @text.is_blank() {
+      <Problem message="Each row needs three cells, with commas, tabs or semicolons between them."/>
+    }
+    match @attempt {
+      some(:ready(found)) => <Findings found={found}/>
+      some(:refused(message)) => <Problem message={message}/>
+      none => {}
+    }
+    if @has_decisions {
+      <label>
+        <input type="checkbox" checked={edit @keeps_decisions}/>"Keep my merges and my route"
+      </label>
+    }
+    <footer>
+      <uploads.FileButton
+        multiple={false}
+        accept=".csv,.tsv,.txt"
+        on.files={if value.first() is some(file) { read_file(file) }}
+      >
+        "Choose a file"
+      </uploads.FileButton>
+      <button class="ghost end" on.click={on.close()}>"Cancel"</button>
+      <button class="primary" disabled={@attempt is not some(:ready(_))} on.click={open()}>
+        "Build the board"
+      </button>
+    </footer>
+  </dialog.AlertDialog>
+}
+
+fn first_line(text: Str) -> Text { text.cut('\n').0 }
+
+view Problem(message: Str) {
+  <p class="alert danger" role="alert">{message}</p>
+}
+
+view Fields(rows: [Row], layout: Layout, on.choose: Layout) {
+  live names =
+    List.filled_by(sheet.width(rows), field => "{field + 1}: {rows.first()?.cell(field) else ""}")
+
+  <div class="fields">
+    <FieldChoice
+      label="Case number"
+      names={@names}
+      field={layout.case}
+      on.choose={on.choose(Layout { ..layout, case: value })}
+    />
+    <FieldChoice
+      label="Status"
+      names={@names}
+      field={layout.status}
+      on.choose={on.choose(Layout { ..layout, status: value })}
+    />
+    <FieldChoice
+      label="Time"
+      names={@names}
+      field={layout.time}
+      on.choose={on.choose(layout.with_time(value, rows))}
+    />
+    if sheet.is_order_unclear(rows, layout) {
+      <label>
+        "These dates read both ways"
+        <select
+          value={layout.date_order}
+          on.change={on.choose(Layout { ..layout, date_order: value })}
+        >
+          for order in DateOrder.all { <option value={order.name}>{order.label}</option> }
+        </select>
+      </label>
+    }
+  </div>
+  <label>
+    <input
+      type="checkbox"
+      checked={layout.has_header}
+      on.change={on.choose(Layout { ..layout, has_header: checked })}
+    />
+    "The first row is a header"
+  </label>
+}
+
+view FieldChoice(label: Str, names: [Text], field: Int, on.choose: Int) {
+  <label>
+    {label}
+    <select value={field} on.change={on.choose(value)}>
+      for number, name in names key number { <option value={number}>{name}</option> }
+    </select>
+  </label>
+}
+
+view Findings(found: Log) {
+  <p class="alert success" role="status">
+    "{found.event_count().with_noun("event", "events")} in {found.cases.size.with_noun("case", "cases")}, "
+    "with {found.statuses.size.with_noun("status", "statuses")}, "
+    "from {words.date(found.start)} to {words.date(found.end)}."
+  </p>
+  if found.entry_after_silence() is some(entry) {
+    <p class="alert warning">
+      "Line {entry.line} is dated {words.date(entry.at)}, over six months after the event before it. "
+      "Check it, since open cases age until the log ends."
+    </p>
+  }
+  if not found.skipped.is_empty() {
+    <div class="alert warning skipped">
+      <p>"{found.skipped.size.with_noun("row", "rows")} will be left out, unless mended above."</p>
+      <ul>
+        for row in found.skipped.first_items(skipped_rows_shown) {
+          <li>"Line {row.line}: {preview.explain(row.fault)}."</li>
+        }
+      </ul>
+    </div>
+  }
+}

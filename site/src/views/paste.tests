@@ -1,0 +1,90 @@
+import test_tabs { BrowserTab, css, open_tab, role }
+import ./fixture { lanes, open_log, small_log }
+
+with test_tabs
+
+fn typed(text: Str) -> BrowserTab {
+  tab = open_tab("/")
+  tab.click("Paste a log")
+  tab.type("Rows of the log", text)
+  tab
+}
+
+test "a pasted log is summed up, and then builds the board" {
+  tab = typed(small_log)
+  expect tab.texts(css(".alert"))
+    == ["22 events in 7 cases, with 5 statuses, from 1 Mar 2026 to 31 Mar 2026."]
+  tab.click("Build the board")
+  expect lanes(tab) == "Intake 1, Carrier 0, Provider 0, Info 1, Decision 5"
+  expect tab.texts(css(".lane footer"))
+    == ["14 days in all", "14 days in all", "7 days in all", "14 days in all", "0 days in all"]
+}
+
+test "text that can't make a board says why" {
+  (text, reason) = each(
+    ("hello", "Each row needs three cells"),
+    ("a,b,c\nd,e,f", "No row has a case number"),
+    ("a,b,2026-03-01\nc,\"d,2026-03-02", "Line 2 can't be read"),
+  )
+  tab = typed(text)
+  expect tab.has_text(role(:alert), reason) and tab.is_disabled("Build the board")
+}
+
+test "rows that are left out are listed, and can be mended later" {
+  tab = typed("{small_log}\nA,Info,yesterday\n,Info,2026-03-09")
+  expect tab.texts(css(".skipped li"))
+    == ["Line 24: “yesterday” isn't a time.", "Line 25: it has no case number."]
+  tab.click("Build the board")
+  expect tab.has_text(css(".about"), "2 rows left out")
+  tab.click("Review the log")
+  tab.type("Rows of the log", tab.value("Rows of the log").replace("yesterday", "2026-03-09"))
+  tab.click("Build the board")
+  expect tab.has_text(css(".about"), "1 row left out")
+    and lanes(tab).ends_with("Info 2, Decision 4")
+}
+
+test "a wrong guess at the fields or the dates can be put right" {
+  tab = typed("7,Ana,Intake,03/04/2026\n7,Bo,Closed,03/09/2026")
+  tab.type("Status", "1: 7")
+  expect tab.is_disabled("Build the board")
+  tab.type("Status", "3: Intake")
+  tab.type("These dates read both ways", "Day first (31/12/2026)")
+  tab.click("Build the board")
+  expect lanes(tab) == "Intake 0, Closed 1"
+  expect tab.texts(css(".about")) == ["Your log: 1 case, 3 Apr 2026 to 3 Sep 2026"]
+}
+
+test "a dropped file is read, unless it isn't text" {
+  tab = typed("")
+  tab.add_file("log.xlsx", "application/zip", [0xff, 0xfe, 0x00])
+  tab.drop_files(css(".drop-zone"), ["log.xlsx"])
+  expect tab.has_text(role(:alert), "isn't UTF-8 text")
+  tab.add_file("log.csv", "text/csv", small_log.bytes)
+  tab.drop_files(css(".drop-zone"), ["log.csv"])
+  expect tab.count(role(:alert)) == 0 and tab.is_enabled("Build the board")
+}
+
+test "canceling leaves the board as it was" {
+  tab = typed(small_log)
+  tab.click("Cancel")
+  expect tab.has_text(css(".about"), "An invented sample")
+}
+
+test "the log outlasts a reload, until it's forgotten" {
+  tab = open_log()
+  tab.reload()
+  expect tab.has_text(css(".about"), "Your log: 7 cases")
+  tab.click("Forget it")
+  tab.click("Forget")
+  expect tab.has_text(css(".about"), "An invented sample")
+  expect tab.stored_keys(:local)
+    .all(key => not (tab.stored(:local, key) else "").contains("Provider"))
+}
+
+test "a log that's too large to save still opens, with a warning" {
+  tab = typed(small_log)
+  tab.set_storage_full(true)
+  tab.click("Build the board")
+  expect tab.has_text(css(".about"), "Your log: 7 cases")
+  expect tab.has_text(role(:alert), "couldn't save")
+}
