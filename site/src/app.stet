@@ -2,11 +2,12 @@
 import widgets/dialog
 import ./views/board { Board }
 import ./views/masthead { Masthead }
+import ./views/player { Player }
 
 view Page() {
   <main class="page">
     <Masthead/>
-    <section class="stage" aria-label="The board"><Board/></section>
+    <section class="stage" aria-label="The board"><Board/><Player/></section>
     <dialog.ConfirmDialog/>
   </main>
 }

@@ -68,3 +68,15 @@
   .id { flex: 1; overflow: hidden; text-align: start; text-overflow: ellipsis; white-space: nowrap }
   small { color: var(--muted-foreground); font-size: 0.7rem; white-space: nowrap }
 }
+
+@media (prefers-reduced-motion: no-preference) {
+  .case-card {
+    transition: left 0.6s ease-in-out, top 0.6s ease-in-out, background 0.6s;
+    animation: arrive 0.6s ease-in-out;
+  }
+}
+
+/* A card that was too deep in its column to be drawn still comes from there. */
+@keyframes arrive {
+  from { left: calc(var(--came-from) * var(--lane-width) + 0.65rem); opacity: 0 }
+}

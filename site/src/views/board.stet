@@ -3,6 +3,7 @@ import icons { Icon }
 import ../log/timestamps
 import ../rules/snapshot { Card }
 import ../rules/totals
+import ../state/replay
 import ../state/workspace
 import ./words
 
@@ -11,8 +12,7 @@ const rows = 7
 
 pub view Board() {
   live study = workspace.current
-  live now = @study.end
-  live shot = snapshot.at(@now, @study.journeys, @study.columns.size, rows)
+  live shot = snapshot.at(replay.now, @study.journeys, @study.columns.size, rows)
   live times = totals.time_by_column(@study.journeys)
 
   <div class="board-scroller">
@@ -21,7 +21,7 @@ pub view Board() {
         for number, column in @study.columns key column.key {
           <Lane number={number} count={@shot.counts[number]} time={@times.get(number) else 0}/>
         }
-        for card in @shot.cards { <CaseCard card={card} now={@now}/> }
+        for card in @shot.cards { <CaseCard card={card} now={replay.now}/> }
       </div>
     </div>
   </div>

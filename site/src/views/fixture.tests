@@ -39,7 +39,10 @@ pub fn paste_log(tab: BrowserTab, text: Str) {
   tab.click("Paste a log")
   tab.type("Rows of the log", text)
   tab.click("Build the board")
+  skip_to_end(tab)
 }
+
+pub fn skip_to_end(tab: BrowserTab) { tab.type("Time in the log", "1200") }
 
 pub fn open_log(text: Str = small_log) -> BrowserTab {
   tab = open_tab("/")

@@ -6,6 +6,7 @@ import ../log/preview
 import ../log/sheet { Layout, Row }
 import ../log/timestamps { DateOrder }
 import ../rules/setup { Setup }
+import ../state/replay
 import ../state/workspace { Source }
 import ./words
 
@@ -51,6 +52,7 @@ pub view PasteDialog(start: Source?, on.close) {
       Source { text: @text, layout: fields },
       keeps_decisions: @has_decisions and @keeps_decisions,
     )
+    replay.introduce()
     on.close()
   }
 

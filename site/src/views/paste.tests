@@ -1,5 +1,5 @@
 import test_tabs { BrowserTab, css, open_tab, role }
-import ./fixture { lanes, open_log, small_log }
+import ./fixture { lanes, open_log, skip_to_end, small_log }
 
 with test_tabs
 
@@ -10,11 +10,16 @@ fn typed(text: Str) -> BrowserTab {
   tab
 }
 
+fn build(tab: BrowserTab) {
+  tab.click("Build the board")
+  skip_to_end(tab)
+}
+
 test "a pasted log is summed up, and then builds the board" {
   tab = typed(small_log)
   expect tab.texts(css(".alert"))
     == ["22 events in 7 cases, with 5 statuses, from 1 Mar 2026 to 31 Mar 2026."]
-  tab.click("Build the board")
+  build(tab)
   expect lanes(tab) == "Intake 1, Carrier 0, Provider 0, Info 1, Decision 5"
   expect tab.texts(css(".lane footer"))
     == ["14 days in all", "14 days in all", "7 days in all", "14 days in all", "0 days in all"]
@@ -34,11 +39,11 @@ test "rows that are left out are listed, and can be mended later" {
   tab = typed("{small_log}\nA,Info,yesterday\n,Info,2026-03-09")
   expect tab.texts(css(".skipped li"))
     == ["Line 24: “yesterday” isn't a time.", "Line 25: it has no case number."]
-  tab.click("Build the board")
+  build(tab)
   expect tab.has_text(css(".about"), "2 rows left out")
   tab.click("Review the log")
   tab.type("Rows of the log", tab.value("Rows of the log").replace("yesterday", "2026-03-09"))
-  tab.click("Build the board")
+  build(tab)
   expect tab.has_text(css(".about"), "1 row left out")
     and lanes(tab).ends_with("Info 2, Decision 4")
 }
@@ -49,7 +54,7 @@ test "a wrong guess at the fields or the dates can be put right" {
   expect tab.is_disabled("Build the board")
   tab.type("Status", "3: Intake")
   tab.type("These dates read both ways", "Day first (31/12/2026)")
-  tab.click("Build the board")
+  build(tab)
   expect lanes(tab) == "Intake 0, Closed 1"
   expect tab.texts(css(".about")) == ["Your log: 1 case, 3 Apr 2026 to 3 Sep 2026"]
 }
@@ -84,7 +89,7 @@ test "the log outlasts a reload, until it's forgotten" {
 test "a log that's too large to save still opens, with a warning" {
   tab = typed(small_log)
   tab.set_storage_full(true)
-  tab.click("Build the board")
+  build(tab)
   expect tab.has_text(css(".about"), "Your log: 7 cases")
   expect tab.has_text(role(:alert), "couldn't save")
 }
