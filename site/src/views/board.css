@@ -25,6 +25,8 @@
   &.closing { border-color: var(--input); background: var(--muted) }
   &.on-route { border: 1px solid var(--route); background: var(--route-soft) }
 
+  h3, p, header, footer { margin: 0 }
+
   header {
     display: grid;
     grid-template-columns: minmax(0, 1fr) auto;

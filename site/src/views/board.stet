@@ -5,6 +5,7 @@ import ../rules/snapshot { Card }
 import ../rules/totals
 import ../state/replay
 import ../state/workspace
+import ./arrows { Arrows, Legend }
 import ./words
 
 // The style sheet makes room for this many cards in a column.
@@ -17,14 +18,17 @@ pub view Board() {
 
   <div class="board-scroller">
     <div class="board" style.--columns={@study.columns.size}>
+      <Arrows side={:above}/>
       <div class="lanes">
         for number, column in @study.columns key column.key {
           <Lane number={number} count={@shot.counts[number]} time={@times.get(number) else 0}/>
         }
         for card in @shot.cards { <CaseCard card={card} now={replay.now}/> }
       </div>
+      <Arrows side={:below}/>
     </div>
   </div>
+  <Legend/>
 }
 
 view Lane(number: Int, count: Int, time: Int) {
