@@ -13,6 +13,7 @@
   --shortcut: light-dark(#7444b4, #c3a2f2);
   --shortcut-soft: light-dark(#f1eafb, #2a2139);
   --exit: light-dark(#6f6a62, #a39d94);
+  --sample: #ffd95e;
 }
 
 html, body { background: var(--paper) }

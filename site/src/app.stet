@@ -2,13 +2,15 @@
 import widgets/dialog
 import widgets/tooltips
 import ./views/board { Board }
+import ./views/hints { Hints }
 import ./views/masthead { Masthead }
 import ./views/player { Player }
+import ./views/route_bar { RouteBar }
 
 view Page() {
   <main class="page">
     <Masthead/>
-    <section class="stage" aria-label="The board"><Board/><Player/></section>
+    <section class="stage" aria-label="The board"><RouteBar/><Hints/><Board/><Player/></section>
     <dialog.ConfirmDialog/>
     <tooltips.Tooltips/>
   </main>

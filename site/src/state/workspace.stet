@@ -1,4 +1,5 @@
 // The log that's open, and what has been decided about it. Both are kept in this browser.
+import extra/undo
 import json { Json }
 import storage
 import ../log/log { Log }
@@ -14,9 +15,13 @@ data SavedLog { source: Source? = none }
 SavedLog is Json
 
 // These are saved apart, so that a merge doesn't write the whole log again.
-live saved_log = storage.slot("log", SavedLog {}, shows_notice: false)
-live saved_setup = storage.slot("setup", Setup {}, shows_notice: false)
+live saved_log = storage.slot("log", SavedLog {}, shows_notice: false, on.outside_change: @history.clear())
+live saved_setup = storage.slot("setup", Setup {}, shows_notice: false, on.outside_change: @history.clear())
 
+var history = undo.History<Setup>.new()
+
+pub live can_undo = @history.can_undo()
+pub live can_redo = @history.can_redo()
 pub live source = @saved_log.value.source
 pub live decisions = @saved_setup.value
 pub live has_save_failed = @saved_log.has_failed or @saved_setup.has_failed
@@ -30,6 +35,41 @@ pub live current = study.of(@current_log, @decisions)
 pub fn open(pasted: Source?, keeps_decisions: Bool = false) {
   if not keeps_decisions { @saved_setup.set(Setup {}) }
   @saved_log.set(SavedLog { source: pasted })
+  @history.clear()
+}
+
+pub fn merge(from: Int, into: Int) {
+  decide(it => it.merge(@current.columns[from].key, @current.columns[into].key))
+}
+
+pub fn separate(status: Str) {
+  decide(it => it.separate(status))
+}
+
+pub fn set_closes(column: Str, closes: Bool) {
+  decide(it => it.closes[column] = closes)
+}
+
+pub fn set_route(columns: [Text]) {
+  decide(it => it.route = columns.list())
+}
+
+pub fn undo_last() {
+  var next = copy @decisions
+  if @history.undo(edit next) { @saved_setup.set(next) }
+}
+
+pub fn redo_last() {
+  var next = copy @decisions
+  if @history.redo(edit next) { @saved_setup.set(next) }
+}
+
+fn decide(change: fn(edit Setup)) {
+  var next = copy @decisions
+  change(edit next)
+  if next == @decisions { return }
+  @history.record(@decisions)
+  @saved_setup.set(next)
 }
 
 // Only a log that reads is saved, but what's saved may have been changed by hand.

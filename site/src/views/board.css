@@ -13,36 +13,31 @@
   grid-template-columns: repeat(var(--columns), minmax(0, 1fr));
 }
 
-.lane {
-  display: grid;
-  grid-template: var(--head) calc(7 * var(--pitch) + 1.1rem) auto / minmax(0, 1fr);
-  gap: 0;
-  margin-inline: 0.25rem;
-  border: 1px dashed color-mix(in srgb, var(--detour) 45%, transparent);
-  border-radius: 10px;
-  background: color-mix(in srgb, var(--detour-soft) 40%, transparent);
+.ghost-card {
+  position: fixed;
+  z-index: 10;
+  padding: 0.35rem 0.7rem;
+  border-radius: 6px;
+  background: var(--primary);
+  box-shadow: 0 8px 20px #0004;
+  color: var(--primary-foreground);
+  font-size: 0.8rem;
+  font-weight: 600;
+  white-space: nowrap;
+  pointer-events: none;
+  translate: -50% -60%;
+  rotate: -3deg;
 
-  &.closing { border-color: var(--input); background: var(--muted) }
-  &.on-route { border: 1px solid var(--route); background: var(--route-soft) }
+  &.sample { background: var(--sample); color: #2b2100 }
+}
 
-  h3, p, header, footer { margin: 0 }
+.drawing :global(.arrows) { opacity: 0.2 }
 
-  header {
-    display: grid;
-    grid-template-columns: minmax(0, 1fr) auto;
-    gap: 0;
-    align-content: center;
-    align-items: center;
-    padding-inline: 0.55rem 0.3rem;
-  }
-
-  h3, .role { overflow: hidden; text-overflow: ellipsis; white-space: nowrap }
-  h3 { font: 600 0.875rem / 1.6 var(--font-sans) }
-  .role { grid-row: 2 }
-  .role, .more, footer { color: var(--muted-foreground); font-size: 0.72rem }
-  .count { grid-area: 2 / 2; min-width: 1.5rem; font-size: 0.8rem; font-weight: 700; text-align: center }
-  .more { align-self: end; text-align: center }
-  footer { padding: 0.15rem 0.5rem 0.35rem; text-align: center }
+.placed {
+  position: absolute;
+  top: calc(var(--head) + 0.5rem);
+  left: calc((var(--column) + 0.5) * var(--lane-width));
+  translate: -50%;
 }
 
 .case-card {

@@ -3,10 +3,13 @@ import icons { Icon }
 import ../log/timestamps
 import ../rules/snapshot { Card }
 import ../rules/totals
+import ../state/drawing
+import ../state/gestures
 import ../state/replay
 import ../state/workspace
 import ./arrows { Arrows, Legend }
-import ./words
+import ./lane { Lane }
+import ./route_bar { SampleCard }
 
 // The style sheet makes room for this many cards in a column.
 const rows = 7
@@ -16,39 +19,35 @@ pub view Board() {
   live shot = snapshot.at(replay.now, @study.journeys, @study.columns.size, rows)
   live times = totals.time_by_column(@study.journeys)
 
-  <div class="board-scroller">
-    <div class="board" style.--columns={@study.columns.size}>
+  <div id="board" class="board-scroller" on.touchmove={gestures.hold_still(event)}>
+    <div class="board" class.drawing={drawing.is_active} style.--columns={@study.columns.size}>
       <Arrows side={:above}/>
       <div class="lanes">
         for number, column in @study.columns key column.key {
-          <Lane number={number} count={@shot.counts[number]} time={@times.get(number) else 0}/>
+          <Lane number={number} column={column} count={@shot.counts[number]} hidden={@shot.counts[number] - rows} time={@times.get(number) else 0}/>
         }
-        for card in @shot.cards { <CaseCard card={card} now={replay.now}/> }
+        if not drawing.is_active {
+          for card in @shot.cards { <CaseCard card={card} now={replay.now}/> }
+        } else if drawing.stops.last() is some(column) {
+          <SampleCard class="placed" tabindex="-1" style.--column={column}/>
+        }
       </div>
       <Arrows side={:below}/>
     </div>
   </div>
   <Legend/>
+  <Ghost/>
 }
 
-view Lane(number: Int, count: Int, time: Int) {
-  column = workspace.current.columns.get(number) else return
-  stop = workspace.current.process.route.find(number)
-
-  <section class="lane" class.on-route={stop is not none} class.closing={column.closes}>
-    <header>
-      <h3>{column.name}</h3>
-      <p class="role">
-        if stop is some(place) { "Stop {place + 1}" } else { "Off the route" }
-        if column.closes { " · closes" }
-      </p>
-      <span class="count">{count.with_commas()}</span>
-    </header>
-    <p class="more">
-      if count > rows { "and {(count - rows).with_commas()} more" }
-    </p>
-    <footer>"{words.days(time)} in all"</footer>
-  </section>
+// What's being dragged, beside the pointer.
+view Ghost() {
+  held = gestures.held else return
+  <div class="ghost-card" class.sample={held is :sample_card} style.left="{gestures.pointer.x}px" style.top="{gestures.pointer.y}px">
+    match held {
+      :sample_card => "Sample card"
+      :column(number) => "Merge {workspace.current.name(number)} into…"
+    }
+  </div>
 }
 
 view CaseCard(card: Card, now: Int) {

@@ -25,6 +25,8 @@ pub view Masthead() {
       </p>
     </hgroup>
     <div class="row">
+      <button class="ghost icon" aria-label="Undo" data-tip="Undo" disabled={not workspace.can_undo} on.click={workspace.undo_last()}><Icon name={icons.undo_2}/></button>
+      <button class="ghost icon" aria-label="Redo" data-tip="Redo" disabled={not workspace.can_redo} on.click={workspace.redo_last()}><Icon name={icons.redo_2}/></button>
       if not workspace.is_sample {
         <button class="ghost" on.click={@opening = :review}>"Review the log"</button>
         <button class="ghost" on.click={forget()}>"Forget it"</button>

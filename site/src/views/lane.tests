@@ -1,0 +1,86 @@
+import test_tabs { BrowserTab, css, open_tab }
+import ./fixture { lanes, open_log, paste_log, small_log }
+
+with test_tabs
+
+const apart = "Intake 1, Carrier 0, Provider 0, Info 1, Decision 5"
+const merged = "Intake 1, Carrier 0, Info 1, Decision 5"
+
+fn choose(tab: BrowserTab, column: Str, item: Str) {
+  tab.click("Change {column}")
+  tab.click(item)
+}
+
+test "merging adds the columns' days together, and can be undone, redone and reversed" {
+  tab = open_log()
+  expect tab.is_disabled("Undo")
+  choose(tab, "Provider", "Merge into Carrier")
+  expect lanes(tab) == merged and tab.texts(css(".lane footer"))[1] == "21 days in all"
+  tab.click("Undo")
+  expect lanes(tab) == apart
+  tab.click("Redo")
+  tab.reload()
+  expect lanes(tab) == merged
+  choose(tab, "Carrier", "Separate Provider")
+  expect lanes(tab) == apart
+}
+
+test "a heading merges when it's dropped on another column, and not otherwise" {
+  set_time_limit(120s)
+  tab = open_log()
+  heading = css("h3", text: "Provider")
+  for elsewhere in ["h1", "#lane-2 footer"] { tab.drag(heading, css(elsewhere)) }
+  expect lanes(tab) == apart and tab.is_disabled("Undo")
+
+  tab.point_at(heading, 5.0, 5.0)
+  tab.pointer_down()
+  tab.point_at(css("#lane-1"), 30.0, 100.0)
+  tab.point_at(css("#lane-1"), 40.0, 100.0)
+  expect tab.texts(css(".lane.target h3")) == ["Carrier"]
+  tab.press("escape")
+  tab.pointer_up()
+  expect lanes(tab) == apart and tab.count(css(".ghost-card")) == 0
+
+  tab.drag(heading, css("#lane-1 footer"))
+  expect lanes(tab) == merged
+}
+
+test "the sample's two pairs of synonyms are suggested, and nothing else is" {
+  tab = open_tab("/")
+  suggested: List<Text> = [
+    "Merge “Received” into “Intake”",
+    "Merge “Sent to carrier” into “With carrier”",
+  ]
+  expect tab.texts(css(".hints button")) == suggested
+  for button in suggested { tab.click(button) }
+  expect tab.count(css(".lane")) == 6 and tab.count(css(".hints button")) == 0
+}
+
+test "a log in another language has no closing column until she names one" {
+  tab = open_log("1,Recibida,2026-03-01\n1,Cerrada,2026-03-02")
+  expect tab.has_text(css(".stage"), "every case counts as open")
+  choose(tab, "Cerrada", "Count cases here as closed")
+  expect tab.texts(css(".lane .role")) == ["Stop 1", "Stop 2 · closes"]
+  expect not tab.has_text(css(".stage"), "every case counts as open")
+}
+
+test "merges carry over to the next log, unless she says not" {
+  tab = open_log()
+  choose(tab, "Provider", "Merge into Carrier")
+  paste_log(tab, small_log)
+  expect lanes(tab) == merged and tab.is_disabled("Undo")
+  tab.click("Paste a log")
+  tab.type("Rows of the log", small_log)
+  tab.click("Keep my merges and my route")
+  tab.click("Build the board")
+  expect tab.count(css(".lane")) == 5
+}
+
+test "two tabs see each other's merges, and neither can undo the other's" {
+  first = open_log()
+  second = open_tab("/")
+  choose(first, "Provider", "Merge into Carrier")
+  choose(second, "Info", "Merge into Carrier")
+  expect [lanes(first), lanes(second)].all(it => it == "Intake 1, Carrier 1, Decision 5")
+  expect first.is_disabled("Undo")
+}

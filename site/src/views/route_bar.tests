@@ -1,0 +1,91 @@
+import test_tabs { BrowserTab, css, wait }
+import ./fixture { open_log, paste_log, small_log }
+
+with test_tabs
+
+const tray = css(".route-bar .sample-card")
+
+fn route(tab: BrowserTab) -> Text { tab.texts(css(".route-bar .stop")).join(" > ") }
+
+fn draw(tab: BrowserTab, names: [Str]) {
+  tab.press_in(tray, "enter")
+  for i, name in names { tab.click("Add {name} as stop {i + 1}") }
+}
+
+fn hover_over(tab: BrowserTab, lane: Int, time: Duration) {
+  for x in [30.0, 40.0] { tab.point_at(css("#lane-{lane}"), x, 70.0) }
+  wait(time)
+}
+
+test "the route is a guess until one is drawn, and cases are then measured against that" {
+  tab = open_log()
+  expect route(tab) == "Intake > Carrier > Decision" and tab.has_text(css(".route-bar"), "a guess")
+  draw(tab, ["Intake", "Provider", "Decision"])
+  tab.click("Use this route")
+  tab.reload()
+  expect route(tab) == "Intake > Provider > Decision"
+  expect not tab.has_text(css(".route-bar"), "a guess")
+  expect tab.texts(css(".lane .role"))
+    == ["Stop 1", "Off route", "Stop 2", "Off route", "Stop 3 · closes"]
+  expect tab.texts(css(".arrow.route span")) == ["1", "1"]
+}
+
+test "the card can be dropped on each column in turn" {
+  set_time_limit(120s)
+  tab = open_log()
+  tab.drag(tray, css("#lane-0 footer"))
+  for lane in [3, 0, 4] { tab.drag(css(".placed"), css("#lane-{lane} footer")) }
+  tab.click("Use this route")
+  expect route(tab) == "Intake > Info > Decision"
+}
+
+test "in one long drag, the columns that the card rests on are stops, and those it passes aren't" {
+  set_time_limit(120s)
+  tab = open_log()
+  tab.point_at(tray, 10.0, 10.0)
+  tab.pointer_down()
+  for (lane, time) in [(0, 1s), (1, 400ms), (2, 1s), (3, 400ms), (4, 10ms)] {
+    hover_over(tab, lane, time)
+  }
+
+  tab.pointer_up()
+  expect route(tab) == "Intake > Provider > Decision"
+}
+
+test "a drag that's given up adds no stop" {
+  set_time_limit(120s)
+  tab = open_log()
+  tab.point_at(tray, 10.0, 10.0)
+  tab.pointer_down()
+  hover_over(tab, 1, 100ms)
+  tab.press("escape")
+  tab.pointer_up()
+  wait(2s)
+  expect route(tab) == "" and tab.count(css(".ghost-card")) == 0
+}
+
+test "a half-drawn route can't be used, and canceling it changes nothing" {
+  tab = open_log()
+  draw(tab, ["Info", "Intake"])
+  tab.click("Take back a stop")
+  expect route(tab) == "Info" and tab.is_disabled("Use this route")
+  tab.click("Cancel")
+  expect route(tab) == "Intake > Carrier > Decision" and tab.is_disabled("Undo")
+}
+
+test "a draft survives a merge, but not another log" {
+  tab = open_log()
+  draw(tab, ["Provider", "Info"])
+  tab.click("Change Provider")
+  tab.click("Merge into Carrier")
+  expect route(tab) == "Info"
+  paste_log(tab, "{small_log}\nH,Intake,2026-03-09")
+  expect route(tab) == "Intake > Carrier > Decision"
+}
+
+test "ending the route at a column doesn't close the cases that wait there" {
+  tab = open_log()
+  draw(tab, ["Intake", "Info"])
+  tab.click("Use this route")
+  expect tab.has_text(css(".stage"), "The route ends at Info, where cases count as open.")
+}
