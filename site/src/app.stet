@@ -2,6 +2,7 @@
 import widgets/dialog
 import widgets/tooltips
 import ./views/board { Board }
+import ./views/figures { Figures }
 import ./views/hints { Hints }
 import ./views/masthead { Masthead }
 import ./views/player { Player }
@@ -10,6 +11,7 @@ import ./views/route_bar { RouteBar }
 view Page() {
   <main class="page">
     <Masthead/>
+    <Figures/>
     <section class="stage" aria-label="The board"><RouteBar/><Hints/><Board/><Player/></section>
     <dialog.ConfirmDialog/>
     <tooltips.Tooltips/>

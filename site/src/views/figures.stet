@@ -1,0 +1,54 @@
+// The headline figures, which are always for the whole log.
+import storage
+import ../log/timestamps { day }
+import ../rules/totals
+import ../state/workspace
+import ./words
+
+type QuickDays = Int where 0 <= it <= 9999, "Enter a whole number of days, up to 9999."
+
+pub view Figures() {
+  live quick_days = storage.slot<QuickDays>("quick-days", 14, shows_notice: false)
+  live sums = totals.of(workspace.current.journeys, workspace.current.process)
+  live quick = totals.quick_count(workspace.current.journeys, @quick_days.value * day)
+
+  <dl class="figures">
+    <Figure
+      name="Kept to the route"
+      number={if @sums.closed() == 0 { "–" } else { words.percent(@sums.on_route, @sums.closed()) }}
+      class="route"
+    >
+      "{@sums.on_route.with_commas()} of {@sums.closed().with_noun("closed case", "closed cases")}"
+    </Figure>
+    <Figure name="Days on detours" number={words.day_number(@sums.detour_time)} class="detour">
+      "{words.percent(@sums.detour_time, @sums.time)} of {words.days(@sums.time)}"
+    </Figure>
+    <Figure name="Resolved quickly" number={@quick.with_commas()}>
+      "closed within "
+      <input
+        inputmode="numeric"
+        aria-label="Days that count as quick"
+        value={@quick_days.value}
+        on.change={@quick_days.set(value)}
+      />
+      " days"
+    </Figure>
+    <Figure
+      name="Median days to close"
+      number={if @sums.median_to_close is some(time) { words.day_number(time) } else { "–" }}
+    >
+      "leaving out {@sums.open.with_noun("open case", "open cases")}"
+    </Figure>
+    <Figure name="Uncertain order" number={@sums.uncertain.with_commas()}>
+      if @sums.uncertain == 1 { "case has tied times" } else { "cases have tied times" }
+    </Figure>
+  </dl>
+}
+
+view Figure(name: Str, number: Str, children: view(), ...div) {
+  <div ...>
+    <dt>{name}</dt>
+    <dd class="figure">{number}</dd>
+    <dd class="detail">children()</dd>
+  </div>
+}
