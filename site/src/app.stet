@@ -3,6 +3,7 @@ import widgets/dialog
 import widgets/tooltips
 import ./views/board { Board }
 import ./views/figures { Figures }
+import ./views/findings { Findings, FocusBar }
 import ./views/hints { Hints }
 import ./views/masthead { Masthead }
 import ./views/player { Player }
@@ -12,7 +13,14 @@ view Page() {
   <main class="page">
     <Masthead/>
     <Figures/>
-    <section class="stage" aria-label="The board"><RouteBar/><Hints/><Board/><Player/></section>
+    <section id="stage" class="stage" aria-label="The board">
+      <RouteBar/>
+      <Hints/>
+      <FocusBar/>
+      <Board/>
+      <Player/>
+    </section>
+    <Findings/>
     <dialog.ConfirmDialog/>
     <tooltips.Tooltips/>
   </main>

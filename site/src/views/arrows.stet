@@ -1,12 +1,13 @@
 // The arrows above and below the columns, which thicken as cases travel along them.
 import ../rules/flows { Arrow, Flow, Kind }
+import ../state/focus
 import ../state/replay
 import ../state/workspace
 
 // More than this would be a tangle. The tables still count every move.
 const most_arrows = 30
 
-live all_flows = flows.of(workspace.current.journeys, workspace.current.process)
+live all_flows = flows.of(focus.shown, workspace.current.process)
 
 pub type Side = above | below
 

@@ -4,6 +4,7 @@ import ../log/timestamps
 import ../rules/snapshot { Card }
 import ../rules/totals
 import ../state/drawing
+import ../state/focus
 import ../state/gestures
 import ../state/replay
 import ../state/workspace
@@ -16,8 +17,8 @@ const rows = 7
 
 pub view Board() {
   live study = workspace.current
-  live shot = snapshot.at(replay.now, @study.journeys, @study.columns.size, rows)
-  live times = totals.time_by_column(@study.journeys)
+  live shot = snapshot.at(replay.now, focus.shown, @study.columns.size, rows)
+  live times = totals.time_by_column(focus.shown)
 
   <div id="board" class="board-scroller" on.touchmove={gestures.hold_still(event)}>
     <div class="board" class.drawing={drawing.is_active} style.--columns={@study.columns.size}>

@@ -56,3 +56,10 @@ pub fn lanes(tab: BrowserTab) -> Text {
   names = tab.texts(css(".lane h3"))
   List.filled_by(names.size, i => "{names[i]} {counts[i]}").join(", ")
 }
+
+// Each row of the table of findings, with a bar between its cells.
+pub fn table_rows(tab: BrowserTab) -> List<Text> {
+  width = tab.count(css(".findings thead th"))
+  cells = tab.texts(css(".findings tbody td, .findings tbody th"))
+  cells.chunks(width).map(row => row.join(" | "))
+}

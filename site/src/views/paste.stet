@@ -82,7 +82,7 @@ pub view PasteDialog(start: Source?, on.close) {
       <Problem message="Each row needs three cells, with commas, tabs or semicolons between them."/>
     }
     match @attempt {
-      some(:ready(found)) => <Findings found={found}/>
+      some(:ready(found)) => <Outlook found={found}/>
       some(:refused(message)) => <Problem message={message}/>
       none => {}
     }
@@ -167,7 +167,7 @@ view FieldChoice(label: Str, names: [Text], field: Int, on.choose: Int) {
   </label>
 }
 
-view Findings(found: Log) {
+view Outlook(found: Log) {
   <p class="alert success" role="status">
     "{found.event_count().with_noun("event", "events")} in {found.cases.size.with_noun("case", "cases")}, "
     "with {found.statuses.size.with_noun("status", "statuses")}, "

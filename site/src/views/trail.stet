@@ -1,4 +1,6 @@
 // A row of columns' names with arrows between them, as in Intake → Carrier.
+import ../rules/costs { Pattern }
+import ../state/focus { Finding }
 import ../state/workspace
 
 // `plain` is for a column that's only named to show where something begins or ends.
@@ -12,4 +14,17 @@ pub view Trail(stops: [Stop]) {
       <span class="stop {stop.tone.name}">{workspace.current.columns.get(stop.column)?.name else ""}</span>
     }
   </span>
+}
+
+pub fn of_finding(finding: Finding) -> List<Stop> {
+  match finding {
+    :pattern(pattern) => of_pattern(pattern)
+  }
+}
+
+fn of_pattern(pattern: Pattern) -> List<Stop> {
+  var stops = pattern.through.map(column => Stop { column, tone: :detour })
+  if pattern.from is some(column) { stops.insert(0, Stop { column, tone: :plain }) }
+  if pattern.to is some(column) { stops.push(Stop { column, tone: :plain }) }
+  stops
 }

@@ -1,0 +1,42 @@
+// The findings, and the one that the board is narrowed to, if any.
+import ../rules/costs { Pattern }
+import ../rules/journey { Journey }
+import ./workspace
+
+pub live detours = costs.ranked(workspace.current.journeys, costs.detours)
+pub live handoffs = costs.ranked(workspace.current.journeys, costs.repeated_handoffs)
+
+pub type Finding = | pattern(Pattern)
+
+pub var chosen: Finding? = none
+
+// The cases that the board shows.
+pub live shown: List<Journey> = if @chosen is some(finding) {
+  cases_of(finding).map(case => workspace.current.journeys[case])
+} else {
+  workspace.current.journeys
+}
+
+// A finding names columns by their numbers, which mean something else after any change.
+task clear_when_outdated {
+  restart on workspace.decisions, workspace.source
+
+  clear()
+}
+
+pub fn choose(finding: Finding) {
+  @chosen = finding
+}
+
+pub fn clear() {
+  @chosen = none
+}
+
+fn cases_of(finding: Finding) -> List<Int> {
+  match finding {
+    :pattern(pattern) => {
+      among = if pattern.kind is :handoff { @handoffs } else { @detours }
+      among.first_where(cost => cost.pattern == pattern)?.cases else []
+    }
+  }
+}

@@ -1,0 +1,21 @@
+.findings {
+  padding: 1rem clamp(0.75rem, 2vw, 1.25rem);
+  border: 1px solid var(--border);
+  border-radius: 14px;
+  background: var(--card);
+}
+
+h2 { margin: 0 0 0.25rem; font-size: 1.35rem }
+.explanation { margin: 0 0 0.75rem; color: var(--muted-foreground); font-size: 0.85rem }
+
+.focus-bar {
+  display: flex;
+  flex-wrap: wrap;
+  gap: 0.5rem;
+  align-items: center;
+  padding: 0.4rem 1rem;
+  border-block: 1px solid var(--ring);
+  background: var(--muted);
+
+  p { flex: 1 1 16rem; margin: 0; font-weight: 600 }
+}

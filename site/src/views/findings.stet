@@ -1,0 +1,37 @@
+// The tabs below the board, which say where the days go.
+import widgets/tabs
+import ../state/focus
+import ./cost_table { CostTable }
+import ./trail { Trail }
+
+table Tab | label: Str | about: Str {
+  detours  | "Detours" | "A detour lasts from leaving the route until the case gets further along it than before. Its days are those in the orange columns."
+  handoffs | "Repeated handoffs" | "The wait after a case makes the same move for a second time or more. These days overlap the detours'. Moves in uncertain order are left out."
+}
+
+var selected = Tab.detours
+
+pub view Findings() {
+  <section id="findings" class="findings">
+    <h2>"Where the days go"</h2>
+    <tabs.Tabs id="finding-tabs" aria-label="Findings" items={Tab.all} selected={@selected} on.select={@selected = value}>
+      view label(tab) { {tab.label} }
+    </tabs.Tabs>
+    <tabs.Panel id="finding-tabs">
+      <p class="explanation">{@selected.about}</p>
+      match @selected {
+        :detours => <CostTable costs={focus.detours} label="Detours" heading="Detour" empty="No case took a detour."/>
+        :handoffs => <CostTable costs={focus.handoffs} label="Repeated handoffs" heading="Handoff" empty="No case made the same handoff twice."/>
+      }
+    </tabs.Panel>
+  </section>
+}
+
+// Says what the board is narrowed to.
+pub view FocusBar() {
+  finding = focus.chosen else return
+  <div class="focus-bar" role="status">
+    <p>"Showing only the {focus.shown.size.with_noun("case", "cases")} with " <Trail stops={trail.of_finding(finding)}/></p>
+    <button class="small" on.click={focus.clear()}>"Show all cases"</button>
+  </div>
+}
