@@ -1,12 +1,14 @@
 // The findings, and the one that the board is narrowed to, if any.
 import ../rules/costs { Pattern }
 import ../rules/journey { Journey }
+import ../rules/paths
 import ./workspace
 
 pub live detours = costs.ranked(workspace.current.journeys, costs.detours)
 pub live handoffs = costs.ranked(workspace.current.journeys, costs.repeated_handoffs)
+pub live groups = paths.group(workspace.current.journeys)
 
-pub type Finding = | pattern(Pattern)
+pub type Finding = pattern(Pattern) | path(List<Int>)
 
 pub var chosen: Finding? = none
 
@@ -32,8 +34,9 @@ pub fn clear() {
   @chosen = none
 }
 
-fn cases_of(finding: Finding) -> List<Int> {
+pub fn cases_of(finding: Finding) -> List<Int> {
   match finding {
+    :path(path) => @groups.first_where(group => group.path == path)?.cases else []
     :pattern(pattern) => {
       among = if pattern.kind is :handoff { @handoffs } else { @detours }
       among.first_where(cost => cost.pattern == pattern)?.cases else []

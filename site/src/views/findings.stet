@@ -2,11 +2,13 @@
 import widgets/tabs
 import ../state/focus
 import ./cost_table { CostTable }
+import ./path_table { PathTable }
 import ./trail { Trail }
 
 table Tab | label: Str | about: Str {
   detours  | "Detours" | "A detour lasts from leaving the route until the case gets further along it than before. Its days are those in the orange columns."
   handoffs | "Repeated handoffs" | "The wait after a case makes the same move for a second time or more. These days overlap the detours'. Moves in uncertain order are left out."
+  paths | "Paths" | "Every case is in exactly one of these groups. A shortcut jumps over a stop on the route."
 }
 
 var selected = Tab.detours
@@ -20,6 +22,7 @@ pub view Findings() {
     <tabs.Panel id="finding-tabs">
       <p class="explanation">{@selected.about}</p>
       match @selected {
+        :paths => <PathTable/>
         :detours => <CostTable costs={focus.detours} label="Detours" heading="Detour" empty="No case took a detour."/>
         :handoffs => <CostTable costs={focus.handoffs} label="Repeated handoffs" heading="Handoff" empty="No case made the same handoff twice."/>
       }

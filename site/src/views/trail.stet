@@ -1,5 +1,7 @@
 // A row of columns' names with arrows between them, as in Intake → Carrier.
 import ../rules/costs { Pattern }
+import ../rules/journey { Journey }
+import ../rules/process { Step }
 import ../state/focus { Finding }
 import ../state/workspace
 
@@ -19,7 +21,19 @@ pub view Trail(stops: [Stop]) {
 pub fn of_finding(finding: Finding) -> List<Stop> {
   match finding {
     :pattern(pattern) => of_pattern(pattern)
+    :path(_) => of_journey(workspace.current.journeys[focus.cases_of(finding).first() else return []])
   }
+}
+
+pub fn of_journey(journey: Journey) -> List<Stop> {
+  journey.visits.map(visit => Stop { column: visit.column, tone: tone_of(visit.step) })
+}
+
+pub table tone_of(step: Step) -> Tone {
+  :onward(0) => :route
+  :onward(_) => :shortcut
+  :back or :aside => :detour
+  :exit => :exit
 }
 
 fn of_pattern(pattern: Pattern) -> List<Stop> {

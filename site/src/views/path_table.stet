@@ -1,0 +1,84 @@
+// A table with a row for each path that cases really took.
+import fields
+import extra/data_table
+import ../rules/journey { Journey }
+import ../rules/paths { PathGroup }
+import ../rules/totals
+import ../state/focus
+import ../state/workspace
+import ./finding_parts { Bar, FocusButton }
+import ./words
+
+// `place` is the row's position among the groups. A group of open cases has no median.
+data PathRow {
+  place: Int,
+  verdict: Text,
+  uncertain: Int,
+  median: Int?,
+  detour_time: Int,
+  cases: Int,
+}
+
+pub PathRow is fields.Fields
+
+pub view PathTable() {
+  live rows = List.filled_by(focus.groups.size, place => row_for(place, focus.groups[place]))
+  live most = @rows.map(row => row.cases).max() else 0
+  live columns = [
+    data_table.column("place", "Path", sortable: false),
+    data_table.column("verdict", "Verdict"),
+    data_table.column("median", "Median days", numeric: true),
+    data_table.column("detour_time", "Detour days", numeric: true),
+    data_table.column("cases", "Cases", numeric: true),
+  ]
+  live table =
+    data_table.table(@rows, row => "{row.place}", @columns, default_sort: "-cases,-detour_time")
+
+  <data_table.Table table={@table} label="Paths">
+    view cell(row, field) {
+      group = focus.groups.get(row.place) else return
+      match field {
+        "place" => {
+          <FocusButton finding={:path(group.path)}/>
+          if row.uncertain > 0 { " " <span class="badge">"? {row.uncertain} uncertain"</span> }
+        }
+        "verdict" => "{row.verdict}"
+        "median" => if row.median is some(time) { {words.day_number(time)} } else { "–" }
+        "detour_time" => "{words.day_number(row.detour_time)}"
+        else => <Bar part={row.cases} most={@most}>
+          <b>{row.cases.with_commas()}</b>
+          " " <small>{words.percent(row.cases, workspace.current.journeys.size)}</small>
+        </Bar>
+      }
+    }
+  </data_table.Table>
+  if @table.page_count > 1 { <data_table.Footer table={@table}/> }
+}
+
+fn row_for(place: Int, group: PathGroup) -> PathRow {
+  journeys = group.cases.map(case => workspace.current.journeys[case])
+  sums = totals.of(journeys, workspace.current.process)
+  PathRow {
+    place,
+    verdict: verdict(journeys[0], workspace.current.process.route),
+    uncertain: sums.uncertain,
+    median: sums.median_to_close,
+    detour_time: sums.detour_time,
+    cases: sums.cases,
+  }
+}
+
+// Cases with the same path have the same steps, so any of them can speak for its group.
+fn verdict(journey: Journey, route: [Int]) -> Text {
+  steps = journey.visits.map(visit => visit.step)
+  var notes = List<Text>()
+  if steps.any(step => step.is_detour()) { notes.push("Detour") }
+  if steps.any(step => step is :onward(1..)) { notes.push("Shortcut") }
+  if journey.outcome is :open {
+    notes.push("Open")
+  } else if journey.path().last() != route.last() {
+    notes.push("Other ending")
+  }
+
+  if notes.is_empty() { "On the route" } else { notes.join(", ") }
+}
