@@ -23,7 +23,7 @@ pub view CostTable(costs: [Cost], label: Str, heading: Str, empty: Str) {
   })
 
   live columns = [
-    data_table.column("place", heading, sortable: false),
+    data_table.column("trail", heading, sortable: false, cell_class: "trail-cell", has_data: false),
     data_table.column("kind", "Kind", hidden: costs.all(cost => cost.pattern.kind is :handoff)),
     data_table.column("cases", "Cases", numeric: true),
     data_table.column("occurrences", "Times", numeric: true),
@@ -36,7 +36,7 @@ pub view CostTable(costs: [Cost], label: Str, heading: Str, empty: Str) {
     view cell(row, field) {
       cost = costs.get(row.place) else return
       match field {
-        "place" => {
+        "trail" => {
           <FocusButton finding={:pattern(cost.pattern)}/>
           if cost.uncertain > 0 {
             " " <span class="badge">"? {cost.uncertain} uncertain"</span>

@@ -1,12 +1,14 @@
 .findings {
+  --background: var(--card);
   padding: 1rem clamp(0.75rem, 2vw, 1.25rem);
   border: 1px solid var(--border);
   border-radius: 14px;
   background: var(--card);
 }
 
-h2 { margin: 0 0 0.25rem; font-size: 1.35rem }
-.explanation { margin: 0 0 0.75rem; color: var(--muted-foreground); font-size: 0.85rem }
+h2 { margin: 0 0 0.25rem; font: 700 1.45rem var(--font-heading) }
+.findings :global(.trail-cell) { width: 50%; max-width: none; white-space: normal }
+.explanation { margin: 0.75rem 0; color: var(--muted-foreground); font-size: 0.85rem }
 
 .focus-bar {
   display: flex;

@@ -22,23 +22,24 @@ data PathRow {
 pub PathRow is fields.Fields
 
 pub view PathTable() {
-  live rows = List.filled_by(focus.groups.size, place => row_for(place, focus.groups[place]))
+  live rows = List
+    .filled_by(focus.groups.size, place => row_for(place, focus.groups[place]))
+    .sorted_by(row => -row.detour_time)
   live most = @rows.map(row => row.cases).max() else 0
   live columns = [
-    data_table.column("place", "Path", sortable: false),
+    data_table.column("trail", "Path", sortable: false, cell_class: "trail-cell", has_data: false),
     data_table.column("verdict", "Verdict"),
     data_table.column("median", "Median days", numeric: true),
     data_table.column("detour_time", "Detour days", numeric: true),
     data_table.column("cases", "Cases", numeric: true),
   ]
-  live table =
-    data_table.table(@rows, row => "{row.place}", @columns, default_sort: "-cases,-detour_time")
+  live table = data_table.table(@rows, row => "{row.place}", @columns, default_sort: "-cases")
 
   <data_table.Table table={@table} label="Paths">
     view cell(row, field) {
       group = focus.groups.get(row.place) else return
       match field {
-        "place" => {
+        "trail" => {
           <FocusButton finding={:path(group.path)}/>
           if row.uncertain > 0 { " " <span class="badge">"? {row.uncertain} uncertain"</span> }
         }
