@@ -2,6 +2,7 @@
 import widgets/dialog
 import widgets/tooltips
 import ./views/board { Board }
+import ./views/case_dialog { CaseDialog }
 import ./views/figures { Figures }
 import ./views/findings { Findings, FocusBar }
 import ./views/hints { Hints }
@@ -21,6 +22,7 @@ view Page() {
       <Player/>
     </section>
     <Findings/>
+    <CaseDialog/>
     <dialog.ConfirmDialog/>
     <tooltips.Tooltips/>
   </main>

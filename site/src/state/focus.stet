@@ -1,4 +1,4 @@
-// The findings, and the one that the board is narrowed to, if any.
+// The findings, the one that the board is narrowed to, and the case that is being looked at.
 import ../rules/costs { Pattern }
 import ../rules/journey { Journey }
 import ../rules/paths
@@ -11,6 +11,7 @@ pub live groups = paths.group(workspace.current.journeys)
 pub type Finding = pattern(Pattern) | path(List<Int>)
 
 pub var chosen: Finding? = none
+pub var open_case: Text? = none
 
 // The cases that the board shows.
 pub live shown: List<Journey> = if @chosen is some(finding) {
@@ -32,6 +33,14 @@ pub fn choose(finding: Finding) {
 
 pub fn clear() {
   @chosen = none
+}
+
+pub fn show_case(id: Str) {
+  @open_case = id
+}
+
+pub fn close_case() {
+  @open_case = none
 }
 
 pub fn cases_of(finding: Finding) -> List<Int> {

@@ -59,6 +59,7 @@
   font-size: 0.75rem;
   font-variant-numeric: tabular-nums;
 
+  &:hover { border-color: var(--ring) }
   &.closed { border-left-color: var(--exit); color: var(--muted-foreground) }
   &.detour { border-left-color: var(--detour); background: var(--detour-soft) }
   &.uncertain { border-style: dashed dashed dashed solid; border-block-color: var(--input) }

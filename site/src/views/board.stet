@@ -53,9 +53,12 @@ view Ghost() {
 
 view CaseCard(card: Card, now: Int) {
   column = workspace.current.columns.get(card.visit.column) else return
+  doubt = if card.visit.is_uncertain { ", order uncertain" } else { "" }
 
-  <div
-    class="case-card"
+  <button
+    class="plain case-card"
+    aria-label="Case {card.id}, in {column.name}{doubt}"
+    on.click={focus.show_case(card.id)}
     class.detour={card.visit.step.is_detour()}
     class.closed={column.closes}
     class.uncertain={card.visit.is_uncertain}
@@ -70,5 +73,5 @@ view CaseCard(card: Card, now: Int) {
     } else {
       <small>"{(now - card.visit.from) / timestamps.day} d"</small>
     }
-  </div>
+  </button>
 }

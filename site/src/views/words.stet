@@ -1,6 +1,7 @@
 // How times and shares are written.
 import time
 import ../log/timestamps { Time, day }
+import ../rules/journey { Outcome }
 
 // A little time is never rounded down to none.
 pub fn day_number(length: Int) -> Text {
@@ -11,6 +12,23 @@ pub fn day_number(length: Int) -> Text {
 pub fn days(length: Int) -> Text {
   number = day_number(length)
   if number == "1" { "1 day" } else { "{number} days" }
+}
+
+// Nothing is rounded, so that a case's stays can be seen to add up.
+pub fn exactly(length: Int) -> Text {
+  var parts = List<Text>(), left = length
+  for (unit, size) in [("d", day), ("h", 3_600_000), ("min", 60_000), ("s", 1000), ("ms", 1)] {
+    if left >= size { parts.push("{left / size} {unit}") }
+    left %= size
+  }
+
+  if parts.is_empty() { "0 min" } else { parts.join(" ") }
+}
+
+pub table outcome(of: Outcome) -> Str {
+  :open => "Open"
+  :probably_closed => "Probably closed"
+  :closed => "Closed"
 }
 
 // Only none is 0%, and only all is 100%.

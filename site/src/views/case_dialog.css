@@ -1,0 +1,26 @@
+.case { width: min(34rem, 100vw - 1.5rem) }
+header { display: flex; gap: 0.6rem; align-items: center; justify-content: start }
+header button { margin-inline-start: auto }
+h2 { margin: 0; overflow-wrap: anywhere }
+
+.strip { display: flex; gap: 2px; height: 0.7rem; margin-block: 1rem 0.5rem }
+.strip i { flex-basis: 4px; border-radius: 3px; background: var(--exit) }
+.strip .route { background: var(--route) }
+.strip .detour { background: var(--detour) }
+.strip .shortcut { background: var(--shortcut) }
+
+ol { margin: 0; padding: 0; list-style: none }
+
+li, .total {
+  display: flex;
+  gap: 1rem;
+  align-items: center;
+  justify-content: space-between;
+  margin: 0;
+  padding-block: 0.4rem;
+}
+
+li { border-bottom: 1px solid var(--border) }
+li small { display: block; color: var(--muted-foreground) }
+.length, .total b { font-variant-numeric: tabular-nums; white-space: nowrap }
+.doubt { margin: 0.5rem 0 0; color: var(--muted-foreground); font-size: 0.85rem }

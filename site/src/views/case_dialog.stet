@@ -1,0 +1,86 @@
+// One case's whole history, with the lines of the log that it comes from.
+import widgets/dialog
+import ../log/log { Case }
+import ../rules/journey { Journey, Visit }
+import ../state/focus
+import ../state/workspace
+import ./trail { Stop, Trail }
+import ./words
+
+pub view CaseDialog() {
+  live number = workspace.current.journeys.find_where(journey => journey.id == focus.open_case)
+
+  if @number is some(case) {
+    journey = workspace.current.journeys[case]
+    <dialog.Dialog class="case" aria-label="Case {journey.id}" on.close={focus.close_case()}>
+      <header>
+        <h2>"Case {journey.id}"</h2>
+        <span class="badge">{words.outcome(journey.outcome)}</span>
+        <button class="ghost small" on.click={focus.close_case()}>"Close"</button>
+      </header>
+      <div class="strip" aria-hidden="true">
+        for i, visit in journey.visits key i {
+          <i class="{trail.tone_of(visit.step).name}" style.flex-grow={visit.time()}></i>
+        }
+      </div>
+      <ol>
+        for i, visit in journey.visits key i {
+          <Stay visit={visit} source={source_of(visit, workspace.current_log.cases[case])}/>
+        }
+      </ol>
+      <p class="total">
+        <span>
+          if journey.outcome is :open {
+            "Open so far, to the end of the log"
+          } else {
+            "From first event to last"
+          }
+        </span>
+        <b>{words.exactly(journey.duration())}</b>
+      </p>
+      <Doubts journey={journey}/>
+    </dialog.Dialog>
+  }
+}
+
+view Stay(visit: Visit, source: Str) {
+  <li>
+    <div>
+      <Trail stops={[Stop { column: visit.column, tone: trail.tone_of(visit.step) }]}/>
+      if visit.is_uncertain { " " <span class="badge">"? Order uncertain"</span> }
+      <small>"{words.date_and_time(visit.from)} · {source}"</small>
+    </div>
+    <span class="length">{words.exactly(visit.time())}</span>
+  </li>
+}
+
+view Doubts(journey: Journey) {
+  if journey.is_uncertain() {
+    <p class="doubt">
+      "Some events have the same time, so the log doesn't say which came first. "
+      "They're shown in the order that strays least from the route."
+    </p>
+  }
+  if journey.outcome is :probably_closed {
+    <p class="doubt">
+      "A tied event or a row that was left out may have reopened this case, so it doesn't count as quick."
+    </p>
+  }
+}
+
+fn source_of(visit: Visit, case: Case) -> Text {
+  column = workspace.current.columns[visit.column]
+  case.entries
+    .filter_map(entry => {
+      status = workspace.current_log.statuses[entry.status]
+      if not column.statuses.has(status) or not visit.from <= entry.at <= visit.to { return none }
+      some(
+        if status.name == column.name {
+          "line {entry.line}"
+        } else {
+          "line {entry.line}, as “{status.name}”"
+        }
+      )
+    })
+    .join(" · ")
+}

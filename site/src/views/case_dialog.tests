@@ -1,0 +1,37 @@
+import test_tabs { css, role }
+import ./fixture { open_log }
+
+with test_tabs
+
+test "a card opens its case, whose stays add up to its duration" {
+  tab = open_log(
+    "9,Intake,2026-03-01 09:00\n9,Carrier,2026-03-02 11:30\n9,Closed,2026-03-04 09:00:20"
+  )
+  tab.click("Case 9, in Closed")
+  expect tab.texts(css(".length")) == ["1 d 2 h 30 min", "1 d 21 h 30 min 20 s", "0 min"]
+  expect tab.texts(css(".total b")) == ["3 d 20 s"]
+  expect tab.texts(css("dialog li small"))[1] == "2 Mar 2026, 11:30 · line 2"
+  tab.click("Close")
+  expect tab.count(role(:dialog)) == 0
+}
+
+test "tied events are marked, and the others aren't" {
+  tab = open_log()
+  tab.click("Case C, in Decision, order uncertain")
+  expect tab.texts(css("dialog li:has(.badge) .stop")) == ["Carrier", "Decision"]
+  expect tab.has_text(role(:dialog), "the log doesn't say which came first")
+}
+
+test "an open case is measured to the end of the log" {
+  tab = open_log()
+  tab.click("Case G, in Info")
+  expect tab.texts(css(".length")) == ["2 d", "1 d", "8 d"]
+  expect tab.texts(css(".total > *")) == ["Open so far, to the end of the log", "11 d"]
+}
+
+test "a merged status still shows how it was logged" {
+  tab = open_log()
+  tab.click("Merge “Provider” into “Carrier”")
+  tab.click("Case E, in Decision")
+  expect tab.texts(css("dialog li small"))[1] == "11 Mar 2026, 00:00 · line 18, as “Provider”"
+}
