@@ -21,3 +21,5 @@ h2 { margin: 0 0 0.25rem; font: 700 1.45rem var(--font-heading) }
 
   p { flex: 1 1 16rem; margin: 0; font-weight: 600 }
 }
+
+.findings .focus-bar { margin-bottom: 0.75rem }

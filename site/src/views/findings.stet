@@ -1,6 +1,7 @@
 // The tabs below the board, which say where the days go.
 import widgets/tabs
 import ../state/focus
+import ./case_table { CaseTable }
 import ./cost_table { CostTable }
 import ./path_table { PathTable }
 import ./trail { Trail }
@@ -9,6 +10,7 @@ table Tab | label: Str | about: Str {
   detours  | "Detours" | "A detour lasts from leaving the route until the case gets further along it than before. Its days are those in the orange columns."
   handoffs | "Repeated handoffs" | "The wait after a case makes the same move for a second time or more. These days overlap the detours'. Moves in uncertain order are left out."
   paths | "Paths" | "Every case is in exactly one of these groups. A shortcut jumps over a stop on the route."
+  cases | "Cases" | "An open case is counted up to the last time in the log."
 }
 
 var selected = Tab.detours
@@ -21,7 +23,9 @@ pub view Findings() {
     </tabs.Tabs>
     <tabs.Panel id="finding-tabs">
       <p class="explanation">{@selected.about}</p>
+      if @selected is :cases { <FocusBar can_list={false}/> }
       match @selected {
+        :cases => <CaseTable/>
         :paths => <PathTable/>
         :detours => <CostTable costs={focus.detours} label="Detours" heading="Detour" empty="No case took a detour."/>
         :handoffs => <CostTable costs={focus.handoffs} label="Repeated handoffs" heading="Handoff" empty="No case made the same handoff twice."/>
@@ -30,11 +34,17 @@ pub view Findings() {
   </section>
 }
 
+fn list_cases() {
+  @selected = :cases
+  Window.scroll_to("findings")
+}
+
 // Says what the board is narrowed to.
-pub view FocusBar() {
+pub view FocusBar(can_list: Bool = true) {
   finding = focus.chosen else return
   <div class="focus-bar" role="status">
     <p>"Showing only the {focus.shown.size.with_noun("case", "cases")} with " <Trail stops={trail.of_finding(finding)}/></p>
+    if can_list { <button class="small" on.click={list_cases()}>"List them"</button> }
     <button class="small" on.click={focus.clear()}>"Show all cases"</button>
   </div>
 }

@@ -1,0 +1,94 @@
+// A table of the cases that the board shows, which can be searched and downloaded.
+import browser
+import csv
+import fields
+import icons { Icon }
+import extra/data_table
+import ../log/timestamps { day }
+import ../rules/journey { Journey }
+import ../state/focus
+import ../state/workspace
+import ./trail { Trail }
+import ./words
+
+// `place` is the row's position among the cases that are shown.
+data CaseRow {
+  place: Int,
+  id: Text,
+  path: Text,
+  outcome: Text,
+  is_uncertain: Bool,
+  detour_time: Int,
+  time: Int,
+}
+
+pub CaseRow is fields.Fields
+
+pub view CaseTable() {
+  live rows = List.filled_by(focus.shown.size, place => row_for(place, focus.shown[place]))
+  live columns = [
+    data_table.column("id", "Case"),
+    data_table.column("path", "Path", sortable: false, cell_class: "trail-cell"),
+    data_table.column("outcome", "Outcome", filter: true),
+    data_table.column("detour_time", "Detour days", numeric: true, searchable: false),
+    data_table.column("time", "Days", numeric: true, searchable: false),
+  ]
+  live table = data_table.table(@rows, row => row.id, @columns, default_sort: "-time")
+
+  <div class="row">
+    <data_table.Search table={@table} label="Search the cases"/>
+    <data_table.Filter table={@table} field="outcome"/>
+    <button class="end" on.click={download(@table.matching_rows())}>
+      <Icon name={icons.download}/>"Download CSV"
+    </button>
+  </div>
+  <data_table.Table table={@table} label="Cases">
+    view cell(row, field) {
+      journey = focus.shown.get(row.place) else return
+      match field {
+        "id" => <button class="link row-link" on.click={focus.show_case(row.id)}>{row.id}</button>
+        "path" => {
+          <Trail stops={trail.of_journey(journey)}/>
+          if row.is_uncertain { " " <span class="badge">"? uncertain"</span> }
+        }
+        "outcome" => "{row.outcome}"
+        "detour_time" => "{words.day_number(row.detour_time)}"
+        else => "{words.day_number(row.time)}{if journey.outcome is :open { " so far" } else { "" }}"
+      }
+    }
+  </data_table.Table>
+  <data_table.Footer table={@table}/>
+}
+
+fn row_for(place: Int, journey: Journey) -> CaseRow {
+  CaseRow {
+    place,
+    id: journey.id,
+    path: journey.visits.map(visit => workspace.current.name(visit.column)).join(" > "),
+    outcome: words.outcome(journey.outcome),
+    is_uncertain: journey.is_uncertain(),
+    detour_time: journey.detour_time(),
+    time: journey.duration(),
+  }
+}
+
+fn download(rows: [CaseRow]) {
+  var writer = csv.Writer.for_people(',')
+  writer.write_row(["Case", "Path", "Outcome", "Order", "Detour days", "Days"])
+  for row in rows {
+    order = if row.is_uncertain { "Uncertain" } else { "Certain" }
+    writer.write_row([
+      row.id,
+      row.path,
+      row.outcome,
+      order,
+      in_days(row.detour_time),
+      in_days(row.time),
+    ])
+  }
+
+  // Excel needs the byte-order mark to read accents.
+  Files.download(File(["\u{feff}{writer.take_text()}"], "cases.csv"))
+}
+
+fn in_days(time: Int) -> Text { (F64(time) / F64(day)).to_fixed(3).without_trailing_zeros() }

@@ -1,0 +1,45 @@
+import test_tabs { css, role }
+import ./fixture { open_log, table_rows }
+
+with test_tabs
+
+test "the cases are listed longest first, and an open one's days aren't final" {
+  tab = open_log()
+  tab.click(role(:tab, "Cases"))
+  expect table_rows(tab) == [
+    "B | Intake → Carrier → Info → Carrier → Info → Carrier → Decision | Closed | 15 | 18",
+    "G | Intake → Carrier → Info | Open | 8 | 11 so far",
+    "E | Intake → Provider → Decision | Closed | 7 | 8",
+    "C | Intake → Carrier → Decision ? uncertain | Closed | 0 | 5",
+    "A | Intake → Carrier → Decision | Closed | 0 | 4",
+    "D | Intake → Decision | Closed | 0 | 2",
+    "F | Intake | Open | 0 | 1 so far",
+  ]
+}
+
+test "a finding leads to its cases, and a case to its history" {
+  tab = open_log()
+  tab.click("Intake → Provider → Decision")
+  tab.click("List them")
+  expect tab.texts(css("tbody .link")) == ["E"]
+  tab.click("E")
+  expect tab.is_visible(role(:dialog, "Case E"))
+}
+
+test "the download has the cases that match the search" {
+  tab = open_log()
+  tab.click(role(:tab, "Cases"))
+  tab.type("Search the cases", "info")
+  tab.click("Download CSV")
+  expect tab.downloads()[0].text().lines()[1..] == [
+    "B,Intake > Carrier > Info > Carrier > Info > Carrier > Decision,Closed,Certain,15,18",
+    "G,Intake > Carrier > Info,Open,Certain,8,11",
+  ]
+}
+
+test "a case number can't run as a formula in the download" {
+  tab = open_log("=1+1,Intake,2026-03-01")
+  tab.click(role(:tab, "Cases"))
+  tab.click("Download CSV")
+  expect tab.downloads()[0].text().lines()[1].contains("'=1+1")
+}
