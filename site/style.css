@@ -36,6 +36,10 @@ html, body { background: var(--paper) }
 
   h1 { font-size: clamp(1.5rem, 3vw, 2rem); line-height: 1.15 }
   em { color: var(--detour) }
+  hgroup { display: block; flex: 1 1 24rem }
+  p { display: inline; font-size: 0.875rem }
+  .tagline { margin-inline-end: 0.4rem }
+  .about { color: var(--foreground) }
 }
 
 .stage {

@@ -52,13 +52,18 @@ view Ghost() {
 }
 
 view CaseCard(card: Card, now: Int) {
+  fn open() {
+    replay.stop_at(replay.step)
+    focus.show_case(card.id)
+  }
+
   column = workspace.current.columns.get(card.visit.column) else return
   doubt = if card.visit.is_uncertain { ", order uncertain" } else { "" }
 
   <button
     class="plain case-card"
     aria-label="Case {card.id}, in {column.name}{doubt}"
-    on.click={focus.show_case(card.id)}
+    on.click={open()}
     class.detour={card.visit.step.is_detour()}
     class.closed={column.closes}
     class.uncertain={card.visit.is_uncertain}

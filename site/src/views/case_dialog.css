@@ -1,7 +1,7 @@
 .case { width: min(34rem, 100vw - 1.5rem) }
 header { display: flex; gap: 0.6rem; align-items: center; justify-content: start }
 header button { margin-inline-start: auto }
-h2 { margin: 0; overflow-wrap: anywhere }
+h2 { flex: 0 1 auto; margin: 0; overflow-wrap: anywhere }
 
 .strip { display: flex; gap: 2px; height: 0.7rem; margin-block: 1rem 0.5rem }
 .strip i { flex-basis: 4px; border-radius: 3px; background: var(--exit) }

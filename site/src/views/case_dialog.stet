@@ -1,4 +1,5 @@
 // One case's whole history, with the lines of the log that it comes from.
+import icons { Icon }
 import widgets/dialog
 import ../log/log { Case }
 import ../rules/journey { Journey, Visit }
@@ -16,7 +17,9 @@ pub view CaseDialog() {
       <header>
         <h2>"Case {journey.id}"</h2>
         <span class="badge">{words.outcome(journey.outcome)}</span>
-        <button class="ghost small" on.click={focus.close_case()}>"Close"</button>
+        <button class="ghost icon" aria-label="Close" on.click={focus.close_case()}>
+          <Icon name={icons.x}/>
+        </button>
       </header>
       <div class="strip" aria-hidden="true">
         for i, visit in journey.visits key i {

@@ -15,6 +15,14 @@ test "a card opens its case, whose stays add up to its duration" {
   expect tab.count(role(:dialog)) == 0
 }
 
+test "opening a card pauses the replay" {
+  tab = open_log()
+  tab.click("Replay")
+  tab.click("Case A, in Intake")
+  tab.click("Close")
+  expect tab.is_visible("Play")
+}
+
 test "tied events are marked, and the others aren't" {
   tab = open_log()
   tab.click("Case C, in Decision, order uncertain")

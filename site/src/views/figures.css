@@ -23,3 +23,5 @@ input {
   font-size: inherit;
   text-align: center;
 }
+
+.link { font-size: inherit; text-decoration: underline }

@@ -21,7 +21,8 @@ pub view Figures() {
       "{@sums.on_route.with_commas()} of {@sums.closed().with_noun("closed case", "closed cases")}"
     </Figure>
     <Figure name="Days on detours" number={words.day_number(@sums.detour_time)} class="detour">
-      "{words.percent(@sums.detour_time, @sums.time)} of {words.days(@sums.time)}"
+      "{words.percent(@sums.detour_time, @sums.time)} of {words.days(@sums.time)} · "
+      <button class="link" on.click={Window.scroll_to("findings")}>"see where"</button>
     </Figure>
     <Figure name="Resolved quickly" number={@quick.with_commas()}>
       "closed within "

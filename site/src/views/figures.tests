@@ -16,7 +16,7 @@ test "the figures match those worked out by hand" {
   expect figures(tab) == ["40%", "30", "4", "5", "1"]
   expect tab.texts(css(".detail")) == [
     "2 of 5 closed cases",
-    "61% of 49 days",
+    "61% of 49 days · see where",
     "closed within days",
     "leaving out 2 open cases",
     "case has tied times",

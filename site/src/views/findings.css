@@ -1,9 +1,8 @@
 .findings {
-  --background: var(--card);
   padding: 1rem clamp(0.75rem, 2vw, 1.25rem);
   border: 1px solid var(--border);
   border-radius: 14px;
-  background: var(--card);
+  background: var(--background);
 }
 
 h2 { margin: 0 0 0.25rem; font: 700 1.45rem var(--font-heading) }
@@ -22,4 +21,4 @@ h2 { margin: 0 0 0.25rem; font: 700 1.45rem var(--font-heading) }
   p { flex: 1 1 16rem; margin: 0; font-weight: 600 }
 }
 
-.findings .focus-bar { margin-bottom: 0.75rem }
+.findings .focus-bar, .findings :global(.row) { margin-bottom: 0.75rem }

@@ -15,6 +15,7 @@ pub view Masthead() {
   <header class="masthead">
     <hgroup>
       <h1>"How complaints " <em>"really"</em> " travel"</h1>
+      <p class="tagline">"A board built from the log itself, with the loops and shortcuts that the official process leaves out."</p>
       <p class="about">
         if workspace.is_sample { "An invented sample: " } else { "Your log: " }
         "{@study.journeys.size.with_noun("case", "cases")}, "
