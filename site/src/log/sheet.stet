@@ -81,10 +81,13 @@ pub fn Layout.with_time(self, time: Int, rows: [Row]) -> Layout {
   Layout { ..layout, date_order: likelier_order(rows, layout) }
 }
 
-// Whether the dates read equally well with the day first and the month first, but differently.
-pub fn is_order_unclear(rows: [Row], layout: Layout) -> Bool {
+// How much the order of day and month matters. It's `likely` if one order reads more rows.
+pub type OrderEvidence = irrelevant | likely | unclear
+
+pub fn order_evidence(rows: [Row], layout: Layout) -> OrderEvidence {
   (day_first, month_first) = (times(rows, layout, :day_first), times(rows, layout, :month_first))
-  day_first.size == month_first.size and day_first != month_first
+  if day_first == month_first { return :irrelevant }
+  if day_first.size == month_first.size { :unclear } else { :likely }
 }
 
 // Dates that are read the wrong way round either fail, or scatter a few days over many months.

@@ -31,13 +31,13 @@ test "a time of day in its own cell is joined to the date" {
 test "a day past the twelfth settles the order of day and month" {
   text = "1,a,03/04/2026\n1,b,03/25/2026\n"
   expect guessed(text).date_order == :month_first
-  expect not is_order_unclear(split(text), guessed(text))
+  expect order_evidence(split(text), guessed(text)) == :likely
 }
 
 test "dates that read both ways are taken to be close together, and are called unclear" {
   text = "1,a,03/04/2026\n1,b,03/09/2026\n"
   expect guessed(text).date_order == :month_first
-  expect is_order_unclear(split(text), guessed(text))
+  expect order_evidence(split(text), guessed(text)) == :unclear
 }
 
 test "two cells aren't enough" {

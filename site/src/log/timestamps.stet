@@ -8,8 +8,8 @@ pub type Time = Int where time.min_millis <= it <= time.max_millis
 
 // How to read a date such as 03/04/2026.
 pub table DateOrder | label: Str {
-  day_first         | "Day first (31/12/2026)"
-  month_first       | "Month first (12/31/2026)"
+  day_first         | "Day first"
+  month_first       | "Month first"
 }
 
 pub data Stamp { at: Time, has_clock: Bool }

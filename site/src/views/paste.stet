@@ -116,6 +116,7 @@ view Problem(message: Str) {
 view Fields(rows: [Row], layout: Layout, on.choose: Layout) {
   live names =
     List.filled_by(sheet.width(rows), field => "{field + 1}: {rows.first()?.cell(field) else ""}")
+  live evidence = sheet.order_evidence(rows, layout)
 
   <div class="fields">
     <FieldChoice
@@ -136,9 +137,9 @@ view Fields(rows: [Row], layout: Layout, on.choose: Layout) {
       field={layout.time}
       on.choose={on.choose(layout.with_time(value, rows))}
     />
-    if sheet.is_order_unclear(rows, layout) {
+    if @evidence is not :irrelevant {
       <label>
-        "These dates read both ways"
+        "Dates"
         <select
           value={layout.date_order}
           on.change={on.choose(Layout { ..layout, date_order: value })}
@@ -156,6 +157,9 @@ view Fields(rows: [Row], layout: Layout, on.choose: Layout) {
     />
     "The first row is a header"
   </label>
+  if @evidence is :unclear {
+    <p class="alert warning">"These dates read both ways, so check whether the day comes first."</p>
+  }
 }
 
 view FieldChoice(label: Str, names: [Text], field: Int, on.choose: Int) {

@@ -53,10 +53,18 @@ test "a wrong guess at the fields or the dates can be put right" {
   tab.type("Status", "1: 7")
   expect tab.is_disabled("Build the board")
   tab.type("Status", "3: Intake")
-  tab.type("These dates read both ways", "Day first (31/12/2026)")
+  expect tab.has_text(css(".alert.warning"), "read both ways")
+  tab.type("Dates", "Day first")
   build(tab)
   expect lanes(tab) == "Intake 0, Closed 1"
   expect tab.texts(css(".about")) == ["Your log: 1 case, 3 Apr 2026 to 3 Sep 2026"]
+}
+
+test "one mistyped date can't force the wrong order on the rest" {
+  tab = typed("7,Intake,03/04/2026\n7,Closed,03/09/2026\n8,Intake,30/04/2026")
+  tab.type("Dates", "Month first")
+  expect tab.has_text(css(".alert.success"), "from 4 Mar 2026 to 9 Mar 2026")
+  expect tab.texts(css(".skipped li")) == ["Line 3: “30/04/2026” isn't a time."]
 }
 
 test "a dropped file is read, unless it isn't text" {
