@@ -44,9 +44,18 @@ pub fn ranked(journeys: [Journey], find: fn(Journey) -> List<Occurrence>) -> Lis
 // A detour lasts until the case gets further than before. The second stay at the stop that it left
 // is part of it, and ends it, so that going round three times is three loops.
 pub fn detours(journey: Journey) -> List<Occurrence> {
+  // Nothing is listed for a case that only went onward, and no day is blamed twice or made up.
+  claim if journey.visits.all(visit => visit.step is :onward(_)) { result.is_empty() }
+  claim result.sum(found => found.time) == journey.detour_time()
+
   visits = journey.visits
   var found = List<Occurrence>(), stop: Int? = none, start = 0
   for i, visit in visits {
+    invariant 0 <= start <= i and every passed in visits[start..i] { passed.step.is_detour() }
+    invariant start == i or (i < visits.size and visits[i].step.is_detour())
+    invariant found.sum(it => it.time) + visits[start..i].sum(it => it.time())
+      == visits[..i].sum(it => it.detour_time())
+
     if not visit.step.is_detour() {
       (stop, start) = (visit.column, i + 1)
       continue
@@ -55,12 +64,15 @@ pub fn detours(journey: Journey) -> List<Occurrence> {
     next = visits.get(i + 1)
     if visit.column == stop {
       found.push(detour(:round_trip, stop, visits[start..i + 1], none))
-      start = i + 1
     } else if next is none and journey.outcome == :open {
       found.push(detour(:unfinished, stop, visits[start..], none))
     } else if next?.step.is_detour() != true {
       found.push(detour(:side_trip, stop, visits[start..i + 1], next?.column))
+    } else {
+      continue
     }
+
+    start = i + 1
   }
 
   found

@@ -10,6 +10,10 @@ pub data Visit { column: Int, from: Time, to: Time, step: Step, is_uncertain: Bo
 
 pub fn Visit.time(self) -> Int { Int(@to) - @from }
 
+pub fn Visit.detour_time(self) -> Int {
+  if @step.is_detour() { @time() } else { 0 }
+}
+
 // A case is `probably_closed` if it ended in a closing column, but may have been reopened by a
 // tied event or by a row that couldn't be read.
 pub type Outcome = open | probably_closed | closed
@@ -33,9 +37,7 @@ pub fn Journey.path(self) -> List<Int> { @visits.map(visit => visit.column) }
 
 pub fn Journey.is_uncertain(self) -> Bool { @visits.any(visit => visit.is_uncertain) }
 
-pub fn Journey.detour_time(self) -> Int {
-  @visits.sum(visit => if visit.step.is_detour() { visit.time() } else { 0 })
-}
+pub fn Journey.detour_time(self) -> Int { @visits.sum(visit => visit.detour_time()) }
 
 pub fn Journey.is_quick(self, limit: Int) -> Bool {
   claim result == (@outcome == :closed and @ended - @started <= limit)
@@ -97,14 +99,20 @@ pub fn trace(
     is_latest(event, events) and not process.closes(event.column)
   }
 
+  // It isn't surely closed if a row is missing, or if it may have ended in a column off the route.
   claim if has_skipped_rows { result.outcome != :closed }
+  claim every event in events {
+    if result.outcome == :closed and is_latest(event, events) {
+      process.closes(event.column) or process.route.has(event.column)
+    }
+  }
 
   // Every event is shown in its column, and marked if it's tied.
   claim every event in events { shows(result.visits, event, is_tied(event, events)) }
 
   // No detour is invented.
   claim if ties.could_follow(events, process) {
-    every visit in result.visits { not visit.step.is_detour() }
+    every visit in result.visits { visit.step is :onward(_) }
   }
 
   ordered = ties.in_order(events, process, log_end)

@@ -7,7 +7,11 @@ import ./study { Study }
 pub data Suggestion { from: Int, into: Int }
 
 // The cases that visit a column, and where they most often are just before and just after it.
-data Profile { cases: Set<Int> = Set(), before: Map<Int?, Int> = Map(), after: Map<Int?, Int> = Map() }
+data Profile {
+  cases: Set<Int> = Set(),
+  before: Map<Int?, Int> = Map(),
+  after: Map<Int?, Int> = Map(),
+}
 
 // Two offices' words for one status never meet in a case. They also have a word in common, or sit
 // between the same neighbors.
@@ -17,7 +21,11 @@ pub fn suggest(study: Study) -> List<Suggestion> {
   for b, second in study.columns {
     for a, first in study.columns[..b] {
       if first.closes != second.closes { continue }
-      if not share_a_word(first.name, second.name) and found[a].neighbors() != found[b].neighbors() { continue }
+      if not share_a_word(first.name, second.name)
+          and found[a].neighbors() != found[b].neighbors() {
+        continue
+      }
+
       if found[a].cases.any(case => found[b].cases.has(case)) { continue }
       (from, into) = if found[a].cases.size < found[b].cases.size { (a, b) } else { (b, a) }
       suggestions.push(Suggestion { from, into })
@@ -41,13 +49,9 @@ fn profiles(journeys: [Journey], column_count: Int) -> List<Profile> {
   found
 }
 
-fn Profile.neighbors(self) -> (Int?, Int?) {
-  (commonest(@before), commonest(@after))
-}
+fn Profile.neighbors(self) -> (Int?, Int?) { (commonest(@before), commonest(@after)) }
 
-fn commonest(counts: Map<Int?, Int>) -> Int? {
-  try counts.keys().max_by(column => counts[column])
-}
+fn commonest(counts: Map<Int?, Int>) -> Int? { try counts.keys().max_by(column => counts[column]) }
 
 // Short words such as "to" and "with" say nothing.
 fn share_a_word(first: Str, second: Str) -> Bool {

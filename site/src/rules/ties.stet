@@ -10,7 +10,9 @@ pub data Event { at: Time, column: Int }
 pub spec fn could_follow(events: [Event], process: Process) -> Bool {
   (every event in events { process.route.has(event.column) }) and every a in events {
     every b in events {
-      if a.at < b.at { process.rank(a.column) <= process.rank(b.column) }
+      if a.at < b.at {
+        (process.route.find(a.column) else 0) <= (process.route.find(b.column) else 0)
+      }
     }
   }
 }

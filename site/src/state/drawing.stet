@@ -5,7 +5,11 @@ import ./workspace
 var draft: List<Text>? = none
 
 pub live is_active = @draft is not none
-pub live stops = (@draft else []).filter_map(key => workspace.current.columns.find_where(column => column.key == key))
+
+pub live stops = (@draft else []).filter_map(
+  key => workspace.current.columns.find_where(column => column.key == key)
+)
+
 pub live can_finish = @stops.size >= 2
 
 task cancel_for_another_log {
@@ -33,9 +37,7 @@ pub fn finish() {
   cancel()
 }
 
-pub fn cancel() {
-  @draft = none
-}
+pub fn cancel() { @draft = none }
 
 fn keys_of(numbers: [Int]) -> List<Text> {
   numbers.map(number => workspace.current.columns[number].key)

@@ -27,21 +27,13 @@ task clear_when_outdated {
   clear()
 }
 
-pub fn choose(finding: Finding) {
-  @chosen = finding
-}
+pub fn choose(finding: Finding) { @chosen = finding }
 
-pub fn clear() {
-  @chosen = none
-}
+pub fn clear() { @chosen = none }
 
-pub fn show_case(id: Str) {
-  @open_case = id
-}
+pub fn show_case(id: Str) { @open_case = id }
 
-pub fn close_case() {
-  @open_case = none
-}
+pub fn close_case() { @open_case = none }
 
 pub fn cases_of(finding: Finding) -> List<Int> {
   match finding {

@@ -1,7 +1,7 @@
 // Dragging on the board. The sample card draws the route, and a column's heading merges it into the
 // column that it's dropped on.
-import extra/sortable/dragging
 import page
+import extra/sortable/dragging
 import ./drawing
 import ./workspace
 
@@ -15,17 +15,14 @@ pub var held: Held? = none
 // The column that's under the pointer while something is held.
 pub var target: Int? = none
 
-live drag = dragging.drag<Held>(on.lift: lift(value), on.follow: aim(), on.drop: drop(), on.cancel: let_go())
+live drag =
+  dragging.drag<Held>(on.lift: lift(value), on.follow: aim(), on.drop: drop(), on.cancel: let_go())
 
 pub live pointer = @drag.pointer
 
-pub fn press(thing: Held, event: PointerEvent) {
-  @drag.begin(thing, event.handle)
-}
+pub fn press(thing: Held, event: PointerEvent) { @drag.begin(thing, event.handle) }
 
-pub fn is_holding(column: Int) -> Bool {
-  @held is some(:column(number)) and number == column
-}
+pub fn is_holding(column: Int) -> Bool { @held is some(:column(number)) and number == column }
 
 // Keeps a finger that's dragging from scrolling the page too.
 pub fn hold_still(event: BasicEvent) {
@@ -54,9 +51,7 @@ fn lift(thing: Held) {
   if thing is :sample_card { drawing.begin() }
 }
 
-fn aim() {
-  @target = column_under_pointer()
-}
+fn aim() { @target = column_under_pointer() }
 
 // A column that's scrolled out of sight still has a box, so the board's own is tested first.
 fn column_under_pointer() -> Int? {
@@ -84,6 +79,4 @@ fn drop() {
   let_go()
 }
 
-fn let_go() {
-  (@held, @target) = (none, none)
-}
+fn let_go() { (@held, @target) = (none, none) }

@@ -1,7 +1,7 @@
 // The log that's open, and what has been decided about it. Both are kept in this browser.
-import extra/undo
 import json { Json }
 import storage
+import extra/undo
 import ../log/log { Log }
 import ../log/sample
 import ../log/sheet { Layout }
@@ -15,8 +15,11 @@ data SavedLog { source: Source? = none }
 SavedLog is Json
 
 // These are saved apart, so that a merge doesn't write the whole log again.
-live saved_log = storage.slot("log", SavedLog {}, shows_notice: false, on.outside_change: @history.clear())
-live saved_setup = storage.slot("setup", Setup {}, shows_notice: false, on.outside_change: @history.clear())
+live saved_log =
+  storage.slot("log", SavedLog {}, shows_notice: false, on.outside_change: @history.clear())
+
+live saved_setup =
+  storage.slot("setup", Setup {}, shows_notice: false, on.outside_change: @history.clear())
 
 var history = undo.History<Setup>.new()
 
@@ -42,17 +45,11 @@ pub fn merge(from: Int, into: Int) {
   decide(it => it.merge(@current.columns[from].key, @current.columns[into].key))
 }
 
-pub fn separate(status: Str) {
-  decide(it => it.separate(status))
-}
+pub fn separate(status: Str) { decide(it => it.separate(status)) }
 
-pub fn set_closes(column: Str, closes: Bool) {
-  decide(it => it.closes[column] = closes)
-}
+pub fn set_closes(column: Str, closes: Bool) { decide(it => it.closes[column] = closes) }
 
-pub fn set_route(columns: [Text]) {
-  decide(it => it.route = columns.list())
-}
+pub fn set_route(columns: [Text]) { decide(it => it.route = columns.list()) }
 
 pub fn undo_last() {
   var next = copy @decisions

@@ -25,7 +25,13 @@ pub view Board() {
       <Arrows side={:above}/>
       <div class="lanes">
         for number, column in @study.columns key column.key {
-          <Lane number={number} column={column} count={@shot.counts[number]} hidden={@shot.counts[number] - rows} time={@times.get(number) else 0}/>
+          <Lane
+            number={number}
+            column={column}
+            count={@shot.counts[number]}
+            hidden={@shot.counts[number] - rows}
+            time={@times.get(number) else 0}
+          />
         }
         if not drawing.is_active {
           for card in @shot.cards { <CaseCard card={card} now={replay.now}/> }
@@ -43,7 +49,13 @@ pub view Board() {
 // What's being dragged, beside the pointer.
 view Ghost() {
   held = gestures.held else return
-  <div class="ghost-card" class.sample={held is :sample_card} style.left="{gestures.pointer.x}px" style.top="{gestures.pointer.y}px">
+
+  <div
+    class="ghost-card"
+    class.sample={held is :sample_card}
+    style.left="{gestures.pointer.x}px"
+    style.top="{gestures.pointer.y}px"
+  >
     match held {
       :sample_card => "Sample card"
       :column(number) => "Merge {workspace.current.name(number)} into…"

@@ -15,7 +15,9 @@ pub view Masthead() {
   <header class="masthead">
     <hgroup>
       <h1>"How complaints " <em>"really"</em> " travel"</h1>
-      <p class="tagline">"A board built from the log itself, with the loops and shortcuts that the official process leaves out."</p>
+      <p class="tagline">
+        "A board built from the log itself, with the loops and shortcuts that the official process leaves out."
+      </p>
       <p class="about">
         if workspace.is_sample { "An invented sample: " } else { "Your log: " }
         "{@study.journeys.size.with_noun("case", "cases")}, "
@@ -26,8 +28,24 @@ pub view Masthead() {
       </p>
     </hgroup>
     <div class="row">
-      <button class="ghost icon" aria-label="Undo" data-tip="Undo" disabled={not workspace.can_undo} on.click={workspace.undo_last()}><Icon name={icons.undo_2}/></button>
-      <button class="ghost icon" aria-label="Redo" data-tip="Redo" disabled={not workspace.can_redo} on.click={workspace.redo_last()}><Icon name={icons.redo_2}/></button>
+      <button
+        class="ghost icon"
+        aria-label="Undo"
+        data-tip="Undo"
+        disabled={not workspace.can_undo}
+        on.click={workspace.undo_last()}
+      >
+        <Icon name={icons.undo_2}/>
+      </button>
+      <button
+        class="ghost icon"
+        aria-label="Redo"
+        data-tip="Redo"
+        disabled={not workspace.can_redo}
+        on.click={workspace.redo_last()}
+      >
+        <Icon name={icons.redo_2}/>
+      </button>
       if not workspace.is_sample {
         <button class="ghost" on.click={@opening = :review}>"Review the log"</button>
         <button class="ghost" on.click={forget()}>"Forget it"</button>

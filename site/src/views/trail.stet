@@ -13,7 +13,9 @@ pub view Trail(stops: [Stop]) {
   <span class="trail">
     for i, stop in stops key i {
       if i > 0 { " → " }
-      <span class="stop {stop.tone.name}">{workspace.current.columns.get(stop.column)?.name else ""}</span>
+      <span class="stop {stop.tone.name}">
+        {workspace.current.columns.get(stop.column)?.name else ""}
+      </span>
     }
   </span>
 }
@@ -21,7 +23,8 @@ pub view Trail(stops: [Stop]) {
 pub fn of_finding(finding: Finding) -> List<Stop> {
   match finding {
     :pattern(pattern) => of_pattern(pattern)
-    :path(_) => of_journey(workspace.current.journeys[focus.cases_of(finding).first() else return []])
+    :path(_) =>
+      of_journey(workspace.current.journeys[focus.cases_of(finding).first() else return []])
   }
 }
 
@@ -30,10 +33,10 @@ pub fn of_journey(journey: Journey) -> List<Stop> {
 }
 
 pub table tone_of(step: Step) -> Tone {
-  :onward(0) => :route
-  :onward(_) => :shortcut
+  :onward(0)      => :route
+  :onward(_)      => :shortcut
   :back or :aside => :detour
-  :exit => :exit
+  :exit           => :exit
 }
 
 fn of_pattern(pattern: Pattern) -> List<Stop> {

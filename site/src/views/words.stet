@@ -26,9 +26,9 @@ pub fn exactly(length: Int) -> Text {
 }
 
 pub table outcome(of: Outcome) -> Str {
-  :open => "Open"
+  :open            => "Open"
   :probably_closed => "Probably closed"
-  :closed => "Closed"
+  :closed          => "Closed"
 }
 
 // Only none is 0%, and only all is 100%.
