@@ -1,4 +1,5 @@
-import test_tabs { css, open_tab }
+import test_tabs { css, open_tab, role, wait }
+import ./views/fixture { lanes, open_log }
 
 with test_tabs
 
@@ -10,4 +11,50 @@ test "the page opens on the sample, with a column for each status and a card for
     "Withdrawn",
   ]
   expect tab.texts(css(".lane .count")).sum(count => count.to_int() else 0) == 160
+}
+
+test "the page fits a phone" {
+  set_time_limit(120s)
+  tab = open_tab("/")
+  tab.resize(390, 800)
+  expect not tab.overflows_horizontally(css("html"))
+  for name in ["Paths", "Cases"] {
+    tab.click(role(:tab, name))
+    expect not tab.overflows_horizontally(css("html"))
+  }
+}
+
+test "random clicking never breaks the page" {
+  set_time_limit(120s)
+  tab = open_log()
+  tab.run_random_steps(80)
+}
+
+test "a saved log that no longer reads gives way to the sample" {
+  tab = open_log()
+  saved = tab.stored(:local, "log") else ""
+  tab.store(:local, "log", each("\{", saved.replace("2026", "soon")))
+  tab.reload()
+  expect tab.has_text(css(".about"), "An invented sample")
+}
+
+// Every tenth case loops once, for 5 days, and every case has a tie that is listed backward.
+test "a log of 32,000 rows is read, measured and replayed" {
+  set_time_limit(120s)
+  var text = "Case,Status,Time\n"
+  for case in 0..10_000 {
+    text.add("{case},Carrier,2026-03-01\n{case},Intake,2026-03-01\n{case},Decision,2026-03-11\n")
+    if case % 10 == 0 {
+      text.add("{case},Info,2026-03-06\n{case},Carrier,2026-03-08\n")
+    }
+  }
+
+  tab = open_log(text)
+  tab.press_in("Sample card", "enter")
+  for i, name in ["Intake", "Carrier", "Decision"] { tab.click("Add {name} as stop {i + 1}") }
+  tab.click("Use this route")
+  expect tab.texts(css(".figure")) == ["90%", "5,000", "10,000", "10", "10,000"]
+  tab.click("Replay")
+  wait(1s)
+  expect lanes(tab) == "Intake 0, Carrier 10,000, Info 0, Decision 0"
 }

@@ -33,10 +33,20 @@ pub fn infer(log: Log, setup: Setup) -> List<Column> {
     Column { key, name, statuses, closes }
   })
 
-  columns.sorted_by(column => {
+  // Where the times can't tell two columns apart, the order of the rows is the only hint.
+  inferred = columns.sorted_by(column => {
     use = uses[column.key]
-    (column.closes, use.depth * 1000 / use.cases, column.key[..])
+    (column.closes, use.depth * 1000 / use.cases, keys.find(column.key) else 0)
   })
+
+  along_route(inferred, setup.route)
+}
+
+// The route's columns trade places, so that a drawn route reads from left to right.
+fn along_route(columns: [Column], route: [Text]) -> List<Column> {
+  var stops = columns.filter(column => route.has(column.key))
+  stops.sort_by(column => -(route.find(column.key) else 0))
+  columns.map(column => if route.has(column.key) { stops.pop() else column } else { column })
 }
 
 fn count_uses(edit uses: Map<Text, Use>, case: Case, keys: [Text]) {

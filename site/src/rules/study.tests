@@ -32,6 +32,13 @@ test "the route is guessed from the closed cases, until one is drawn" {
   expect of(log_of(mixed), Setup { route: ["intake", "hearing"] }).is_route_guessed
 }
 
+test "columns that always tie keep the order of the rows, until a route is drawn" {
+  rows = sheet.split("1,Intake,2026-03-01\n1,Carrier,2026-03-01\n1,Info,2026-03-02")
+  tied = log.read(rows, sheet.Layout { case: 0, status: 1, time: 2, has_header: false })
+  expect of(tied, Setup {}).names([0, 1, 2]) == "Intake>Carrier>Info"
+  expect of(tied, Setup { route: ["carrier", "intake"] }).names([0, 1, 2]) == "Carrier>Intake>Info"
+}
+
 test "a column where open cases pile up isn't taken to close them" {
   status =
     each("With carrier", "Awaiting decision", "Not resolved", "Unresolved", "READY_FOR_DECISION")

@@ -26,7 +26,6 @@ pub view Board() {
       <div class="lanes">
         for number, column in @study.columns key column.key {
           <Lane
-            number={number}
             column={column}
             count={@shot.counts[number]}
             hidden={@shot.counts[number] - rows}

@@ -37,7 +37,7 @@ pub const small_log = """
 
 pub fn paste_log(tab: BrowserTab, text: Str) {
   tab.click("Paste a log")
-  tab.type("Rows of the log", text)
+  tab.paste("Rows of the log", text)
   tab.click("Build the board")
   skip_to_end(tab)
 }

@@ -9,23 +9,24 @@ import ./route_bar { StopSlot }
 import ./words
 
 // `hidden` counts the cases that there's no room to draw.
-pub view Lane(number: Int, column: Column, count: Int, hidden: Int, time: Int) {
+pub view Lane(column: Column, count: Int, hidden: Int, time: Int) {
+  live number = workspace.current.columns.find_where(other => other.key == column.key) else -1
   live route = if drawing.is_active { drawing.stops } else { workspace.current.process.route }
-  live stop = @route.find(number)
+  live stop = @route.find(@number)
   live statuses = column.statuses.map(status => status.name).join(" + ")
 
   <section
-    id="lane-{number}"
+    id="lane-{@number}"
     class="lane"
     class.on-route={@stop is not none}
     class.closing={column.closes}
-    class.target={gestures.target == number and not gestures.is_holding(number)}
+    class.target={gestures.target == @number and not gestures.is_holding(@number)}
   >
     <header>
-      <h3 data-tip={@statuses} on.pointerdown={gestures.press(:column(number), event)}>
+      <h3 data-tip={@statuses} on.pointerdown={gestures.press(:column(@number), event)}>
         {column.name}
       </h3>
-      <LaneMenu number={number} column={column}/>
+      <LaneMenu number={@number} column={column}/>
       <p class="role">
         if @stop is some(place) { "Stop {place + 1}" } else { "Off route" }
         if column.closes { " · closes" }
@@ -34,7 +35,7 @@ pub view Lane(number: Int, column: Column, count: Int, hidden: Int, time: Int) {
       <span class="count">{count.with_commas()}</span>
     </header>
     if drawing.is_active {
-      <StopSlot number={number} name={column.name}/>
+      <StopSlot number={@number} name={column.name}/>
     } else {
       <p class="more">
         if hidden > 0 { "and {hidden.with_commas()} more" }
