@@ -1,3 +1,84 @@
 # How Complaints Really Travel
 
-A board that builds its own columns from a log of complaint handling. SPEC.md is the brief.
+A board that builds its own columns from a log of complaint handling, and shows the loops and
+shortcuts that the official process leaves out. It runs in the browser with no server, so the log
+never leaves it. It's written in Stet, whose pages are experimental.
+
+    stet run --watch    # serves it at http://127.0.0.1:8080
+    stet prove
+    stet test
+
+## Using it
+
+It opens on an invented sample.
+
+1. **Paste a log** with a case number, a status and a time in each row, or choose a CSV file. The
+   page guesses which field is which, and lists the rows that it can't read.
+2. **Replay** it. Cards move through the columns, and the arrows thicken as they're used. Click a
+   card for its history.
+3. **Merge** two names for one status, by dragging one heading onto the other. A column's ⋯ menu
+   does that too, and sets whether its cases count as closed.
+4. **Drag the sample card** to each column of the intended route. You can also click it, and add
+   the stops by button. Until then, the route is a guess.
+5. **Read where the days go:** detours, repeated handoffs, paths and cases. Click a detour, a
+   handoff or a path to replay only its cases.
+
+The log and your decisions are kept in the browser until you press Forget it.
+
+## The rules
+
+These are proved for any cases, route and closing columns, in site/src/rules.
+
+- **Every case is in exactly one path group,** with all the cases that have the same path, and no
+  others (paths.stet).
+- **A case's time in columns adds up to its logged duration.** Its stays leave no gap, and each
+  event falls in a stay in its own column (journey.stet). The columns' totals add up to the cases'
+  durations (totals.stet).
+- **An open case never counts as quickly resolved.** A case is open unless one of its latest events
+  is in a closing column. Nor is it quick if a latest event is in a column that's neither closing
+  nor on the route, or if it's marked as having a row left out (journey.stet, totals.stet).
+- **Events in different columns at the same time are marked as uncertain,** and no event is lost or
+  moved in time to order them. If some order of the ties only goes forward along the route, the case
+  has no detour (ties.stet, journey.stet, costs.stet).
+- **A case's detours add up to its time on detours** (costs.stet).
+
+These are only tested.
+
+- When a case did leave the route, its ties get an order with the fewest detour steps, whatever
+  order the rows were in. A test compares that with trying every order.
+- Reading the text, the times and the fields, and marking the cases that have a row left out.
+- Guessing the columns' order, the closing columns, the route and the synonyms, and merging.
+- Telling loops, side trips and shortcuts apart, finding repeated handoffs, and ranking them.
+- All that the page draws and saves. Page tests read its figures, tables, cards and arrows back
+  against a log that was worked out by hand. The largest log tested has 32,000 rows.
+
+## Where the brief is silent
+
+- A closed case lasts from its first event to its last. An open one lasts until the log's last time.
+- A column is guessed to close cases if its English name sounds final and most cases that reach it
+  stop there. Ending the route at a column doesn't make it closing. A merged column goes by the
+  name and the setting of the one that it was merged into.
+- Quick means closed within 14 days, which you can change. Any closing column counts, so a
+  withdrawn case can be quick.
+- A detour lasts until the case gets further along the route than before, so it includes the second
+  stay at a stop. To end in a closing column off the route isn't a detour.
+- Ties get the benefit of the doubt: the fewest detour steps, and then the fewest days blamed on
+  them. So a case that reaches the carrier and a decision at the same time is closed. A move that
+  touches a tie never counts as a repeated handoff.
+- A time with no zone is taken as written, and one with an offset is shown in UTC. A row that has
+  only a date ties with its case's other rows that day.
+- A log can have up to 80 statuses, and the board draws its 30 busiest arrows.
+
+## The code
+
+site/src has log/ for reading a log, rules/ for measuring it, state/ for the vars and views/ for
+the markup. The first two have no vars or views.
+
+It uses Stet's look, data tables, dialogs, menus, tabs, tooltips, uploads, icons and undo, and the
+drag gesture of extra/sortable. It leaves these parts:
+
+- extra/sortable's board, since the log places the cards, and nothing is put in order by hand.
+- extra/zoomable and extra/panes, since the board scrolls sideways, and zooming would compete with
+  dragging on it.
+- Toasts and shortcuts, since each change shows on the board at once, and Undo is always in the header.
+- The combobox, since every choice is from a short list.
