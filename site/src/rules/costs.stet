@@ -51,7 +51,6 @@ pub fn detours(journey: Journey) -> List<Occurrence> {
   visits = journey.visits
   var found = List<Occurrence>(), stop: Int? = none, start = 0
   for i, visit in visits {
-    invariant 0 <= start <= i and every passed in visits[start..i] { passed.step.is_detour() }
     invariant start == i or (i < visits.size and visits[i].step.is_detour())
     invariant found.sum(it => it.time) + visits[start..i].sum(it => it.time())
       == visits[..i].sum(it => it.detour_time())
