@@ -7,7 +7,7 @@ import ./path_table { PathTable }
 import ./trail { Trail }
 
 table Tab  | label: Str          | about: Str {
-  detours  | "Detours"           | "A detour lasts from leaving the route until the case gets further along it than before. Its days are those in the orange columns."
+  detours  | "Detours"           | "A detour lasts from leaving the route until the case gets further along it than before. Its days are those spent at the steps in orange."
   handoffs | "Repeated handoffs" | "The wait after a case makes the same move for a second time or more. These days overlap the detours'. Moves in uncertain order are left out."
   paths    | "Paths"             | "Every case is in exactly one of these groups. A shortcut jumps over a stop on the route."
   cases    | "Cases"             | "An open case is counted up to the last time in the log."

@@ -28,6 +28,9 @@
   user-select: none;
 }
 
+/* Once the card is on the board, the one in the bar is only a spare. */
+.drawing:has(:global(.stop)) .sample-card { opacity: 0.45 }
+
 .stop-slot { display: grid; place-items: center; height: 100% }
 
 .stop-number {
