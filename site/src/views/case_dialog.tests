@@ -1,5 +1,5 @@
 import test_tabs { css, role }
-import ./fixture { open_log }
+import ./fixture { open_log, small_log }
 
 with test_tabs
 
@@ -42,4 +42,18 @@ test "a merged status still shows how it was logged" {
   tab.click("Merge “Provider” into “Carrier”")
   tab.click("Case E, in Decision")
   expect tab.texts(css("dialog li small"))[1] == "11 Mar 2026, 00:00 · line 18, as “Provider”"
+}
+
+test "the strip is divided as the case's time is" {
+  set_time_limit(120s)
+  tab = open_log()
+  tab.click("Case G, in Info")
+  widths = tab.bounding_boxes(css(".strip i")).map(box => box.width)
+  expect widths.map(width => (width * 11.0 / widths.sum()).round()) == [2.0, 1.0, 8.0]
+}
+
+test "a case that may have been reopened says why it isn't quick" {
+  tab = open_log("{small_log}\nA,Carrier,last week")
+  tab.click("Case A, in Decision")
+  expect tab.is_visible("Probably closed") and tab.has_text(role(:dialog), "may have reopened")
 }

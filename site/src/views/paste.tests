@@ -101,3 +101,8 @@ test "a log that's too large to save still opens, with a warning" {
   expect tab.has_text(css(".about"), "Your log: 7 cases")
   expect tab.has_text(role(:alert), "couldn't save")
 }
+
+test "a mistyped year is pointed out, since it would age every open case" {
+  tab = typed("{small_log}\nF,Carrier,2062-03-31")
+  expect tab.has_text(css(".alert.warning"), "Line 24 is dated 31 Mar 2062")
+}

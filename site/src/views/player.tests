@@ -12,6 +12,7 @@ test "the slider shows each card where the log had it" {
   expect tab.texts(css(".case-card .id")) == ["A", "B", "C", "E"]
   expect tab.texts(css(".case-card small")) == ["1 d", "0 d"]
   expect tab.texts(css(".case-card.uncertain .id")) == ["C"]
+  expect tab.texts(css(".case-card.detour .id")) == ["B", "E"]
 }
 
 test "each card is drawn inside its own column" {
@@ -53,4 +54,9 @@ test "a log of one moment can be replayed" {
   tab.click("Replay")
   wait(1s)
   expect lanes(tab) == "Intake 1"
+}
+
+test "a full column says how many cards it doesn't draw" {
+  tab = open_log(List.filled_by(10, case => "{case},Intake,2026-03-01").join("\n"))
+  expect tab.count(css(".case-card")) == 7 and tab.texts(css(".more")) == ["and 3 more"]
 }
