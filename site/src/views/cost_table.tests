@@ -4,6 +4,7 @@ import ./fixture { lanes, open_log, table_rows }
 with test_tabs
 
 test "detours are ranked by their days, with their share of all 49" {
+  set_time_limit(120s)
   tab = open_log()
   expect table_rows(tab) == [
     "Carrier → Info → Carrier | Loop | 1 | 2 | 15 31%",

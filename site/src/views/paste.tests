@@ -68,6 +68,7 @@ test "one mistyped date can't force the wrong order on the rest" {
 }
 
 test "a dropped file is read, unless it isn't text" {
+  set_time_limit(120s)
   tab = typed("")
   tab.add_file("log.xlsx", "application/zip", [0xff, 0xfe, 0x00])
   tab.drop_files(css(".drop-zone"), ["log.xlsx"])

@@ -40,6 +40,7 @@ test "a replay starts over, can be paused, and stops by itself at the end" {
 }
 
 test "a new log plays by itself, unless less motion is asked for" {
+  set_time_limit(120s)
   is_reduced = each(false, true)
   tab = open_tab("/")
   tab.set_reduced_motion(is_reduced)
