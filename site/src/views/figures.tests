@@ -1,9 +1,7 @@
 import test_tabs { BrowserTab, css }
-import ./fixture { open_log, small_log }
+import ./fixture { case_row, figures, in_march, open_log, open_march, small_log }
 
 with test_tabs
-
-fn figures(tab: BrowserTab) -> List<Text> { tab.texts(css(".figure")) }
 
 fn set_quick_days(tab: BrowserTab, days: Str) {
   tab.type("Days that count as quick", days)
@@ -44,4 +42,11 @@ test "a case with a row that was left out isn't quick, since that row may reopen
 
 test "with no closed case, there's no share and no median" {
   expect figures(open_log("A,Intake,2026-03-01")) == ["–", "0", "0", "–", "0"]
+}
+
+test "a case that ends in “Closed - no jurisdiction” is closed, and took no detour" {
+  tab = open_march(in_march("B", [("Intake", 1), ("Closed - no jurisdiction", 3)]))
+  expect figures(tab) == ["50%", "0", "1", "16", "0"]
+  expect tab.is_visible("No case took a detour.")
+  expect case_row(tab, "B") == "B | Intake → Closed - no jurisdiction | Closed | 0 | 2"
 }

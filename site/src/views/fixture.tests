@@ -7,7 +7,7 @@
 //   E  Intake 1, Provider 7, Decision, where Provider means Carrier          8 days
 //   F  Intake 1, still open                                                  1 day
 //   G  Intake 2, Carrier 1, Info 8, still open                              11 days
-import test_tabs { BrowserTab, css, open_tab }
+import test_tabs { BrowserTab, css, open_tab, role }
 
 pub const small_log = """
   Case,Status,Time
@@ -50,6 +50,25 @@ pub fn open_log(text: Str = small_log) -> BrowserTab {
   tab
 }
 
+// A case's rows, from its statuses and their dates in March 2026.
+pub fn in_march(case: Str, events: [(Str, Int)]) -> Text {
+  events.map(((status, date)) => "{case},{status},2026-03-{date.zero_pad(2)}\n").join("")
+}
+
+// Opens these rows beside a case A, which keeps to the route and ends the log on 31 March. The
+// route is drawn, and isn't left to the guess.
+pub fn open_march(rows: Str) -> BrowserTab {
+  steady = in_march("A", [("Intake", 1), ("Carrier", 2), ("Decision", 31)])
+  tab = open_log("Case,Status,Time\n{steady}{rows}")
+  tab.press_in("Sample card", "enter")
+  for i, name in ["Intake", "Carrier", "Decision"] { tab.click("Add {name} as stop {i + 1}") }
+  tab.click("Use this route")
+  tab
+}
+
+// The share that kept to the route, the detour days, the quick cases, the median and the ties.
+pub fn figures(tab: BrowserTab) -> List<Text> { tab.texts(css(".figure")) }
+
 // Each column's name, and the number of cases in it.
 pub fn lanes(tab: BrowserTab) -> Text {
   counts = tab.texts(css(".lane .count"))
@@ -62,4 +81,10 @@ pub fn table_rows(tab: BrowserTab) -> List<Text> {
   width = tab.count(css(".findings thead th"))
   cells = tab.texts(css(".findings tbody td, .findings tbody th"))
   cells.chunks(width).map(row => row.join(" | "))
+}
+
+// One case's row in the table of cases.
+pub fn case_row(tab: BrowserTab, case: Str) -> Text {
+  tab.click(role(:tab, "Cases"))
+  table_rows(tab).first_where(row => row.starts_with("{case} |")) else panic("no case {case}")
 }
