@@ -50,6 +50,25 @@ test "nor is one that sounds final, if cases mostly go on from it" {
   expect study.names(study.process.closing) == "Closed"
 }
 
+const reasons = ["no", "not", "for", "to", "pending", "review", "partially", "upheld", "response"]
+type Reason = Int where 0 <= it < reasons.size
+
+test "a name that begins with Closed closes, whatever follows, if most cases stop there" (
+  following: List<Reason>,
+  goes_on: Bool,
+) {
+  first = each("Closed", "CLOSED", "[closed]")
+  gap = each(" ", " - ", "_", ": ", "—", "\u{a0}")
+  name = first + following.map(word => gap + reasons[word]).join("")
+  study = of(log_of(["Intake>{name}", if goes_on { "{name}>Intake" } else { name }]), Setup {})
+  expect study.journeys[0].outcome == if goes_on { :open } else { :closed }
+}
+
+test "Closed has to be the whole first word for that" {
+  status = each("Not closed", "To be closed", "Case closed - no response", "Closedown pending")
+  expect of(log_of(["Intake>{status}"]), Setup {}).journeys[0].outcome == :open
+}
+
 test "the supervisor's word on closing overrules the guess" {
   var setup = Setup {}
   setup.closes["cerrado"] = true
