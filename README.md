@@ -56,8 +56,10 @@ These are only tested.
 
 - A closed case lasts from its first event to its last. An open one lasts until the log's last time.
 - A column is guessed to close cases if its English name sounds final and most cases that reach it
-  stop there. Ending the route at a column doesn't make it closing. A merged column goes by the
-  name and the setting of the one that it was merged into.
+  stop there. A name whose first word is "Closed" sounds final, whatever follows. Any other needs a
+  word such as "resolved" or "upheld", and none such as "not", "partially" or "pending".
+- Ending the route at a column doesn't make it closing. A merged column goes by the name and the
+  setting of the one that it was merged into.
 - Quick means closed within 14 days, which you can change. Any closing column counts, so a
   withdrawn case can be quick.
 - A detour lasts until the case gets further along the route than before, so it includes the second

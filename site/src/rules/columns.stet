@@ -1,4 +1,5 @@
 // Infers the board's columns from a log: which there are, their order, and which close a case.
+import unicode
 import ../log/log { Case, Log, Status }
 import ./setup { Setup }
 
@@ -67,8 +68,16 @@ fn count_uses(edit uses: Map<Text, Use>, case: Case, keys: [Text]) {
 
 // That cases stop in a column isn't enough to call it closing, since open cases pile up too.
 fn sounds_closing(name: Str) -> Bool {
+  // What follows "Closed" is the reason, as in "Closed - no response".
+  if begins_with_closed(name) { return true }
+
   words = words_of(name)
   words.any(word => closing_words.has(word)) and not words.any(word => waiting_words.has(word))
+}
+
+fn begins_with_closed(name: Str) -> Bool {
+  parts = unicode.split_where(name, c => not unicode.is_letter(c) and not unicode.is_digit(c))
+  parts.first_where(part => not part.is_empty())?.lower_ascii() == "closed"
 }
 
 pub fn words_of(name: Str) -> List<Text> {
