@@ -69,6 +69,9 @@ pub fn open_march(rows: Str) -> BrowserTab {
 // The share that kept to the route, the detour days, the quick cases, the median and the ties.
 pub fn figures(tab: BrowserTab) -> List<Text> { tab.texts(css(".figure")) }
 
+// What the notice above the board says of each column that it names.
+pub fn notice(tab: BrowserTab) -> List<Text> { tab.texts(css(".dead-ends li span")) }
+
 // Each column's name, and the number of cases in it.
 pub fn lanes(tab: BrowserTab) -> Text {
   counts = tab.texts(css(".lane .count"))
