@@ -17,7 +17,8 @@ It opens on an invented sample.
 2. **Replay** it. Cards move through the columns, and the arrows thicken as they're used. Click a
    card for its history.
 3. **Merge** two names for one status, by dragging one heading onto the other. A column's ⋯ menu
-   does that too, and sets whether its cases count as closed.
+   does that too, and sets whether its cases count as closed. Where cases pile up off the route, a
+   notice asks you: "Count as closed" or "Keep open". Undo takes back either answer.
 4. **Drag the sample card** to each column of the intended route. You can also click it, and add
    the stops by button. Until then, the route is a guess.
 5. **Read where the days go:** detours, repeated handoffs, paths and cases. Click a detour, a
@@ -48,6 +49,7 @@ These are only tested.
   order the rows were in. A test compares that with trying every order.
 - Reading the text, the times and the fields, and marking the cases that have a row left out.
 - Guessing the columns' order, the closing columns, the route and the synonyms, and merging.
+- Finding the columns that the notice asks about.
 - Telling loops, side trips and shortcuts apart, finding repeated handoffs, and ranking them.
 - All that the page draws and saves. Page tests read its figures, tables, cards and arrows back
   against a log that was worked out by hand. The largest log tested has 32,000 rows.
@@ -58,6 +60,11 @@ These are only tested.
 - A column is guessed to close cases if its English name sounds final and most cases that reach it
   stop there. A name whose first word is "Closed" sounds final, whatever follows. Any other needs a
   word such as "resolved" or "upheld", and none such as "not", "partially" or "pending".
+- No guess from a name is always right: "Not upheld" is guessed open, and so is a name in another
+  language. So a notice above the board names each column that's off the route and guessed open,
+  but still holds more than half of the cases that reached it. Its cases stay open until you answer.
+  It doesn't name a column that's on the route, or that you've set from its menu, and it doesn't
+  question a guess that a column closes.
 - Ending the route at a column doesn't make it closing. A merged column goes by the name and the
   setting of the one that it was merged into.
 - Quick means closed within 14 days, which you can change. Any closing column counts, so a

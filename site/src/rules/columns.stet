@@ -14,7 +14,14 @@ const waiting_words = [
   "ready", "review", "proposed", "partly", "partially", "appealed", "reopened",
 ]
 
-pub data Column { key key: Text, name: Text, statuses: List<Status>, closes: Bool }
+// `is_guessed` is true until the supervisor has said whether the column closes a case.
+pub data Column {
+  key key: Text,
+  name: Text,
+  statuses: List<Status>,
+  closes: Bool,
+  is_guessed: Bool,
+}
 
 // How the cases use one column. `depth` adds up how many columns each of them had seen before it.
 data Use { cases: Int = 0, endings: Int = 0, depth: Int = 0 }
@@ -31,7 +38,7 @@ pub fn infer(log: Log, setup: Setup) -> List<Column> {
       .sorted_by(status => status.key != key)
     name = statuses[0].name
     closes = setup.closes.get(key) else (sounds_closing(name) and use.endings * 2 > use.cases)
-    Column { key, name, statuses, closes }
+    Column { key, name, statuses, closes, is_guessed: not setup.closes.has(key) }
   })
 
   // Where the times can't tell two columns apart, the order of the rows is the only hint.

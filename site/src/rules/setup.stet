@@ -5,7 +5,7 @@ import json { Json }
 pub data Setup {
   // The column for each status that doesn't have its own.
   merged_into: Map<Text, Text> = Map(),
-  // Whether a column closes a case, where she has overruled the guess.
+  // Whether a column closes a case, where she has overruled the guess or confirmed it.
   closes: Map<Text, Bool> = Map(),
   // This is empty until she has drawn one.
   route: List<Text> = [],

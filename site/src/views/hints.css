@@ -14,3 +14,13 @@
 }
 
 .alert { margin: 0.5rem 1rem 0 }
+
+.dead-ends {
+  display: block;
+
+  p { margin: 0 }
+  ul { max-width: 44rem; margin: 0; padding: 0; list-style: none }
+  li { display: flex; flex-wrap: wrap; gap: 0.25rem 1rem; align-items: center; margin: 0.4rem 0 0 }
+  span { flex: 1 1 14rem; overflow-wrap: anywhere }
+  .row { --gap: 0.35rem }
+}

@@ -1,4 +1,4 @@
-import test_tabs { css }
+import test_tabs { css, in_row }
 import ./fixture { case_row, figures, in_march, notice, open_march }
 
 with test_tabs
@@ -28,6 +28,47 @@ test "a column that she keeps open isn't named again, and its cases aren't quick
   tab.reload()
   expect notice(tab).is_empty() and figures(tab) == ["100%", "26", "0", "30", "0"]
   expect case_row(tab, "D") == "D | Intake → Carrier → Decision pending | Open | 26 | 30 so far"
+}
+
+test "each answer is for its own column, and can be undone and is kept" {
+  tab = open_march(
+    ending_in("C", "Not upheld", date: 29)
+      + ending_in("D", "Not upheld", date: 30)
+      + ending_in("E", "Partially upheld")
+  )
+  both: List<Text> = ["Partially upheld: 1 case, 26 days", "Not upheld: 2 cases, 3 days"]
+  expect notice(tab) == both
+
+  tab.click(in_row("Partially upheld", "Keep open"))
+  expect notice(tab) == both[1..]
+  tab.click("Undo")
+  expect notice(tab) == both
+
+  tab.click(in_row("Not upheld", "Count as closed"))
+  tab.reload()
+  expect notice(tab) == both[..1] and figures(tab)[1] == "26"
+}
+
+test "a column that she has set from its menu is never named" {
+  tab = open_march(ending_in("C", "Not upheld") + ending_in("D", "Withdrawn"))
+  expect notice(tab) == ["Not upheld: 1 case, 26 days"]
+  for (column, setting) in [
+    ("Withdrawn", "open"), ("Not upheld", "closed"), ("Not upheld", "open"),
+  ] {
+    tab.click("Change {column}")
+    tab.click("Count cases here as {setting}")
+  }
+
+  expect notice(tab).is_empty() and figures(tab)[1] == "52"
+}
+
+test "merged statuses are asked about as one column" {
+  tab = open_march(ending_in("C", "Not upheld") + ending_in("D", "Unfounded", date: 30))
+  tab.click("Change Unfounded")
+  tab.click("Merge into Not upheld")
+  expect notice(tab) == ["Not upheld: 2 cases, 27 days"]
+  tab.click("Count as closed")
+  expect figures(tab)[1] == "0"
 }
 
 // None of these sounds final, and only the first is on the route.
