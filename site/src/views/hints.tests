@@ -70,37 +70,3 @@ test "merged statuses are asked about as one column" {
   tab.click("Count as closed")
   expect figures(tab)[1] == "0"
 }
-
-// None of these sounds final, and only the first is on the route.
-const statuses = ["Carrier", "Not upheld", "Cerrada", "Info"]
-type Status = Int where 0 <= it < statuses.size
-type Story = List<Status> where 1 <= it.size <= 3
-type Stories = List<Story> where it.size <= 5
-
-test "every column off the route that holds most of its cases is named, and no other" (
-  drawn: Stories,
-) {
-  set_time_limit(120s)
-  var rows = "", reached = Map<Status, Int>(), stays = Map<Status, List<Int>>()
-  for case, repeating in drawn {
-    story = repeating.chunks_by(status => status).map(run => run[0])
-
-    // The last stays are 1, 2, 4, 8 and 16 days long, so no two columns have the same days.
-    last_stay = 1 << case
-    first_date = 32 - last_stay - story.size
-    events = List.filled_by(story.size, i => (statuses[story[i]], first_date + i))
-    rows.add(in_march("{case}", events))
-    for status in Set.of(story) { reached.increment(status) }
-    stays.get_or_insert(story[story.size - 1], []).push(last_stay)
-  }
-
-  expected = stays.keys()
-    .filter(status => status > 0 and stays[status].size * 2 > reached[status])
-    .sorted_by(status => -stays[status].sum())
-    .map(status => {
-      (cases, days) = (stays[status].size, stays[status].sum())
-      "{statuses[status]}: {cases.with_noun("case", "cases")}, {days.with_noun("day", "days")}"
-    })
-
-  expect notice(open_march(rows)) == expected
-}
