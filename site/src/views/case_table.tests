@@ -1,5 +1,5 @@
 import test_tabs { css, role }
-import ./fixture { open_log, table_rows }
+import ./fixture { case_row, figures, in_march, notice, open_log, open_march, table_rows }
 
 with test_tabs
 
@@ -42,4 +42,23 @@ test "a case number can't run as a formula in the download" {
   tab.click(role(:tab, "Cases"))
   tab.click("Download CSV")
   expect tab.downloads()[0].text().lines()[1].contains("'=1+1")
+}
+
+test "an appeal that's decided at the same time leaves its case probably closed" {
+  events = [("Intake", 1), ("Carrier", 2), ("Decision", 5), ("Appeal", 9), ("Decision", 9)]
+  tab = open_march(in_march("E", each(events.list(), events.reversed())))
+  expect case_row(tab, "E")
+    == "E | Intake → Carrier → Decision → Appeal → Decision ? uncertain | Probably closed | 0 | 8"
+  expect figures(tab) == ["50%", "0", "0", "19", "1"] and notice(tab).is_empty()
+}
+
+test "a tie with the carrier casts doubt on a case that was decided before, and on no other" {
+  tab = open_march(
+    in_march("F", [("Intake", 1), ("Carrier", 2), ("Decision", 5), ("Carrier", 9), ("Decision", 9)])
+      + in_march("G", [("Intake", 1), ("Carrier", 5), ("Decision", 5)])
+  )
+  expect case_row(tab, "F")
+    == "F | Intake → Carrier → Decision → Carrier → Decision ? uncertain | Probably closed | 0 | 8"
+  expect case_row(tab, "G") == "G | Intake → Carrier → Decision ? uncertain | Closed | 0 | 4"
+  expect figures(tab) == ["67%", "0", "1", "8", "2"]
 }
