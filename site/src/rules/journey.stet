@@ -99,12 +99,39 @@ pub fn trace(
     is_latest(event, events) and not process.closes(event.column)
   }
 
+  // If just some of them do, it ends in a closing column, unless its ties can follow the route.
+  claim (result.outcome != :open) == process.closes(result.visits[result.visits.size - 1].column)
+  claim result.outcome != :open or ties.could_follow(events, process) or every event in events {
+    not (is_latest(event, events) and process.closes(event.column))
+  }
+
+  // Either way, no day after a latest closing event is blamed on a detour.
+  claim every event in events {
+    if is_latest(event, events) and process.closes(event.column) {
+      every visit in result.visits { visit.to <= event.at or not visit.step.is_detour() }
+    }
+  }
+
   // It isn't surely closed if a row is missing, or if it may have ended in a column off the route.
   claim if has_skipped_rows { result.outcome != :closed }
   claim every event in events {
     if result.outcome == :closed and is_latest(event, events) {
       process.closes(event.column) or process.route.has(event.column)
     }
+  }
+
+  // Nor if it was in a closing column until a tie that may have reopened it. A case whose ties can
+  // follow the route is in no such doubt.
+  claim every event in events {
+    if result.outcome == :closed and is_latest(event, events) and not process.closes(event.column) {
+      ties.could_follow(events, process) or every visit in result.visits {
+        not (process.closes(visit.column) and visit.from < event.at <= visit.to)
+      }
+    }
+  }
+
+  claim if ties.could_follow(events, process) and not has_skipped_rows {
+    result.outcome != :probably_closed
   }
 
   // Every event is shown in its column, and marked if it's tied.
