@@ -38,6 +38,12 @@ These are proved for any cases, route and closing columns, in site/src/rules.
 - **An open case never counts as quickly resolved.** A case is open unless one of its latest events
   is in a closing column. Nor is it quick if a latest event is in a column that's neither closing
   nor on the route, or if it's marked as having a row left out (journey.stet, totals.stet).
+- **A case with a closing status among its latest events gathers no detour days after them.** It
+  ends in a closing column, unless some order of its ties only goes forward along the route
+  (ties.stet, journey.stet).
+- **A probably closed case is never quick.** A case that ends in a closing column is only probably
+  closed if it was in one just before its last tie too, and that tie has a status that doesn't
+  close. This leaves out a case whose ties can go forward along the route (journey.stet, totals.stet).
 - **Events in different columns at the same time are marked as uncertain,** and no event is lost or
   moved in time to order them. If some order of the ties only goes forward along the route, the case
   has no detour (ties.stet, journey.stet, costs.stet).
@@ -45,8 +51,8 @@ These are proved for any cases, route and closing columns, in site/src/rules.
 
 These are only tested.
 
-- When a case did leave the route, its ties get an order with the fewest detour steps, whatever
-  order the rows were in. A test compares that with trying every order.
+- When a case did leave the route, its ties get an order with the fewest detour steps, of those
+  that end closed if any does, whatever order the rows were in. A test compares that with trying every order.
 - Reading the text, the times and the fields, and marking the cases that have a row left out.
 - Guessing the columns' order, the closing columns, the route and the synonyms, and merging.
 - Finding the columns that the notice asks about.

@@ -144,7 +144,7 @@ pub fn trace(
 
   ordered = ties.in_order(events, process, log_end)
   var visits = visits_of(ordered, process)
-  outcome = outcome_of(ordered, has_skipped_rows, process)
+  outcome = outcome_of(ordered, visits, has_skipped_rows, process)
   edit last = visits[visits.size - 1]
   if outcome == :open {
     last.to = max(last.to, log_end)
@@ -158,9 +158,7 @@ pub fn trace(
 // Events that repeat a column carry on the same visit. The last visit ends at the last event.
 fn visits_of(ordered: [Event], process: Process) -> List<Visit> {
   proved require ordered.size > 0
-  proved require every i in 0..ordered.size {
-    every j in i..ordered.size { ordered[i].at <= ordered[j].at }
-  }
+  proved require ties.is_in_time_order(ordered)
 
   claim spans(result, ordered)
   claim every event in ordered { shows(result, event, is_tied(event, ordered)) }
@@ -194,15 +192,23 @@ fn visits_of(ordered: [Event], process: Process) -> List<Visit> {
   visits
 }
 
-fn outcome_of(ordered: [Event], has_skipped_rows: Bool, process: Process) -> Outcome {
+fn outcome_of(
+  ordered: [Event],
+  visits: [Visit],
+  has_skipped_rows: Bool,
+  process: Process,
+) -> Outcome {
   last = ordered[ordered.size - 1]
   if not process.closes(last.column) { return :open }
 
-  // Only the route can say that a tied event came before the closing one.
+  // Only the route can say that a tied event came before the closing one. It can't say even that of
+  // a case that had been closed already, and that has strayed from it.
+  was_closed = not ties.follows(ordered, process)
+    and visits.any(visit => process.closes(visit.column) and visit.from < last.at <= visit.to)
   may_be_reopened = ordered.any(
     event => event.at == last.at
       and not process.closes(event.column)
-      and not 0 <= process.rank(event.column) < process.rank(last.column)
+      and (was_closed or not 0 <= process.rank(event.column) < process.rank(last.column))
   )
   if may_be_reopened or has_skipped_rows { :probably_closed } else { :closed }
 }

@@ -1,5 +1,5 @@
 import ./examples {
-  Column, Day, carrier, decision, drawn_case, intake, needs_info, traced, withdrawn,
+  Column, Day, carrier, decision, drawn_case, intake, legal, needs_info, traced, withdrawn,
 }
 
 fn stays(case: Journey) -> List<(Int, Int)> {
@@ -45,6 +45,35 @@ test "a case that may have been reopened isn't quick" {
   damaged = traced([(0, intake), (1, carrier), (2, decision)], has_skipped_rows: true)
   case = each(tied, damaged)
   expect case.outcome == :probably_closed and not case.is_quick(1000)
+}
+
+test "a case that's withdrawn again as it reaches the carrier may have been reopened" {
+  case = traced([(0, intake), (1, withdrawn), (2, carrier), (2, withdrawn)])
+  expect case.outcome == :probably_closed and case.ended == 2
+}
+
+test "a tie casts no doubt if the case had been reopened before it, or if all of it closes" {
+  reopened = traced([(0, intake), (1, decision), (2, carrier), (3, carrier), (3, decision)])
+  closed_twice = traced([(0, intake), (1, decision), (2, withdrawn), (2, decision)])
+  expect each(reopened, closed_twice).outcome == :closed
+}
+
+// Here the route goes on after a decision, which closes a case, to a stop that doesn't.
+fn with_later_stop(events: [(Int, Int)]) -> Journey {
+  longer = Process { route: [intake, decision, legal, withdrawn], closing: [decision, withdrawn] }
+  trace("case", events.map(((at, column)) => Event { at, column }), false, longer, 100)
+}
+
+test "a case whose ties can follow the route does, even past a closing column" {
+  expect with_later_stop([(0, intake), (1, legal), (1, decision)]).outcome == :open
+  expect with_later_stop([(0, intake), (1, decision), (2, withdrawn), (2, legal)]).outcome
+    == :closed
+}
+
+test "but one that has strayed ends in the closing column" {
+  case = with_later_stop([(0, intake), (1, needs_info), (2, legal), (2, decision)])
+  expect case.path() == [intake, needs_info, legal, decision]
+  expect case.outcome == :probably_closed and case.detour_time() == 1
 }
 
 test "visits follow each other with no gap, each in a new column" (

@@ -38,7 +38,9 @@ pub fn places(events: [Event], process: Process, log_end: Time) -> Map<Event, In
     layers.push(readings)
   }
 
-  var chosen = readings.find_min_by(reading => reading.blame) else 0
+  // To stay open may save a step, but it would blame days that the log doesn't show.
+  var chosen =
+    readings.find_min_by(reading => (not reading.is_closed(process), reading.blame)) else 0
   var found = Map<Event, Int>()
   for i, moment in reverse moments {
     reading = layers[i][chosen]
@@ -98,6 +100,10 @@ fn Reading.continued(self, take order: List<Int>, previous: Int, process: Proces
   // To begin off the route is as unlikely as to skip its first stop.
   if @order.is_empty() and not process.route.has(order[0]) { next.blame.skipped_stops += 1 }
   next
+}
+
+fn Reading.is_closed(self, process: Process) -> Bool {
+  process.closes(@order.last() else return false)
 }
 
 fn Reading.wait(edit self, time: Int) {

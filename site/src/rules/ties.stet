@@ -17,25 +17,52 @@ pub spec fn could_follow(events: [Event], process: Process) -> Bool {
   }
 }
 
+pub spec fn is_in_time_order(events: [Event]) -> Bool {
+  every i in 0..events.size {
+    every j in i..events.size { events[i].at <= events[j].at }
+  }
+}
+
 // `log_end` is when a case that's still open stops being counted.
 pub fn in_order(events: [Event], process: Process, log_end: Time) -> List<Event> {
   claim is_permutation(result, events)
-  claim every i in 0..result.size {
-    every j in i..result.size { result[i].at <= result[j].at }
-  }
+  claim is_in_time_order(result)
+  claim could_follow(events, process) == follows(result, process)
 
-  claim if could_follow(events, process) { follows(result, process) }
+  // Otherwise, if one of the latest events closes the case, the very last one does.
+  claim could_follow(events, process) or every event in events {
+    if event.at == result[result.size - 1].at and process.closes(event.column) {
+      process.closes(result[result.size - 1].column)
+    }
+  }
 
   plain = events.sorted_by(event => (event.at, process.rank(event.column)))
   if follows(plain, process) { return plain }
 
-  // The search only supplies a sort key, so it can't lose an event or move one in time.
+  // The search only supplies a sort key, so it can't lose an event, move one in time, or put an
+  // open status after the latest closing one.
   places = tie_search.places(plain, process, log_end)
-  plain.sorted_by(event => (event.at, places.get(event) else 0))
+  end = plain[plain.size - 1].at
+  ending = plain
+    .filter(event => event.at == end and process.closes(event.column))
+    .max_by(event => places.get(event) else 0)
+  plain.sorted_by(event => (event.at, event == ending, places.get(event) else 0))
+}
+
+spec fn only_go_forward(events: [Event], process: Process) -> Bool {
+  every i in 0..events.size {
+    process.route.has(events[i].column) and every j in i..events.size {
+      process.rank(events[i].column) <= process.rank(events[j].column)
+    }
+  }
 }
 
 pub fn follows(events: [Event], process: Process) -> Bool {
+  claim result == only_go_forward(events, process)
+
   for i, event in events {
+    invariant only_go_forward(events[..i], process)
+
     if not process.route.has(event.column) { return false }
     if i > 0 and process.rank(event.column) < process.rank(events[i - 1].column) { return false }
   }

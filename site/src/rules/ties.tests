@@ -45,22 +45,35 @@ fn detour_steps(columns: [Int]) -> Int {
   steps
 }
 
-// Tries every order that the times allow.
-fn fewest_detour_steps(done: [Int], left: [(Int, Int)]) -> Int {
-  now = left.map(event => event.0).min() else return detour_steps(done)
-  var fewest = Int.max_value()
-  for i, (at, column) in left {
+fn ends_closed(columns: [Int]) -> Bool {
+  columns.last() is some(examples.decision | examples.withdrawn)
+}
+
+// Every order that the times allow.
+fn all_orders(events: [(Int, Int)]) -> List<List<Int>> {
+  now = events.map(event => event.0).min() else return [[]]
+  var orders = List<List<Int>>()
+  for i, (at, column) in events {
     if at == now {
-      fewest = min(fewest, fewest_detour_steps(done + [column], left[..i] + left[i + 1..]))
+      orders.append(all_orders(events[..i] + events[i + 1..]).map(it => [column] + it))
     }
   }
 
-  fewest
+  orders
 }
 
-test "no order of the ties has fewer detour steps" (drawn: List<(Day, Column)>) {
+test "a case ends closed if it can, and no such order has fewer detour steps" (
+  drawn: List<(Day, Column)>,
+) {
   events = drawn.first_items(7).map(((at, column)) => (Int(at), Int(column)))
-  expect detour_steps(ordered(events)) == fewest_detour_steps([], events)
+  orders = all_orders(events)
+  can_close = orders.any(order => ends_closed(order))
+  expect ends_closed(ordered(events)) == can_close
+  expect detour_steps(ordered(events))
+    == orders
+      .filter(order => ends_closed(order) == can_close)
+      .map(order => detour_steps(order))
+      .min()
 }
 
 test "the order of the rows makes no difference" (drawn: List<(Day, Column)>) {

@@ -61,7 +61,8 @@ view Doubts(journey: Journey) {
   if journey.is_uncertain() {
     <p class="doubt">
       "Some events have the same time, so the log doesn't say which came first. "
-      "They're shown in the order that strays least from the route."
+      "They're shown in the order that strays least from the route"
+      if journey.outcome is :probably_closed { ", of those that end closed." } else { "." }
     </p>
   }
   if journey.outcome is :probably_closed {

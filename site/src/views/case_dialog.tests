@@ -1,5 +1,5 @@
 import test_tabs { css, role }
-import ./fixture { open_log, small_log }
+import ./fixture { in_march, open_log, open_march, small_log }
 
 with test_tabs
 
@@ -56,4 +56,11 @@ test "a case that may have been reopened says why it isn't quick" {
   tab = open_log("{small_log}\nA,Carrier,last week")
   tab.click("Case A, in Decision")
   expect tab.is_visible("Probably closed") and tab.has_text(role(:dialog), "may have reopened")
+}
+
+test "a same-day appeal is shown before its decision, and the case says why" {
+  tab = open_march(in_march("E", [("Intake", 1), ("Decision", 5), ("Decision", 9), ("Appeal", 9)]))
+  tab.click("Case E, in Decision, order uncertain")
+  expect tab.texts(css(".length")) == ["4 d", "4 d", "0 min", "0 min"]
+  expect tab.has_text(role(:dialog), "strays least from the route, of those that end closed.")
 }
