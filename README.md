@@ -51,8 +51,8 @@ These are proved for any cases, route and closing columns, in site/src/rules.
 
 These are only tested.
 
-- When a case did leave the route, its ties get an order with the fewest detour steps, of those
-  that end closed if any does, whatever order the rows were in. A test compares that with trying every order.
+- When a case did leave the route, its ties get the best order by the rules below, whatever order
+  the rows were in. A test compares that with trying every order.
 - Reading the text, the times and the fields, and marking the cases that have a row left out.
 - Guessing the columns' order, the closing columns, the route and the synonyms, and merging.
 - Finding the columns that the notice asks about.
@@ -77,9 +77,16 @@ These are only tested.
   withdrawn case can be quick.
 - A detour lasts until the case gets further along the route than before, so it includes the second
   stay at a stop. To end in a closing column off the route isn't a detour.
-- Ties get the benefit of the doubt: the fewest detour steps, and then the fewest days blamed on
-  them. So a case that reaches the carrier and a decision at the same time is closed. A move that
-  touches a tie never counts as a repeated handoff.
+- Ties get an order that only goes forward along the route, if there is one. So a case that reaches
+  the carrier and a decision at the same time is closed. Otherwise their order is chosen by these
+  rules, each of which only decides what those above it leave open:
+  1. It ends in a closing column, if one is among the latest events.
+  2. It has the fewest detour steps.
+  3. It skips the fewest stops. To begin off the route counts as skipping one, so a case with Intake
+     and Info at its first time begins at Intake, although its days in Info are then a detour.
+  4. It has the fewest days off the route or back at a stop that it had reached or passed.
+- Where a case was just before its last tie goes by that order too. A move that touches a tie never
+  counts as a repeated handoff.
 - A time with no zone is taken as written, and one with an offset is shown in UTC. A row that has
   only a date ties with its case's other rows that day.
 - A log can have up to 80 statuses, and the board draws its 30 busiest arrows.

@@ -76,6 +76,61 @@ test "a case ends closed if it can, and no such order has fewer detour steps" (
       .min()
 }
 
+// README.md's rule for the order of ties, as a key in which less is better.
+fn blame(order: [(Int, Int)], process: Process) -> (Bool, Bool, Int, Int, Int) {
+  stays = order.chunks_by(event => event.1).map(run => run[0])
+  is_open = not process.closing.has(order[order.size - 1].1)
+  end = if is_open { 99 } else { order[order.size - 1].0 }
+  var furthest = -1, strays = false, steps = 0, days = 0
+  var skipped = if process.route.has(stays[0].1) { 0 } else { 1 }
+  for i, (at, column) in stays {
+    stop = process.route.find(column) else -1
+    if stop > furthest {
+      skipped += stop - furthest - 1
+      furthest = stop
+      continue
+    }
+
+    strays = true
+    days += (stays.get(i + 1)?.0 else end) - at
+    if is_open or stop >= 0 or i < stays.size - 1 { steps += 1 }
+  }
+
+  (strays, is_open, steps, skipped, days)
+}
+
+// Gives each column of an order its time.
+fn timed(columns: [Int], events: [(Int, Int)]) -> List<(Int, Int)> {
+  times = events.map(event => event.0).sorted()
+  List.filled_by(columns.size, i => (times[i], columns[i]))
+}
+
+fn is_best_order(events: [(Int, Int)], process: Process) -> Bool {
+  found = in_order(events.map(((at, column)) => Event { at, column }), process, 99)
+  blame(found.map(event => (Int(event.at), event.column)), process)
+    == all_orders(events).map(order => blame(timed(order, events), process)).min()
+}
+
+test "ties get the best order by README.md's rule, for any route and closing columns" (
+  first: (Day, Column),
+  rest: List<(Day, Column)>,
+  last_stop: Column,
+  closing: List<Column>,
+) {
+  distinct = Map.of([first] + rest.first_items(5), event => (event, true)).keys()
+  process = Process {
+    route: List.filled_by(last_stop + 1, stop => stop),
+    closing: closing.first_items(3).map(column => Int(column)),
+  }
+
+  expect is_best_order(distinct.map(((at, column)) => (Int(at), Int(column))), process)
+}
+
+test "a case that has to end in its earliest stop still begins on the route" {
+  process = Process { route: [intake, decision, carrier], closing: [decision] }
+  expect is_best_order([(0, needs_info), (0, carrier), (0, decision)], process)
+}
+
 test "the order of the rows makes no difference" (drawn: List<(Day, Column)>) {
   events = drawn.map(((at, column)) => (Int(at), Int(column)))
   expect ordered(events) == ordered(events.reversed())

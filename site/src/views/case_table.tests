@@ -62,3 +62,9 @@ test "a tie with the carrier casts doubt on a case that was decided before, and 
   expect case_row(tab, "G") == "G | Intake → Carrier → Decision ? uncertain | Closed | 0 | 4"
   expect figures(tab) == ["67%", "0", "1", "8", "2"]
 }
+
+test "a case begins on the route, though it would have fewer detour days if it began off it" {
+  tab = open_march(in_march("H", [("Info", 3), ("Intake", 3), ("Carrier", 13), ("Decision", 14)]))
+  expect case_row(tab, "H")
+    == "H | Intake → Info → Carrier → Decision ? uncertain | Closed | 10 | 11"
+}
