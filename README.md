@@ -85,8 +85,8 @@ These are only tested.
   3. It skips the fewest stops. To begin off the route counts as skipping one, so a case with Intake
      and Info at its first time begins at Intake, although its days in Info are then a detour.
   4. It has the fewest days off the route or back at a stop that it had reached or passed.
-- Where a case was just before its last tie goes by that order too. A move that touches a tie never
-  counts as a repeated handoff.
+- Where a case was just before its last tie goes by that order too. Rows with the same time and
+  column count as one, and a move that touches a tie never counts as a repeated handoff.
 - A time with no zone is taken as written, and one with an offset is shown in UTC. A row that has
   only a date ties with its case's other rows that day.
 - A log can have up to 80 statuses, and the board draws its 30 busiest arrows.

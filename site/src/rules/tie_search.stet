@@ -65,7 +65,7 @@ fn continuations(readings: [Reading], columns: [Int], process: Process) -> List<
   var best = Map<(Int, Bool), Reading>()
   for last in columns.reversed() {
     for previous, reading in readings {
-      order = arranged(columns, reading.order.last() else start_among(columns, process), last)
+      order = arranged(columns, reading.order.last() else start_among(columns, last, process), last)
       next = reading.continued(order, previous, process)
       edit kept = best.get_or_insert((last, next.is_on_detour), next)
       if next.blame < kept.blame { kept = next }
@@ -75,9 +75,9 @@ fn continuations(readings: [Reading], columns: [Int], process: Process) -> List<
   best.values()
 }
 
-// A case is best begun at its earliest stop on the route.
-fn start_among(columns: [Int], process: Process) -> Int {
-  columns.first_where(column => process.route.has(column)) else columns[0]
+// A case is best begun at its earliest stop on the route, apart from one that has to come last.
+fn start_among(columns: [Int], last: Int, process: Process) -> Int {
+  columns.first_where(column => column != last and process.route.has(column)) else columns[0]
 }
 
 // Moves `first` to the front and `last` to the end, if they're there.
