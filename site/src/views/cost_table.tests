@@ -1,5 +1,5 @@
 import test_tabs { css }
-import ./fixture { lanes, open_log, table_rows }
+import ./fixture { lanes, open_log, open_march, table_rows }
 
 with test_tabs
 
@@ -43,4 +43,15 @@ test "a merge lets go of the chosen detour" {
   tab.click("Merge “Provider” into “Carrier”")
   expect tab.count(css(".focus-bar")) == 0
     and lanes(tab) == "Intake 1, Carrier 0, Info 1, Decision 5"
+}
+
+test "an hour's detour in 31 days is less than 1%, in the figure and in its row" {
+  tab = open_march("""
+    J,Intake,2026-03-01 00:00
+    J,Info,2026-03-01 01:00
+    J,Carrier,2026-03-01 02:00
+    J,Decision,2026-03-02 00:00
+    """)
+  expect tab.texts(css(".detour .detail")) == ["<1% of 31 days · see where"]
+  expect table_rows(tab) == ["Intake → Info → Carrier | Side trip | 1 | 1 | <0.1 <1%"]
 }

@@ -1,5 +1,5 @@
 import test_tabs { css, open_tab }
-import ./fixture { open_log, small_log, table_rows }
+import ./fixture { figures, in_march, open_log, open_march, small_log, table_rows }
 
 with test_tabs
 
@@ -36,4 +36,12 @@ test "the sample's groups hold its 160 cases" {
   tab.click("Merge “Sent to carrier” into “With carrier”")
   tab.click("Paths")
   expect tab.texts(css("tbody .amount b")).sum(count => count.to_int() else 0) == 160
+}
+
+test "one case in 101 is less than 1%, and the rest are more than 99%" {
+  steady =
+    List.filled_by(99, n => in_march("{n}", [("Intake", 1), ("Carrier", 2), ("Decision", 3)]))
+  tab = open_march(steady.join("") + in_march("B", [("Intake", 1), ("Decision", 2)]))
+  tab.click("Paths")
+  expect tab.texts(css(".amount")) == ["100 >99%", "1 <1%"] and figures(tab)[0] == ">99%"
 }
