@@ -87,6 +87,7 @@ These are only tested.
   4. It has the fewest days off the route or back at a stop that it had reached or passed.
 - Where a case was just before its last tie goes by that order too. Rows with the same time and
   column count as one, and a move that touches a tie never counts as a repeated handoff.
+- A share above 0 and below 1% reads "<1%", and one above 99% and below 100% reads ">99%".
 - A time with no zone is taken as written, and one with an offset is shown in UTC. A row that has
   only a date ties with its case's other rows that day.
 - A log can have up to 80 statuses, and the board draws its 30 busiest arrows.

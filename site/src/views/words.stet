@@ -31,10 +31,13 @@ pub table outcome(of: Outcome) -> Str {
   :closed          => "Closed"
 }
 
-// Only none is 0%, and only all is 100%.
+// Only none is 0%, and only all is 100%. What's within 1% of either isn't rounded.
 pub fn percent(part: Int, whole: Int) -> Text {
   if part == 0 { return "0%" }
   if part == whole { return "100%" }
+  hundredth = whole.ceil_div(100)
+  if part < hundredth { return "<1%" }
+  if whole - part < hundredth { return ">99%" }
   "{(F64(part) * 100.0 / F64(whole)).round().to_int_clamped(1, 99)}%"
 }
 
@@ -55,5 +58,7 @@ fn moment(at: Time) -> Moment {
 expect [0, 1, day, day * 3 / 2, day * 1200].map(days)
   == ["0 days", "<0.1 days", "1 day", "1.5 days", "1,200 days"]
 
-expect [0, 1, 666, 999, 1000].map(part => percent(part, 1000)) == ["0%", "1%", "67%", "99%", "100%"]
+expect [0, 1, 9, 10, 666, 990, 991, 999, 1000].map(part => percent(part, 1000))
+  == ["0%", "<1%", "<1%", "1%", "67%", "99%", ">99%", ">99%", "100%"]
+
 expect date_and_time(day + 3_900_000) == "2 Jan 1970, 01:05"
