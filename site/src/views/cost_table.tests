@@ -55,3 +55,12 @@ test "an hour's detour in 31 days is less than 1%, in the figure and in its row"
   expect tab.texts(css(".detour .detail")) == ["<1% of 31 days · see where"]
   expect table_rows(tab) == ["Intake → Info → Carrier | Side trip | 1 | 1 | <0.1 <1%"]
 }
+
+test "the bars of a long detour and a short one start on one line" {
+  set_time_limit(120s)
+  tab = open_march(
+    "B,Intake,1990-01-01\nB,Info,1990-01-02 12:00\nC,Intake,2026-03-29\nC,Legal,2026-03-30"
+  )
+  starts = tab.bounding_boxes(css(".track")).map(box => box.x)
+  expect starts == [starts[0], starts[0]]
+}
