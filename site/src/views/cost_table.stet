@@ -27,7 +27,7 @@ pub view CostTable(costs: [Cost], label: Str, heading: Str, empty: Str) {
     data_table.column("kind", "Kind", hidden: costs.all(cost => cost.pattern.kind is :handoff)),
     data_table.column("cases", "Cases", numeric: true),
     data_table.column("occurrences", "Times", numeric: true),
-    data_table.column("time", "Days consumed", numeric: true),
+    data_table.column("time", "Days consumed", numeric: true, cell_class: "bar-cell"),
   ]
   live table = data_table.table(@rows, row => "{row.place}", @columns, default_sort: "-time")
   live all_time = workspace.current.journeys.sum(journey => journey.duration())

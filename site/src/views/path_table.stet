@@ -31,7 +31,7 @@ pub view PathTable() {
     data_table.column("verdict", "Verdict"),
     data_table.column("median", "Median days", numeric: true),
     data_table.column("detour_time", "Detour days", numeric: true),
-    data_table.column("cases", "Cases", numeric: true),
+    data_table.column("cases", "Cases", numeric: true, cell_class: "bar-cell"),
   ]
   live table = data_table.table(@rows, row => "{row.place}", @columns, default_sort: "-cases")
 
