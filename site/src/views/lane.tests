@@ -1,5 +1,5 @@
 import test_tabs { BrowserTab, css, open_tab }
-import ./fixture { lanes, open_log, paste_log, small_log }
+import ./fixture { in_march, lanes, open_log, open_march, paste_log, small_log }
 
 with test_tabs
 
@@ -83,4 +83,13 @@ test "two tabs see each other's merges, and neither can undo the other's" {
   choose(second, "Info", "Merge into Carrier")
   expect [lanes(first), lanes(second)].all(it => it == "Intake 1, Carrier 1, Decision 5")
   expect first.is_disabled("Undo")
+}
+
+test "a long heading takes a second line, and isn't cut at the first" {
+  set_time_limit(120s)
+  tab = open_march(in_march("B", [("Intake", 1), ("Closed - no jurisdiction", 3)]))
+  tab.resize(390, 800)
+  (short, long) = (css("h3", text: "Intake"), css("h3", text: "Closed - no jurisdiction"))
+  expect not tab.overflows_horizontally(long)
+  expect (tab.bounding_box(long).height / tab.bounding_box(short).height).round() == 2.0
 }
