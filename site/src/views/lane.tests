@@ -93,3 +93,17 @@ test "a long heading takes a second line, and isn't cut at the first" {
   expect not tab.overflows_horizontally(long)
   expect (tab.bounding_box(long).height / tab.bounding_box(short).height).round() == 2.0
 }
+
+test "whatever the headings' lengths, they fit their columns and the cards are level below them" {
+  set_time_limit(120s)
+  names = List.filled_by(5, n => "word ".repeat(n * n) + "end")
+    + List.filled_by(3, n => "W".repeat(10 << n))
+  tab = open_log("Case,Status,Time\n" + names.map(name => in_march(name, [(name, 1)])).join(""))
+  for width in [1600, 390] {
+    tab.resize(width, 800)
+    tops = tab.bounding_boxes(css(".case-card")).map(card => card.y)
+    expect tops == List.filled(names.size, tops[0])
+    expect tab.bounding_boxes(css(".lane header > *")).all(box => box.y + box.height <= tops[0])
+    expect names.all(name => not tab.overflows_horizontally(css("h3", text: name)))
+  }
+}
