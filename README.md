@@ -90,7 +90,8 @@ These are only tested.
 - A share above 0 and below 1% reads "<1%", and one above 99% and below 100% reads ">99%".
 - A time with no zone is taken as written, and one with an offset is shown in UTC. A row that has
   only a date ties with its case's other rows that day.
-- A log can have up to 80 statuses, and the board draws its 30 busiest arrows.
+- A log can have up to 80 statuses, and the board draws its 30 busiest arrows. A heading takes up
+  to two lines, and its tooltip has the whole name.
 
 ## The code
 

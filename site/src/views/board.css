@@ -1,7 +1,8 @@
 .board-scroller { overflow-x: auto; padding: 0.75rem }
 
 .board {
-  --head: 3.6rem;
+  /* Every column has room for a heading of two lines, so that the cards are level. */
+  --head: 4.4rem;
   --pitch: 1.8rem;
   --lane-width: calc(100% / var(--columns));
   min-width: calc(var(--columns) * 9rem);

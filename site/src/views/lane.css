@@ -15,16 +15,25 @@
 
   header {
     display: grid;
-    grid-template-columns: minmax(0, 1fr) auto;
+    grid-template: 2.4rem auto / minmax(0, 1fr) auto;
     gap: 0;
     align-content: center;
     align-items: center;
     padding-inline: 0.55rem 0.3rem;
   }
 
-  h3, .role { overflow: hidden; text-overflow: ellipsis; white-space: nowrap }
-  h3 { font: 600 0.875rem / 1.6 var(--font-sans); cursor: grab; user-select: none }
-  .role { grid-row: 2 }
+  h3 {
+    display: -webkit-box;
+    -webkit-box-orient: vertical;
+    -webkit-line-clamp: 2;
+    overflow: hidden;
+    overflow-wrap: anywhere;
+    font: 600 0.875rem / 1.3 var(--font-sans);
+    cursor: grab;
+    user-select: none;
+  }
+
+  .role { grid-row: 2; overflow: hidden; text-overflow: ellipsis; white-space: nowrap }
   .role, .more, footer { color: var(--muted-foreground); font-size: 0.72rem }
   .count { grid-area: 2 / 2; min-width: 1.5rem; font-size: 0.8rem; font-weight: 700; text-align: center }
   .more { align-self: end; text-align: center }
