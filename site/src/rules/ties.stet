@@ -46,7 +46,10 @@ pub fn in_order(events: [Event], process: Process, log_end: Time) -> List<Event>
   ending = plain
     .filter(event => event.at == end and process.closes(event.column))
     .max_by(event => places.get(event) else 0)
-  plain.sorted_by(event => (event.at, event == ending, places.get(event) else 0))
+  ordered = plain.sorted_by(event => (event.at, event == ending, places.get(event) else 0))
+  prove ordered[ordered.size - 1].at == end
+  prove ending is none or ordered[ordered.size - 1] == ending
+  ordered
 }
 
 spec fn only_go_forward(events: [Event], process: Process) -> Bool {
