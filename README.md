@@ -41,9 +41,10 @@ These are proved for any cases, route and closing columns, in site/src/rules.
 - **A case with a closing status among its latest events gathers no detour days after them.** It
   ends in a closing column, unless some order of its ties only goes forward along the route
   (ties.stet, journey.stet).
-- **A probably closed case is never quick.** A case that ends in a closing column is only probably
-  closed if it was in one just before its last tie too, and that tie has a status that doesn't
-  close. This leaves out a case whose ties can go forward along the route (journey.stet, totals.stet).
+- **A probably closed case is never quick.** If a case was already in a closing column just before
+  its latest events, and some of those close it and some don't, it's probably closed. The exception
+  is again a case whose ties can go forward along the route: that one is open or closed as its last
+  stop is, unless it has a row left out (journey.stet, totals.stet).
 - **Events in different columns at the same time are marked as uncertain,** and no event is lost or
   moved in time to order them. If some order of the ties only goes forward along the route, the case
   has no detour (ties.stet, journey.stet, costs.stet).
@@ -77,9 +78,9 @@ These are only tested.
   withdrawn case can be quick.
 - A detour lasts until the case gets further along the route than before, so it includes the second
   stay at a stop. To end in a closing column off the route isn't a detour.
-- Ties get an order that only goes forward along the route, if there is one. So a case that reaches
-  the carrier and a decision at the same time is closed. Otherwise their order is chosen by these
-  rules, each of which only decides what those above it leave open:
+- Ties get an order that only goes forward along the route, if there is one. So a case that goes from
+  intake to the carrier and a decision at the same time is closed. Otherwise their order is chosen
+  by these rules, each of which only decides what those above it leave open:
   1. It ends in a closing column, if one is among the latest events.
   2. It has the fewest detour steps.
   3. It skips the fewest stops. To begin off the route counts as skipping one, so a case with Intake

@@ -201,8 +201,8 @@ fn outcome_of(
   last = ordered[ordered.size - 1]
   if not process.closes(last.column) { return :open }
 
-  // Only the route can say that a tied event came before the closing one. It can't say even that of
-  // a case that had been closed already, and that has strayed from it.
+  // Only the route can say that a tied event came before the closing one. If the case was closed
+  // just before the tie, the route can say so only if the whole case follows it.
   was_closed = not ties.follows(ordered, process)
     and visits.any(visit => process.closes(visit.column) and visit.from < last.at <= visit.to)
   may_be_reopened = ordered.any(
