@@ -62,6 +62,18 @@ spec fn shows(visits: [Visit], event: Event, must_be_marked: Bool) -> Bool {
   }
 }
 
+// The visit begins with an event in its column, and is marked only if one of its own is tied.
+spec fn is_logged(visit: Visit, events: [Event]) -> Bool {
+  events.has(Event { at: visit.from, column: visit.column })
+    and if visit.is_uncertain {
+      any event in events {
+        event.column == visit.column
+          and visit.from <= event.at <= visit.to
+          and is_tied(event, events)
+      }
+    }
+}
+
 // The visits run from the first of these events to the last, and leave no time out.
 spec fn spans(visits: [Visit], ordered: [Event]) -> Bool {
   first = ordered.first() else return false
@@ -137,6 +149,11 @@ pub fn trace(
   // Every event is shown in its column, and marked if it's tied.
   claim every event in events { shows(result.visits, event, is_tied(event, events)) }
 
+  // No stay is made up or cut in two, and none is marked without a tie.
+  claim every visit in result.visits { is_logged(visit, events) }
+  claim every i in 1..result.visits.size { result.visits[i].column != result.visits[i - 1].column }
+  claim result.is_uncertain() == any event in events { is_tied(event, events) }
+
   // No detour is invented.
   claim if ties.could_follow(events, process) {
     every visit in result.visits { visit.step is :onward(_) }
@@ -162,6 +179,8 @@ fn visits_of(ordered: [Event], process: Process) -> List<Visit> {
 
   claim spans(result, ordered)
   claim every event in ordered { shows(result, event, is_tied(event, ordered)) }
+  claim every visit in result { is_logged(visit, ordered) }
+  claim every i in 1..result.size { result[i].column != result[i - 1].column }
   claim if ties.follows(ordered, process) {
     every visit in result { visit.step is :onward(_) }
   }
@@ -171,6 +190,8 @@ fn visits_of(ordered: [Event], process: Process) -> List<Visit> {
   for i, event in ordered {
     invariant if i == 0 { visits.is_empty() and passed == 0 } else { spans(visits, ordered[..i]) }
     invariant every seen in ordered[..i] { shows(visits, seen, tied.has(seen.at)) }
+    invariant every visit in visits { is_logged(visit, ordered) }
+    invariant every j in 1..visits.size { visits[j].column != visits[j - 1].column }
     invariant if i > 0 and ties.follows(ordered, process) {
       passed == process.rank(ordered[i - 1].column) + 1
         and every visit in visits { visit.step is :onward(_) }
