@@ -74,6 +74,28 @@ spec fn is_logged(visit: Visit, events: [Event]) -> Bool {
     }
 }
 
+spec fn was_closed_before(at: Time, visits: [Visit], process: Process) -> Bool {
+  any visit in visits { process.closes(visit.column) and visit.from < at <= visit.to }
+}
+
+// The route has this column, and has it before the ending or doesn't have the ending at all.
+spec fn leads_to(column: Int, ending: Int, route: [Int]) -> Bool {
+  stop = route.find(column) else return false
+  stop < (route.find(ending) else route.size)
+}
+
+// A latest event doesn't close the case, and the route can't say that it came before the ending.
+spec fn may_have_reopened(events: [Event], visits: [Visit], process: Process) -> Bool {
+  ending = visits.last() else return false
+  any event in events {
+    is_latest(event, events)
+      and not process.closes(event.column)
+      and (not leads_to(event.column, ending.column, process.route)
+        or (was_closed_before(event.at, visits, process)
+          and not ties.could_follow(events, process)))
+  }
+}
+
 // The visits run from the first of these events to the last, and leave no time out.
 spec fn spans(visits: [Visit], ordered: [Event]) -> Bool {
   first = ordered.first() else return false
@@ -144,6 +166,17 @@ pub fn trace(
 
   claim if ties.could_follow(events, process) and not has_skipped_rows {
     result.outcome != :probably_closed
+  }
+
+  // There's no other ground for doubt. So however far a case strayed, it's surely closed if it has
+  // all its rows and its latest events all close it.
+  claim if result.outcome != :open {
+    (result.outcome == :probably_closed)
+      == (has_skipped_rows or may_have_reopened(events, result.visits, process))
+  }
+
+  claim result.outcome == :closed or has_skipped_rows or any event in events {
+    is_latest(event, events) and not process.closes(event.column)
   }
 
   // Every event is shown in its column, and marked if it's tied.
