@@ -74,6 +74,30 @@ spec fn is_logged(visit: Visit, events: [Event]) -> Bool {
     }
 }
 
+// One of the first `count` visits was at this stop of the route, or further along it.
+spec fn had_reached(stop: Int, visits: [Visit], count: Int, route: [Int]) -> Bool {
+  any i in 0..min(count, visits.size) { (route.find(visits[i].column) else -1) >= stop }
+}
+
+// The visit's step is what the route and the visits before it make it.
+spec fn is_judged_right(visits: [Visit], i: Int, route: [Int]) -> Bool {
+  visit = visits.get(i) else return false
+  stop = route.find(visit.column) else return visit.step is :aside | :exit
+  match visit.step {
+    :back => had_reached(stop, visits, i, route)
+    :onward(skipped) => 0 <= skipped <= stop
+      and not had_reached(stop - skipped, visits, i, route)
+      and (skipped == stop or had_reached(stop - skipped - 1, visits, i, route))
+    else => false
+  }
+}
+
+// A move from one of these columns to the other leaves a column off the route, or goes back.
+spec fn is_wrong_way(from: Int, to: Int, route: [Int]) -> Bool {
+  left = route.find(from) else return to != from
+  route.find(to) is some(entered) and entered < left
+}
+
 spec fn was_closed_before(at: Time, visits: [Visit], process: Process) -> Bool {
   any visit in visits { process.closes(visit.column) and visit.from < at <= visit.to }
 }
@@ -187,6 +211,25 @@ pub fn trace(
   claim every i in 1..result.visits.size { result.visits[i].column != result.visits[i - 1].column }
   claim result.is_uncertain() == any event in events { is_tied(event, events) }
 
+  // Every visit that's off the route or back along it is a detour, unless the case is closed there
+  // for good, off the route. No other visit is.
+  claim every i in 0..result.visits.size { is_judged_right(result.visits, i, process.route) }
+  claim every i, visit in result.visits {
+    is_ending = i == result.visits.size - 1 and result.outcome != :open
+    (visit.step == :exit) == (is_ending and not process.route.has(visit.column))
+  }
+
+  // No order of the ties hides a detour that the times themselves show.
+  claim every early in events {
+    every late in events {
+      if early.at < late.at and is_wrong_way(early.column, late.column, process.route) {
+        any visit in result.visits { visit.step.is_detour() }
+      }
+    }
+  } by {
+    wrong_ways_show(result.visits, events, process.route)
+  }
+
   // No detour is invented.
   claim if ties.could_follow(events, process) {
     every visit in result.visits { visit.step is :onward(_) }
@@ -195,6 +238,7 @@ pub fn trace(
   ordered = ties.in_order(events, process, log_end)
   var visits = visits_of(ordered, process)
   outcome = outcome_of(ordered, visits, has_skipped_rows, process)
+  prove every visit in visits { visit.to <= ordered[ordered.size - 1].at }
   edit last = visits[visits.size - 1]
   if outcome == :open {
     last.to = max(last.to, log_end)
@@ -214,6 +258,8 @@ fn visits_of(ordered: [Event], process: Process) -> List<Visit> {
   claim every event in ordered { shows(result, event, is_tied(event, ordered)) }
   claim every visit in result { is_logged(visit, ordered) }
   claim every i in 1..result.size { result[i].column != result[i - 1].column }
+  claim every i in 0..result.size { is_judged_right(result, i, process.route) }
+  claim every visit in result { visit.step != :exit }
   claim if ties.follows(ordered, process) {
     every visit in result { visit.step is :onward(_) }
   }
@@ -225,6 +271,10 @@ fn visits_of(ordered: [Event], process: Process) -> List<Visit> {
     invariant every seen in ordered[..i] { shows(visits, seen, tied.has(seen.at)) }
     invariant every visit in visits { is_logged(visit, ordered) }
     invariant every j in 1..visits.size { visits[j].column != visits[j - 1].column }
+    invariant every j in 0..visits.size { is_judged_right(visits, j, process.route) }
+    invariant every visit in visits { visit.step != :exit }
+    invariant passed >= 0 and not had_reached(passed, visits, visits.size, process.route)
+    invariant passed == 0 or had_reached(passed - 1, visits, visits.size, process.route)
     invariant if i > 0 and ties.follows(ordered, process) {
       passed == process.rank(ordered[i - 1].column) + 1
         and every visit in visits { visit.step is :onward(_) }
@@ -252,6 +302,15 @@ fn outcome_of(
   has_skipped_rows: Bool,
   process: Process,
 ) -> Outcome {
+  proved require spans(visits, ordered) and ties.is_in_time_order(ordered)
+  proved require ties.follows(ordered, process) == ties.could_follow(ordered, process)
+
+  claim (result == :open) == not process.closes(ordered[ordered.size - 1].column)
+  claim if result != :open {
+    (result == :probably_closed)
+      == (has_skipped_rows or may_have_reopened(ordered, visits, process))
+  }
+
   last = ordered[ordered.size - 1]
   if not process.closes(last.column) { return :open }
 
@@ -265,4 +324,31 @@ fn outcome_of(
       and (was_closed or not 0 <= process.rank(event.column) < process.rank(last.column))
   )
   if may_be_reopened or has_skipped_rows { :probably_closed } else { :closed }
+}
+
+proof fn wrong_ways_show(visits: [Visit], events: [Event], route: [Int]) {
+  require every i in 1..visits.size { visits[i].from == visits[i - 1].to }
+  require every event in events { shows(visits, event, is_tied(event, events)) }
+  require every i in 0..visits.size { is_judged_right(visits, i, route) }
+  require every i in 0..visits.size - 1 { visits[i].step != :exit }
+
+  claim every early in events {
+    every late in events {
+      if early.at < late.at and is_wrong_way(early.column, late.column, route) {
+        any visit in visits { visit.step.is_detour() }
+      }
+    }
+  }
+
+  prove every j in 0..visits.size {
+    every i in 0..j { visits[i].to <= visits[j].from }
+  }
+
+  prove every j in 0..visits.size {
+    every i in 0..j {
+      if is_wrong_way(visits[i].column, visits[j].column, route) {
+        visits[i].step.is_detour() or visits[j].step.is_detour()
+      }
+    }
+  }
 }
