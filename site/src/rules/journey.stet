@@ -3,6 +3,8 @@ import ../log/timestamps { Time }
 import ./process { Process, Step }
 import ./ties { Event }
 
+part proofs/journey
+
 // A stay in one column. It's uncertain if one of its events has the same time as an event in
 // another column, so that the log doesn't say which came first.
 pub data Visit { column: Int, from: Time, to: Time, step: Step, is_uncertain: Bool }
@@ -235,10 +237,21 @@ pub fn trace(
     every visit in result.visits { visit.step is :onward(_) }
   }
 
+  claim every exit in process.closing {
+    if ties.could_exit(events, exit, process) {
+      every visit in result.visits { not visit.step.is_detour() }
+    }
+  } by {
+    exits_are_no_detours(result.visits, events, process)
+  }
+
   ordered = ties.in_order(events, process, log_end)
   var visits = visits_of(ordered, process)
   outcome = outcome_of(ordered, visits, has_skipped_rows, process)
   prove every visit in visits { visit.to <= ordered[ordered.size - 1].at }
+  prove every event in ordered { is_tied(event, ordered) == is_tied(event, events) }
+  prove every visit in visits { is_logged(visit, events) }
+  prove may_have_reopened(ordered, visits, process) == may_have_reopened(events, visits, process)
   edit last = visits[visits.size - 1]
   if outcome == :open {
     last.to = max(last.to, log_end)
@@ -260,6 +273,7 @@ fn visits_of(ordered: [Event], process: Process) -> List<Visit> {
   claim every i in 1..result.size { result[i].column != result[i - 1].column }
   claim every i in 0..result.size { is_judged_right(result, i, process.route) }
   claim every visit in result { visit.step != :exit }
+  claim if ties.never_falls_back(ordered, process) { never_fall_back(result, process) }
   claim if ties.follows(ordered, process) {
     every visit in result { visit.step is :onward(_) }
   }
@@ -275,6 +289,10 @@ fn visits_of(ordered: [Event], process: Process) -> List<Visit> {
     invariant every visit in visits { visit.step != :exit }
     invariant passed >= 0 and not had_reached(passed, visits, visits.size, process.route)
     invariant passed == 0 or had_reached(passed - 1, visits, visits.size, process.route)
+    invariant if i > 0 and ties.never_falls_back(ordered, process) {
+      never_fall_back(visits, process)
+    }
+
     invariant if i > 0 and ties.follows(ordered, process) {
       passed == process.rank(ordered[i - 1].column) + 1
         and every visit in visits { visit.step is :onward(_) }
@@ -324,31 +342,4 @@ fn outcome_of(
       and (was_closed or not 0 <= process.rank(event.column) < process.rank(last.column))
   )
   if may_be_reopened or has_skipped_rows { :probably_closed } else { :closed }
-}
-
-proof fn wrong_ways_show(visits: [Visit], events: [Event], route: [Int]) {
-  require every i in 1..visits.size { visits[i].from == visits[i - 1].to }
-  require every event in events { shows(visits, event, is_tied(event, events)) }
-  require every i in 0..visits.size { is_judged_right(visits, i, route) }
-  require every i in 0..visits.size - 1 { visits[i].step != :exit }
-
-  claim every early in events {
-    every late in events {
-      if early.at < late.at and is_wrong_way(early.column, late.column, route) {
-        any visit in visits { visit.step.is_detour() }
-      }
-    }
-  }
-
-  prove every j in 0..visits.size {
-    every i in 0..j { visits[i].to <= visits[j].from }
-  }
-
-  prove every j in 0..visits.size {
-    every i in 0..j {
-      if is_wrong_way(visits[i].column, visits[j].column, route) {
-        visits[i].step.is_detour() or visits[j].step.is_detour()
-      }
-    }
-  }
 }

@@ -17,6 +17,21 @@ pub spec fn could_follow(events: [Event], process: Process) -> Bool {
   }
 }
 
+// The same, except that the case may end in `exit`, a closing column that isn't on the route.
+pub spec fn could_exit(events: [Event], exit: Int, process: Process) -> Bool {
+  process.closes(exit)
+    and not process.route.has(exit)
+    and (every event in events { event.column == exit or process.route.has(event.column) })
+    and every a in events {
+      every b in events {
+        if a.at < b.at and b.column != exit {
+          (process.route.find(a.column) else process.route.size)
+            <= (process.route.find(b.column) else 0)
+        }
+      }
+    }
+}
+
 pub spec fn is_in_time_order(events: [Event]) -> Bool {
   every i in 0..events.size {
     every j in i..events.size { events[i].at <= events[j].at }
@@ -28,8 +43,12 @@ pub fn in_order(events: [Event], process: Process, log_end: Time) -> List<Event>
   claim is_permutation(result, events)
   claim is_in_time_order(result)
   claim could_follow(events, process) == follows(result, process)
+  claim every exit in process.closing {
+    if could_exit(events, exit, process) { never_falls_back(result, process) }
+  }
 
-  // Otherwise, if one of the latest events closes the case, the very last one does.
+  // Unless it could follow the route, if one of the latest events closes the case, the very last
+  // one does.
   claim could_follow(events, process) or every event in events {
     if event.at == result[result.size - 1].at and process.closes(event.column) {
       process.closes(result[result.size - 1].column)
@@ -37,7 +56,11 @@ pub fn in_order(events: [Event], process: Process, log_end: Time) -> List<Event>
   }
 
   plain = events.sorted_by(event => (event.at, process.rank(event.column)))
-  if follows(plain, process) { return plain }
+  prove every exit in process.closing {
+    if could_exit(events, exit, process) { never_falls_back(plain, process) }
+  }
+
+  if follows(plain, process) or exits(plain, process) { return plain }
 
   // The search only supplies a sort key, so it can't lose an event, move one in time, or put an
   // open status after the latest closing one.
@@ -71,6 +94,31 @@ pub fn follows(events: [Event], process: Process) -> Bool {
   }
 
   true
+}
+
+pub spec fn never_falls_back(events: [Event], process: Process) -> Bool {
+  every i in 0..events.size {
+    every j in i..events.size {
+      process.rank(events[i].column) <= process.rank(events[j].column)
+    }
+  }
+}
+
+// Whether the events follow the route until they come to a closing column off it, and stay there.
+fn exits(events: [Event], process: Process) -> Bool {
+  claim if result { process.closes(events[events.size - 1].column) }
+  claim every ending in process.closing {
+    if could_exit(events, ending, process) and never_falls_back(events, process) {
+      result or follows(events, process)
+    }
+  }
+
+  exit = events.last()?.column else return false
+  start = events.find_where(event => event.column == exit) else return false
+  process.closes(exit)
+    and not process.route.has(exit)
+    and follows(events[..start], process)
+    and events[start..].all(event => event.column == exit)
 }
 
 // The times at which the case was logged in more than one column.

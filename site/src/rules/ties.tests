@@ -17,6 +17,11 @@ test "a case that's withdrawn as it reaches the carrier doesn't come back from b
   expect ordered([(0, intake), (1, withdrawn), (1, carrier)]) == [intake, carrier, withdrawn]
 }
 
+test "nor does one whose withdrawal is logged again later" {
+  events = [(0, withdrawn), (0, carrier), (0, intake), (5, withdrawn)]
+  expect ordered(events) == [intake, carrier, withdrawn, withdrawn]
+}
+
 test "days that may have been spent on the route aren't blamed on a detour" {
   events = [(0, intake), (1, carrier), (1, needs_info), (9, decision)]
   expect ordered(events) == [intake, needs_info, carrier, decision]
