@@ -1,5 +1,5 @@
 // Finds the detours and the repeated handoffs, and ranks them by the time that they consume.
-import ./journey { Journey, Visit }
+import ./journey { Journey, Visit, time_on_detours }
 
 // A loop comes back to the stop that it left, and a side trip goes on from somewhere else.
 // A case is still on an unfinished one when the log ends.
@@ -25,20 +25,146 @@ pub data Cost {
   time: Int = 0,
 }
 
-// The costliest comes first.
-pub fn ranked(journeys: [Journey], find: fn(Journey) -> List<Occurrence>) -> List<Cost> {
-  var costs = Map<Pattern, Cost>()
-  for case, journey in journeys {
-    for found in find(journey) {
-      edit cost = costs.get_or_insert(found.pattern, Cost { pattern: found.pattern })
-      if cost.cases.last() != case { cost.cases.push(case) }
-      if found.is_uncertain { cost.uncertain += 1 }
-      cost.occurrences += 1
-      cost.time += found.time
-    }
+pub fn ranked_detours(journeys: [Journey]) -> List<Cost> {
+  claim is_ranking(result, journeys.map(detours))
+
+  // The table's days add up to the figure above the board.
+  claim result.sum(cost => cost.time) == journeys.sum(time_on_detours)
+
+  by_case = journeys.map(detours)
+  prove every i in 0..journeys.size {
+    by_case[i].sum(it => it.time) == time_on_detours(journeys[i])
   }
 
-  costs.values().sorted_by(cost => (-cost.time, -cost.occurrences))
+  prove every n in 0..=journeys.size {
+    by_case[..n].sum(found => found.sum(it => it.time)) == journeys[..n].sum(time_on_detours)
+  }
+
+  ranked(by_case)
+}
+
+pub fn ranked_handoffs(journeys: [Journey]) -> List<Cost> {
+  claim is_ranking(result, journeys.map(repeated_handoffs))
+
+  ranked(journeys.map(repeated_handoffs))
+}
+
+spec fn time_of(pattern: Pattern, found: [Occurrence]) -> Int {
+  found.sum(it => if it.pattern == pattern { it.time } else { 0 })
+}
+
+spec fn count_of(pattern: Pattern, found: [Occurrence]) -> Int {
+  found.count(it => it.pattern == pattern)
+}
+
+spec fn uncertain_of(pattern: Pattern, found: [Occurrence]) -> Int {
+  found.count(it => it.pattern == pattern and it.is_uncertain)
+}
+
+// The cost adds up its own pattern's occurrences, and lists each of their cases once.
+spec fn is_tally(cost: Cost, by_case: [List<Occurrence>]) -> Bool {
+  cost.time == by_case.sum(found => time_of(cost.pattern, found))
+    and cost.occurrences == by_case.sum(found => count_of(cost.pattern, found))
+    and cost.uncertain == by_case.sum(found => uncertain_of(cost.pattern, found))
+    and (every case in cost.cases { 0 <= case < by_case.size })
+    and (every i in 1..cost.cases.size { cost.cases[i - 1] < cost.cases[i] })
+    and every case, found in by_case { cost.cases.has(case) == (count_of(cost.pattern, found) > 0) }
+}
+
+// Each pattern that was found has one cost, and the costliest comes first.
+spec fn is_ranking(costs: [Cost], by_case: [List<Occurrence>]) -> Bool {
+  (every cost in costs { cost.occurrences > 0 and is_tally(cost, by_case) })
+    and (every found in by_case {
+      every it in found {
+        any cost in costs { cost.pattern == it.pattern }
+      }
+    })
+    and every j in 0..costs.size {
+      every i in 0..j {
+        costs[i].time >= costs[j].time and costs[i].pattern != costs[j].pattern
+      }
+    }
+}
+
+// `by_case` has what was found in each journey.
+fn ranked(by_case: [List<Occurrence>]) -> List<Cost> {
+  claim is_ranking(result, by_case)
+  claim result.sum(cost => cost.time) == by_case.sum(found => found.sum(it => it.time))
+
+  var costs = Map<Pattern, Cost>()
+  for case, found in by_case {
+    invariant every pattern: Pattern {
+      cost = cost_of(pattern, costs)
+      cost.pattern == pattern and is_tally(cost, by_case[..case])
+    }
+
+    invariant every _, cost in costs {
+      cost.occurrences > 0 and every it in cost.cases { it < case }
+    }
+
+    invariant every earlier in by_case[..case] {
+      every it in earlier { costs.has(it.pattern) }
+    }
+
+    invariant costs.values().sum(cost => cost.time)
+      == by_case[..case].sum(earlier => earlier.sum(it => it.time))
+
+    add_case(edit costs, case, found)
+  }
+
+  prove every pattern, cost in costs {
+    cost == cost_of(pattern, costs) and cost.pattern == pattern and is_tally(cost, by_case)
+  }
+
+  unsorted = costs.values()
+  prove every j in 0..unsorted.size {
+    every i in 0..j { unsorted[i].pattern != unsorted[j].pattern }
+  }
+
+  unsorted.sorted_by(cost => (-cost.time, -cost.occurrences))
+}
+
+spec fn cost_of(pattern: Pattern, costs: Map<Pattern, Cost>) -> Cost {
+  costs.get(pattern) else Cost { pattern }
+}
+
+spec fn has_added(after: Cost, before: Cost, case: Int, found: [Occurrence]) -> Bool {
+  after.pattern == before.pattern
+    and after.time == before.time + time_of(before.pattern, found)
+    and after.occurrences == before.occurrences + count_of(before.pattern, found)
+    and after.uncertain == before.uncertain + uncertain_of(before.pattern, found)
+    and after.cases
+      == if count_of(before.pattern, found) > 0 { before.cases + [case] } else { before.cases }
+}
+
+fn add_case(edit costs: Map<Pattern, Cost>, case: Int, occurrences: [Occurrence]) {
+  proved require every pattern, cost in costs {
+    cost.pattern == pattern and cost.occurrences > 0 and cost.cases.last() != case
+  }
+
+  claim every pattern: Pattern {
+    has_added(cost_of(pattern, costs), cost_of(pattern, old costs), case, occurrences)
+  }
+
+  claim every _, cost in costs { cost.occurrences > 0 }
+  claim costs.values().sum(it => it.time)
+    == (old costs).values().sum(it => it.time) + occurrences.sum(it => it.time)
+
+  for i, found in occurrences {
+    invariant every pattern: Pattern {
+      has_added(cost_of(pattern, costs), cost_of(pattern, old costs), case, occurrences[..i])
+    }
+
+    invariant every _, cost in costs { cost.occurrences > 0 }
+    invariant costs.values().sum(it => it.time)
+      == (old costs).values().sum(it => it.time) + occurrences[..i].sum(it => it.time)
+
+    edit cost = costs.get_or_insert(found.pattern, Cost { pattern: found.pattern })
+    if cost.cases.last() != case { cost.cases.push(case) }
+    if found.is_uncertain { cost.uncertain += 1 }
+    cost.occurrences += 1
+    cost.time += found.time
+  }
 }
 
 // A detour lasts until the case gets further than before. The second stay at the stop that it left
@@ -46,7 +172,7 @@ pub fn ranked(journeys: [Journey], find: fn(Journey) -> List<Occurrence>) -> Lis
 pub fn detours(journey: Journey) -> List<Occurrence> {
   // Nothing is listed for a case that only went onward, and no day is blamed twice or made up.
   claim if journey.visits.all(visit => visit.step is :onward(_)) { result.is_empty() }
-  claim result.sum(found => found.time) == journey.detour_time()
+  claim result.sum(found => found.time) == time_on_detours(journey)
 
   visits = journey.visits
   var found = List<Occurrence>(), stop: Int? = none, start = 0

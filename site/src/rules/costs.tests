@@ -53,15 +53,12 @@ test "a handoff that a tie may have produced isn't a repeat" {
 }
 
 test "costs are ranked by time, and count a case once however often it loops" {
-  costs = ranked(
-    [
-      traced([(0, intake), (1, legal), (2, carrier)]),
-      looped_twice(),
-      traced([(0, intake), (1, legal), (1, carrier)]),
-      traced([(0, intake), (1, legal), (3, carrier)]),
-    ],
-    detours,
-  )
+  costs = ranked_detours([
+    traced([(0, intake), (1, legal), (2, carrier)]),
+    looped_twice(),
+    traced([(0, intake), (1, legal), (1, carrier)]),
+    traced([(0, intake), (1, legal), (3, carrier)]),
+  ])
   expect costs.map(it => (it.time, it.cases, it.occurrences, it.uncertain))
     == [(30, [1], 2, 0), (3, [0, 2, 3], 3, 1)]
 }
@@ -70,5 +67,5 @@ test "every detour visit is in exactly one detour" (first: Column, rest: List<(D
   case = drawn_case(first, rest)
   strays = case.visits.filter(visit => visit.step.is_detour()).map(visit => visit.column)
   expect detours(case).flat_map(found => found.pattern.through) == strays
-  expect ranked([case], detours).sum(cost => cost.time) == case.detour_time()
+  expect ranked_detours([case]).sum(cost => cost.time) == case.detour_time()
 }

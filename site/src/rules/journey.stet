@@ -39,7 +39,16 @@ pub fn Journey.path(self) -> List<Int> { @visits.map(visit => visit.column) }
 
 pub fn Journey.is_uncertain(self) -> Bool { @visits.any(visit => visit.is_uncertain) }
 
-pub fn Journey.detour_time(self) -> Int { @visits.sum(visit => visit.detour_time()) }
+pub spec fn time_on_detours(journey: Journey) -> Int {
+  journey.visits.sum(visit => if visit.step is :back | :aside { visit.to - visit.from } else { 0 })
+}
+
+pub fn Journey.detour_time(self) -> Int {
+  claim result == time_on_detours(self)
+  claim 0 <= result <= @ended - @started
+
+  @visits.sum(visit => visit.detour_time())
+}
 
 pub fn Journey.is_quick(self, limit: Int) -> Bool {
   claim result == (@outcome == :closed and @ended - @started <= limit)

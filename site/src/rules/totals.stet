@@ -1,5 +1,5 @@
 // The figures for a whole log, or for any selection of its cases.
-import ./journey { Journey, Visit }
+import ./journey { Journey, Visit, time_on_detours }
 import ./process { Process }
 
 pub data Totals {
@@ -28,7 +28,7 @@ pub fn of(journeys: [Journey], process: Process) -> Totals {
   claim result.on_route == journeys.count(it => it.outcome != :open and it.path() == process.route)
   claim result.uncertain == journeys.count(it => it.visits.any(visit => visit.is_uncertain))
   claim result.time == journeys.sum(it => it.ended - it.started)
-  claim result.detour_time == journeys.sum(it => it.detour_time())
+  claim result.detour_time == journeys.sum(time_on_detours)
 
   // An open case has no part in the median, however young it is.
   claim (result.median_to_close is none) == journeys.all(it => it.outcome == :open)

@@ -4,8 +4,8 @@ import ../rules/journey { Journey }
 import ../rules/paths
 import ./workspace
 
-pub live detours = costs.ranked(workspace.current.journeys, costs.detours)
-pub live handoffs = costs.ranked(workspace.current.journeys, costs.repeated_handoffs)
+pub live detours = costs.ranked_detours(workspace.current.journeys)
+pub live handoffs = costs.ranked_handoffs(workspace.current.journeys)
 pub live groups = paths.group(workspace.current.journeys)
 
 pub type Finding = pattern(Pattern) | path(List<Int>)
