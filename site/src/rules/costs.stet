@@ -211,11 +211,57 @@ fn detour(kind: Kind, from: Int?, visits: [Visit], to: Int?) -> Occurrence {
   }
 }
 
+// The case moved into visit `i`, and neither side of that move is in uncertain order.
+spec fn is_sure_move(visits: [Visit], i: Int) -> Bool {
+  0 < i < visits.size and not visits[i - 1].is_uncertain and not visits[i].is_uncertain
+}
+
+spec fn is_repeat(visits: [Visit], i: Int) -> Bool {
+  is_sure_move(visits, i) and any j in 1..i {
+    is_sure_move(visits, j)
+      and visits[j - 1].column == visits[i - 1].column
+      and visits[j].column == visits[i].column
+  }
+}
+
+// `found` has each repeat among the first `count` visits, with the wait after it, and nothing else.
+spec fn lists_repeats(found: [Occurrence], visits: [Visit], count: Int) -> Bool {
+  repeats = range_list(0, count).filter(i => is_repeat(visits, i))
+  found.size == repeats.size and every place, i in repeats {
+    0 < i < visits.size
+      and found[place].pattern == handoff(visits[i - 1].column, visits[i].column)
+      and found[place].time == visits[i].to - visits[i].from
+      and not found[place].is_uncertain
+  }
+}
+
+spec fn handoff(from: Int, to: Int) -> Pattern { Pattern { kind: :handoff, from, through: [to] } }
+
 // A handoff is repeated each time that a case makes it again, and costs the wait that follows. One
 // whose order is uncertain may never have happened, so it's left out.
 pub fn repeated_handoffs(journey: Journey) -> List<Occurrence> {
+  claim lists_repeats(result, journey.visits, journey.visits.size)
+
+  // No wait is counted twice.
+  claim result.sum(it => it.time) <= journey.ended - journey.started
+
   var found = List<Occurrence>(), made = Set<Pattern>()
   for i in 1..journey.visits.size {
+    spec visits = journey.visits
+
+    invariant lists_repeats(found, visits, i)
+    invariant every j in 1..i {
+      if is_sure_move(visits, j) { made.has(handoff(visits[j - 1].column, visits[j].column)) }
+    }
+
+    invariant every pattern in made {
+      any j in 1..i {
+        is_sure_move(visits, j) and pattern == handoff(visits[j - 1].column, visits[j].column)
+      }
+    }
+
+    invariant found.sum(it => it.time) <= visits[..i].sum(it => it.time())
+
     (from, to) = (journey.visits[i - 1], journey.visits[i])
     if from.is_uncertain or to.is_uncertain { continue }
     pattern = Pattern { kind: :handoff, from: from.column, through: [to.column] }

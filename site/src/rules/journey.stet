@@ -73,16 +73,22 @@ spec fn shows(visits: [Visit], event: Event, must_be_marked: Bool) -> Bool {
   }
 }
 
-// The visit begins with an event in its column, and is marked only if one of its own is tied.
+// The visit begins with an event in its column. It's marked if that one is tied, and only if one of
+// its own is.
 spec fn is_logged(visit: Visit, events: [Event]) -> Bool {
-  events.has(Event { at: visit.from, column: visit.column })
-    and if visit.is_uncertain {
-      any event in events {
-        event.column == visit.column
-          and visit.from <= event.at <= visit.to
-          and is_tied(event, events)
-      }
-    }
+  first = Event { at: visit.from, column: visit.column }
+  if not events.has(first) { return false }
+  if not visit.is_uncertain { return not is_tied(first, events) }
+  any event in events {
+    event.column == visit.column and visit.from <= event.at <= visit.to and is_tied(event, events)
+  }
+}
+
+// From the visit's start until just before its end, the case was logged in no other column.
+spec fn is_undisputed(visit: Visit, events: [Event]) -> Bool {
+  every event in events {
+    if event.at == visit.from or visit.from < event.at < visit.to { event.column == visit.column }
+  }
 }
 
 // One of the first `count` visits was at this stop of the route, or further along it.
@@ -221,6 +227,11 @@ pub fn trace(
   claim every visit in result.visits { is_logged(visit, events) }
   claim every i in 1..result.visits.size { result.visits[i].column != result.visits[i - 1].column }
   claim result.is_uncertain() == any event in events { is_tied(event, events) }
+
+  // So a move between two unmarked stays happened, whatever order any ties came in.
+  claim every visit in result.visits { visit.is_uncertain or is_undisputed(visit, events) } by {
+    unmarked_are_undisputed(result.visits, events)
+  }
 
   // Every visit that's off the route or back along it is a detour, unless the case is closed there
   // for good, off the route. No other visit is.

@@ -48,3 +48,15 @@ proof fn exits_are_no_detours(visits: [Visit], events: [Event], process: Process
     }
   }
 }
+
+proof fn unmarked_are_undisputed(visits: [Visit], events: [Event]) {
+  require every i in 1..visits.size { visits[i].from == visits[i - 1].to }
+  require every event in events { shows(visits, event, is_tied(event, events)) }
+  require every visit in visits { is_logged(visit, events) }
+
+  claim every visit in visits { visit.is_uncertain or is_undisputed(visit, events) }
+
+  prove every j in 0..visits.size {
+    every i in 0..j { visits[i].to <= visits[j].from }
+  }
+}
