@@ -167,6 +167,16 @@ fn add_case(edit costs: Map<Pattern, Cost>, case: Int, occurrences: [Occurrence]
   }
 }
 
+// The occurrence describes the visits from `start` on, which all are on a detour.
+spec fn is_stretch(found: Occurrence, visits: [Visit], start: Int) -> Bool {
+  end = start + found.pattern.through.size
+  0 <= start < end <= visits.size
+    and (every i in start..end { visits[i].step.is_detour() })
+    and found.pattern.through == visits[start..end].map(visit => visit.column)
+    and found.time == visits[start..end].sum(visit => visit.to - visit.from)
+    and found.is_uncertain == visits[start..end].any(visit => visit.is_uncertain)
+}
+
 // A detour lasts until the case gets further than before. The second stay at the stop that it left
 // is part of it, and ends it, so that going round three times is three loops.
 pub fn detours(journey: Journey) -> List<Occurrence> {
@@ -174,12 +184,28 @@ pub fn detours(journey: Journey) -> List<Occurrence> {
   claim if journey.visits.all(visit => visit.step is :onward(_)) { result.is_empty() }
   claim result.sum(found => found.time) == time_on_detours(journey)
 
+  // Each detour is one stretch of the case's stays, and has that stretch's days. Together they list
+  // every stay on a detour once, even one that took no time.
+  claim every found in result {
+    any start in 0..journey.visits.size { is_stretch(found, journey.visits, start) }
+  }
+
+  claim result.flat_map(found => found.pattern.through)
+    == journey.visits.filter(visit => visit.step.is_detour()).map(visit => visit.column)
+
   visits = journey.visits
   var found = List<Occurrence>(), stop: Int? = none, start = 0
   for i, visit in visits {
     invariant start == i or (i < visits.size and visits[i].step.is_detour())
     invariant found.sum(it => it.time) + visits[start..i].sum(it => it.time())
       == visits[..i].sum(it => it.detour_time())
+    invariant 0 <= start <= i and every j in start..i { visits[j].step.is_detour() }
+    invariant every it in found {
+      any first in 0..visits.size { is_stretch(it, visits, first) }
+    }
+
+    invariant found.flat_map(it => it.pattern.through) + visits[start..i].map(it => it.column)
+      == visits[..i].filter(it => it.step.is_detour()).map(it => it.column)
 
     if not visit.step.is_detour() {
       (stop, start) = (visit.column, i + 1)
@@ -197,6 +223,7 @@ pub fn detours(journey: Journey) -> List<Occurrence> {
       continue
     }
 
+    prove is_stretch(found[found.size - 1], visits, start)
     start = i + 1
   }
 
