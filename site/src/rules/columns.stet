@@ -26,8 +26,23 @@ pub data Column {
 // How the cases use one column. `depth` adds up how many columns each of them had seen before it.
 data Use { cases: Int = 0, endings: Int = 0, depth: Int = 0 }
 
+pub spec fn is_as_decided(column: Column, log: Log, setup: Setup) -> Bool {
+  (every status in column.statuses { log.statuses.has(status) })
+    and (every status in log.statuses {
+      column.statuses.has(status) == (setup.column_of(status.key) == column.key)
+    })
+    and column.is_guessed == not setup.closes.has(column.key)
+    and (column.is_guessed or setup.closes.get(column.key) == column.closes)
+}
+
 // The columns are in the order in which cases tend to reach them, with the closing ones last.
 pub fn infer(log: Log, setup: Setup) -> List<Column> {
+  // Each merged column has just the statuses that were merged into it, and her word on closing.
+  claim every column in result { is_as_decided(column, log, setup) }
+  claim every j in 0..result.size {
+    every i in 0..j { result[i].key != result[j].key }
+  }
+
   keys = log.statuses.map(status => setup.column_of(status.key))
   var uses = Map<Text, Use>()
   for case in log.cases { count_uses(edit uses, case, keys) }
@@ -52,9 +67,22 @@ pub fn infer(log: Log, setup: Setup) -> List<Column> {
 
 // The route's columns trade places, so that a drawn route reads from left to right.
 fn along_route(columns: [Column], route: [Text]) -> List<Column> {
+  claim is_permutation(result, columns)
+
   var stops = columns.filter(column => route.has(column.key))
   stops.sort_by(column => -(route.find(column.key) else 0))
-  columns.map(column => if route.has(column.key) { stops.pop() else column } else { column })
+  var placed = List<Column>()
+  for i, column in columns {
+    invariant stops.size == columns[i..].count(it => route.has(it.key))
+    invariant is_permutation(
+      placed + stops + columns[i..].filter(it => not route.has(it.key)),
+      columns,
+    )
+
+    placed.push(if route.has(column.key) { stops.pop() else column } else { column })
+  }
+
+  placed
 }
 
 fn count_uses(edit uses: Map<Text, Use>, case: Case, keys: [Text]) {

@@ -17,6 +17,20 @@ pub fn Setup.column_of(self, status: Str) -> Text { @merged_into.get(status) els
 
 // Moves all the statuses of one column into another, which takes its place on the route.
 pub fn Setup.merge(edit self, from: Str, into: Str) {
+  claim every status: Text {
+    was = (old self).column_of(status)
+    @column_of(status) == if from != into and (was == from or status == from) { into } else { was }
+  }
+
+  claim identical(@closes, old @closes)
+  claim every stop in old @route {
+    @route.has(if stop == from { into } else { stop })
+  }
+
+  claim every stop in @route {
+    (old @route).has(stop) or (stop == into and (old @route).has(from))
+  }
+
   if from == into { return }
   for _, edit column in @merged_into {
     if column == from { column = into }
@@ -31,4 +45,12 @@ pub fn Setup.merge(edit self, from: Str, into: Str) {
 }
 
 // Gives a status its own column again.
-pub fn Setup.separate(edit self, status: Str) { @merged_into.swap_remove(status) }
+pub fn Setup.separate(edit self, status: Str) {
+  claim every other: Text {
+    @column_of(other) == if other == status { other } else { (old self).column_of(other) }
+  }
+
+  claim identical(self, Setup { ..old self, merged_into: @merged_into })
+
+  @merged_into.swap_remove(status)
+}
