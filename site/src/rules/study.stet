@@ -17,15 +17,51 @@ pub data Study {
   end: Time,
 }
 
+// The events are the case's own rows, each at its time, in the column that its status is merged
+// into.
+spec fn are_events_of(
+  events: [Event],
+  case: Case,
+  log: Log,
+  setup: Setup,
+  found: [Column],
+) -> Bool {
+  events.size == case.entries.size and every i, entry in case.entries {
+    events[i].at == entry.at
+      and log.statuses.get(entry.status) is some(status)
+      and found.get(events[i].column)?.key == setup.column_of(status.key)
+  }
+}
+
 pub fn of(log: Log, setup: Setup) -> Study {
   // Every case of the log has its journey.
   claim result.journeys.map(journey => journey.id) == log.cases.map(case => case.id)
 
+  // It's traced from that case's own rows and mark, against the one process, up to the log's end.
+  claim every i, case in log.cases {
+    events = events_of(case, column_numbers(log, result.columns))
+    are_events_of(events, case, log, setup, result.columns)
+      and result.journeys[i]
+        == journey.trace(case.id, events, case.has_skipped_rows, result.process, log.end)
+  }
+
+  claim result.start == log.start and result.end == log.end
+
+  // The columns, the closing ones and the route are as the supervisor decided.
+  claim every column in result.columns { columns.is_as_decided(column, log, setup) }
+  claim every j in 0..result.columns.size {
+    every i in 0..j { result.columns[i].key != result.columns[j].key }
+  }
+
+  claim every number: Int {
+    result.process.closes(number) == (result.columns.get(number)?.closes == true)
+  }
+
+  claim result.is_route_guessed == not can_draw(setup.route, result.columns)
+  claim result.is_route_guessed or is_drawn(result.process.route, setup.route, result.columns)
+
   found = columns.infer(log, setup)
-  numbers = log.statuses.map(
-    status => found.find_where(column => column.statuses.has(status))
-      else panic("every status has a column")
-  )
+  numbers = column_numbers(log, found)
   closing = List.filled_by(found.size, number => number).filter(number => found[number].closes)
   drawn = drawn_route(setup, found)
   process = Process { route: drawn else commonest_route(log, numbers, closing), closing }
@@ -50,13 +86,38 @@ pub fn of(log: Log, setup: Setup) -> Study {
 
 pub fn Study.name(self, column: Int) -> Text { @columns[column].name }
 
+fn column_numbers(log: Log, found: [Column]) -> List<Int> {
+  claim result.size == log.statuses.size
+  claim every i, number in result {
+    0 <= number < found.size and found[number].statuses.has(log.statuses[i])
+  }
+
+  log.statuses.map(
+    status => found.find_where(column => column.statuses.has(status))
+      else panic("every status has a column")
+  )
+}
+
 // `numbers` has the column of each status.
 fn events_of(case: Case, numbers: [Int]) -> List<Event> {
   case.entries.map(entry => Event { at: entry.at, column: numbers[entry.status] })
 }
 
+spec fn can_draw(keys: [Text], found: [Column]) -> Bool {
+  keys.size > 0 and every key in keys {
+    any column in found { column.key == key }
+  }
+}
+
+spec fn is_drawn(route: [Int], keys: [Text], found: [Column]) -> Bool {
+  route.size == keys.size and every i, stop in route { found.get(stop)?.key == keys[i] }
+}
+
 // A route that was drawn for another log is used only if this one has all its stops.
 fn drawn_route(setup: Setup, found: [Column]) -> List<Int>? {
+  claim (result is not none) == can_draw(setup.route, found)
+  claim if result is some(stops) { is_drawn(stops, setup.route, found) }
+
   if setup.route.is_empty() { return none }
   var route = List<Int>()
   for key in setup.route {
