@@ -15,66 +15,233 @@ pub data Entry { at: Time, status: Int, line: Int }
 pub data Case { id: Text, entries: List<Entry>, has_skipped_rows: Bool } where entries.size > 0
 
 pub type Fault = no_case | no_status | bad_time(Text)
-pub data SkippedRow { key line: Int, fault: Fault }
+
+// `case` is empty if the row has no case number.
+pub data SkippedRow { key line: Int, case: Text, fault: Fault }
 
 // `start` and `end` are the earliest and the latest time of any entry.
-pub data Log {
-  statuses: List<Status>,
-  cases: List<Case>,
-  skipped: List<SkippedRow>,
-  start: Time,
-  end: Time,
+pub type Log {
+  pub readonly statuses: List<Status>,
+  pub readonly cases: List<Case>,
+  pub readonly skipped: List<SkippedRow>,
+  pub readonly start: Time,
+  pub readonly end: Time,
 }
+  // No case and no status is listed twice.
+  claim every j in 0..@cases.size {
+    every i in 0..j { @cases[i].id != @cases[j].id }
+  }
+  claim every j in 0..@statuses.size {
+    every i in 0..j { @statuses[i].key != @statuses[j].key }
+  }
+  // A case is marked just when one of its own rows was left out.
+  claim every case in @cases {
+    case.has_skipped_rows == any row in @skipped { row.case == case.id }
+  }
+  claim is_span(@start, @end, @cases)
 
 pub type Unusable = no_events | too_many_statuses(Int)
 
-data Record { id: Text, status: Text, stamp: Stamp, line: Int }
+data Record { id: Text, status: Status, stamp: Stamp, line: Int }
+type Reading = used(Record) | left_out(SkippedRow)
+
+fn Reading.record(self) -> Record? {
+  if self is :used(record) { record } else { none }
+}
+
+fn Reading.skipped(self) -> SkippedRow? {
+  if self is :left_out(row) { row } else { none }
+}
 
 pub fn read(rows: [Row], layout: Layout) -> Log {
-  var by_case = Map<Text, List<Record>>(), skipped = List<SkippedRow>(), damaged = Set<Text>()
-  var names = Map<Text, Text>()
-  for row in layout.body(rows) {
-    record = read_row(row, layout) catch fault {
-      skipped.push(SkippedRow { line: row.line, fault })
-      damaged.add(row.cell(layout.case))
-      continue
-    }
-
-    _ = names.get_or_insert(record.status, row.cell(layout.status))
-    by_case.get_or_insert(record.id, []).push(record)
+  // Each row below the header is either an entry of its own case, or is listed as left out.
+  claim if succeeds { is_gathered(result, readings_of(rows, layout)) }
+  claim if succeeds {
+    result.cases.sum(case => case.entries.size) + result.skipped.size
+      == rows.size - if layout.has_header { 1 } else { 0 }
   }
 
+  // A log is refused only for the reason that's given.
+  spec used = readings_of(rows, layout).filter_map(it => it.record())
+  claim if fails :no_events { used.is_empty() }
+  claim if fails :too_many_statuses(count) { count > max_statuses and count == names_in(used).size }
+
+  readings = readings_of(rows, layout)
+  records = readings.filter_map(it => it.record())
+  skipped = readings.filter_map(it => it.skipped())
+  prove every n in 0..=readings.size {
+    readings[..n].filter_map(it => it.record()).size
+        + readings[..n].filter_map(it => it.skipped()).size
+      == n
+  }
+
+  names = names_in(records)
   if names.size > max_statuses { fail Unusable.too_many_statuses(names.size) }
-  cases = by_case.map((id, records) => Case {
+
+  statuses = names.map((key, name) => Status { key, name })
+  prove statuses.map(it => it.key) == names.keys()
+  cases = cases_of(records, skipped, names)
+  (start, end) = span_of(cases) else fail Unusable.no_events
+  Log { statuses, cases, skipped, start, end }
+}
+
+fn readings_of(rows: [Row], layout: Layout) -> List<Reading> {
+  spec header = if layout.has_header { min(1, rows.size) } else { 0 }
+  claim result.size == rows.size - header
+  claim every i, reading in result { reading == read_row(rows[header + i], layout) }
+
+  layout.body(rows).map(row => read_row(row, layout))
+}
+
+fn read_row(row: Row, layout: Layout) -> Reading {
+  // A row is used if it has a case number, a status and a time. Either way, it keeps its own facts.
+  spec logged = timestamps.parse(layout.time_text(row), layout.date_order)
+  claim (result is :used(_))
+    == (row.cell(layout.case) != "" and row.cell(layout.status) != "" and logged is not none)
+  claim if result is :used(it) {
+    it.line == row.line
+      and it.id == row.cell(layout.case)
+      and it.status.name == row.cell(layout.status)
+      and logged == it.stamp
+  }
+
+  claim if result is :left_out(it) { it.line == row.line and it.case == row.cell(layout.case) }
+
+  (id, status, time) = (row.cell(layout.case), row.cell(layout.status), layout.time_text(row))
+  if id.is_empty() {
+    return :left_out(SkippedRow { line: row.line, case: id, fault: :no_case })
+  }
+
+  if status.is_empty() {
+    return :left_out(SkippedRow { line: row.line, case: id, fault: :no_status })
+  }
+
+  stamp = timestamps.parse(time, layout.date_order)
+    else return :left_out(SkippedRow { line: row.line, case: id, fault: :bad_time(time.trim()) })
+  key = unicode.name_key(status.words().map(word => Text(word)).join(" "))
+  :used(Record { id, status: Status { key, name: status }, stamp, line: row.line })
+}
+
+// The rows that were left out are listed in order, and each case has the others with its number.
+spec fn is_gathered(log: Log, readings: [Reading]) -> Bool {
+  records = readings.filter_map(it => it.record())
+  log.skipped == readings.filter_map(it => it.skipped())
+    and (every record in records {
+      any case in log.cases { case.id == record.id }
+    })
+    and every case in log.cases {
+      are_entries_of(
+        case.entries,
+        records.filter(it => it.id == case.id),
+        log.statuses.map(it => it.key),
+      )
+    }
+}
+
+// Each status's key, with its first spelling.
+fn names_in(records: [Record]) -> Map<Text, Text> {
+  claim every record in records { result.has(record.status.key) }
+  claim every key, name in result {
+    any record in records { record.status == Status { key, name } }
+  }
+
+  var names = Map<Text, Text>()
+  for record in records {
+    _ = names.get_or_insert(record.status.key, record.status.name)
+  }
+
+  names
+}
+
+fn cases_of(records: [Record], skipped: [SkippedRow], names: Map<Text, Text>) -> List<Case> {
+  claim every record in records {
+    any case in result { case.id == record.id }
+  }
+
+  claim every j in 0..result.size {
+    every i in 0..j { result[i].id != result[j].id }
+  }
+
+  claim every case in result {
+    are_entries_of(case.entries, records.filter(it => it.id == case.id), names.keys())
+  }
+
+  claim every case in result {
+    case.has_skipped_rows == any row in skipped { row.case == case.id }
+  }
+
+  claim result.sum(case => case.entries.size) == records.size
+
+  damaged = Set.of(skipped.map(row => row.case))
+  by_case = records.group_by(record => record.id)
+  proof sum_by_groups(records, record => record.id, by_case, _ => 1)
+  cases = by_case.map((id, own) => Case {
     id,
-    entries: entries_of(records, names),
+    entries: entries_of(own, names),
     has_skipped_rows: damaged.has(id),
   })
 
-  times = cases.flat_map(case => case.entries.map(entry => entry.at))
-  start = times.min() else fail Unusable.no_events
-  end = times.max() else fail Unusable.no_events
-  Log { statuses: names.map((key, name) => Status { key, name }), cases, skipped, start, end }
+  spec groups = by_case.entry_list()
+  prove every i in 0..cases.size { cases[i].entries.size == groups[i].value.sum(_ => 1) }
+  prove every n in 0..=cases.size {
+    cases[..n].sum(case => case.entries.size) == groups[..n].sum(group => group.value.sum(_ => 1))
+  }
+
+  cases
 }
 
-fn read_row(row: Row, layout: Layout) -> Record {
-  (id, status, time) = (row.cell(layout.case), row.cell(layout.status), layout.time_text(row))
-  if id.is_empty() { fail Fault.no_case }
-  if status.is_empty() { fail Fault.no_status }
-  stamp = timestamps.parse(time, layout.date_order) else fail Fault.bad_time(time.trim())
-  key = unicode.name_key(status.words().map(word => Text(word)).join(" "))
-  Record { id, status: key, stamp, line: row.line }
+// No entry is outside these times, and some entry is at each.
+spec fn is_span(start: Time, end: Time, cases: [Case]) -> Bool {
+  (every case in cases {
+    every entry in case.entries { start <= entry.at <= end }
+  })
+    and (any case in cases {
+      any entry in case.entries { entry.at == start }
+    })
+    and any case in cases {
+      any entry in case.entries { entry.at == end }
+    }
+}
+
+fn span_of(cases: [Case]) -> (Time, Time)? {
+  claim (result is none) == cases.is_empty()
+  claim if result is some((first, last)) { is_span(first, last, cases) }
+
+  times = cases.flat_map(case => case.entries.map(entry => entry.at))
+  prove every case in cases {
+    every i in 0..case.entries.size { times.has(case.entries.map(entry => entry.at)[i]) }
+  }
+
+  prove every case in cases { times.has(case.entries[0].at) }
+  (try times.min(), try times.max())
+}
+
+// A row counts at its own time, unless one of the case's rows that day has only a date.
+spec fn counted_time(record: Record, own: [Record]) -> Int {
+  midnight = record.stamp.at - Int(record.stamp.at).floor_mod(day)
+  is_vague = any other in own { not other.stamp.has_clock and other.stamp.at == midnight }
+  if is_vague { midnight } else { record.stamp.at }
+}
+
+spec fn are_entries_of(entries: [Entry], own: [Record], keys: [Text]) -> Bool {
+  entries.size == own.size and every i, entry in entries {
+    entry.line == own[i].line
+      and keys.get(entry.status) == own[i].status.key
+      and entry.at == counted_time(own[i], own)
+  }
 }
 
 // A row that has only a date could have come at any hour. Reading it as midnight would put it
 // ahead of the case's other rows that day, so they all get the same time, and count as tied.
 fn entries_of(records: [Record], names: Map<Text, Text>) -> List<Entry> {
+  claim are_entries_of(result, records, names.keys())
+
   vague_days = Set.of(records.filter(it => not it.stamp.has_clock).map(it => Int(it.stamp.at)))
   records.map(record => {
     midnight = Int(record.stamp.at).floor_div(day) * day
     Entry {
       at: if vague_days.has(midnight) { midnight } else { record.stamp.at },
-      status: names.position(record.status) else panic("every status was named"),
+      status: names.position(record.status.key) else panic("every status was named"),
       line: record.line,
     }
   })
