@@ -60,12 +60,14 @@ pub fn guess_layout(rows: [Row]) -> Layout? {
   time = try unused.max_by(field => times_in(sample, field))
   unused.retain(field => field != time and not holds_clocks(sample, time, field))
 
-  has_header = not is_time(top.cell(time))
+  // A row whose time is mistyped mustn't pass for a header, or it wouldn't be listed as left out.
+  numbered = try most_numbered(sample, unused)
+  has_header =
+    not is_time(top.cell(time)) and not is_case_in(rows, top.cell(numbered), numbered, time)
   header = if has_header { top } else { Row { line: 0, cells: [] } }
   named_status = field_named(header, unused, status_words)
   unused.retain(field => field != named_status)
-  case = field_named(header, unused, case_words)
-    else try unused.max_by(field => (sample.count(row => has_digit(row.cell(field))), -field))
+  case = field_named(header, unused, case_words) else try most_numbered(sample, unused)
   status = named_status else try unused.first_where(field => field != case)
 
   Layout { case, status, time, has_header }.with_time(time, rows)
@@ -113,6 +115,15 @@ fn holds_clocks(rows: [Row], time: Int, field: Int) -> Bool {
   fitting =
     rows.count(row => row.cell(field).has(':') and is_time("{row.cell(time)} {row.cell(field)}"))
   fitting * 2 >= rows.size
+}
+
+fn most_numbered(rows: [Row], fields: [Int]) -> Int? {
+  fields.max_by(field => (rows.count(row => has_digit(row.cell(field))), -field))
+}
+
+// Whether some row with a time has this case number.
+fn is_case_in(rows: [Row], id: Str, case: Int, time: Int) -> Bool {
+  not id.is_empty() and rows.any(row => row.cell(case) == id and is_time(row.cell(time)))
 }
 
 // Earlier words are better evidence than later ones.

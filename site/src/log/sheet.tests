@@ -43,3 +43,18 @@ test "dates that read both ways are taken to be close together, and are called u
 test "two cells aren't enough" {
   expect guess_layout(split(each("", "hello", "1,2026-03-01\n"))) is none
 }
+
+test "a first row with a mistyped time is no header, if its case has other rows" {
+  status = each("Reopened", "Decided")
+  layout = guessed("7,{status},3 Mrach 2026\n8,Intake,2026-03-01\n7,Closed,2026-03-02\n")
+  expect layout == Layout { case: 0, status: 1, time: 2, has_header: false }
+}
+
+test "a header is still one if it's repeated, as when two exports are pasted together" {
+  text = "Status,Case,Time\nIntake,A,2026-03-01\nStatus,Case,Time\nIntake,B,2026-03-02\n"
+  expect guessed(text) == Layout { case: 1, status: 0, time: 2, has_header: true }
+}
+
+test "a header is still one if its first cell is blank, like others below it" {
+  expect guessed(",Case,Status,Time\n,A,Intake,2026-03-01\n").has_header
+}

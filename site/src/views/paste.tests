@@ -1,5 +1,5 @@
 import test_tabs { BrowserTab, css, open_tab, role }
-import ./fixture { lanes, open_log, skip_to_end, small_log }
+import ./fixture { case_row, figures, lanes, open_log, skip_to_end, small_log }
 
 with test_tabs
 
@@ -46,6 +46,14 @@ test "rows that are left out are listed, and can be mended later" {
   build(tab)
   expect tab.has_text(css(".about"), "1 row left out")
     and lanes(tab).ends_with("Info 2, Decision 4")
+}
+
+test "a first row that may reopen its case is listed as left out, and isn't taken for a header" {
+  tab = typed("7,Reopened,3 Mrach 2026\n7,Closed,2026-03-02\n7,Intake,2026-03-01")
+  expect tab.texts(css(".skipped li")) == ["Line 1: “3 Mrach 2026” isn't a time."]
+  build(tab)
+  expect case_row(tab, "7") == "7 | Intake → Closed | Probably closed | 0 | 1"
+  expect figures(tab)[2] == "0"
 }
 
 test "a wrong guess at the fields or the dates can be put right" {
