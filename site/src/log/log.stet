@@ -38,6 +38,9 @@ pub type Log {
   claim every case in @cases {
     case.has_skipped_rows == any row in @skipped { row.case == case.id }
   }
+  claim every case in @cases {
+    every entry in case.entries { 0 <= entry.status < @statuses.size }
+  }
   claim is_span(@start, @end, @cases)
 
 pub type Unusable = no_events | too_many_statuses(Int)

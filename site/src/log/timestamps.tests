@@ -52,6 +52,7 @@ test "what isn't a time is refused, and not guessed at" {
     "2026-03-09 13:00 pm",
     "2026-03-09 14:05 EST",
     "2026-03-09 14:05+99",
+    "2026-03-09 14:05:00.000x",
     "9999-12-31 23:59-05",
   )
   expect read(text) == "unreadable"
@@ -65,4 +66,31 @@ test "any time in RFC 3339 reads back" (at: Time) {
 test "no text makes the reader panic" (text: Text, order: DateOrder) {
   _ = parse(text, order)
   _ = parse("2026-03-09 1:{text}", order)
+}
+
+type Year = Int where 2000 <= it <= 2099
+type Month = Int where 1 <= it <= 12
+type MonthDay = Int where 1 <= it <= 28
+type Hour = Int where 0 <= it <= 23
+type Minute = Int where 0 <= it <= 59
+
+test "a time reads the same however a spreadsheet writes it" (
+  year: Year,
+  month: Month,
+  date: MonthDay,
+  hour: Hour,
+  minute: Minute,
+) {
+  name = time.month_names[month - 1]
+  (date_text, order) = each(
+    ("{date}/{month}/{year}", DateOrder.day_first),
+    ("{month}/{date}/{(year % 100).zero_pad(2)}", DateOrder.month_first),
+    ("{date} {name.first_bytes(3)} {year}", DateOrder.month_first),
+    ("{name} {date}, {year}", DateOrder.day_first),
+  )
+  half_day = if hour < 12 { "AM" } else { "PM" }
+  clock =
+    each("{hour}:{minute.zero_pad(2)}", "{(hour + 11) % 12 + 1}:{minute.zero_pad(2)} {half_day}")
+  expect read("{date_text} {clock}", order: order)
+    == "{year}-{month.zero_pad(2)}-{date.zero_pad(2)}T{hour.zero_pad(2)}:{minute.zero_pad(2)}:00.000Z"
 }
