@@ -1,0 +1,128 @@
+// Pastes drawn logs into the page, and compares what it shows with a plain model of README.md's
+// rules. No claim says what a view draws, so this is what ties the proved figures to the screen.
+import test_tabs { BrowserTab, css, role }
+import ./fixture { figures, lanes, open_march, table_rows }
+
+with test_tabs
+
+// The first three are the route. Provider gets merged into Carrier.
+const statuses = ["Intake", "Carrier", "Decision", "Info", "Withdrawn", "Provider"]
+const route = ["Intake", "Carrier", "Decision"]
+const last_date = 31
+
+type Status = Int where 0 <= it < statuses.size
+type Wait = Int where 1 <= it <= 4
+
+// Each status comes some days after the one before, so there are no ties.
+data Story { first: Status, rest: List<(Wait, Status)>, has_bad_row: Bool } where rest.size <= 7
+type Stories = List<Story> where it.size <= 4
+
+data Stay { column: Text, days: Int, is_detour: Bool }
+data Case { id: Text, stays: List<Stay>, outcome: Text }
+
+fn Story.events(self) -> List<(Int, Text)> {
+  var events: List<(Int, Text)> = [(1, statuses[@first])], date = 1
+  for (wait, status) in @rest {
+    date += wait
+    events.push((date, statuses[status]))
+  }
+
+  events
+}
+
+fn modeled(id: Str, events: [(Int, Text)], has_bad_row: Bool) -> Case {
+  merged = events.map(((date, status)) => (date, status.replace("Provider", "Carrier")))
+  arrivals = merged.chunks_by(event => event.1).map(run => run[0])
+  (final_date, final_column) = merged[merged.size - 1]
+  is_closed = final_column == "Decision" or final_column == "Withdrawn"
+  var stays = List<Stay>(), furthest = -1
+  for i, (date, column) in arrivals {
+    left = arrivals.get(i + 1)?.0 else if is_closed { final_date } else { last_date }
+    stop = route.find_where(name => name == column) else -1
+    is_exit = column == "Withdrawn" and i == arrivals.size - 1
+    stays.push(Stay { column, days: left - date, is_detour: stop <= furthest and not is_exit })
+    furthest = max(furthest, stop)
+  }
+
+  outcome = if not is_closed { "Open" } else if has_bad_row { "Probably closed" } else { "Closed" }
+  Case { id, stays, outcome }
+}
+
+fn Case.days(self) -> Int { @stays.sum(stay => stay.days) }
+
+fn Case.detour_days(self) -> Int { @stays.filter(stay => stay.is_detour).sum(stay => stay.days) }
+
+fn Case.path(self) -> Text { @stays.map(stay => stay.column).join(" → ") }
+
+fn Case.row(self) -> Text {
+  so_far = if @outcome == "Open" { " so far" } else { "" }
+  "{@id} | {@path()} | {@outcome} | {@detour_days()} | {@days()}{so_far}"
+}
+
+fn Case.repeated_days(self) -> Int {
+  moves = List.filled_by(@stays.size - 1, i => (@stays[i].column, @stays[i + 1].column))
+  List
+    .filled_by(moves.size, i => if moves[..i].has(moves[i]) { @stays[i + 1].days } else { 0 })
+    .sum()
+}
+
+// The guess depends on the drawn cases, so this overrules it where it's wrong.
+fn count_as_closed(tab: BrowserTab, column: Str) {
+  if tab.texts(css(".lane.closing h3")).has(column) { return }
+  tab.click("Change {column}")
+  tab.click("Count cases here as closed")
+}
+
+// The number beside each bar in the table of findings.
+fn amounts(tab: BrowserTab) -> List<Int> {
+  tab.texts(css("tbody .amount b")).map(text => text.to_int() else panic("{text} isn't whole"))
+}
+
+test "the figures, the columns and the tables agree with a plain model" (drawn: Stories) {
+  set_time_limit(120s)
+
+  // The fixture adds case A, and the first story here brings in the statuses that A lacks.
+  stories = [Story { first: 5, rest: [(1, 3), (2, 4)], has_bad_row: false }] + drawn
+  var cases: List<Case> = [modeled("A", [(1, "Intake"), (2, "Carrier"), (31, "Decision")], false)]
+  var rows = List<(Int, Text)>()
+  for i, story in stories {
+    cases.push(modeled("C{i}", story.events(), story.has_bad_row))
+    for (date, status) in story.events() { rows.push((date, "C{i},{status},2026-03-{date}")) }
+    if story.has_bad_row { rows.push((3, "C{i},Carrier,soon")) }
+  }
+
+  // The newest row comes first, so the cases' rows are mixed together.
+  tab = open_march(rows.sorted().reversed().map(row => row.1).join("\n"))
+  tab.click("Change Provider")
+  tab.click("Merge into Carrier")
+  for column in ["Decision", "Withdrawn"] { count_as_closed(tab, column) }
+
+  detour_days = cases.sum(case => case.detour_days())
+  quick = cases.count(case => case.outcome == "Closed" and case.days() <= 14)
+  expect figures(tab)[1..3] == ["{detour_days}", "{quick}"]
+  expect amounts(tab).sum() == detour_days and amounts(tab) == amounts(tab).sorted().reversed()
+
+  names = tab.texts(css(".lane h3"))
+  stays = cases.flat_map(case => case.stays)
+  endings = cases.map(case => case.stays[case.stays.size - 1].column)
+  expect names.sorted() == ["Carrier", "Decision", "Info", "Intake", "Withdrawn"]
+  expect lanes(tab) == names.map(name => "{name} {endings.count(it => it == name)}").join(", ")
+  expect tab.texts(css(".lane footer")) == names.map(name => {
+    days = stays.filter(stay => stay.column == name).sum(stay => stay.days)
+    "{days.with_noun("day", "days")} in all"
+  })
+
+  tab.click("Repeated handoffs")
+  expect amounts(tab).sum() == cases.sum(case => case.repeated_days())
+
+  tab.click("Paths")
+  (paths, sizes) = (tab.texts(css("tbody .row-link")), amounts(tab))
+  expect List.filled_by(paths.size, i => (paths[i], sizes[i])).sorted()
+    == cases
+      .group_by(case => case.path())
+      .map((path, group) => (Text(path), Int(group.size)))
+      .sorted()
+
+  tab.click(role(:tab, "Cases"))
+  expect table_rows(tab).sorted() == cases.map(case => case.row()).sorted()
+}
