@@ -69,3 +69,31 @@ test "every detour visit is in exactly one detour" (first: Column, rest: List<(D
   expect detours(case).flat_map(found => found.pattern.through) == strays
   expect ranked_detours([case]).sum(cost => cost.time) == case.detour_time()
 }
+
+test "each detour is named for where it left the route, and for how it ended" (
+  first: Column,
+  rest: List<(Day, Column)>,
+) {
+  case = drawn_case(first, rest)
+  visits = case.visits
+  var end = 0
+  for found in detours(case) {
+    start =
+      end + (visits[end..].find_where(visit => visit.step.is_detour()) else panic("it has a stay"))
+    end = start + found.pattern.through.size
+    left = visits[..start].last_where(visit => visit.step is :onward(_))?.column
+    (kind, to): (Kind, Int?) = if visits[end - 1].column == left {
+      (:round_trip, none)
+    } else if end == visits.size and case.outcome == :open {
+      (:unfinished, none)
+    } else {
+      (:side_trip, visits.get(end)?.column)
+    }
+
+    expect found.pattern == Pattern { kind, from: left, through: case.path()[start..end], to }
+
+    // It goes on until it's back where it left, or the next stay is no detour, and no longer.
+    expect kind == :round_trip or visits.get(end)?.step.is_detour() != true
+    expect visits[start..end - 1].all(visit => visit.column != left)
+  }
+}
