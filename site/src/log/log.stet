@@ -186,9 +186,6 @@ fn cases_of(records: [Record], skipped: [SkippedRow], names: Map<Text, Text>) ->
 
   spec groups = by_case.entry_list()
   prove every i in 0..cases.size { cases[i].entries.size == groups[i].value.sum(_ => 1) }
-  prove every n in 0..=cases.size {
-    cases[..n].sum(case => case.entries.size) == groups[..n].sum(group => group.value.sum(_ => 1))
-  }
 
   cases
 }
@@ -211,11 +208,6 @@ fn span_of(cases: [Case]) -> (Time, Time)? {
   claim if result is some((first, last)) { is_span(first, last, cases) }
 
   times = cases.flat_map(case => case.entries.map(entry => entry.at))
-  prove every case in cases {
-    every i in 0..case.entries.size { times.has(case.entries.map(entry => entry.at)[i]) }
-  }
-
-  prove every case in cases { times.has(case.entries[0].at) }
   (try times.min(), try times.max())
 }
 

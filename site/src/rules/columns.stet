@@ -73,7 +73,6 @@ fn along_route(columns: [Column], route: [Text]) -> List<Column> {
   stops.sort_by(column => -(route.find(column.key) else 0))
   var placed = List<Column>()
   for i, column in columns {
-    invariant stops.size == columns[i..].count(it => route.has(it.key))
     invariant is_permutation(
       placed + stops + columns[i..].filter(it => not route.has(it.key)),
       columns,

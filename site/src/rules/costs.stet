@@ -31,16 +31,7 @@ pub fn ranked_detours(journeys: [Journey]) -> List<Cost> {
   // The table's days add up to the figure above the board.
   claim result.sum(cost => cost.time) == journeys.sum(time_on_detours)
 
-  by_case = journeys.map(detours)
-  prove every i in 0..journeys.size {
-    by_case[i].sum(it => it.time) == time_on_detours(journeys[i])
-  }
-
-  prove every n in 0..=journeys.size {
-    by_case[..n].sum(found => found.sum(it => it.time)) == journeys[..n].sum(time_on_detours)
-  }
-
-  ranked(by_case)
+  ranked(journeys.map(detours))
 }
 
 pub fn ranked_handoffs(journeys: [Journey]) -> List<Cost> {

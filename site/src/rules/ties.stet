@@ -87,8 +87,6 @@ pub fn follows(events: [Event], process: Process) -> Bool {
   claim result == only_go_forward(events, process)
 
   for i, event in events {
-    invariant only_go_forward(events[..i], process)
-
     if not process.route.has(event.column) { return false }
     if i > 0 and process.rank(event.column) < process.rank(events[i - 1].column) { return false }
   }

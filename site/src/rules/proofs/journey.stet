@@ -19,6 +19,7 @@ proof fn wrong_ways_show(visits: [Visit], events: [Event], route: [Int]) {
     every i in 0..j { visits[i].to <= visits[j].from }
   }
 
+  // So the earlier event is in an earlier visit, and one of the two visits is the detour.
   prove every j in 0..visits.size {
     every i in 0..j {
       if is_wrong_way(visits[i].column, visits[j].column, route) {
