@@ -28,38 +28,81 @@ The log and your decisions are kept in the browser until you press Forget it.
 
 ## The rules
 
-These are proved for any cases, route and closing columns, in site/src/rules.
+These are proved for any rows, merges, route and closing columns, in site/src/log and site/src/rules.
+The proofs begin once the text is split into rows, and end at the values that the views are given.
+They cover the calls that return, so they don't rule out a panic or running out of memory.
+
+**From the rows to the cases**
+
+- **Each row below the header is read or listed as left out,** and never both. It's read just when
+  it has a case number, a status and a readable time. What counts as readable, and whether the first
+  row is a header, are only tested (log.stet).
+- **A case has the rows with its number, and no others,** each with its own status and time, except
+  that a date alone ties that day's rows. It's marked just when a row with its number was left out.
+  The log runs from its earliest event to its latest (log.stet).
+- **A case is measured from those rows and that mark, in its merged columns,** up to the log's end.
+  A merge moves just the chosen column's statuses. Your word on whether a column closes is followed,
+  and so is your route if the log has all its stops (setup.stet, columns.stet, study.stet). That
+  every status has some column is checked on every call.
+
+**Each case**
 
 - **Every case is in exactly one path group,** with all the cases that have the same path, and no
   others (paths.stet).
-- **A case's time in columns adds up to its logged duration.** Its stays leave no gap, and each
-  event falls in a stay in its own column (journey.stet). The columns' totals add up to the cases'
-  durations (totals.stet).
+- **A case's time in columns adds up to its logged duration.** Its stays leave no gap, each event
+  falls in a stay in its own column, and each stay begins with such an event (journey.stet).
 - **An open case never counts as quickly resolved.** A case is open unless one of its latest events
   is in a closing column. Nor is it quick if a latest event is in a column that's neither closing
   nor on the route, or if it's marked as having a row left out (journey.stet, totals.stet).
 - **A case with a closing status among its latest events gathers no detour days after them.** It
   ends in a closing column, unless some order of its ties only goes forward along the route
   (ties.stet, journey.stet).
-- **A probably closed case is never quick.** If a case was already in a closing column just before
-  its latest events, and some of those close it and some don't, it's probably closed. The exception
-  is again a case whose ties can go forward along the route: that one is open or closed as its last
-  stop is, unless it has a row left out (journey.stet, totals.stet).
-- **Events in different columns at the same time are marked as uncertain,** and no event is lost or
-  moved in time to order them. If some order of the ties only goes forward along the route, the case
-  has no detour (ties.stet, journey.stet, costs.stet).
-- **A case's detours add up to its time on detours** (costs.stet).
+- **A probably closed case is never quick.** A case that ends in a closing column is probably closed
+  for these reasons, and otherwise it's closed (journey.stet, totals.stet):
+  - It has a row left out.
+  - One of its latest events doesn't close it, and is off the route or further along than its ending.
+  - One of its latest events doesn't close it, and it was already in a closing column just before
+    them. The exception is again a case whose ties can go forward along the route.
+- **Events in different columns at the same time are marked as uncertain,** and no stay is marked
+  without such an event. No event is lost or moved in time to order them (ties.stet, journey.stet).
+- **A tie invents no detour.** A case has none if some order of its ties only goes forward along the
+  route, or does so and then ends in a closing column off it (ties.stet, journey.stet, costs.stet).
+- **No detour is missed.** A stay is on a detour just when it's at a stop that the case had reached
+  or passed, or off the route, unless the case is closed there for good off the route. If the times
+  alone show that a case went back, or went on from a column off the route, no order of its ties
+  hides that. A shortcut counts just the stops that were jumped (journey.stet).
+
+**The findings**
+
+- **A case's detours list each of its stays on a detour once,** with the days of those stays, so they
+  add up to its time on detours (costs.stet).
+- **A handoff is repeated just when the case had made the same move before,** and costs the stay that
+  follows. Neither move may touch a stay that's marked as uncertain, so a tie never makes a repeat
+  (costs.stet, journey.stet).
+- **Each detour and each repeated handoff is ranked once, costliest first,** with its own days, times
+  and cases. The ranked detours' days add up to the figure above the board (costs.stet, totals.stet).
+- **Each column is credited with the stays in it, and no others,** and the columns' totals add up to
+  the cases' durations (totals.stet).
+- **The figures above the board count what they say.** The median leaves out open cases, and has at
+  most half of the rest on either side. That it's midway between the middle two is only tested
+  (totals.stet).
 
 These are only tested.
 
-- When a case did leave the route, its ties get the best order by the rules below, whatever order
-  the rows were in. A test compares that with trying every order.
-- Reading the text, the times and the fields, and marking the cases that have a row left out.
-- Guessing the columns' order, the closing columns, the route and the synonyms, and merging.
+- When a case took a detour in any order of its ties, they get the best order by the rules below,
+  whatever order the rows were in. A test compares that with trying every order.
+- Splitting the text into rows and cells, reading a time, guessing the header and the fields, and
+  telling which spellings are one status.
+- Guessing the columns' order, the closing columns, the route and the synonyms, and the order of the
+  route's stops after a merge.
 - Finding the columns that the notice asks about.
-- Telling loops, side trips and shortcuts apart, finding repeated handoffs, and ranking them.
-- All that the page draws and saves. Page tests read its figures, tables, cards and arrows back
-  against a log that was worked out by hand. The largest log tested has 32,000 rows.
+- Where one detour ends and the next begins, telling loops, side trips and unfinished ones apart,
+  and naming the columns on either side.
+- The arrows, and where the cards are at each moment of the replay.
+- All that the page draws and saves, including how a table sorts its rows. Page tests read its
+  figures, tables, cards and arrows back against a log that was worked out by hand. Another compares
+  its detour days, quick cases, columns and tables with a plain model, on drawn logs without ties.
+  The largest log tested has 32,000 rows.
 
 ## Where the brief is silent
 
@@ -89,6 +132,8 @@ These are only tested.
 - Where a case was just before its last tie goes by that order too. Rows with the same time and
   column count as one, and a move that touches a tie never counts as a repeated handoff.
 - A share above 0 and below 1% reads "<1%", and one above 99% and below 100% reads ">99%".
+- A first row without a readable time is guessed to be a header, unless another row with a time has
+  its case number. Then it's listed as left out. A checkbox shows the guess, and overrules it.
 - A time with no zone is taken as written, and one with an offset is shown in UTC. A row that has
   only a date ties with its case's other rows that day.
 - A log can have up to 80 statuses, and the board draws its 30 busiest arrows. A heading takes up
