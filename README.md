@@ -89,7 +89,7 @@ They cover the calls that return, so they don't rule out a panic or running out 
 
 These are only tested.
 
-- When a case took a detour in any order of its ties, they get the best order by the rules below,
+- When no order of its ties spares a case a detour, they get the best order by the rules below,
   whatever order the rows were in. A test compares that with trying every order.
 - Splitting the text into rows and cells, reading a time, guessing the header and the fields, and
   telling which spellings are one status.

@@ -35,7 +35,12 @@ pub type Journey {
 
 pub fn Journey.duration(self) -> Int { Int(@ended) - @started }
 
-pub fn Journey.path(self) -> List<Int> { @visits.map(visit => visit.column) }
+pub fn Journey.path(self) -> List<Int> {
+  // The claims about path groups rely on this, so it mustn't leave out a loop.
+  claim result.size == @visits.size and every i, visit in @visits { result[i] == visit.column }
+
+  @visits.map(visit => visit.column)
+}
 
 pub fn Journey.is_uncertain(self) -> Bool { @visits.any(visit => visit.is_uncertain) }
 
