@@ -68,3 +68,16 @@ test "a case begins on the route, though it would have fewer detour days if it b
   expect case_row(tab, "H")
     == "H | Intake → Info → Carrier → Decision ? uncertain | Closed | 10 | 11"
 }
+
+test "a row with only a date doesn't hide that its case was reopened that afternoon" {
+  tab = open_march("B,Intake,2026-03-02\nB,Decision,2026-03-02 09:00\nB,Carrier,2026-03-02 12:00")
+  expect figures(tab)[2] == "0"
+  expect case_row(tab, "B")
+    == "B | Intake → Decision → Carrier ? uncertain | Open | 28.5 | 28.6 so far"
+}
+
+test "nor does it bring a late decision within the days that count as quick" {
+  tab = open_march("C,Intake,2026-03-01 06:00\nC,Carrier,2026-03-15\nC,Decision,2026-03-15 18:00")
+  expect figures(tab)[2] == "0"
+  expect case_row(tab, "C") == "C | Intake → Carrier → Decision ? uncertain | Closed | 0 | 14.5"
+}
