@@ -231,6 +231,11 @@ spec fn are_entries_of(entries: [Entry], own: [Record], keys: [Text]) -> Bool {
 fn entries_of(records: [Record], names: Map<Text, Text>) -> List<Entry> {
   claim are_entries_of(result, records, names.keys())
 
+  // A time of day that was logged is never changed.
+  claim every i, record in records {
+    not record.stamp.has_clock or result[i].at == record.stamp.at
+  }
+
   vague_days = Set.of(records.filter(it => not it.stamp.has_clock).map(it => Int(it.stamp.at)))
   records.map(record => {
     midnight = Int(record.stamp.at).floor_div(day) * day
