@@ -37,9 +37,11 @@ They cover the calls that return, so they don't rule out a panic or running out 
 - **Each row below the header is read or listed as left out,** and never both. It's read just when
   it has a case number, a status and a readable time. What counts as readable, and whether the first
   row is a header, are only tested (log.stet).
-- **A case has the rows with its number, and no others,** each with its own status and time, except
-  that a date alone ties that day's rows. It's marked just when a row with its number was left out.
-  The log runs from its earliest event to its latest (log.stet).
+- **A case has the rows with its number, and no others,** each with its own status and time. It's
+  marked just when a row with its number was left out. The log runs from its earliest event to its
+  latest (log.stet).
+- **A logged time of day is never changed.** A row with only a date takes the time of one of its
+  case's rows that day, if any has one. Which it takes is only tested (timing.stet).
 - **A case is measured from those rows and that mark, in its merged columns,** up to the log's end.
   A merge moves just the chosen column's statuses. Your word on whether a column closes is followed,
   and so is your route if the log has all its stops (setup.stet, columns.stet, study.stet). That
@@ -134,8 +136,9 @@ These are only tested.
 - A share above 0 and below 1% reads "<1%", and one above 99% and below 100% reads ">99%".
 - A first row without a readable time is guessed to be a header, unless another row with a time has
   its case number. Then it's listed as left out. A checkbox shows the guess, and overrules it.
-- A time with no zone is taken as written, and one with an offset is shown in UTC. A row that has
-  only a date ties with its case's other rows that day.
+- A time with no zone is taken as written, and one with an offset is shown in UTC.
+- A row that has only a date ties with one of its case's timed rows that day, in UTC. A stop on the
+  route ties with the first that's further along, and anything else with the last.
 - A log can have up to 80 statuses, and the board draws its 30 busiest arrows. A heading takes up
   to two lines, and its tooltip has the whole name.
 

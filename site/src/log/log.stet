@@ -9,8 +9,8 @@ pub const max_statuses = 80
 // Spellings that differ only in capitals or spacing have the same key.
 pub data Status { key key: Text, name: Text }
 
-// `status` is a position in the log's statuses.
-pub data Entry { at: Time, status: Int, line: Int }
+// `status` is a position in the log's statuses. An entry without a clock is at its day's midnight.
+pub data Entry { at: Time, has_clock: Bool, status: Int, line: Int }
 
 pub data Case { id: Text, entries: List<Entry>, has_skipped_rows: Bool } where entries.size > 0
 
@@ -211,40 +211,36 @@ fn span_of(cases: [Case]) -> (Time, Time)? {
   (try times.min(), try times.max())
 }
 
-// A row counts at its own time, unless one of the case's rows that day has only a date.
-spec fn counted_time(record: Record, own: [Record]) -> Int {
-  midnight = record.stamp.at - Int(record.stamp.at).floor_mod(day)
-  is_vague = any other in own { not other.stamp.has_clock and other.stamp.at == midnight }
-  if is_vague { midnight } else { record.stamp.at }
-}
-
 spec fn are_entries_of(entries: [Entry], own: [Record], keys: [Text]) -> Bool {
   entries.size == own.size and every i, entry in entries {
     entry.line == own[i].line
       and keys.get(entry.status) == own[i].status.key
-      and entry.at == counted_time(own[i], own)
+      and entry.at == own[i].stamp.at
+      and entry.has_clock == own[i].stamp.has_clock
   }
 }
 
-// A row that has only a date could have come at any hour. Reading it as midnight would put it
-// ahead of the case's other rows that day, so they all get the same time, and count as tied.
 fn entries_of(records: [Record], names: Map<Text, Text>) -> List<Entry> {
   claim are_entries_of(result, records, names.keys())
 
-  // A time of day that was logged is never changed.
-  claim every i, record in records {
-    not record.stamp.has_clock or result[i].at == record.stamp.at
-  }
-
-  vague_days = Set.of(records.filter(it => not it.stamp.has_clock).map(it => Int(it.stamp.at)))
-  records.map(record => {
-    midnight = Int(record.stamp.at).floor_div(day) * day
-    Entry {
-      at: if vague_days.has(midnight) { midnight } else { record.stamp.at },
-      status: names.position(record.status.key) else panic("every status was named"),
-      line: record.line,
-    }
+  records.map(record => Entry {
+    at: record.stamp.at,
+    has_clock: record.stamp.has_clock,
+    status: names.position(record.status.key) else panic("every status was named"),
+    line: record.line,
   })
+}
+
+// The entries in order of time, for the guesses that are made before there's a route. A date alone
+// doesn't put a row ahead of the case's others that day, so here they all have the same time.
+pub fn Case.rough_entries(self) -> List<Entry> {
+  vague_days = Set.of(@entries.filter(it => not it.has_clock).map(it => Int(it.at)))
+  rough = @entries.map(entry => {
+    midnight = Int(entry.at).floor_div(day) * day
+    if vague_days.has(midnight) { Entry { ..entry, at: midnight, has_clock: false } } else { entry }
+  })
+
+  rough.sorted_by(entry => entry.at)
 }
 
 pub fn Log.event_count(self) -> Int { @cases.sum(case => case.entries.size) }

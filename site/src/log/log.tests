@@ -19,12 +19,12 @@ test "a row that can't be used is listed, and marks its case" {
   expect log.cases.map(case => case.has_skipped_rows) == [true, false]
 }
 
-test "a date without a clock ties with the case's other rows that day, and with no others" {
+test "for the guesses, a date alone ties with the case's other rows that day, and with no others" {
   log = read_text(
     "A,Intake,2026-03-01 09:00\nA,Carrier,2026-03-01\nA,Decision,2026-03-02 12:00\nB,Intake,2026-03-01 06:00"
   )
-  expect log.cases[0].entries.map(entry => entry.at - log.start) == [0, 0, day * 3 / 2]
-  expect log.cases[1].entries[0].at - log.start == day / 4
+  expect log.cases[0].rough_entries().map(entry => entry.at - log.start) == [0, 0, day * 3 / 2]
+  expect log.cases[1].rough_entries()[0].at - log.start == day / 4
 }
 
 test "a log needs an event, and no more statuses than a board can show" {

@@ -86,7 +86,7 @@ fn along_route(columns: [Column], route: [Text]) -> List<Column> {
 
 fn count_uses(edit uses: Map<Text, Use>, case: Case, keys: [Text]) {
   var arrivals = Map<Text, Int>(), last_seen = Map<Text, Int>(), end = 0
-  for entry in case.entries.sorted_by(entry => entry.at) {
+  for entry in case.rough_entries() {
     _ = arrivals.get_or_insert(keys[entry.status], entry.at)
     last_seen[keys[entry.status]] = entry.at
     end = entry.at

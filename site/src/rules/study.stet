@@ -6,6 +6,7 @@ import ./journey { Journey }
 import ./process { Process }
 import ./setup { Setup }
 import ./ties { Event }
+import ./timing
 
 // A column's number is its position in `columns`, and the journeys are in the order of the cases.
 pub data Study {
@@ -27,7 +28,7 @@ spec fn are_events_of(
   found: [Column],
 ) -> Bool {
   events.size == case.entries.size and every i, entry in case.entries {
-    events[i].at == entry.at
+    timing.is_timed_right(events[i].at, entry, case)
       and log.statuses.get(entry.status) is some(status)
       and found.get(events[i].column)?.key == setup.column_of(status.key)
   }
@@ -39,7 +40,7 @@ pub fn of(log: Log, setup: Setup) -> Study {
 
   // It's traced from that case's own rows and mark, against the one process, up to the log's end.
   claim every i, case in log.cases {
-    events = events_of(case, column_numbers(log, result.columns))
+    events = timing.events_of(case, column_numbers(log, result.columns), result.process)
     are_events_of(events, case, log, setup, result.columns)
       and result.journeys[i]
         == journey.trace(case.id, events, case.has_skipped_rows, result.process, log.end)
@@ -68,7 +69,7 @@ pub fn of(log: Log, setup: Setup) -> Study {
   journeys = log.cases.map(
     case => journey.trace(
       case.id,
-      events_of(case, numbers),
+      timing.events_of(case, numbers, process),
       case.has_skipped_rows,
       process,
       log.end,
@@ -96,11 +97,6 @@ fn column_numbers(log: Log, found: [Column]) -> List<Int> {
     status => found.find_where(column => column.statuses.has(status))
       else panic("every status has a column")
   )
-}
-
-// `numbers` has the column of each status.
-fn events_of(case: Case, numbers: [Int]) -> List<Event> {
-  case.entries.map(entry => Event { at: entry.at, column: numbers[entry.status] })
 }
 
 spec fn can_draw(keys: [Text], found: [Column]) -> Bool {
@@ -132,8 +128,8 @@ fn drawn_route(setup: Setup, found: [Column]) -> List<Int>? {
 fn commonest_route(log: Log, numbers: [Int], closing: [Int]) -> List<Int> {
   var counts = Map<List<Int>, Int>()
   for case in log.cases {
-    events = events_of(case, numbers).sorted_by(event => (event.at, event.column))
-    counts.increment(Map.of(events, event => (event.column, true)).keys())
+    entries = case.rough_entries().sorted_by(entry => (entry.at, numbers[entry.status]))
+    counts.increment(Map.of(entries, entry => (numbers[entry.status], true)).keys())
   }
 
   counts.keys()

@@ -1,0 +1,44 @@
+// Gives a time to each of a case's rows. One that has only a date could have come at any hour, so
+// it's tied with another row that day, and the rows that have clocks stay where they were logged.
+import ../log/log { Case, Entry }
+import ../log/timestamps { Time, day }
+import ./process { Process }
+import ./ties { Event }
+
+// A row without a clock keeps its date, and takes the time of a row that day with one, if any has.
+pub spec fn is_timed_right(at: Time, entry: Entry, case: Case) -> Bool {
+  has_company = any it in case.entries { it.has_clock and date_of(it.at) == date_of(entry.at) }
+  if entry.has_clock or not has_company { return at == entry.at }
+  date_of(at) == date_of(entry.at) and any it in case.entries { it.has_clock and it.at == at }
+}
+
+fn date_of(at: Time) -> Int { Int(at).floor_div(day) }
+
+// `numbers` has the column of each status.
+pub fn events_of(case: Case, numbers: [Int], process: Process) -> List<Event> {
+  claim result.size == case.entries.size
+  claim every i, entry in case.entries {
+    is_timed_right(result[i].at, entry, case) and numbers.get(entry.status) == result[i].column
+  }
+
+  clocked = case.entries.filter(entry => entry.has_clock).group_by(entry => date_of(entry.at))
+  case.entries.map(entry => {
+    column = numbers[entry.status]
+    if not entry.has_clock and clocked.get(date_of(entry.at)) is some(same_day) {
+      Event { at: time_among(same_day, column, numbers, process), column }
+    } else {
+      Event { at: entry.at, column }
+    }
+  })
+}
+
+// A stop on the route goes with the first entry that's further along. Anything else goes with the
+// last, since it may have closed or reopened the case.
+fn time_among(same_day: [Entry], column: Int, numbers: [Int], process: Process) -> Time {
+  claim same_day.any(it => it.at == result)
+
+  further = same_day.filter(it => 0 <= process.rank(column) < process.rank(numbers[it.status]))
+  chosen =
+    further.min_by(it => it.at) else same_day.max_by(it => it.at) else panic("the day has an entry")
+  chosen.at
+}

@@ -1,0 +1,38 @@
+import ./examples { carrier, decision, intake, needs_info, official, withdrawn }
+import ./journey { Journey }
+
+const hour = day / 24
+
+// Each row is an hour since the log began, a column, and whether the row shows its time of day.
+fn traced(rows: [(Int, Int, Bool)]) -> Journey {
+  entries = rows.map(((hours, status, has_clock)) => Entry {
+    at: if has_clock { hours * hour } else { hours / 24 * day },
+    has_clock,
+    status,
+    line: 1,
+  })
+
+  case = Case { id: "case", entries, has_skipped_rows: false }
+  journey.trace("case", events_of(case, [0, 1, 2, 3, 4], official), false, official, 9 * day)
+}
+
+type Hour = Int where 0 <= it < 48
+type Stop = Int where intake <= it <= decision
+
+test "leaving the clock off any of its rows gives no detour to a case that took none" (
+  first: (Hour, Stop, Bool),
+  rest: List<(Hour, Stop, Bool)>,
+) {
+  ending = each(decision, withdrawn)
+  drawn = [first] + rest
+  hours = drawn.map(row => Int(row.0)).sorted()
+  stops = drawn.map(row => if row.1 == decision { ending } else { Int(row.1) }).sorted()
+  case = traced(List.filled_by(drawn.size, i => (hours[i], stops[i], drawn[i].2)).reversed())
+  expect case.path() == stops.chunks_by(stop => stop).map(run => run[0])
+  expect case.outcome == if stops.has(ending) { :closed } else { :open }
+}
+
+test "a row off the route with only a date may have come after that day's decision" {
+  case = traced([(9, intake, true), (12, needs_info, false), (15, decision, true)])
+  expect case.outcome == :probably_closed and case.duration() == 6 * hour
+}
