@@ -1,5 +1,5 @@
 import test_tabs { BrowserTab, css, open_tab }
-import ./fixture { in_march, lanes, open_log, open_march, paste_log, small_log }
+import ./fixture { figures, in_march, lanes, open_log, open_march, paste_log, small_log }
 
 with test_tabs
 
@@ -106,4 +106,14 @@ test "whatever the headings' lengths, they fit their columns and the cards are l
     expect tab.bounding_boxes(css(".lane header > *")).all(box => box.y + box.height <= tops[0])
     expect names.all(name => not tab.overflows_horizontally(css("h3", text: name)))
   }
+}
+
+test "a kept merge still holds, and can be separated, in a log that lacks its main status" {
+  referred = in_march("2", [("Intake", 1), ("Referral completed", 2)])
+  tab = open_log(in_march("1", [("Intake", 1), ("With carrier", 2)]) + referred)
+  choose(tab, "Referral completed", "Merge into With carrier")
+  paste_log(tab, referred)
+  expect figures(tab)[2] == "0" and lanes(tab) == "Intake 0, with carrier 1"
+  choose(tab, "with carrier", "Separate Referral completed")
+  expect lanes(tab) == "Intake 0, Referral completed 1"
 }
