@@ -31,13 +31,15 @@ pub spec fn is_as_decided(column: Column, log: Log, setup: Setup) -> Bool {
     and (every status in log.statuses {
       column.statuses.has(status) == (setup.column_of(status.key) == column.key)
     })
+    and column.name == (log.statuses.first_where(it => it.key == column.key)?.name else column.key)
     and column.is_guessed == not setup.closes.has(column.key)
     and (column.is_guessed or setup.closes.get(column.key) == column.closes)
 }
 
 // The columns are in the order in which cases tend to reach them, with the closing ones last.
 pub fn infer(log: Log, setup: Setup) -> List<Column> {
-  // Each merged column has just the statuses that were merged into it, and her word on closing.
+  // Each merged column has just the statuses that were merged into it, the name of the one that
+  // they were merged into, and her word on closing.
   claim every column in result { is_as_decided(column, log, setup) }
   claim every j in 0..result.size {
     every i in 0..j { result[i].key != result[j].key }
