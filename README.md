@@ -118,7 +118,8 @@ These are only tested.
   It doesn't name a column that's on the route, or that you've set from its menu, and it doesn't
   question a guess that a column closes.
 - Ending the route at a column doesn't make it closing. A merged column goes by the name and the
-  setting of the one that it was merged into.
+  setting of the one that it was merged into. In a later log that lacks that status, the name is in
+  lower case.
 - Quick means closed within 14 days, which you can change. Any closing column counts, so a
   withdrawn case can be quick.
 - A detour lasts until the case gets further along the route than before, so it includes the second

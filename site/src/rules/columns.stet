@@ -53,7 +53,9 @@ pub fn infer(log: Log, setup: Setup) -> List<Column> {
     statuses = log.statuses
       .filter(status => setup.column_of(status.key) == key)
       .sorted_by(status => status.key != key)
-    name = statuses[0].name
+
+    // A merge that was kept from another log may be into a status of which only the key is left.
+    name = log.statuses.first_where(status => status.key == key)?.name else key
     closes = setup.closes.get(key) else (sounds_closing(name) and use.endings * 2 > use.cases)
     Column { key, name, statuses, closes, is_guessed: not setup.closes.has(key) }
   })

@@ -51,7 +51,8 @@ view LaneMenu(number: Int, column: Column) {
     <menus.MenuItem on.click={workspace.set_closes(column.key, not column.closes)}>
       if column.closes { "Count cases here as open" } else { "Count cases here as closed" }
     </menus.MenuItem>
-    for status in column.statuses[1..] {
+    for status in column.statuses {
+      if status.key == column.key { continue }
       <menus.MenuItem on.click={workspace.separate(status.key)}>
         "Separate {status.name}"
       </menus.MenuItem>
