@@ -50,3 +50,8 @@ test "a case that ends in “Closed - no jurisdiction” is closed, and took no 
   expect tab.is_visible("No case took a detour.") and notice(tab).is_empty()
   expect case_row(tab, "B") == "B | Intake → Closed - no jurisdiction | Closed | 0 | 2"
 }
+
+test "a case in “Decision [pending]” is open, and so isn't quick" {
+  tab = open_march(in_march("B", [("Intake", 1), ("Decision [pending]", 3)]))
+  expect figures(tab)[2] == "0" and notice(tab) == ["Decision [pending]: 1 case, 28 days"]
+}
