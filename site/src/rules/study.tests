@@ -1,3 +1,4 @@
+import unicode
 import ../log/sheet
 
 // Each case is its statuses, one day apart, as in "Intake>Carrier".
@@ -45,7 +46,16 @@ test "a column where open cases pile up isn't taken to close them" {
   expect of(log_of(["Intake>{status}"]), Setup {}).journeys[0].outcome == :open
 }
 
-test "nor is one that sounds final, if cases mostly go on from it" {
+test "a word that turns a name around does so whatever mark or space is beside it" (mark: Char) {
+  if unicode.is_letter(mark) or unicode.is_digit(mark) { return }
+  word = each("pending", "Not", "AWAITING", "reopened")
+  name = each("Decision {mark}{word}{mark}", "{word}{mark}final decision")
+  rows = [sheet.Row { line: 1, cells: ["1", name, "2026-03-01"] }]
+  found = log.read(rows, sheet.Layout { case: 0, status: 1, time: 2, has_header: false })
+  expect of(found, Setup {}).journeys[0].outcome == :open
+}
+
+test "a column that sounds final doesn't close, if cases mostly go on from it" {
   study = of(log_of(["Decision>Closed", "Decision>Closed", "Decision"]), Setup {})
   expect study.names(study.process.closing) == "Closed"
 }
