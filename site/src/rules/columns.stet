@@ -106,16 +106,16 @@ fn count_uses(edit uses: Map<Text, Use>, case: Case, keys: [Text]) {
 
 // That cases stop in a column isn't enough to call it closing, since open cases pile up too.
 fn sounds_closing(name: Str) -> Bool {
+  words = unicode
+    .split_where(name, c => not unicode.is_letter(c) and not unicode.is_digit(c))
+    .filter(word => not word.is_empty())
+    .map(word => word.lower_ascii())
+
   // What follows "Closed" is the reason, as in "Closed - no response".
-  if begins_with_closed(name) { return true }
+  if words.first() == "closed" { return true }
 
-  words = words_of(name)
-  words.any(word => closing_words.has(word)) and not words.any(word => waiting_words.has(word))
-}
-
-fn begins_with_closed(name: Str) -> Bool {
-  parts = unicode.split_where(name, c => not unicode.is_letter(c) and not unicode.is_digit(c))
-  parts.first_where(part => not part.is_empty())?.lower_ascii() == "closed"
+  // A waiting word counts among any marks, but "Resolved?" isn't plain enough to close a case.
+  words_of(name).any(word => closing_words.has(word)) and not words.any(word => waiting_words.has(word))
 }
 
 pub fn words_of(name: Str) -> List<Text> {
