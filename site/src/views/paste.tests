@@ -115,3 +115,15 @@ test "a mistyped year is pointed out, since it would age every open case" {
   tab = typed("{small_log}\nF,Carrier,2062-03-31")
   expect tab.has_text(css(".alert.warning"), "Line 24 is dated 31 Mar 2062")
 }
+
+test "a row that two ditto marks turn into part of a note is pointed out" {
+  tab = typed("""
+    Case,Status,Time,Note
+    1,Intake,2026-03-01,No signal
+    1,Closed,2026-03-02,"
+    1,Reopened,2026-03-03,"
+    """)
+  expect tab.has_text(css("dialog"), "Line 4 looks like a row, but isn't read")
+  tab.type("Rows of the log", tab.value("Rows of the log").replace(`"`, ""))
+  expect tab.count(css(".alert.warning")) == 0
+}
