@@ -127,3 +127,24 @@ test "a row that two ditto marks turn into part of a note is pointed out" {
   tab.type("Rows of the log", tab.value("Rows of the log").replace(`"`, ""))
   expect tab.count(css(".alert.warning")) == 0
 }
+
+const notes = ["fine", `"`, `"No signal`, `cable 5"`, "\"two\nlines\""]
+
+test "whatever quotes its notes have, a log is read in full, or else the dialog says so" {
+  set_time_limit(120s)
+  mark = each(",", "\t")
+  tab = typed("")
+  for first in notes {
+    for second in notes {
+      rows = [
+        "Case|Status|Time|Note",
+        "1|a|2026-03-01|{first}",
+        "1|b|2026-03-02|",
+        "1|c|2026-03-03|{second}",
+      ]
+      tab.type("Rows of the log", rows.join("\n").replace("|", mark))
+      is_whole = tab.has_text(css("dialog"), "3 events")
+      expect is_whole == (tab.count(css(".alert.warning, .alert.danger")) == 0)
+    }
+  }
+}
