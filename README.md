@@ -137,6 +137,8 @@ These are only tested.
 - A share above 0 and below 1% reads "<1%", and one above 99% and below 100% reads ">99%".
 - A first row without a readable time is guessed to be a header, unless another row with a time has
   its case number. Then it's listed as left out. A checkbox shows the guess, and overrules it.
+- A quoted cell may have several lines. If one of those looks like a row, as it does between two
+  ditto marks, the dialog warns that it isn't read.
 - A time with no zone is taken as written, and one with an offset is shown in UTC.
 - A row that has only a date ties with one of its case's timed rows that day, in UTC. A stop on the
   route ties with the first that's further along, and anything else with the last.

@@ -50,6 +50,21 @@ pub fn split(text: Str) -> List<Row> {
   rows
 }
 
+// Two stray quotes, such as ditto marks, make one cell of all the lines between them. That's valid
+// CSV, so this can only find the lines inside a cell that would have a time if they were rows.
+pub fn quoted_rows(text: Str, rows: [Row], layout: Layout) -> List<Int> {
+  separator = csv.guess_separator(text)
+  starts = Set.of(rows.map(row => row.line))
+  var found = List<Int>()
+  for i, written in text.lines() {
+    if starts.has(i + 1) { continue }
+    row = Row { line: i + 1, cells: written.split(separator).map(cell => Text(cell)) }
+    if is_time(layout.time_text(row)) { found.push(row.line) }
+  }
+
+  found
+}
+
 pub fn width(rows: [Row]) -> Int { rows.map(row => row.cells.size).max() else 0 }
 
 // Returns none if the rows have fewer than three cells.

@@ -31,6 +31,7 @@ pub view PasteDialog(start: Source?, on.close) {
   }
 
   live attempt = @layout.map(it => preview.log_of(@rows, it))
+  live quoted = @layout.map(it => sheet.quoted_rows(@text, @rows, it)) else []
   live has_decisions = not workspace.is_sample and workspace.decisions != Setup {}
 
   action read_file(file: File) {
@@ -82,7 +83,7 @@ pub view PasteDialog(start: Source?, on.close) {
       <Problem message="Each row needs three cells, with commas, tabs or semicolons between them."/>
     }
     match @attempt {
-      some(:ready(found)) => <Outlook found={found}/>
+      some(:ready(found)) => <Outlook found={found} quoted={@quoted}/>
       some(:refused(message)) => <Problem message={message}/>
       none => {}
     }
@@ -171,7 +172,8 @@ view FieldChoice(label: Str, names: [Text], field: Int, on.choose: Int) {
   </label>
 }
 
-view Outlook(found: Log) {
+// `quoted` has the lines that look like rows, but are inside a cell.
+view Outlook(found: Log, quoted: [Int]) {
   <p class="alert success" role="status">
     "{found.event_count().with_noun("event", "events")} in {found.cases.size.with_noun("case", "cases")}, "
     "with {found.statuses.size.with_noun("status", "statuses")}, "
@@ -181,6 +183,13 @@ view Outlook(found: Log) {
     <p class="alert warning">
       "Line {entry.line} is dated {words.date(entry.at)}, over six months after the event before it. "
       "Check it, since open cases age until the log ends."
+    </p>
+  }
+  if quoted.first() is some(line) {
+    <p class="alert warning">
+      "Line {line} looks like a row, but isn't read, since a quote above it begins a cell of several lines. "
+      if quoted.size > 1 { "There are {quoted.size.with_commas()} such lines. " }
+      "If it is a row, remove that quote and the next."
     </p>
   }
   if not found.skipped.is_empty() {
