@@ -148,3 +148,20 @@ test "whatever quotes its notes have, a log is read in full, or else the dialog 
     }
   }
 }
+
+test "a case that's reopened after lunch is open, beside the time at which it was filed" {
+  tab = open_log("""
+    Case,Filed on,Filed at,Status,Date,Time
+    1,2026-03-01,06:00,Intake,2026-03-01,06:00
+    1,2026-03-01,06:00,Closed,2026-03-03,09:00
+    1,2026-03-01,06:00,Intake,2026-03-03,18:00
+    """)
+  expect case_row(tab, "1") == "1 | Intake → Closed → Intake | Open | 0 | 2.5 so far"
+}
+
+test "she can say that a field such as 0:45 isn't the time of day" {
+  tab = typed("Case,Status,Date,Effort\n1,Intake,2026-03-01,0:45\n1,Carrier,2026-03-01,0:05")
+  tab.type("Time of day", "No other field")
+  build(tab)
+  expect case_row(tab, "1") == "1 | Intake → Carrier ? uncertain | Open | 0 | 0 so far"
+}
