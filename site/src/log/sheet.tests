@@ -79,3 +79,23 @@ test "quoted cells read back, and no row is lost or joined to the next" (
 
   expect split(text) == expected
 }
+
+test "an event gets its own time of day, wherever the fields are and however dates are padded" (
+  places: (u8, u8, u8, u8),
+) {
+  padding = each("", " 00:00:00", "T00:00:00.000Z", " 12:00 AM")
+  (case, status, filed, changed) = places
+  lines = [1, 2].map(n => {
+    fields: List<(u8, Text)> = [
+      (case, "7"),
+      (status, "Intake"),
+      (filed, "2026-02-01{padding},08:00"),
+      (changed, "2026-03-0{n}{padding},1{n}:30"),
+    ]
+    fields.sorted().map(field => field.1).join(",")
+  })
+
+  text = lines.join("\n")
+  expect timestamps.parse(guessed(text).time_text(split(text)[1]), :day_first)
+    == timestamps.parse("2026-03-02 12:30", :day_first)
+}
