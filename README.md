@@ -139,6 +139,8 @@ These are only tested.
   its case number. Then it's listed as left out. A checkbox shows the guess, and overrules it.
 - A quoted cell may have several lines. If one of those looks like a row, as it does between two
   ditto marks, the dialog warns that it isn't read.
+- The time of day may be in a field of its own. The guess is the one nearest the date, and you can
+  choose another, or none.
 - A time with no zone is taken as written, and one with an offset is shown in UTC.
 - A row that has only a date ties with one of its case's timed rows that day, in UTC. A stop on the
   route ties with the first that's further along, and anything else with the last.

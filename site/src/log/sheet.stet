@@ -28,8 +28,11 @@ pub data Layout {
 pub Layout is Json
 
 pub fn Layout.time_text(self, row: Row) -> Text {
-  clock = @clock else return row.cell(@time)
-  "{row.cell(@time)} {row.cell(clock)}"
+  if @clock is some(clock) { row.joined(@time, clock) } else { row.cell(@time) }
+}
+
+fn Row.joined(self, date: Int, clock: Int) -> Text {
+  "{timestamps.without_midnight(@cell(date))} {@cell(clock)}"
 }
 
 pub fn Layout.body(self, rows: [Row]) -> [Row] {
@@ -91,9 +94,12 @@ pub fn guess_layout(rows: [Row]) -> Layout? {
 // Takes the time from another field, which may have its own clock beside it and its own order.
 pub fn Layout.with_time(self, time: Int, rows: [Row]) -> Layout {
   sample = rows.first_items(rows_to_guess_from)
+
+  // Another date may have a clock too, so this takes the nearest, and prefers the one that follows.
   clock = List
     .filled_by(width(sample), field => field)
-    .find_where(field => holds_clocks(sample, time, field))
+    .filter(field => holds_clocks(sample, time, field))
+    .min_by(field => ((field - time).abs(), field < time))
   layout = Layout { ..self, time, clock }
   Layout { ..layout, date_order: likelier_order(rows, layout) }
 }
@@ -127,8 +133,7 @@ fn times_in(rows: [Row], field: Int) -> (Int, Int) {
 }
 
 fn holds_clocks(rows: [Row], time: Int, field: Int) -> Bool {
-  fitting =
-    rows.count(row => row.cell(field).has(':') and is_time("{row.cell(time)} {row.cell(field)}"))
+  fitting = rows.count(row => row.cell(field).has(':') and is_time(row.joined(time, field)))
   fitting * 2 >= rows.size
 }
 

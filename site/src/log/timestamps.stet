@@ -22,6 +22,13 @@ pub fn parse(text: Str, order: DateOrder) -> Stamp? {
   Stamp { at: try Time.of(midnight + since_midnight), has_clock: not clock_text.is_empty() }
 }
 
+// Databases pad a date with 00:00, even where another field has its time of day.
+pub fn without_midnight(text: Str) -> Text {
+  lower = text.lower_ascii()
+  (date, clock) = split_at_clock(lower)
+  if parse_clock(clock) == 0 { text[..date.size].trim() } else { text }
+}
+
 // The clock begins with the digits before the first colon.
 fn split_at_clock(text: Str) -> (Str, Str) {
   var start = text.find(':') else return (text, "")

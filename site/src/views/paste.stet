@@ -138,6 +138,17 @@ view Fields(rows: [Row], layout: Layout, on.choose: Layout) {
       field={layout.time}
       on.choose={on.choose(layout.with_time(value, rows))}
     />
+    if @names.size > 3 {
+      <FieldChoice
+        label="Time of day"
+        names={@names + ["No other field"]}
+        field={layout.clock else @names.size}
+        on.choose={on.choose(Layout {
+          ..layout,
+          clock: if value < @names.size { value } else { none },
+        })}
+      />
+    }
     if @evidence is not :irrelevant {
       <label>
         "Dates"
