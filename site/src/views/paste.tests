@@ -165,3 +165,15 @@ test "she can say that a field such as 0:45 isn't the time of day" {
   build(tab)
   expect case_row(tab, "1") == "1 | Intake → Carrier ? uncertain | Open | 0 | 0 so far"
 }
+
+test "her choice of fields outlasts mending a row of a file from Windows" {
+  set_time_limit(120s)
+  text = "Case,Old status,New status,Time\r\n1,New,Closed,2026-03-01\r\n1,Closed,Reopened,soon\r\n"
+  tab = typed("")
+  tab.add_file("log.csv", "text/csv", text.bytes)
+  tab.drop_files(css(".drop-zone"), ["log.csv"])
+  tab.type("Status", "3: New status")
+  tab.type("Rows of the log", tab.value("Rows of the log").replace("soon", "2026-03-02"))
+  build(tab)
+  expect case_row(tab, "1") == "1 | Closed → Reopened | Open | 0 | 1 so far"
+}
