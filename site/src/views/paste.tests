@@ -177,3 +177,26 @@ test "her choice of fields outlasts mending a row of a file from Windows" {
   build(tab)
   expect case_row(tab, "1") == "1 | Closed → Reopened | Open | 0 | 1 so far"
 }
+
+test "her choices outlast a change to any one line, now or on review, but not another log" {
+  set_time_limit(120s)
+  var lines: List<Text> = [
+    "Case,Who,What,When", "7,Ana,Intake,03/04/2026", "7,Bo,Closed,03/09/2026",
+  ]
+  tab = typed(lines.join("\n"))
+  tab.type("Status", "3: What")
+  tab.type("Dates", "Day first")
+  if each(false, true) {
+    build(tab)
+    tab.click("Review the log")
+  }
+
+  changed = each(0..3)
+  if each(false, true) { lines[changed].add(",x") } else { _ = lines.remove(changed) }
+  tab.type("Rows of the log", lines.join("\n"))
+  expect tab.value("Status") == "2" and tab.value("Dates") == "day_first"
+  expect tab.is_checked("The first row is a header") == lines[0].starts_with("Case")
+
+  tab.type("Rows of the log", "8,Intake,03/04/2026\n8,Closed,03/09/2026")
+  expect tab.value("Status") == "1" and tab.value("Dates") == "month_first"
+}
