@@ -139,6 +139,7 @@ These are only tested.
   its case number. Then it's listed as left out. A checkbox shows the guess, and overrules it.
 - A quoted cell may have several lines. If one of those looks like a row, as it does between two
   ditto marks, the dialog warns that it isn't read.
+- Your choice of fields lasts while the text has any of the first 200 rows that it had then.
 - The time of day may be in a field of its own. The guess is the one nearest the date, and you can
   choose another, or none.
 - A time with no zone is taken as written, and one with an offset is shown in UTC.

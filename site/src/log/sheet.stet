@@ -104,6 +104,22 @@ pub fn Layout.with_time(self, time: Int, rows: [Row]) -> Layout {
   Layout { ..layout, date_order: likelier_order(rows, layout) }
 }
 
+// A layout that was chosen by hand, and the first rows of the log that it was chosen for.
+pub type Choice { layout: Layout, sample: List<List<Text>> }
+
+pub fn Choice.new(layout: Layout, rows: [Row]) -> Choice {
+  Choice { layout, sample: rows.first_items(rows_to_guess_from).map(row => row.cells) }
+}
+
+// A log that has any of those rows is the same one, mended. This returns none for another log.
+pub fn Choice.layout_for(self, rows: [Row]) -> Layout? {
+  if rows.first()?.cells == @sample.first() { return @layout }
+  if not rows.first_items(rows_to_guess_from).any(row => @sample.has(row.cells)) { return none }
+
+  // What she said of the old first row mustn't hide the new one.
+  Layout { ..@layout, has_header: (try guess_layout(rows)).has_header }
+}
+
 // How much the order of day and month matters. It's `likely` if one order reads more rows.
 pub type OrderEvidence = irrelevant | likely | unclear
 

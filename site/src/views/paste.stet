@@ -3,7 +3,7 @@ import uploads
 import widgets/dialog
 import ../log/log { Log }
 import ../log/preview
-import ../log/sheet { Layout, Row }
+import ../log/sheet { Choice, Layout, Row }
 import ../log/timestamps { DateOrder }
 import ../rules/setup { Setup }
 import ../state/replay
@@ -18,18 +18,13 @@ pub view PasteDialog(start: Source?, on.close) {
   var text = start?.text else ""
   var keeps_decisions = true
   var file_problem: Text? = none
-
-  // Her choice of fields lasts for as long as the first line does.
-  var chosen: (Text, Layout)? = start.map(it => (first_line(it.text), it.layout))
+  var chosen = start.map(it => Choice(it.layout, sheet.split(it.text) catch _ {
+    panic("only a log that reads can be reviewed")
+  }))
 
   live split = preview.rows_of(@text)
   live rows = if @split is :ready(found) { found } else { [] }
-  live layout = if @chosen is some((line, it)) and line == first_line(@text) {
-    some(it)
-  } else {
-    sheet.guess_layout(@rows)
-  }
-
+  live layout = @chosen?.layout_for(@rows) else sheet.guess_layout(@rows)
   live attempt = @layout.map(it => preview.log_of(@rows, it))
   live quoted = @layout.map(it => sheet.quoted_rows(@text, @rows, it)) else []
   live has_decisions = not workspace.is_sample and workspace.decisions != Setup {}
@@ -78,7 +73,7 @@ pub view PasteDialog(start: Source?, on.close) {
     if @split is :refused(message) {
       <Problem message={message}/>
     } else if @layout is some(fields) {
-      <Fields rows={@rows} layout={fields} on.choose={@chosen = (first_line(@text), value)}/>
+      <Fields rows={@rows} layout={fields} on.choose={@chosen = Choice(value, @rows)}/>
     } else if not @text.is_blank() {
       <Problem message="Each row needs three cells, with commas, tabs or semicolons between them."/>
     }
@@ -107,8 +102,6 @@ pub view PasteDialog(start: Source?, on.close) {
     </footer>
   </dialog.AlertDialog>
 }
-
-fn first_line(text: Str) -> Text { text.cut('\n').0 }
 
 view Problem(message: Str) {
   <p class="alert danger" role="alert">{message}</p>
