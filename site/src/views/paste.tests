@@ -200,3 +200,14 @@ test "her choices outlast a change to any one line, now or on review, but not an
   tab.type("Rows of the log", "8,Intake,03/04/2026\n8,Closed,03/09/2026")
   expect tab.value("Status") == "1" and tab.value("Dates") == "month_first"
 }
+
+test "Escape doesn't throw away her mending without asking" {
+  tab = open_log()
+  tab.click("Review the log")
+  tab.type("Rows of the log", "{small_log}\nH,Intake,2026-03-09")
+  tab.press("escape")
+  expect tab.is_visible("Discard your changes?")
+  tab.click("Keep editing")
+  build(tab)
+  expect tab.has_text(css(".about"), "8 cases")
+}
