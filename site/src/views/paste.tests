@@ -211,3 +211,22 @@ test "Escape doesn't throw away her mending without asking" {
   build(tab)
   expect tab.has_text(css(".about"), "8 cases")
 }
+
+test "Escape asks just when the dialog holds text or a choice that isn't saved" {
+  set_time_limit(120s)
+  tab = open_log()
+  (opener, work) = each(
+    ("Paste a log", "none"),
+    ("Paste a log", "text"),
+    ("Review the log", "none"),
+    ("Review the log", "text"),
+    ("Review the log", "choice"),
+  )
+  tab.click(opener)
+  if work == "text" { tab.type("Rows of the log", "H,Intake,2026-03-09") }
+  if work == "choice" { tab.click("The first row is a header") }
+  tab.press("escape")
+  expect tab.is_visible("Discard your changes?") == (work != "none")
+  if work != "none" { tab.click("Discard") }
+  expect tab.count(css("dialog")) == 0 and tab.has_text(css(".about"), "7 cases")
+}
