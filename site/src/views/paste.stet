@@ -27,6 +27,7 @@ pub view PasteDialog(start: Source?, on.close) {
   live layout = @chosen?.layout_for(@rows) else sheet.guess_layout(@rows)
   live attempt = @layout.map(it => preview.log_of(@rows, it))
   live quoted = @layout.map(it => sheet.quoted_rows(@text, @rows, it)) else []
+  live is_changed = @text != (start?.text else "") or @layout != start?.layout
   live has_decisions = not workspace.is_sample and workspace.decisions != Setup {}
 
   action read_file(file: File) {
@@ -52,7 +53,24 @@ pub view PasteDialog(start: Source?, on.close) {
     on.close()
   }
 
-  <dialog.AlertDialog class="paste" aria-label="Your log" on.close={on.close()}>
+  // Unlike Cancel, Escape is easily pressed by mistake.
+  action escape() {
+    skip if running
+
+    if @is_changed
+        and not await dialog.confirm(
+          "Discard your changes?",
+          accept: "Discard",
+          decline: "Keep editing",
+          is_destructive: true,
+        ) {
+      return
+    }
+
+    await on.close()
+  }
+
+  <dialog.AlertDialog class="paste" aria-label="Your log" on.close={escape()}>
     <h2>"Your log"</h2>
     <p class="muted">
       "One row for each change of status, in any order, from a spreadsheet or a CSV file. "
