@@ -118,3 +118,21 @@ test "no merging changes how long an open case has taken" (merges: List<(Letter,
     == [3 * timestamps.day, 3 * timestamps.day]
   expect study.columns.sum(column => column.statuses.size) == 4
 }
+
+// Each case is its statuses, with their dates in March.
+fn dated_log(cases: [List<(Text, Int)>]) -> Log {
+  var text = ""
+  for number, case in cases {
+    for (status, date) in case { text.add("C{number},{status},2026-03-{date}\n") }
+  }
+
+  log.read(sheet.split(text), sheet.Layout { case: 0, status: 1, time: 2, has_header: false })
+}
+
+test "other cases' ties don't make a detour of the only order that the log shows" {
+  tied: List<(Text, Int)> = [("Intake", 1), ("Carrier", 1), ("Decision", 3)]
+  plain: List<(Text, Int)> = [("Intake", 1), ("Carrier", 2), ("Decision", 9)]
+  study = of(dated_log([tied, tied, plain, [("Phone", 1), ("Triage", 2), ("Intake", 3)]]), Setup {})
+  expect study.names(study.process.route) == "Intake>Carrier>Decision"
+  expect study.journeys[2].detour_time() == 0
+}
