@@ -136,3 +136,30 @@ test "other cases' ties don't make a detour of the only order that the log shows
   expect study.names(study.process.route) == "Intake>Carrier>Decision"
   expect study.journeys[2].detour_time() == 0
 }
+
+// For each of four stops, a case skips it, or gets there the same day or the next.
+type Pace = skipped | tied | later
+type Story = (Pace, Pace, Pace, Pace)
+
+test "if every case goes the same way, the guessed route goes against none of their times" (
+  stories: List<Story>,
+) {
+  var cases = List<List<(Text, Int)>>()
+  for (a, b, c, d) in stories {
+    var case: List<(Text, Int)> = [("start", 1)], date = 1
+    for stop, pace in [a, b, c, d] {
+      if pace == :later { date += 1 }
+      if pace != :skipped { case.insert(0, ("s{stop}", date)) }
+    }
+
+    cases.push(case)
+  }
+
+  if cases.is_empty() { return }
+  study = of(dated_log(cases), Setup {})
+  route = study.process.route.map(stop => study.name(stop))
+  for case in cases {
+    dates = route.filter_map(stop => case.first_where(row => row.0 == stop)?.1)
+    expect dates == dates.sorted()
+  }
+}
