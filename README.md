@@ -117,6 +117,8 @@ These are only tested.
   but still holds more than half of the cases that reached it. Its cases stay open until you answer.
   It doesn't name a column that's on the route, or that you've set from its menu, and it doesn't
   question a guess that a column closes.
+- The guessed route is the order in which most cases first reach their columns, preferring one that
+  ends closed. Tied columns go in the order that other cases' times show, with the closing ones last.
 - Ending the route at a column doesn't make it closing. A merged column goes by the name and the
   setting of the one that it was merged into. In a later log that lacks that status, the name is in
   lower case.

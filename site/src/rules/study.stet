@@ -4,6 +4,7 @@ import ../log/timestamps { Time }
 import ./columns { Column }
 import ./journey { Journey }
 import ./process { Process }
+import ./route_guess
 import ./setup { Setup }
 import ./ties { Event }
 import ./timing
@@ -65,7 +66,7 @@ pub fn of(log: Log, setup: Setup) -> Study {
   numbers = column_numbers(log, found)
   closing = List.filled_by(found.size, number => number).filter(number => found[number].closes)
   drawn = drawn_route(setup, found)
-  process = Process { route: drawn else commonest_route(log, numbers, closing), closing }
+  process = Process { route: drawn else route_guess.commonest(log, numbers, closing), closing }
   journeys = log.cases.map(
     case => journey.trace(
       case.id,
@@ -121,18 +122,4 @@ fn drawn_route(setup: Setup, found: [Column]) -> List<Int>? {
   }
 
   route
-}
-
-// The order in which most cases first reach their columns. A path that ends in a closing column is
-// preferred to any that doesn't.
-fn commonest_route(log: Log, numbers: [Int], closing: [Int]) -> List<Int> {
-  var counts = Map<List<Int>, Int>()
-  for case in log.cases {
-    entries = case.rough_entries().sorted_by(entry => (entry.at, numbers[entry.status]))
-    counts.increment(Map.of(entries, entry => (numbers[entry.status], true)).keys())
-  }
-
-  counts.keys()
-      .max_by(route => (closing.has(route[route.size - 1]), counts[route], -route.size, route[..]))
-    else []
 }
