@@ -58,3 +58,12 @@ test "a log of 32,000 rows is read, measured and replayed" {
   wait(1s)
   expect lanes(tab) == "Intake 0, Carrier 10,000, Info 0, Decision 0"
 }
+
+test "a large log with a date of 9999-12-31 is refused, and doesn't break the page" {
+  set_time_limit(120s)
+  tab = open_tab("/")
+  tab.click("Paste a log")
+  waiting = List.filled_by(37_000, case => "{case},Intake,2026-01-01\n").join("")
+  tab.paste("Rows of the log", "{waiting}0,Closed,9999-12-31")
+  expect tab.is_disabled("Build the board") and tab.has_text(role(:alert), "Is a year mistyped?")
+}
