@@ -115,7 +115,8 @@ fn sounds_closing(name: Str) -> Bool {
   if words.first() == "closed" { return true }
 
   // A waiting word counts among any marks, but "Resolved?" isn't plain enough to close a case.
-  words_of(name).any(word => closing_words.has(word)) and not words.any(word => waiting_words.has(word))
+  words_of(name).any(word => closing_words.has(word))
+    and not words.any(word => waiting_words.has(word))
 }
 
 pub fn words_of(name: Str) -> List<Text> {
