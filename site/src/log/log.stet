@@ -42,6 +42,8 @@ pub type Log {
     every entry in case.entries { 0 <= entry.status < @statuses.size }
   }
   claim is_span(@start, @end, @cases)
+  // The cases' days can be added up, even if each lasts as long as the log.
+  claim @cases.size * (@end - @start) <= Int.max_value()
 
 pub type Unusable = no_events | too_many_statuses(Int)
 
