@@ -45,7 +45,7 @@ pub type Log {
   // The cases' days can be added up, even if each lasts as long as the log.
   claim @cases.size * (@end - @start) <= Int.max_value()
 
-pub type Unusable = no_events | too_many_statuses(Int)
+pub type Unusable = no_events | too_many_statuses(Int) | too_long
 
 data Record { id: Text, status: Status, stamp: Stamp, line: Int }
 type Reading = used(Record) | left_out(SkippedRow)
@@ -70,6 +70,7 @@ pub fn read(rows: [Row], layout: Layout) -> Log {
   spec used = readings_of(rows, layout).filter_map(it => it.record())
   claim if fails :no_events { used.is_empty() }
   claim if fails :too_many_statuses(count) { count > max_statuses and count == names_in(used).size }
+  claim if fails :too_long { used.size > 29_000 }
 
   readings = readings_of(rows, layout)
   records = readings.filter_map(it => it.record())
@@ -87,7 +88,18 @@ pub fn read(rows: [Row], layout: Layout) -> Log {
   prove statuses.map(it => it.key) == names.keys()
   cases = cases_of(records, skipped, names)
   (start, end) = span_of(cases) else fail Unusable.no_events
+  if is_too_long(cases.size, Int(end) - start) { fail Unusable.too_long }
   Log { statuses, cases, skipped, start, end }
+}
+
+// It takes both a great many cases and a date such as 9999-12-31.
+fn is_too_long(cases: Size, span: Int) -> Bool {
+  proved require 0 <= span <= 10_000 * 366 * day
+
+  claim result == (cases * span > Int.max_value())
+  claim if result { cases > 29_000 }
+
+  span.checked_mul(cases) is none
 }
 
 fn readings_of(rows: [Row], layout: Layout) -> List<Reading> {

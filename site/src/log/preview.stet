@@ -18,6 +18,7 @@ pub fn log_of(rows: [Row], layout: Layout) -> Attempt<Log> {
   :ready(log.read(rows, layout) catch problem {
     return :refused(match problem {
       :no_events => "No row has a case number, a status and a time such as 2026-03-09 14:05."
+      :too_long => "These cases span too many centuries to add up. Is a year mistyped?"
       :too_many_statuses(count) => "That's {count.with_commas()} different statuses, and the board has room for {log.max_statuses}. Is the right field chosen?"
     })
   })
