@@ -40,6 +40,11 @@ test "a mistyped year is pointed out" {
   expect read_text("A,x,2026-03-01\nA,y,2026-06-02").entry_after_silence() is none
 }
 
+test "a year that's mistyped into the past is the one that's pointed out" {
+  log = read_text("A,x,2026-03-01\nA,Closed,2026-03-02\nA,Reopened,2025-03-04")
+  expect log.entry_after_silence()?.line == 3
+}
+
 type Small = Int where 0 <= it <= 3
 
 test "every row becomes an entry or is listed as skipped" (rows: List<(Small, Small, Small)>) {
