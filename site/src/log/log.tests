@@ -55,3 +55,14 @@ test "every row becomes an entry or is listed as skipped" (rows: List<(Small, Sm
   expect (used + log.skipped.map(row => row.line)).sorted()
     == List.filled_by(rows.size + 1, i => i + 1)
 }
+
+type Year = Int where 1000 <= it <= 9999
+
+test "whichever row has whichever wrong year, its line is the one that's pointed out" (
+  wrong: Small,
+  year: Year,
+) {
+  lines = List.filled_by(4, i => "A,x,{if i == wrong { year } else { 2026 }}-03-0{i + 1}")
+  expect read_text(lines.join("\n")).entry_after_silence()?.line
+    == if year == 2026 { none } else { some(wrong + 1) }
+}
