@@ -259,12 +259,14 @@ pub fn Case.rough_entries(self) -> List<Entry> {
 
 pub fn Log.event_count(self) -> Int { @cases.sum(case => case.entries.size) }
 
-// Open cases age until the log ends, so one mistyped year would inflate them all. This finds an
-// entry that comes more than half a year after the one before it.
-pub fn Log.entry_after_silence(self) -> Entry? {
+// Open cases age until the log ends, so one mistyped year would inflate them all. This finds a gap
+// of more than half a year, and returns the entry beside it on the side that has fewer.
+pub fn Log.outlying_entry(self) -> Entry? {
   entries = @cases.flat_map(case => case.entries).sorted_by(entry => entry.at)
   for i in reverse 1..entries.size {
-    if Int(entries[i].at) - entries[i - 1].at > 183 * day { return entries[i] }
+    if Int(entries[i].at) - entries[i - 1].at > 183 * day {
+      return entries[if i * 2 < entries.size { i - 1 } else { i }]
+    }
   }
 
   none

@@ -35,14 +35,13 @@ test "a log needs an event, and no more statuses than a board can show" {
 }
 
 test "a mistyped year is pointed out" {
-  expect read_text("A,x,2026-03-01\nA,y,2062-03-02\nB,x,2026-03-04").entry_after_silence()?.line
-    == 2
-  expect read_text("A,x,2026-03-01\nA,y,2026-06-02").entry_after_silence() is none
+  expect read_text("A,x,2026-03-01\nA,y,2062-03-02\nB,x,2026-03-04").outlying_entry()?.line == 2
+  expect read_text("A,x,2026-03-01\nA,y,2026-06-02").outlying_entry() is none
 }
 
 test "a year that's mistyped into the past is the one that's pointed out" {
   log = read_text("A,x,2026-03-01\nA,Closed,2026-03-02\nA,Reopened,2025-03-04")
-  expect log.entry_after_silence()?.line == 3
+  expect log.outlying_entry()?.line == 3
 }
 
 type Small = Int where 0 <= it <= 3
@@ -63,6 +62,6 @@ test "whichever row has whichever wrong year, its line is the one that's pointed
   year: Year,
 ) {
   lines = List.filled_by(4, i => "A,x,{if i == wrong { year } else { 2026 }}-03-0{i + 1}")
-  expect read_text(lines.join("\n")).entry_after_silence()?.line
+  expect read_text(lines.join("\n")).outlying_entry()?.line
     == if year == 2026 { none } else { some(wrong + 1) }
 }

@@ -201,10 +201,10 @@ view Outlook(found: Log, quoted: [Int]) {
     "with {found.statuses.size.with_noun("status", "statuses")}, "
     "from {words.date(found.start)} to {words.date(found.end)}."
   </p>
-  if found.entry_after_silence() is some(entry) {
+  if found.outlying_entry() is some(entry) {
     <p class="alert warning">
-      "Line {entry.line} is dated {words.date(entry.at)}, over six months after the event before it. "
-      "Check it, since open cases age until the log ends."
+      "Line {entry.line} is dated {words.date(entry.at)}, beyond a gap of over six months in the log. "
+      "Check its year, since a wrong one distorts the paths and the days."
     </p>
   }
   if quoted.first() is some(line) {
