@@ -10,6 +10,8 @@ test "the usual ways to write a time are all read" {
     "2026/3/9 14:05:00 UTC",
     " 09/03/2026 14:05 ",
     "9.3.26 2:05 PM",
+    "9/3/2026, 2:05\u{202f}PM",
+    "9\u{a0}Mar\u{a0}2026\u{a0}14:05",
     "9 Mar 2026, 14:05",
     "March 9, 2026 2:05pm",
     "09-MAR-26 14:05:00.000",
