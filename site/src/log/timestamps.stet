@@ -1,5 +1,6 @@
 // Reads times as case systems and spreadsheets write them.
 import time
+import unicode
 
 pub const day = 86_400_000
 
@@ -15,7 +16,7 @@ pub table DateOrder | label: Str {
 pub data Stamp { at: Time, has_clock: Bool }
 
 pub fn parse(text: Str, order: DateOrder) -> Stamp? {
-  lower = text.trim().lower_ascii()
+  lower = plainly_spaced(text).lower_ascii()
   (date_text, clock_text) = split_at_clock(lower)
   midnight = (try parse_date(date_text, order)).start_of_day().ms()
   since_midnight = if clock_text.is_empty() { 0 } else { try parse_clock(clock_text) }
@@ -24,10 +25,13 @@ pub fn parse(text: Str, order: DateOrder) -> Stamp? {
 
 // Databases pad a date with 00:00, even where another field has its time of day.
 pub fn without_midnight(text: Str) -> Text {
-  lower = text.lower_ascii()
+  spaced = plainly_spaced(text)
+  lower = spaced.lower_ascii()
   (date, clock) = split_at_clock(lower)
-  if parse_clock(clock) == 0 { text[..date.size].trim() } else { text }
+  if parse_clock(clock) == 0 { spaced[..date.size].trim() } else { text }
 }
+
+fn plainly_spaced(text: Str) -> Text { unicode.words(text).join(" ") }
 
 // The clock begins with the digits before the first colon.
 fn split_at_clock(text: Str) -> (Str, Str) {
