@@ -1,4 +1,4 @@
-import test_tabs { BrowserTab, css, role }
+import test_tabs { BrowserTab, css, role, wait }
 import ./fixture { open_log }
 
 with test_tabs
@@ -39,4 +39,12 @@ test "a tangled log draws its busiest arrows, and says so" {
   tab = open_log("Case,Status,Time\n" + rows.join("\n"))
   expect tab.count(css(".arrow")) == 30
   expect tab.is_visible("Only the 30 busiest of 42 arrows are drawn.")
+}
+
+test "the keyboard reaches an arrow's tooltip, which alone counts its uncertain moves" {
+  set_time_limit(120s)
+  tab = open_log("A,Intake,2026-03-01\nA,Closed,2026-03-01")
+  tab.press_in("Change Intake", "shift+tab")
+  wait(1s)
+  expect tab.texts(role(:tooltip)) == ["Intake to Closed: 1 move, 1 in uncertain order"]
 }
