@@ -67,3 +67,12 @@ test "a large log with a date of 9999-12-31 is refused, and doesn't break the pa
   tab.paste("Rows of the log", "{waiting}0,Closed,9999-12-31")
   expect tab.is_disabled("Build the board") and tab.has_text(role(:alert), "Is a year mistyped?")
 }
+
+// A heading's tooltip has its names, which the keyboard finds in the columns' menus.
+test "whatever has a tooltip can take the focus, apart from the headings" {
+  tab = open_tab("/")
+  for name in ["Detours", "Repeated handoffs", "Paths", "Cases"] {
+    tab.click(role(:tab, name))
+    expect tab.count(css(`[data-tip]:not(button, [tabindex="0"], h3)`)) == 0
+  }
+}
