@@ -21,7 +21,7 @@
   pointer-events: none;
 
   &.uncertain { border-style: dashed }
-  &:has(span:hover) { z-index: 2; filter: drop-shadow(0 0 3px currentcolor) }
+  &:has(span:hover), &:focus-visible { z-index: 2; filter: drop-shadow(0 0 3px currentcolor) }
 
   &::after {
     content: "";

@@ -41,12 +41,14 @@ view FlowArrow(arrow: Arrow, busiest: Int) {
     class.uncertain={uncertain == moves}
     role="img"
     aria-label={description}
+    data-tip={description}
+    tabindex="0"
     style.--left={arrow.left}
     style.--right={arrow.right}
     style.--level={arrow.level}
     style.--weight="{1.0 + 6.0 * (F64(moves) / F64(busiest)).sqrt()}px"
   >
-    <span data-tip={description}>{moves.with_commas()}</span>
+    <span>{moves.with_commas()}</span>
   </div>
 }
 
