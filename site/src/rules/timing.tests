@@ -36,3 +36,14 @@ test "a row off the route with only a date may have come after that day's decisi
   case = traced([(9, intake, true), (12, needs_info, false), (15, decision, true)])
   expect case.outcome == :probably_closed and case.duration() == 6 * hour
 }
+
+type Open = Int where it == intake or it == carrier or it == needs_info
+
+test "a decided case isn't surely closed if a date alone may have reopened it on its last day" (
+  reopening: Open,
+  later: List<(Hour, Stop)>,
+) {
+  rows: List<(Int, Int, Bool)> = [(0, intake, true), (9, decision, true), (24, reopening, false)]
+  last_day = later.map(((hours, stop)) => (24 + Int(hours) % 24, Int(stop), true))
+  expect traced(rows + last_day).outcome != :closed
+}
