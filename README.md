@@ -145,8 +145,8 @@ These are only tested.
 - The time of day may be in a field of its own. The guess is the one nearest the date, and you can
   choose another, or none.
 - A time with no zone is taken as written, and one with an offset is shown in UTC.
-- A row that has only a date ties with one of its case's timed rows that day, in UTC. A stop on the
-  route ties with the first that's further along, and anything else with the last.
+- A row that has only a date ties with one of its case's timed rows that day, in UTC. A stop that the
+  case hadn't yet passed ties with the first that's further along, and anything else with the last.
 - A log is refused if its days might be too many to add up. That takes over 29,000 cases, and a
   date such as 9999-12-31.
 - A log can have up to 80 statuses, and the board draws its 30 busiest arrows. A heading takes up

@@ -21,24 +21,29 @@ pub fn events_of(case: Case, numbers: [Int], process: Process) -> List<Event> {
     is_timed_right(result[i].at, entry, case) and numbers.get(entry.status) == result[i].column
   }
 
+  ranks = numbers.map(column => process.rank(column))
   clocked = case.entries.filter(entry => entry.has_clock).group_by(entry => date_of(entry.at))
   case.entries.map(entry => {
     column = numbers[entry.status]
     if not entry.has_clock and clocked.get(date_of(entry.at)) is some(same_day) {
-      Event { at: time_among(same_day, column, numbers, process), column }
+      Event { at: time_among(same_day, entry, case, ranks), column }
     } else {
       Event { at: entry.at, column }
     }
   })
 }
 
-// A stop on the route goes with the first entry that's further along. Anything else goes with the
-// last, since it may have closed or reopened the case.
-fn time_among(same_day: [Entry], column: Int, numbers: [Int], process: Process) -> Time {
+// A stop that the case hadn't yet passed goes with the first entry that's further along. Anything
+// else goes with the last, since it may have closed or reopened the case. `ranks` is by status.
+fn time_among(same_day: [Entry], entry: Entry, case: Case, ranks: [Int]) -> Time {
   claim same_day.any(it => it.at == result)
 
-  further = same_day.filter(it => 0 <= process.rank(column) < process.rank(numbers[it.status]))
-  chosen =
-    further.min_by(it => it.at) else same_day.max_by(it => it.at) else panic("the day has an entry")
-  chosen.at
+  rank = ranks[entry.status]
+  further = same_day.filter(it => 0 <= rank < ranks[it.status])
+  if further.min_by(it => it.at) is some(first)
+      and not case.entries.any(it => it.at < entry.at and ranks[it.status] > rank) {
+    return first.at
+  }
+
+  same_day.max_by(it => it.at)?.at else panic("the day has an entry")
 }
