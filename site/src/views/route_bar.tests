@@ -89,3 +89,27 @@ test "ending the route at a column doesn't close the cases that wait there" {
   tab.click("Use this route")
   expect tab.has_text(css(".stage"), "The route ends at Info, where cases count as open.")
 }
+
+test "a finger can draw the route, and merge two columns" {
+  set_time_limit(120s)
+  tab = test_tabs.open_blank_tab()
+  tab.add_touch_screen()
+  tab.visit("/")
+  paste_log(tab, small_log)
+  tab.finger_down(tray, 10.0, 10.0)
+  wait(1s)
+  for lane in [0, 2, 4] {
+    tab.finger_move(css("#lane-{lane}"), 30.0, 70.0)
+    wait(1s)
+  }
+
+  tab.finger_up()
+  tab.click("Use this route")
+  expect route(tab) == "Intake > Provider > Decision"
+
+  tab.finger_down(css("h3", text: "Provider"), 5.0, 5.0)
+  wait(1s)
+  tab.finger_move(css("#lane-1"), 30.0, 70.0)
+  tab.finger_up()
+  expect route(tab) == "Intake > Carrier > Decision"
+}
