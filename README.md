@@ -8,12 +8,28 @@ never leaves it. It's written in Stet, whose pages are experimental.
     stet prove
     stet test
 
+## Questions for the owner
+
+In the first three, a case that's really open can count as quick, so settle them before a release.
+
+1. **Should the page ask before it guesses that a column closes?** "Decision deferred" and "Closed in
+   error" are guessed to close, and only the column's heading shows it. The notice could ask.
+2. **Should a row with no case number cast doubt?** It's left out and marks no case, though it may
+   reopen one. It could go to the case above it, or stop the log until it's mended.
+3. **Are TC-1 and tc-1 one case?** They're two, so a reopening under one leaves the other closed.
+4. **Which zone is a date alone in?** It's UTC, so Intake on 2 March comes after Carrier on 2 March at
+   08:00+11:00, which makes a detour. It could take the offset of its case's other rows.
+5. **Should Separate put a merged stop back on the route?** Only Undo does, and only until a reload.
+6. **Should pasting another log ask first?** It replaces the saved one, with any rows mended there.
+7. **Should a space that doesn't break make another status?** It does, so two columns can look alike
+   until they're merged. To change that would drop what's been decided about such a status.
+
 ## Using it
 
 It opens on an invented sample.
 
 1. **Paste a log** with a case number, a status and a time in each row, or choose a CSV file. The
-   page guesses which field is which, and lists the rows that it can't read.
+   page guesses which field is which, counts the rows that it can't read, and lists the first 50.
 2. **Replay** it. Cards move through the columns, and the arrows thicken as they're used. Click a
    card for its history.
 3. **Merge** two names for one status, by dragging one heading onto the other. A column's ⋯ menu
@@ -47,7 +63,7 @@ They cover the calls that return, so they don't rule out a panic or running out 
   and so is your route if the log has all its stops (setup.stet, columns.stet, study.stet). That
   every status has some column is checked on every call.
 
-**Each case**
+**Each case,** once its rows have those times
 
 - **Every case is in exactly one path group,** with all the cases that have the same path, and no
   others (paths.stet).
@@ -55,7 +71,8 @@ They cover the calls that return, so they don't rule out a panic or running out 
   falls in a stay in its own column, and each stay begins with such an event (journey.stet).
 - **An open case never counts as quickly resolved.** A case is open unless one of its latest events
   is in a closing column. Nor is it quick if a latest event is in a column that's neither closing
-  nor on the route, or if it's marked as having a row left out (journey.stet, totals.stet).
+  nor on the route, or if it's marked as having a row left out (journey.stet, totals.stet). Which
+  columns close is a guess until you've set them.
 - **A case with a closing status among its latest events gathers no detour days after them.** It
   ends in a closing column, unless some order of its ties only goes forward along the route
   (ties.stet, journey.stet).
@@ -139,6 +156,7 @@ These are only tested.
 - A share above 0 and below 1% reads "<1%", and one above 99% and below 100% reads ">99%".
 - A first row without a readable time is guessed to be a header, unless another row with a time has
   its case number. Then it's listed as left out. A checkbox shows the guess, and overrules it.
+- Escape asks before it discards what's in the dialog, and Cancel doesn't.
 - A quoted cell may have several lines. If one of those looks like a row, as it does between two
   ditto marks, the dialog warns that it isn't read.
 - Your choice of fields lasts while the text has any of the first 200 rows that it had then.

@@ -6,7 +6,7 @@ import ./timestamps { Stamp, Time, day }
 // More than this is almost surely a field of notes or names, and wouldn't make a readable board.
 pub const max_statuses = 80
 
-// Spellings that differ only in capitals or spacing have the same key.
+// Spellings that differ only in capitals or in ASCII spacing have the same key.
 pub data Status { key key: Text, name: Text }
 
 // `status` is a position in the log's statuses. An entry without a clock is at its day's midnight.
