@@ -1,5 +1,5 @@
-import test_tabs { css, in_row }
-import ./fixture { case_row, figures, in_march, notice, open_march }
+import test_tabs { css, in_row, open_tab }
+import ./fixture { case_row, figures, guesses, in_march, notice, open_march }
 
 with test_tabs
 
@@ -69,4 +69,41 @@ test "merged statuses are asked about as one column" {
   expect notice(tab) == ["Not upheld: 2 cases, 27 days"]
   tab.click("Count as closed")
   expect figures(tab)[1] == "0"
+}
+
+test "she's asked about each column that closes by a guess, and can keep one open" {
+  tab = open_march(ending_in("B", "Decision deferred"))
+  expect guesses(tab) == ["Decision: 1 case", "Decision deferred: 1 case"]
+  expect figures(tab)[2] == "1"
+
+  tab.click(in_row("Decision deferred", "Keep open"))
+  if each(false, true) { tab.reload() }
+  expect case_row(tab, "B") == "B | Intake → Carrier → Decision deferred | Open | 26 | 30 so far"
+  expect figures(tab)[2] == "0" and guesses(tab) == ["Decision: 1 case"] and notice(tab).is_empty()
+}
+
+test "she can confirm every guess at once, which is one Undo" {
+  tab = open_march(ending_in("B", "Decision deferred"))
+  tab.click("Confirm all")
+  expect tab.count(css(".guesses")) == 0 and figures(tab)[2] == "1"
+  tab.click("Undo")
+  expect guesses(tab) == ["Decision: 1 case", "Decision deferred: 1 case"]
+
+  tab.click("Redo")
+  tab.reload()
+  expect tab.count(css(".guesses")) == 0 and figures(tab)[2] == "1"
+}
+
+test "the guess that closes the most cases comes first, and she can confirm it alone" {
+  tab = open_march(ending_in("B", "Closed in error") + ending_in("C", "Closed in error"))
+  both: List<Text> = ["Closed in error: 2 cases", "Decision: 1 case"]
+  expect guesses(tab) == both
+  tab.click(in_row("Closed in error", "Confirm"))
+  expect guesses(tab) == both[1..] and figures(tab)[2] == "2"
+  tab.click("Undo")
+  expect guesses(tab) == both
+}
+
+test "the sample opens with no question about its guesses" {
+  expect open_tab("/").count(css(".guesses")) == 0
 }
