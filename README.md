@@ -8,22 +8,6 @@ never leaves it. It's written in Stet, whose pages are experimental.
     stet prove
     stet test
 
-## Questions for the owner
-
-In the first three, a case that's really open can count as quick, so settle them before a release.
-
-1. **Should the page ask before it guesses that a column closes?** "Decision deferred" and "Closed in
-   error" are guessed to close, and only the column's heading shows it. The notice could ask.
-2. **Should a row with no case number cast doubt?** It's left out and marks no case, though it may
-   reopen one. It could go to the case above it, or stop the log until it's mended.
-3. **Are TC-1 and tc-1 one case?** They're two, so a reopening under one leaves the other closed.
-4. **Which zone is a date alone in?** It's UTC, so Intake on 2 March comes after Carrier on 2 March at
-   08:00+11:00, which makes a detour. It could take the offset of its case's other rows.
-5. **Should Separate put a merged stop back on the route?** Only Undo does, and only until a reload.
-6. **Should pasting another log ask first?** It replaces the saved one, with any rows mended there.
-7. **Should a space that doesn't break make another status?** It does, so two columns can look alike
-   until they're merged. To change that would drop what's been decided about such a status.
-
 ## Using it
 
 It opens on an invented sample.
@@ -33,8 +17,9 @@ It opens on an invented sample.
 2. **Replay** it. Cards move through the columns, and the arrows thicken as they're used. Click a
    card for its history.
 3. **Merge** two names for one status, by dragging one heading onto the other. A column's ⋯ menu
-   does that too, and sets whether its cases count as closed. Where cases pile up off the route, a
-   notice asks you: "Count as closed" or "Keep open". Undo takes back either answer.
+   does that too, and sets whether its cases count as closed. Notices above the board ask you about
+   each column that closes only by a guess, and each where cases pile up off the route. Undo takes
+   back any answer.
 4. **Drag the sample card** to each column of the intended route. You can also click it, and add
    the stops by button. Until then, the route is a guess.
 5. **Read where the days go:** detours, repeated handoffs, paths and cases. Click a detour, a
@@ -73,6 +58,9 @@ They cover the calls that return, so they don't rule out a panic or running out 
   is in a closing column. Nor is it quick if a latest event is in a column that's neither closing
   nor on the route, or if it's marked as having a row left out (journey.stet, totals.stet). Which
   columns close is a guess until you've set them.
+- **A case is quick only if you've said that its last column closes, or that column is among those to
+  ask you about.** Those are just the columns that close only by a guess, each with the number of
+  cases that end there, most first (closing_guesses.stet). That the notice shows them is only tested.
 - **A case with a closing status among its latest events gathers no detour days after them.** It
   ends in a closing column, unless some order of its ties only goes forward along the route
   (ties.stet, journey.stet).
@@ -114,7 +102,7 @@ These are only tested.
   telling which spellings are one status.
 - Guessing the columns' order, the closing columns, the route and the synonyms, and the order of the
   route's stops after a merge.
-- Finding the columns that the notice asks about.
+- Finding the columns that "Are these cases finished?" asks about.
 - Where one detour ends and the next begins, telling loops, side trips and unfinished ones apart,
   and naming the columns on either side.
 - The arrows, and where the cards are at each moment of the replay.
@@ -132,8 +120,10 @@ These are only tested.
 - No guess from a name is always right: "Not upheld" is guessed open, and so is a name in another
   language. So a notice above the board names each column that's off the route and guessed open,
   but still holds more than half of the cases that reached it. Its cases stay open until you answer.
-  It doesn't name a column that's on the route, or that you've set from its menu, and it doesn't
-  question a guess that a column closes.
+  It doesn't name a column that's on the route, or that you've set from its menu.
+- "Decision deferred" is guessed to close. So in your own log, another notice names every column that
+  closes only by a guess, on the route or off it. Confirm each, keep it open, or confirm them all,
+  which is one Undo. Until then, the guess stands. Your answers are kept with your merges.
 - The guessed route is the order in which most cases first reach their columns, preferring one that
   ends closed. Tied columns go in the order that other cases' times show, with the closing ones last.
 - Ending the route at a column doesn't make it closing. A merged column goes by the name and the
@@ -169,6 +159,18 @@ These are only tested.
   date such as 9999-12-31.
 - A log can have up to 80 statuses, and the board draws its 30 busiest arrows. A heading takes up
   to two lines, and its tooltip has the whole name.
+
+## Limits
+
+- A row with no case number is listed and counted, but marks no case. If it reopened one, that case
+  can still be quick.
+- Separate doesn't change the route, so it doesn't put back a stop that a merge took off. Undo does,
+  until a reload, or you can draw the route again.
+- A mistyped first row that's its case's only row is guessed to be a header, so it isn't listed as
+  left out until you clear that checkbox.
+- The board doesn't scroll during a drag. For a column that's out of sight, use the menus and buttons.
+- A case whose ties can go forward along the route isn't made probably closed by them, though another
+  order might have reopened it. "Already in a closing column" goes by the order that's shown.
 
 ## The code
 

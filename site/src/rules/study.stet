@@ -59,6 +59,11 @@ pub fn of(log: Log, setup: Setup) -> Study {
     result.process.closes(number) == (result.columns.get(number)?.closes == true)
   }
 
+  claim every journey in result.journeys {
+    (journey.outcome != :open)
+      == result.process.closes(journey.visits[journey.visits.size - 1].column)
+  }
+
   claim result.is_route_guessed == not can_draw(setup.route, result.columns)
   claim result.is_route_guessed or is_drawn(result.process.route, setup.route, result.columns)
 

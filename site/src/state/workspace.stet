@@ -49,6 +49,13 @@ pub fn separate(status: Str) { decide(it => it.separate(status)) }
 
 pub fn set_closes(column: Str, closes: Bool) { decide(it => it.closes[column] = closes) }
 
+// This is one step for Undo, however many columns there are.
+pub fn confirm_closing(columns: [Int]) {
+  decide(it => {
+    for column in columns { it.closes[@current.columns[column].key] = true }
+  })
+}
+
 pub fn set_route(columns: [Text]) { decide(it => it.route = columns.list()) }
 
 pub fn undo_last() {

@@ -15,7 +15,7 @@
 
 .alert { margin: 0.5rem 1rem 0 }
 
-.dead-ends {
+.notice {
   display: block;
 
   p { margin: 0 }

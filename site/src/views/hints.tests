@@ -24,7 +24,7 @@ test "a column that she keeps open isn't named again, and its cases aren't quick
   tab = open_march(ending_in("D", "Decision pending"))
   expect notice(tab) == ["Decision pending: 1 case, 26 days"]
 
-  tab.click("Keep open")
+  tab.click(in_row("Decision pending", "Keep open"))
   tab.reload()
   expect notice(tab).is_empty() and figures(tab) == ["100%", "26", "0", "30", "0"]
   expect case_row(tab, "D") == "D | Intake → Carrier → Decision pending | Open | 26 | 30 so far"

@@ -1,7 +1,7 @@
 // Pastes drawn logs into the page, and compares what it shows with a plain model of README.md's
 // rules. No claim says what a view draws, so this is what ties the proved figures to the screen.
 import test_tabs { BrowserTab, css, role }
-import ./fixture { figures, lanes, open_march, table_rows }
+import ./fixture { figures, guesses, lanes, open_march, table_rows }
 
 with test_tabs
 
@@ -95,6 +95,7 @@ test "the figures, the columns and the tables agree with a plain model" (drawn: 
   tab = open_march(rows.sorted().reversed().map(row => row.1).join("\n"))
   tab.click("Change Provider")
   tab.click("Merge into Carrier")
+  guessed = tab.texts(css(".lane.closing h3"))
   for column in ["Decision", "Withdrawn"] { count_as_closed(tab, column) }
 
   detour_days = cases.sum(case => case.detour_days())
@@ -107,6 +108,10 @@ test "the figures, the columns and the tables agree with a plain model" (drawn: 
   endings = cases.map(case => case.stays[case.stays.size - 1].column)
   expect names.sorted() == ["Carrier", "Decision", "Info", "Intake", "Withdrawn"]
   expect lanes(tab) == names.map(name => "{name} {endings.count(it => it == name)}").join(", ")
+  expect guesses(tab).sorted()
+    == guessed
+      .map(name => "{name}: {endings.count(it => it == name).with_noun("case", "cases")}")
+      .sorted()
   expect tab.texts(css(".lane footer")) == names.map(name => {
     days = stays.filter(stay => stay.column == name).sum(stay => stay.days)
     "{days.with_noun("day", "days")} in all"
