@@ -107,3 +107,20 @@ test "the guess that closes the most cases comes first, and she can confirm it a
 test "the sample opens with no question about its guesses" {
   expect open_tab("/").count(css(".guesses")) == 0
 }
+
+// One case ends in "{name} 1" on 2 March, another in "{name} 2" on 3 March, and so on.
+fn numbered_endings(name: Str, count: Int) -> Text {
+  List
+    .filled_by(count, i => in_march("{name}-H{i + 1}", [("Intake", 1), ("{name} {i + 1}", i + 2)]))
+    .join("")
+}
+
+test "a notice lists five columns, and its button shows the rest" {
+  tab = open_march(numbered_endings("Queue", 8))
+  all = List.filled_by(8, i => "Queue {i + 1}: 1 case, {29 - i} days")
+  expect notice(tab) == all[..5]
+  tab.click("Show 3 more")
+  expect notice(tab) == all
+  tab.click("Show fewer")
+  expect notice(tab) == all[..5]
+}
