@@ -124,3 +124,20 @@ test "a notice lists five columns, and its button shows the rest" {
   tab.click("Show fewer")
   expect notice(tab) == all[..5]
 }
+
+test "no list above the board has more than five columns until she asks, and none is lost" {
+  (queues, endings) = (each(0, 5, 6, 29), each(0, 4, 5, 29))
+  tab = open_march(numbered_endings("Queue", queues) + numbered_endings("Resolved", endings))
+  expect tab.count(css(".stage .alert li:nth-child(6)")) == 0
+
+  // Decision is a guess too.
+  for (kind, count) in [(".dead-ends", queues), (".guesses", endings + 1)] {
+    expect tab.count(css("{kind} li")) == min(count, 5)
+    expect tab.count(css("{kind} [aria-expanded]")) == if count > 5 { 1 } else { 0 }
+    if count > 5 {
+      tab.click(css("{kind} button", text: "Show {count - 5} more"))
+    }
+
+    expect tab.count(css("{kind} li")) == count
+  }
+}
