@@ -124,6 +124,7 @@ These are only tested.
 - "Decision deferred" is guessed to close. So in your own log, another notice names every column that
   closes only by a guess, on the route or off it. Confirm each, keep it open, or confirm them all,
   which is one Undo. Until then, the guess stands. Your answers are kept with your merges.
+- Each notice lists five columns at most, and a button shows the rest. "Confirm all" covers those too.
 - The guessed route is the order in which most cases first reach their columns, preferring one that
   ends closed. Tied columns go in the order that other cases' times show, with the closing ones last.
 - Ending the route at a column doesn't make it closing. A merged column goes by the name and the

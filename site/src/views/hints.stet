@@ -7,6 +7,10 @@ import ../state/workspace
 import ./words
 
 const most_suggestions = 3
+const most_questions = 5
+
+// A column that a notice asks about, and what it says of that column's cases.
+data Question { key column: Int, facts: Text }
 
 pub view Hints() {
   live study = workspace.current
@@ -37,60 +41,68 @@ pub view Hints() {
 // Asks about each column that closes only by a guess, since its cases can count as quick.
 view ClosingGuesses() {
   live found = closing_guesses.find(workspace.current)
+  live questions =
+    @found.map(it => Question { column: it.column, facts: it.cases.with_noun("case", "cases") })
 
   if @found.is_empty() { return }
 
-  <div class="alert warning notice guesses" role="status">
-    <p>
-      <b>"Do these columns close a case? "</b>
-      "That's a guess. Until you answer, the cases that end there count as closed, and can be quick. "
-      <button class="small" on.click={workspace.confirm_closing(@found.map(it => it.column))}>
-        "Confirm all"
-      </button>
-    </p>
-    <ul>
-      for guess in @found {
-        <Question
-          number={guess.column}
-          facts={guess.cases.with_noun("case", "cases")}
-          closing_label="Confirm"
-        />
-      }
-    </ul>
-  </div>
+  <Notice class="guesses" questions={@questions} closing_label="Confirm">
+    <b>"Do these columns close a case? "</b>
+    "That's a guess. Until you answer, the cases that end there count as closed, and can be quick. "
+    <button class="small" on.click={workspace.confirm_closing(@found.map(it => it.column))}>
+      "Confirm all"
+    </button>
+  </Notice>
 }
 
 // Asks about each column where the guess that it's open may be wrong.
 view DeadEnds() {
-  live found = dead_ends.find(workspace.current)
+  live questions = dead_ends.find(workspace.current).map(it => Question {
+    column: it.column,
+    facts: "{it.cases.with_noun("case", "cases")}, {words.days(it.time)}",
+  })
 
-  if @found.is_empty() { return }
+  if @questions.is_empty() { return }
 
-  <div class="alert warning notice dead-ends" role="status">
-    <p>
-      <b>"Are these cases finished? "</b>
-      "Most cases that reach these columns are still there when the log ends. "
-      "They count as open, and these days as detours, unless you count them as closed."
-    </p>
+  <Notice class="dead-ends" questions={@questions} closing_label="Count as closed">
+    <b>"Are these cases finished? "</b>
+    "Most cases that reach these columns are still there when the log ends. "
+    "They count as open, and these days as detours, unless you count them as closed."
+  </Notice>
+}
+
+// A long list is cut short until she asks for the rest, so that the board stays in sight.
+view Notice(questions: [Question], closing_label: Str, children: view(), ...div) {
+  var shows_all = false
+  live shown = if @shows_all { questions } else { questions.first_items(most_questions) }
+
+  task shorten_for_another_log {
+    restart on workspace.source
+
+    @shows_all = false
+  }
+
+  <div class="alert warning notice" role="status" ...>
+    <p>children()</p>
     <ul>
-      for dead_end in @found {
-        <Question
-          number={dead_end.column}
-          facts="{dead_end.cases.with_noun("case", "cases")}, {words.days(dead_end.time)}"
-          closing_label="Count as closed"
-        />
+      for question in @shown {
+        <Answers question={question} closing_label={closing_label}/>
       }
     </ul>
+    if questions.size > most_questions {
+      <button class="link" aria-expanded={@shows_all} on.click={@shows_all = not @shows_all}>
+        if @shows_all { "Show fewer" } else { "Show {questions.size - most_questions} more" }
+      </button>
+    }
   </div>
 }
 
-// One column of a notice, with the two answers to whether it closes.
-view Question(number: Int, facts: Str, closing_label: Str) {
-  column = workspace.current.columns.get(number) else return
-  label: HtmlName = "question-{number}"
+view Answers(question: Question, closing_label: Str) {
+  column = workspace.current.columns.get(question.column) else return
+  label: HtmlName = "question-{question.column}"
 
   <li>
-    <span id={label}><b>{column.name}</b>": {facts}"</span>
+    <span id={label}><b>{column.name}</b>": {question.facts}"</span>
     <div class="row">
       <button
         class="small"

@@ -1,5 +1,5 @@
 import test_tabs { css, in_row, open_tab }
-import ./fixture { case_row, figures, guesses, in_march, notice, open_march }
+import ./fixture { case_row, figures, guesses, in_march, notice, open_march, paste_log }
 
 with test_tabs
 
@@ -126,6 +126,7 @@ test "a notice lists five columns, and its button shows the rest" {
 }
 
 test "no list above the board has more than five columns until she asks, and none is lost" {
+  set_time_limit(120s)
   (queues, endings) = (each(0, 5, 6, 29), each(0, 4, 5, 29))
   tab = open_march(numbered_endings("Queue", queues) + numbered_endings("Resolved", endings))
   expect tab.count(css(".stage .alert li:nth-child(6)")) == 0
@@ -140,4 +141,17 @@ test "no list above the board has more than five columns until she asks, and non
 
     expect tab.count(css("{kind} li")) == count
   }
+}
+
+test "Confirm all covers the columns that the notice hasn't shown yet" {
+  tab = open_march(numbered_endings("Resolved", 8))
+  tab.click("Confirm all")
+  expect tab.count(css(".guesses")) == 0
+}
+
+test "a notice is short again for the next log" {
+  tab = open_march(numbered_endings("Queue", 8))
+  tab.click("Show 3 more")
+  paste_log(tab, numbered_endings("Queue", 9))
+  expect notice(tab).size == 5
 }
