@@ -155,3 +155,11 @@ test "a notice is short again for the next log" {
   paste_log(tab, numbered_endings("Queue", 9))
   expect notice(tab).size == 5
 }
+
+test "two outcomes that begin with Closed aren't suggested as one, but she can merge them" {
+  tab = open_march(ending_in("F", "Closed - upheld") + ending_in("G", "Closed - no jurisdiction"))
+  expect tab.texts(css(".hints button")).is_empty()
+  tab.click("Change Closed - no jurisdiction")
+  tab.click("Merge into Closed - upheld")
+  expect guesses(tab) == ["Closed - upheld: 2 cases", "Decision: 1 case"]
+}
