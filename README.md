@@ -130,6 +130,8 @@ These are only tested.
 - Ending the route at a column doesn't make it closing. A merged column goes by the name and the
   setting of the one that it was merged into. In a later log that lacks that status, the name is in
   lower case.
+- No merge is suggested with a column whose name is "Closed" and then more words, such as "Closed -
+  upheld". You can still merge it by hand.
 - Quick means closed within 14 days, which you can change. Any closing column counts, so a
   withdrawn case can be quick.
 - A detour lasts until the case gets further along the route than before, so it includes the second

@@ -106,10 +106,7 @@ fn count_uses(edit uses: Map<Text, Use>, case: Case, keys: [Text]) {
 
 // That cases stop in a column isn't enough to call it closing, since open cases pile up too.
 fn sounds_closing(name: Str) -> Bool {
-  words = unicode
-    .split_where(name, c => not unicode.is_letter(c) and not unicode.is_digit(c))
-    .filter(word => not word.is_empty())
-    .map(word => word.lower_ascii())
+  words = bare_words(name)
 
   // What follows "Closed" is the reason, as in "Closed - no response".
   if words.first() == "closed" { return true }
@@ -117,6 +114,17 @@ fn sounds_closing(name: Str) -> Bool {
   // A waiting word counts among any marks, but "Resolved?" isn't plain enough to close a case.
   words_of(name).any(word => closing_words.has(word))
     and not words.any(word => waiting_words.has(word))
+}
+
+// Whether the name is "Closed" and then a reason, which sets it apart from any other ending.
+pub fn is_closed_with_reason(name: Str) -> Bool { bare_words(name) is ["closed", _, ..] }
+
+// The runs of letters and digits, whatever marks are between them.
+fn bare_words(name: Str) -> List<Text> {
+  unicode
+    .split_where(name, c => not unicode.is_letter(c) and not unicode.is_digit(c))
+    .filter(word => not word.is_empty())
+    .map(word => word.lower_ascii())
 }
 
 pub fn words_of(name: Str) -> List<Text> {

@@ -18,9 +18,10 @@ data Profile {
 pub fn suggest(study: Study) -> List<Suggestion> {
   found = profiles(study.journeys, study.columns.size)
   var suggestions = List<Suggestion>()
+  has_reason = study.columns.map(column => columns.is_closed_with_reason(column.name))
   for b, second in study.columns {
     for a, first in study.columns[..b] {
-      if first.closes != second.closes { continue }
+      if first.closes != second.closes or has_reason[a] or has_reason[b] { continue }
       if not share_a_word(first.name, second.name)
           and found[a].neighbors() != found[b].neighbors() {
         continue
