@@ -1,5 +1,7 @@
 import test_tabs { BrowserTab, css, open_tab, role }
-import ./fixture { case_row, figures, lanes, open_log, skip_to_end, small_log }
+import ./fixture {
+  case_row, figures, in_march, lanes, open_log, open_march, skip_to_end, small_log,
+}
 
 with test_tabs
 
@@ -229,4 +231,17 @@ test "Escape asks just when the dialog holds text or a choice that isn't saved" 
   expect tab.is_visible("Discard your changes?") == (work != "none")
   if work != "none" { tab.click("Discard") }
   expect tab.count(css("dialog")) == 0 and tab.has_text(css(".about"), "7 cases")
+}
+
+fn warns_of_replacing(tab: BrowserTab) -> Bool {
+  tab.has_text(css("dialog"), "Building the board replaces your saved log")
+}
+
+test "a row with no case number marks no case, and pasting over that log says what's lost" {
+  tab = open_march(
+    in_march("K", [("Intake", 1), ("Carrier", 2), ("Decision", 5)]) + in_march("", [("Carrier", 9)])
+  )
+  expect tab.has_text(css(".about"), "1 row left out") and figures(tab)[2] == "1"
+  tab.click("Paste a log")
+  expect warns_of_replacing(tab)
 }
