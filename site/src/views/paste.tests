@@ -1,6 +1,6 @@
 import test_tabs { BrowserTab, css, open_tab, role }
 import ./fixture {
-  case_row, figures, in_march, lanes, open_log, open_march, skip_to_end, small_log,
+  case_row, figures, in_march, lanes, open_log, open_march, paste_log, skip_to_end, small_log,
 }
 
 with test_tabs
@@ -244,4 +244,30 @@ test "a row with no case number marks no case, and pasting over that log says wh
   expect tab.has_text(css(".about"), "1 row left out") and figures(tab)[2] == "1"
   tab.click("Paste a log")
   expect warns_of_replacing(tab)
+}
+
+test "however she came to it, the dialog warns just when building would lose a log of hers" {
+  set_time_limit(120s)
+  tab = open_tab("/")
+  past = each("nothing", "pasted", "reloaded", "forgotten", "pasted in another tab")
+  if past != "nothing" {
+    paste_log(if past == "pasted in another tab" { open_tab("/") } else { tab }, small_log)
+  }
+
+  if past == "reloaded" { tab.reload() }
+  if past == "forgotten" {
+    for button in ["Forget it", "Forget"] { tab.click(button) }
+  }
+
+  has_log = past != "nothing" and past != "forgotten"
+  if has_log {
+    tab.click("Review the log")
+    expect not warns_of_replacing(tab)
+    tab.click("Cancel")
+  }
+
+  tab.click("Paste a log")
+  expect warns_of_replacing(tab) == has_log
+  tab.type("Rows of the log", "H,Intake,2026-03-09")
+  expect warns_of_replacing(tab) == has_log
 }
