@@ -25,7 +25,8 @@ It opens on an invented sample.
 5. **Read where the days go:** detours, repeated handoffs, paths and cases. Click a detour, a
    handoff or a path to replay only its cases.
 
-The log and your decisions are kept in the browser until you press Forget it.
+The log and your decisions are kept in the browser until you press Forget it. One log is kept at a
+time, so the dialog for another says that building replaces it.
 
 ## The rules
 

@@ -100,6 +100,11 @@ pub view PasteDialog(start: Source?, on.close) {
       some(:refused(message)) => <Problem message={message}/>
       none => {}
     }
+    if start is none and not workspace.is_sample {
+      <p class="alert warning">
+        "Building the board replaces your saved log, with any rows that you mended there."
+      </p>
+    }
     if @has_decisions {
       <label>
         <input type="checkbox" checked={edit @keeps_decisions}/>"Keep my merges and my route"
