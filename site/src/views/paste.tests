@@ -271,3 +271,57 @@ test "however she came to it, the dialog warns just when building would lose a l
   tab.type("Rows of the log", "H,Intake,2026-03-09")
   expect warns_of_replacing(tab) == has_log
 }
+
+const one_case = "Numbers that differ only in capitals are one case"
+
+fn reopened_in_small_letters() -> Text {
+  in_march("Z", [("Intake", 1), ("Carrier", 2), ("Decision", 31)])
+    + in_march("TC-1", [("Intake", 1), ("Carrier", 2), ("Decision", 5)])
+    + in_march("tc-1", [("Carrier", 9)])
+}
+
+test "a case that's reopened as tc-1 is open, unless she says that capitals tell cases apart" {
+  tab = open_march(reopened_in_small_letters())
+  expect tab.has_text(css(".about"), "3 cases") and figures(tab)[2] == "0"
+  expect case_row(tab, "TC-1")
+    == "TC-1 | Intake → Carrier → Decision → Carrier | Open | 22 | 30 so far"
+
+  tab.click("Review the log")
+  expect tab.is_checked(one_case) and tab.has_text(css("dialog"), "“TC-1” and “tc-1”")
+  tab.click(one_case)
+  build(tab)
+  if each(false, true) { tab.reload() }
+  expect tab.has_text(css(".about"), "4 cases") and figures(tab)[2] == "1"
+  expect case_row(tab, "TC-1") == "TC-1 | Intake → Carrier → Decision | Closed | 0 | 4"
+  tab.click("Review the log")
+  expect not tab.is_checked(one_case)
+}
+
+test "a row that's left out as tc-1 casts doubt on TC-1, even if it's the first row" {
+  rows = "TC-1,Intake,2026-03-01\nTC-1,Closed,2026-03-02\n"
+  bad = "tc-1,Reopened,3 Mrach 2026\n"
+  (text, first_spelling) = each((rows + bad, "TC-1"), (bad + rows, "tc-1"))
+  tab = typed(text)
+  expect tab.count(css(".skipped li")) == 1 and tab.is_checked(one_case)
+  build(tab)
+  expect case_row(tab, first_spelling)
+    == "{first_spelling} | Intake → Closed | Probably closed | 0 | 1"
+}
+
+test "a log with no such numbers has no such checkbox" {
+  tab = typed(
+    "Case,Status,Time\n" + in_march("B", [("Intake", 1), ("Carrier", 2), ("Decision deferred", 5)])
+  )
+  expect not tab.has_text(css("dialog"), "capitals")
+}
+
+test "a log that was saved before there was a checkbox counts as ticked" {
+  tab = open_tab("/")
+  text = reopened_in_small_letters().replace("\n", `\n`)
+  layout = `{"case":0,"status":1,"time":2,"has_header":false,"date_order":"day_first"}`
+  tab.store(:local, "log", `{"source":{"text":"` + text + `","layout":` + layout + "}}")
+  tab.reload()
+  expect tab.has_text(css(".about"), "Your log: 2 cases")
+  tab.click("Review the log")
+  expect tab.is_checked(one_case)
+}
