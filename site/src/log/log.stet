@@ -66,6 +66,15 @@ pub fn read(rows: [Row], layout: Layout) -> Log {
       == rows.size - if layout.has_header { 1 } else { 0 }
   }
 
+  // No case is split in two by how its number is spelled.
+  claim if succeeds {
+    every j in 0..result.cases.size {
+      every i in 0..j {
+        not unicode.equals_no_case(result.cases[i].id, result.cases[j].id)
+      }
+    }
+  }
+
   // A log is refused only for the reason that's given.
   spec used = readings_of(rows, layout).filter_map(it => it.record())
   claim if fails :no_events { used.is_empty() }

@@ -65,3 +65,30 @@ test "whichever row has whichever wrong year, its line is the one that's pointed
   expect read_text(lines.join("\n")).outlying_entry()?.line
     == if year == 2026 { none } else { some(wrong + 1) }
 }
+
+// Each line has the spellings of one number.
+const spellings = [
+  ["TC-1", "tc-1", "Tc-1", "tC-1"],
+  ["é2", "É2", "é2", "É2"],
+  ["e2", "E2", "E2", "e2"],
+  ["3", "3", "3", "3"],
+]
+
+test "a case has the rows with its number in any capitals, under the first spelling" (
+  drawn: List<(Small, Small, Bool)>,
+) {
+  rows: List<(Small, Small, Bool)> = drawn + [(3, 0, true)]
+  var text = ""
+  var numbers = Map<Small, Text>()
+  var lines = Map<Small, List<Int>>()
+  var marked = Set<Small>()
+  for i, (case, spelling, is_good) in rows {
+    text.add("{spellings[case][spelling]},Intake,{if is_good { "2026-03-01" } else { "soon" }}\n")
+    _ = numbers.get_or_insert(case, spellings[case][spelling])
+    if is_good { lines.get_or_insert(case, []).push(i + 1) } else { marked.add(case) }
+  }
+
+  expect read_text(text).cases
+      .map(it => (it.id, it.entries.map(entry => entry.line), it.has_skipped_rows))
+    == lines.map((case, own) => (numbers[case], own, marked.has(case)))
+}
