@@ -39,9 +39,10 @@ They cover the calls that return, so they don't rule out a panic or running out 
 - **Each row below the header is read or listed as left out,** and never both. It's read just when
   it has a case number, a status and a readable time. What counts as readable, and whether the first
   row is a header, are only tested (log.stet).
-- **A case has the rows with its number, and no others,** each with its own status and time. It's
-  marked just when a row with its number was left out. The log runs from its earliest event to its
-  latest (log.stet).
+- **Every row that's read belongs to exactly one case,** whichever way the checkbox for capitals is
+  set. A case has the rows with its number, and no others, each with its own status and time. It goes
+  by the first spelling, and is marked just when a row with its number was left out. The log runs
+  from its earliest event to its latest (case_numbers.stet, log.stet).
 - **A logged time of day is never changed.** A row with only a date takes the time of one of its
   case's rows that day, if any has one. Which it takes is only tested (timing.stet).
 - **A case is measured from those rows and that mark, in its merged columns,** up to the log's end.
@@ -100,7 +101,7 @@ These are only tested.
 - When no order of its ties spares a case a detour, they get the best order by the rules below,
   whatever order the rows were in. A test compares that with trying every order.
 - Splitting the text into rows and cells, reading a time, guessing the header and the fields, and
-  telling which spellings are one status.
+  telling which spellings are one status. Finding the pair of numbers that the dialog shows.
 - Guessing the columns' order, the closing columns, the route and the synonyms, and the order of the
   route's stops after a merge.
 - Finding the columns that "Are these cases finished?" asks about.
@@ -149,7 +150,11 @@ These are only tested.
   column count as one, and a move that touches a tie never counts as a repeated handoff.
 - A share above 0 and below 1% reads "<1%", and one above 99% and below 100% reads ">99%".
 - A first row without a readable time is guessed to be a header, unless another row with a time has
-  its case number. Then it's listed as left out. A checkbox shows the guess, and overrules it.
+  its case number, in any capitals. Then it's listed as left out. A checkbox shows the guess, and
+  overrules it.
+- Numbers that differ only in capitals are one case, under the first spelling in the log, even if that
+  row is left out. If a log has such numbers, the dialog shows a pair, and a checkbox that you can
+  clear to tell them apart. It's saved with the log, and is ticked for a log that was saved without it.
 - Escape asks before it discards what's in the dialog, and Cancel doesn't.
 - A quoted cell may have several lines. If one of those looks like a row, as it does between two
   ditto marks, the dialog warns that it isn't read.

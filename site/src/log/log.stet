@@ -1,7 +1,10 @@
 // Gathers a sheet's rows into cases. A row that can't be used is listed, and never just dropped.
 import unicode
+import ./case_numbers { are_one_case }
 import ./sheet { Layout, Row }
 import ./timestamps { Stamp, Time, day }
+
+part proofs/log
 
 // More than this is almost surely a field of notes or names, and wouldn't make a readable board.
 pub const max_statuses = 80
@@ -66,14 +69,8 @@ pub fn read(rows: [Row], layout: Layout) -> Log {
       == rows.size - if layout.has_header { 1 } else { 0 }
   }
 
-  // No case is split in two by how its number is spelled.
-  claim if succeeds {
-    every j in 0..result.cases.size {
-      every i in 0..j {
-        not unicode.equals_no_case(result.cases[i].id, result.cases[j].id)
-      }
-    }
-  }
+  // So each row that's read is in the one case with its number, however that's spelled.
+  claim if succeeds { has_one_case_each(result, layout.body(rows), layout) }
 
   // A log is refused only for the reason that's given.
   spec used = readings_of(rows, layout).filter_map(it => it.record())
@@ -98,7 +95,9 @@ pub fn read(rows: [Row], layout: Layout) -> Log {
   cases = cases_of(records, skipped, names)
   (start, end) = span_of(cases) else fail Unusable.no_events
   if is_too_long(cases.size, Int(end) - start) { fail Unusable.too_long }
-  Log { statuses, cases, skipped, start, end }
+  log = Log { statuses, cases, skipped, start, end }
+  proof gathering_keeps_rows(log, readings, layout.body(rows), layout)
+  log
 }
 
 // It takes both a great many cases and a date such as 9999-12-31.
@@ -114,27 +113,38 @@ fn is_too_long(cases: Size, span: Int) -> Bool {
 fn readings_of(rows: [Row], layout: Layout) -> List<Reading> {
   spec header = if layout.has_header { min(1, rows.size) } else { 0 }
   claim result.size == rows.size - header
-  claim every i, reading in result { reading == read_row(rows[header + i], layout) }
-
-  layout.body(rows).map(row => read_row(row, layout))
-}
-
-fn read_row(row: Row, layout: Layout) -> Reading {
-  // A row is used if it has a case number, a status and a time. Either way, it keeps its own facts.
-  spec logged = timestamps.parse(layout.time_text(row), layout.date_order)
-  claim (result is :used(_))
-    == (row.cell(layout.case) != "" and row.cell(layout.status) != "" and logged is not none)
-  claim if result is :used(it) {
-    it.line == row.line
-      and it.id == row.cell(layout.case)
-      and it.status.name == row.cell(layout.status)
-      and logged == it.stamp
+  claim every i, reading in result {
+    reading == read_row(rows[header + i], case_numbers.of(rows[header..], layout)[i], layout)
   }
 
-  claim if result is :left_out(it) { it.line == row.line and it.case == row.cell(layout.case) }
+  claim are_numbered_right(result, layout.body(rows), layout)
 
-  (id, status, time) = (row.cell(layout.case), row.cell(layout.status), layout.time_text(row))
-  if id.is_empty() {
+  body = layout.body(rows)
+  numbers = case_numbers.of(body, layout)
+  List.filled_by(body.size, i => read_row(body[i], numbers[i], layout))
+}
+
+spec fn is_readable(row: Row, layout: Layout) -> Bool {
+  row.cell(layout.case) != ""
+    and row.cell(layout.status) != ""
+    and timestamps.parse(layout.time_text(row), layout.date_order) is not none
+}
+
+// `id` is the number of the row's case, which may be in other capitals than the row's own.
+fn read_row(row: Row, id: Str, layout: Layout) -> Reading {
+  // A row is used if it has a case number, a status and a time. Either way, it keeps its own facts.
+  claim (result is :used(_)) == is_readable(row, layout)
+  claim if result is :used(it) {
+    it.line == row.line
+      and it.id == id
+      and it.status.name == row.cell(layout.status)
+      and timestamps.parse(layout.time_text(row), layout.date_order) == it.stamp
+  }
+
+  claim if result is :left_out(it) { it.line == row.line and it.case == id }
+
+  (status, time) = (row.cell(layout.status), layout.time_text(row))
+  if row.cell(layout.case).is_empty() {
     return :left_out(SkippedRow { line: row.line, case: id, fault: :no_case })
   }
 
@@ -146,6 +156,20 @@ fn read_row(row: Row, layout: Layout) -> Reading {
     else return :left_out(SkippedRow { line: row.line, case: id, fault: :bad_time(time.trim()) })
   key = unicode.name_key(status.words().map(word => Text(word)).join(" "))
   :used(Record { id, status: Status { key, name: status }, stamp, line: row.line })
+}
+
+spec fn has_one_case_each(log: Log, rows: [Row], layout: Layout) -> Bool {
+  (every row in rows {
+    if is_readable(row, layout) {
+      any case in log.cases {
+        are_one_case(case.id, row.cell(layout.case), layout)
+          and any entry in case.entries { entry.line == row.line }
+      }
+    }
+  })
+    and every j in 0..log.cases.size {
+      every i in 0..j { not are_one_case(log.cases[i].id, log.cases[j].id, layout) }
+    }
 }
 
 // The rows that were left out are listed in order, and each case has the others with its number.

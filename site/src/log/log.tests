@@ -74,21 +74,21 @@ const spellings = [
   ["3", "3", "3", "3"],
 ]
 
-test "a case has the rows with its number in any capitals, under the first spelling" (
+test "a case has the rows with its number under the first spelling, in any capitals if she says so" (
   drawn: List<(Small, Small, Bool)>,
+  ignores_capitals: Bool,
 ) {
   rows: List<(Small, Small, Bool)> = drawn + [(3, 0, true)]
-  var text = ""
-  var numbers = Map<Small, Text>()
-  var lines = Map<Small, List<Int>>()
-  var marked = Set<Small>()
-  for i, (case, spelling, is_good) in rows {
-    text.add("{spellings[case][spelling]},Intake,{if is_good { "2026-03-01" } else { "soon" }}\n")
-    _ = numbers.get_or_insert(case, spellings[case][spelling])
+  var text = "", numbers = Map<Text, Text>(), lines = Map<Text, List<Int>>(), marked = Set<Text>()
+  for i, (number, spelling, is_good) in rows {
+    written = spellings[number][spelling]
+    case = Text(if ignores_capitals { spellings[number][0] } else { written })
+    text.add("{written},Intake,{if is_good { "2026-03-01" } else { "soon" }}\n")
+    _ = numbers.get_or_insert(case, written)
     if is_good { lines.get_or_insert(case, []).push(i + 1) } else { marked.add(case) }
   }
 
-  expect read_text(text).cases
-      .map(it => (it.id, it.entries.map(entry => entry.line), it.has_skipped_rows))
+  cases = read(sheet.split(text), Layout { ..layout, ignores_capitals }).cases
+  expect cases.map(it => (it.id, it.entries.map(entry => entry.line), it.has_skipped_rows))
     == lines.map((case, own) => (numbers[case], own, marked.has(case)))
 }

@@ -23,6 +23,8 @@ pub data Layout {
   clock: Int? = none,
   has_header: Bool,
   date_order: DateOrder = :day_first,
+  // Whether TC-1 and tc-1 are one case. Some systems tell them apart.
+  ignores_capitals: Bool = true,
 }
 
 pub Layout is Json
@@ -157,9 +159,10 @@ fn most_numbered(rows: [Row], fields: [Int]) -> Int? {
   fields.max_by(field => (rows.count(row => has_digit(row.cell(field))), -field))
 }
 
-// Whether some row with a time has this case number.
+// Whether some row with a time has this case number, in any capitals.
 fn is_case_in(rows: [Row], id: Str, case: Int, time: Int) -> Bool {
-  not id.is_empty() and rows.any(row => row.cell(case) == id and is_time(row.cell(time)))
+  not id.is_empty()
+    and rows.any(row => unicode.equals_no_case(row.cell(case), id) and is_time(row.cell(time)))
 }
 
 // Earlier words are better evidence than later ones.

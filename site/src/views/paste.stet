@@ -1,6 +1,7 @@
 // The dialog in which a log is pasted, checked and opened.
 import uploads
 import widgets/dialog
+import ../log/case_numbers
 import ../log/log { Log }
 import ../log/preview
 import ../log/sheet { Choice, Layout, Row }
@@ -134,6 +135,7 @@ view Fields(rows: [Row], layout: Layout, on.choose: Layout) {
   live names =
     List.filled_by(sheet.width(rows), field => "{field + 1}: {rows.first()?.cell(field) else ""}")
   live evidence = sheet.order_evidence(rows, layout)
+  live pair = case_numbers.first_pair(layout.body(rows), layout)
 
   <div class="fields">
     <FieldChoice
@@ -185,6 +187,16 @@ view Fields(rows: [Row], layout: Layout, on.choose: Layout) {
     />
     "The first row is a header"
   </label>
+  if @pair is some((first, second)) {
+    <label>
+      <input
+        type="checkbox"
+        checked={layout.ignores_capitals}
+        on.change={on.choose(Layout { ..layout, ignores_capitals: checked })}
+      />
+      "“{first}” and “{second}” are one case, like any numbers that differ only in capitals"
+    </label>
+  }
   if @evidence is :unclear {
     <p class="alert warning">"These dates read both ways, so check whether the day comes first."</p>
   }

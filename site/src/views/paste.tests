@@ -272,7 +272,7 @@ test "however she came to it, the dialog warns just when building would lose a l
   expect warns_of_replacing(tab) == has_log
 }
 
-const one_case = "Numbers that differ only in capitals are one case"
+const one_case = "“TC-1” and “tc-1” are one case, like any numbers that differ only in capitals"
 
 fn reopened_in_small_letters() -> Text {
   in_march("Z", [("Intake", 1), ("Carrier", 2), ("Decision", 31)])
@@ -287,7 +287,7 @@ test "a case that's reopened as tc-1 is open, unless she says that capitals tell
     == "TC-1 | Intake → Carrier → Decision → Carrier | Open | 22 | 30 so far"
 
   tab.click("Review the log")
-  expect tab.is_checked(one_case) and tab.has_text(css("dialog"), "“TC-1” and “tc-1”")
+  expect tab.is_checked(one_case)
   tab.click(one_case)
   build(tab)
   if each(false, true) { tab.reload() }
@@ -302,7 +302,7 @@ test "a row that's left out as tc-1 casts doubt on TC-1, even if it's the first 
   bad = "tc-1,Reopened,3 Mrach 2026\n"
   (text, first_spelling) = each((rows + bad, "TC-1"), (bad + rows, "tc-1"))
   tab = typed(text)
-  expect tab.count(css(".skipped li")) == 1 and tab.is_checked(one_case)
+  expect tab.count(css(".skipped li")) == 1 and tab.has_text(css("dialog"), "only in capitals")
   build(tab)
   expect case_row(tab, first_spelling)
     == "{first_spelling} | Intake → Closed | Probably closed | 0 | 1"
