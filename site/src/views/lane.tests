@@ -1,5 +1,7 @@
 import test_tabs { BrowserTab, css, open_tab }
-import ./fixture { figures, in_march, lanes, open_log, open_march, paste_log, small_log }
+import ./fixture {
+  case_row, figures, in_march, lanes, open_log, open_march, paste_log, small_log, table_rows,
+}
 
 with test_tabs
 
@@ -116,4 +118,28 @@ test "a kept merge still holds, and can be separated, in a log that lacks its ma
   expect figures(tab)[2] == "0" and lanes(tab) == "Intake 0, with carrier 1"
   choose(tab, "with carrier", "Separate Referral completed")
   expect lanes(tab) == "Intake 0, Referral completed 1"
+}
+
+fn needing_info() -> Text {
+  in_march("E", [
+    ("Intake", 1),
+    ("Needs info", 2),
+    ("Needs\u{a0}info", 3),
+    ("Carrier", 4),
+    ("Decision", 5),
+  ])
+}
+
+test "a space that doesn't break makes no second column" {
+  tab = open_march(needing_info())
+  expect tab.count(css(".lane")) == 4
+  expect table_rows(tab) == ["Intake → Needs info → Carrier | Side trip | 1 | 1 | 2 100%"]
+  expect case_row(tab, "E") == "E | Intake → Needs info → Carrier → Decision | Closed | 2 | 4"
+}
+
+test "nor does it make a second case, which would hide a reopening" {
+  tab = open_march(
+    in_march("TC 1", [("Intake", 1), ("Decision", 2)]) + in_march("TC\u{a0}1", [("Carrier", 9)])
+  )
+  expect tab.has_text(css(".about"), "2 cases") and figures(tab)[2] == "0"
 }
