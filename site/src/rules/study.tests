@@ -163,3 +163,33 @@ test "if every case goes the same way, the guessed route goes against none of th
     expect dates == dates.sorted()
   }
 }
+
+const spaces = [
+  " ",
+  "\t",
+  "\u{a0}",
+  "\u{2003}",
+  "\u{2007}",
+  "\u{200b}",
+  "\u{202f}",
+  "\u{3000}",
+  "\u{feff}",
+]
+
+const spaced_names = ["Needs info", "With the carrier ", "Decision made", " Not yet resolved"]
+type Space = Int where 0 <= it < spaces.size
+
+test "whichever kinds of space its cells have, a log is studied as if they were plain" (
+  first: (Letter, Letter, Space),
+  rest: List<(Letter, Letter, Space)>,
+) {
+  var plain = List<sheet.Row>(), odd = List<sheet.Row>()
+  for i, (case, status, space) in [first] + rest {
+    cells: List<Text> = ["TC {case}", spaced_names[status], "{i % 28 + 1} Mar 2026"]
+    plain.push(sheet.Row { line: i + 1, cells })
+    odd.push(sheet.Row { line: i + 1, cells: cells.map(cell => cell.replace(" ", spaces[space])) })
+  }
+
+  layout = sheet.Layout { case: 0, status: 1, time: 2, has_header: false }
+  expect of(log.read(odd, layout), Setup {}) == of(log.read(plain, layout), Setup {})
+}
