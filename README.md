@@ -155,6 +155,7 @@ These are only tested.
 - Numbers that differ only in capitals are one case, under the first spelling in the log, even if that
   row is left out. If a log has such numbers, the dialog shows a pair, and a checkbox that you can
   clear to tell them apart. It's saved with the log, and is ticked for a log that was saved without it.
+- Any kind of space is a space, in every cell, even one that doesn't break or has no width.
 - Escape asks before it discards what's in the dialog, and Cancel doesn't.
 - A quoted cell may have several lines. If one of those looks like a row, as it does between two
   ditto marks, the dialog warns that it isn't read.

@@ -12,7 +12,12 @@ const case_words = ["case", "complaint", "ticket", "ref", "number", "id"]
 
 pub data Row { line: Int, cells: List<Text> }
 
-pub fn Row.cell(self, field: Int) -> Text { unicode.trim(@cells.get(field) else "") }
+pub fn Row.cell(self, field: Int) -> Text { with_plain_spaces(@cells.get(field) else "").trim() }
+
+// Any kind of space is a space, even one that doesn't break or has no width.
+pub fn with_plain_spaces(text: Str) -> Text {
+  unicode.split_where(text, c => c.is_space() or c is '\u{200b}' | '\u{feff}').join(" ")
+}
 
 // Says where each fact is in a row, counting its cells from 0.
 pub data Layout {

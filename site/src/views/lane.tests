@@ -133,7 +133,7 @@ fn needing_info() -> Text {
 test "a space that doesn't break makes no second column" {
   tab = open_march(needing_info())
   expect tab.count(css(".lane")) == 4
-  expect table_rows(tab) == ["Intake → Needs info → Carrier | Side trip | 1 | 1 | 2 100%"]
+  expect table_rows(tab) == ["Intake → Needs info → Carrier | Side trip | 1 | 1 | 2 6%"]
   expect case_row(tab, "E") == "E | Intake → Needs info → Carrier → Decision | Closed | 2 | 4"
 }
 
