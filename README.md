@@ -102,6 +102,7 @@ These are only tested.
   whatever order the rows were in. A test compares that with trying every order.
 - Splitting the text into rows and cells, reading a time, guessing the header and the fields, and
   telling which spellings are one status. Finding the pair of numbers that the dialog shows.
+- Carrying over the decisions that were saved about a status with an odd kind of space.
 - Guessing the columns' order, the closing columns, the route and the synonyms, and the order of the
   route's stops after a merge.
 - Finding the columns that "Are these cases finished?" asks about.
@@ -156,6 +157,9 @@ These are only tested.
   row is left out. If a log has such numbers, the dialog shows a pair, and a checkbox that you can
   clear to tell them apart. It's saved with the log, and is ticked for a log that was saved without it.
 - Any kind of space is a space, in every cell, even one that doesn't break or has no width.
+- Decisions that were saved about a status with such a space go to its plain spelling, whose own
+  decisions win. So that isn't merged away if it was on the route, had an answer or was in a merge.
+  Two spellings that you had merged by hand keep the answer that their column had.
 - Escape asks before it discards what's in the dialog, and Cancel doesn't.
 - A quoted cell may have several lines. If one of those looks like a row, as it does between two
   ditto marks, the dialog warns that it isn't read.

@@ -9,11 +9,11 @@ part proofs/log
 // More than this is almost surely a field of notes or names, and wouldn't make a readable board.
 pub const max_statuses = 80
 
+// Spellings that differ only in capitals or in spacing have the same key.
 pub data Status { key key: Text, name: Text }
 
-// Spellings that differ only in capitals or in spacing have the same key.
-pub fn status_key(name: Str) -> Text {
-  unicode.name_key(sheet.with_plain_spaces(name).words().map(word => Text(word)).join(" "))
+pub fn evenly_spaced(name: Str) -> Text {
+  sheet.with_plain_spaces(name).words().map(word => Text(word)).join(" ")
 }
 
 // `status` is a position in the log's statuses. An entry without a clock is at its day's midnight.
@@ -158,12 +158,8 @@ fn read_row(row: Row, id: Str, layout: Layout) -> Reading {
 
   stamp = timestamps.parse(time, layout.date_order)
     else return :left_out(SkippedRow { line: row.line, case: id, fault: :bad_time(time.trim()) })
-  :used(Record {
-    id,
-    status: Status { key: status_key(status), name: status },
-    stamp,
-    line: row.line,
-  })
+  key = unicode.name_key(evenly_spaced(status))
+  :used(Record { id, status: Status { key, name: status }, stamp, line: row.line })
 }
 
 spec fn has_one_case_each(log: Log, rows: [Row], layout: Layout) -> Bool {

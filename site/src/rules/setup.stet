@@ -1,6 +1,7 @@
 // What the supervisor has decided about a log. It names statuses by their keys and not by their
 // positions, so it also fits next month's log. A column's key is that of its main status.
 import json { Json }
+import ../log/log
 
 pub data Setup {
   // The column for each status that doesn't have its own.
@@ -53,4 +54,46 @@ pub fn Setup.separate(edit self, status: Str) {
   claim identical(self, Setup { ..old self, merged_into: @merged_into })
 
   @merged_into.swap_remove(status)
+}
+
+// A key that was saved earlier may have an odd kind of space, which no status's key has now. This
+// moves each decision about it to the plain spelling, unless that has one of its own.
+pub fn Setup.with_plain_keys(self) -> Setup {
+  var setup = copy self
+  var decided = Set.of(@keys())
+  for key in Set.of(@keys()) {
+    plain = log.evenly_spaced(key)
+    if key == plain { continue }
+    setup.respell(key, plain, decided.has(plain))
+    decided.add(plain)
+  }
+
+  setup
+}
+
+// Every key that's in some decision.
+fn Setup.keys(self) -> List<Text> {
+  @route + @closes.keys() + @merged_into.values() + @merged_into.keys()
+}
+
+fn Setup.respell(edit self, odd: Str, plain: Str, is_plain_decided: Bool) {
+  column = @column_of(odd)
+  answer = @closes.swap_remove(odd)
+  @separate(odd)
+  if column != odd {
+    // To follow the odd spelling into another column would undo what she decided of the plain one.
+    if is_plain_decided { return }
+    @merge(plain, column)
+  } else {
+    // If she merged the plain spelling into the odd one, both already went by the odd one's answer.
+    if @column_of(plain) == odd {
+      @separate(plain)
+      @closes.swap_remove(plain)
+    }
+
+    @merge(odd, @column_of(plain))
+    @separate(odd)
+  }
+
+  if answer is some(closes) { _ = @closes.get_or_insert(plain, closes) }
 }

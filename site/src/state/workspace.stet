@@ -26,7 +26,7 @@ var history = undo.History<Setup>.new()
 pub live can_undo = @history.can_undo()
 pub live can_redo = @history.can_redo()
 pub live source = @saved_log.value.source
-pub live decisions = @saved_setup.value
+pub live decisions = @saved_setup.value.with_plain_keys()
 pub live has_save_failed = @saved_log.has_failed or @saved_setup.has_failed
 
 live own_log = if @source is some(pasted) { read(pasted) } else { none }

@@ -143,3 +143,17 @@ test "nor does it make a second case, which would hide a reopening" {
   )
   expect tab.has_text(css(".about"), "2 cases") and figures(tab)[2] == "0"
 }
+
+test "what was saved about a status with such a space still holds, and can be changed" {
+  tab = open_log(in_march("A", [("Intake", 1), ("On\u{a0}hold", 2), ("Caso\u{a0}cerrado", 3)]))
+  saved = `{"merged_into":{"on~hold":"intake"},"closes":{"caso~cerrado":true},"route":["intake","caso~cerrado"]}`
+  tab.store(:local, "setup", saved.replace("~", "\u{a0}"))
+  tab.reload()
+  expect tab.texts(css(".lane .role")) == ["Stop 1 · 2 names", "Stop 2 · closes"]
+  expect figures(tab)[2] == "1" and not tab.has_text(css(".stage"), "This is a guess")
+
+  choose(tab, "Caso cerrado", "Count cases here as open")
+  choose(tab, "Intake", "Separate On hold")
+  tab.reload()
+  expect figures(tab)[2] == "0" and tab.count(css(".lane")) == 3
+}
