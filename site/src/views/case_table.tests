@@ -81,3 +81,16 @@ test "nor does it bring a late decision within the days that count as quick" {
   expect figures(tab)[2] == "0"
   expect case_row(tab, "C") == "C | Intake → Carrier → Decision ? uncertain | Closed | 0 | 14.5"
 }
+
+test "a date alone is a day in its case's offset, east or west of UTC" {
+  tab = open_march("""
+    C,Intake,2026-03-02
+    C,Carrier,2026-03-02 08:00+11:00
+    C,Decision,2026-03-05 08:00+11:00
+    D,Intake,2026-03-01 21:00-05:00
+    D,Carrier,2026-03-02
+    D,Decision,2026-03-04 21:00-05:00
+    """)
+  expect case_row(tab, "C") == "C | Intake → Carrier → Decision ? uncertain | Closed | 0 | 3"
+  expect case_row(tab, "D") == "D | Intake → Carrier → Decision | Closed | 0 | 3"
+}
