@@ -193,3 +193,37 @@ test "whichever kinds of space its cells have, a log is studied as if they were 
   layout = sheet.Layout { case: 0, status: 1, time: 2, has_header: false }
   expect of(log.read(odd, layout), Setup {}) == of(log.read(plain, layout), Setup {})
 }
+
+type Hour = Int where 0 <= it < 72
+type OffsetHours = Int where -23 <= it <= 23
+
+// Each row is an hour since 1 March began, a status, and whether the row shows its time of day.
+fn written_in(zone: Str, rows: [(Hour, Letter, Bool)]) -> Log {
+  lines = rows.map(((hours, status, has_clock)) => {
+    clock = if has_clock { " {hours % 24}:00{zone}" } else { "" }
+    "C,s{status},2026-03-0{hours / 24 + 1}{clock}"
+  })
+
+  log.read(sheet.split(lines.join("\n")), sheet.Layout {
+    case: 0,
+    status: 1,
+    time: 2,
+    has_header: false,
+  })
+}
+
+test "a case goes the same way in whichever offset its clocks are, by a drawn or a guessed route" (
+  first: (Hour, Letter, Bool),
+  rest: List<(Hour, Letter, Bool)>,
+  offset: OffsetHours,
+) {
+  setup = each(Setup {}, Setup { route: ["s0", "s1", "s2"] })
+  zone = "{if offset < 0 { "-" } else { "+" }}{offset.abs()}:{each("00", "45")}"
+  studies = ["", zone].map(it => of(written_in(it, [first] + rest), setup))
+  stays = studies.map(
+    study => study.journeys[0].visits.map(
+      it => (study.name(it.column), it.time(), it.step, it.is_uncertain)
+    )
+  )
+  expect stays[1] == stays[0]
+}
