@@ -43,8 +43,9 @@ They cover the calls that return, so they don't rule out a panic or running out 
   set. A case has the rows with its number, and no others, each with its own status and time. It goes
   by the first spelling, and is marked just when a row with its number was left out. The log runs
   from its earliest event to its latest (case_numbers.stet, log.stet).
-- **A logged time of day is never changed.** A row with only a date takes the time of one of its
-  case's rows that day, if any has one. Which it takes is only tested (timing.stet).
+- **A logged time of day is never changed.** A row with only a date keeps that date, in the offset of
+  its case's earliest row that has one. It takes the time of one of the case's rows that day, if any
+  has one. Which it takes is only tested (log.stet, timing.stet).
 - **A case is measured from those rows and that mark, in its merged columns,** up to the log's end.
   A merge moves just the chosen column's statuses. Your word on whether a column closes is followed,
   and so is your route if the log has all its stops (setup.stet, columns.stet, study.stet). That
@@ -167,8 +168,10 @@ These are only tested.
 - The time of day may be in a field of its own. The guess is the one nearest the date, and you can
   choose another, or none.
 - A time with no zone is taken as written, and one with an offset is shown in UTC.
-- A row that has only a date ties with one of its case's timed rows that day, in UTC. A stop that the
-  case hadn't yet passed ties with the first that's further along, and anything else with the last.
+- A date alone is read in the offset of its case's earliest row that has one, of which "Z" is one, and
+  otherwise in UTC. It's shown in UTC too, so 2 March at +11:00 begins on "1 Mar, 13:00".
+- It ties with one of its case's timed rows on that offset's day. A stop that the case hadn't yet
+  passed ties with the first that's further along, and anything else with the last.
 - A log is refused if its days might be too many to add up. That takes over 29,000 cases, and a
   date such as 9999-12-31.
 - A log can have up to 80 statuses, and the board draws its 30 busiest arrows. A heading takes up
@@ -176,6 +179,9 @@ These are only tested.
 
 ## Limits
 
+- A case has one offset for all its dates alone. If its rows have several, as when summer time ends,
+  or if some have a clock but no zone, a row near midnight can fall on the next day or the one before.
+  A date alone then doesn't tie with it, which can show a false detour. Give that date a clock.
 - A row with no case number is listed and counted, but marks no case. If it reopened one, that case
   can still be quick.
 - Separate doesn't change the route, so it doesn't put back a stop that a merge took off. Undo does,

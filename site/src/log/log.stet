@@ -2,7 +2,7 @@
 import unicode
 import ./case_numbers { are_one_case }
 import ./sheet { Layout, Row }
-import ./timestamps { Stamp, Time, day }
+import ./timestamps { Offset, Stamp, Time, date_in, day }
 
 part proofs/log
 
@@ -16,10 +16,16 @@ pub fn evenly_spaced(name: Str) -> Text {
   sheet.with_plain_spaces(name).words().map(word => Text(word)).join(" ")
 }
 
-// `status` is a position in the log's statuses. An entry without a clock is at its day's midnight.
+// `status` is a position in the log's statuses.
 pub data Entry { at: Time, has_clock: Bool, status: Int, line: Int }
 
-pub data Case { id: Text, entries: List<Entry>, has_skipped_rows: Bool } where entries.size > 0
+// `offset` says when the case's days begin, and an entry without a clock is at the start of its
+// day.
+pub data Case { id: Text, entries: List<Entry>, offset: Offset, has_skipped_rows: Bool }
+  where entries.size > 0
+    and entries.all(entry => entry.has_clock or timestamps.is_start_of_day(entry.at, offset))
+
+pub fn Case.date_of(self, at: Time) -> Int { date_in(@offset, at) }
 
 pub type Fault = no_case | no_status | bad_time(Text)
 
@@ -186,6 +192,7 @@ spec fn is_gathered(log: Log, readings: [Reading]) -> Bool {
     and every case in log.cases {
       are_entries_of(
         case.entries,
+        case.offset,
         records.filter(it => it.id == case.id),
         log.statuses.map(it => it.key),
       )
@@ -217,7 +224,7 @@ fn cases_of(records: [Record], skipped: [SkippedRow], names: Map<Text, Text>) ->
   }
 
   claim every case in result {
-    are_entries_of(case.entries, records.filter(it => it.id == case.id), names.keys())
+    are_entries_of(case.entries, case.offset, records.filter(it => it.id == case.id), names.keys())
   }
 
   claim every case in result {
@@ -229,10 +236,9 @@ fn cases_of(records: [Record], skipped: [SkippedRow], names: Map<Text, Text>) ->
   damaged = Set.of(skipped.map(row => row.case))
   by_case = records.group_by(record => record.id)
   proof sum_by_groups(records, record => record.id, by_case, _ => 1)
-  cases = by_case.map((id, own) => Case {
-    id,
-    entries: entries_of(own, names),
-    has_skipped_rows: damaged.has(id),
+  cases = by_case.map((id, own) => {
+    offset = offset_of(own)
+    Case { id, entries: entries_of(own, offset, names), offset, has_skipped_rows: damaged.has(id) }
   })
 
   spec groups = by_case.entry_list()
@@ -262,20 +268,50 @@ fn span_of(cases: [Case]) -> (Time, Time)? {
   (try times.min(), try times.max())
 }
 
-spec fn are_entries_of(entries: [Entry], own: [Record], keys: [Text]) -> Bool {
-  entries.size == own.size and every i, entry in entries {
-    entry.line == own[i].line
-      and keys.get(entry.status) == own[i].status.key
-      and entry.at == own[i].stamp.at
-      and entry.has_clock == own[i].stamp.has_clock
+// It's the offset of the earliest record that has one, and otherwise UTC's.
+spec fn is_offset_of(offset: Offset, records: [Record]) -> Bool {
+  if every record in records { record.stamp.offset is none } { return offset == 0 }
+  any first in records {
+    first.stamp.offset == offset and every other in records {
+      other.stamp.offset is none or first.stamp.at <= other.stamp.at
+    }
   }
 }
 
-fn entries_of(records: [Record], names: Map<Text, Text>) -> List<Entry> {
-  claim are_entries_of(result, records, names.keys())
+fn offset_of(records: [Record]) -> Offset {
+  claim is_offset_of(result, records)
+
+  // If two tie, the order of the rows mustn't decide.
+  zoned = records.filter(record => record.stamp.offset is not none)
+  zoned.min_by(record => (record.stamp.at, record.stamp.offset else 0))?.stamp.offset else 0
+}
+
+// A clock keeps its time, and a date alone keeps its date, in the case's offset.
+spec fn are_entries_of(entries: [Entry], offset: Offset, own: [Record], keys: [Text]) -> Bool {
+  is_offset_of(offset, own) and entries.size == own.size and every i, entry in entries {
+    entry.line == own[i].line
+      and keys.get(entry.status) == own[i].status.key
+      and entry.has_clock == own[i].stamp.has_clock
+      and if entry.has_clock {
+        entry.at == own[i].stamp.at
+      } else {
+        date_in(offset, entry.at) == date_in(0, own[i].stamp.at)
+          and timestamps.is_start_of_day(entry.at, offset)
+      }
+  }
+}
+
+fn entries_of(records: [Record], offset: Offset, names: Map<Text, Text>) -> List<Entry> {
+  proved require is_offset_of(offset, records)
+
+  claim are_entries_of(result, offset, records, names.keys())
 
   records.map(record => Entry {
-    at: record.stamp.at,
+    at: if record.stamp.has_clock {
+      record.stamp.at
+    } else {
+      timestamps.start_of_day(date_in(0, record.stamp.at), offset)
+    },
     has_clock: record.stamp.has_clock,
     status: names.position(record.status.key) else panic("every status was named"),
     line: record.line,
@@ -285,10 +321,10 @@ fn entries_of(records: [Record], names: Map<Text, Text>) -> List<Entry> {
 // The entries in order of time, for the guesses that are made before there's a route. A date alone
 // doesn't put a row ahead of the case's others that day, so here they all have the same time.
 pub fn Case.rough_entries(self) -> List<Entry> {
-  vague_days = Set.of(@entries.filter(it => not it.has_clock).map(it => Int(it.at)))
+  vague_days = Map.of(@entries.filter(it => not it.has_clock), it => (@date_of(it.at), it.at))
   rough = @entries.map(entry => {
-    midnight = Int(entry.at).floor_div(day) * day
-    if vague_days.has(midnight) { Entry { ..entry, at: midnight, has_clock: false } } else { entry }
+    midnight = vague_days.get(@date_of(entry.at)) else return entry
+    Entry { ..entry, at: midnight, has_clock: false }
   })
 
   rough.sorted_by(entry => entry.at)

@@ -92,3 +92,26 @@ test "a case has the rows with its number under the first spelling, in any capit
   expect cases.map(it => (it.id, it.entries.map(entry => entry.line), it.has_skipped_rows))
     == lines.map((case, own) => (numbers[case], own, marked.has(case)))
 }
+
+// When the date alone in this case begins, in hours after that date's midnight in UTC.
+fn start_beside(times: [Str]) -> Int {
+  rows = "A,x,2026-03-10\nB,x,2026-03-10\n" + times.map(at => "A,y,2026-03-{at}\n").join("")
+  cases = read_text(rows).cases
+  (cases[0].entries[0].at - cases[1].entries[0].at) / (day / 24)
+}
+
+test "a date alone is in the offset of its own case's earliest row that has one" {
+  expect start_beside([]) == 0 and start_beside(["01 09:00"]) == 0
+  expect start_beside(["20 09:00-05:00", "05 09:00+11:00", "01 09:00"]) == -11
+  expect start_beside(["20 09:00+11:00", "05 09:00-05:00"]) == 5
+  expect start_beside(["20 09:00+11:00", "05 09:00Z"]) == 0
+  expect start_beside(["05 10:00+02:00", "05 09:00+01:00"])
+    == start_beside(["05 09:00+01:00", "05 10:00+02:00"])
+}
+
+test "the first and the last date there is are still read, beside any offset" {
+  (date, zone) = (each("0000-01-01", "9999-12-31"), each("+23:59", "-23:59"))
+  log = read_text("A,x,{date}\nA,y,2026-03-01 09:00{zone}\nB,x,{date}")
+  expect log.cases[0].date_of(log.cases[0].entries[0].at)
+    == log.cases[1].date_of(log.cases[1].entries[0].at)
+}

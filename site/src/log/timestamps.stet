@@ -7,20 +7,48 @@ pub const day = 86_400_000
 // Milliseconds since 1970. A time that names no zone is taken as written, as if it were in UTC.
 pub type Time = Int where time.min_millis <= it <= time.max_millis
 
+// How far a zone's clocks are ahead of UTC, in milliseconds.
+pub type Offset = Int where -day < it < day
+
 // How to read a date such as 03/04/2026.
 pub table DateOrder | label: Str {
   day_first         | "Day first"
   month_first       | "Month first"
 }
 
-pub data Stamp { at: Time, has_clock: Bool }
+// A date alone is at its midnight in UTC. `offset` is none unless the text names a zone.
+pub data Stamp { at: Time, has_clock: Bool, offset: Offset? }
+
+// The date that a zone's clocks show, in days since 1970.
+pub fn date_in(offset: Offset, at: Time) -> Int {
+  claim result * day <= at + offset < (result + 1) * day
+
+  (Int(at) + offset).floor_div(day)
+}
+
+pub fn is_start_of_day(at: Time, offset: Offset) -> Bool {
+  (at + offset) % day == 0 or at == time.min_millis
+}
+
+// When a date begins in a zone. East of UTC, the year 0 begins before any Time, so it starts late.
+pub fn start_of_day(date: Int, offset: Offset) -> Time {
+  proved require time.min_millis <= date * day <= time.max_millis
+
+  claim date_in(offset, result) == date and is_start_of_day(result, offset)
+
+  max(date * day - offset, time.min_millis)
+}
 
 pub fn parse(text: Str, order: DateOrder) -> Stamp? {
   lower = plainly_spaced(text).lower_ascii()
   (date_text, clock_text) = split_at_clock(lower)
   midnight = (try parse_date(date_text, order)).start_of_day().ms()
-  since_midnight = if clock_text.is_empty() { 0 } else { try parse_clock(clock_text) }
-  Stamp { at: try Time.of(midnight + since_midnight), has_clock: not clock_text.is_empty() }
+  if clock_text.is_empty() {
+    return Stamp { at: try Time.of(midnight), has_clock: false, offset: none }
+  }
+
+  (since_midnight, offset) = try parse_clock(clock_text)
+  Stamp { at: try Time.of(midnight + since_midnight), has_clock: true, offset }
 }
 
 // Databases pad a date with 00:00, even where another field has its time of day.
@@ -28,7 +56,7 @@ pub fn without_midnight(text: Str) -> Text {
   spaced = plainly_spaced(text)
   lower = spaced.lower_ascii()
   (date, clock) = split_at_clock(lower)
-  if parse_clock(clock) == 0 { spaced[..date.size].trim() } else { text }
+  if parse_clock(clock) is some((0, _)) { spaced[..date.size].trim() } else { text }
 }
 
 fn plainly_spaced(text: Str) -> Text { unicode.words(text).join(" ") }
@@ -66,8 +94,9 @@ fn month_named(word: Str) -> Int? {
   1 + try time.month_names.find_where(name => name.lower_ascii().starts_with(word))
 }
 
-// Returns the milliseconds since midnight in UTC, which an offset can take outside the day.
-fn parse_clock(text: Str) -> Int? {
+// Returns the milliseconds since midnight in UTC, which an offset can take outside the day, and
+// that offset.
+fn parse_clock(text: Str) -> (Int, Offset?)? {
   (local, offset) = try split_offset(text)
   (digits, half_day) = split_half_day(local.trim())
   (whole, fraction) = digits.cut('.')
@@ -84,7 +113,8 @@ fn parse_clock(text: Str) -> Int? {
   }
 
   millis = if fraction is some(decimals) { try milliseconds(decimals) } else { 0 }
-  (try time.TimeOfDay.of(hour, minute, second)).ms_since_midnight() + millis - offset
+  written = (try time.TimeOfDay.of(hour, minute, second)).ms_since_midnight() + millis
+  (written - (offset else 0), offset)
 }
 
 // Takes off "am" or "pm", and gives the hour at which that half of the day starts.
@@ -94,15 +124,15 @@ fn split_half_day(text: Str) -> (Str, Int?) {
   (text, none)
 }
 
-// Takes off the zone, and gives how far ahead of UTC it is, in milliseconds.
-fn split_offset(text: Str) -> (Str, Int)? {
+// Takes off the zone, if there is one, and gives its offset.
+fn split_offset(text: Str) -> (Str, Offset?)? {
   for name in ["z", "utc", "gmt"] {
     if text.strip_suffix(name) is some(rest) { return (rest, 0) }
   }
 
   if text.cut('+') is (rest, some(offset)) { return (rest, try parse_offset(offset)) }
   if text.cut('-') is (rest, some(offset)) { return (rest, -(try parse_offset(offset))) }
-  (text, 0)
+  (text, none)
 }
 
 fn parse_offset(text: Str) -> Int? {

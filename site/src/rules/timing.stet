@@ -1,18 +1,20 @@
 // Gives a time to each of a case's rows. One that has only a date could have come at any hour, so
 // it's tied with another row that day, and the rows that have clocks stay where they were logged.
 import ../log/log { Case, Entry }
-import ../log/timestamps { Time, day }
+import ../log/timestamps { Time }
 import ./process { Process }
 import ./ties { Event }
 
 // A row without a clock keeps its date, and takes the time of a row that day with one, if any has.
 pub spec fn is_timed_right(at: Time, entry: Entry, case: Case) -> Bool {
-  has_company = any it in case.entries { it.has_clock and date_of(it.at) == date_of(entry.at) }
-  if entry.has_clock or not has_company { return at == entry.at }
-  date_of(at) == date_of(entry.at) and any it in case.entries { it.has_clock and it.at == at }
-}
+  has_company = any it in case.entries {
+    it.has_clock and case.date_of(it.at) == case.date_of(entry.at)
+  }
 
-fn date_of(at: Time) -> Int { Int(at).floor_div(day) }
+  if entry.has_clock or not has_company { return at == entry.at }
+  case.date_of(at) == case.date_of(entry.at)
+    and any it in case.entries { it.has_clock and it.at == at }
+}
 
 // `numbers` has the column of each status.
 pub fn events_of(case: Case, numbers: [Int], process: Process) -> List<Event> {
@@ -22,10 +24,10 @@ pub fn events_of(case: Case, numbers: [Int], process: Process) -> List<Event> {
   }
 
   ranks = numbers.map(column => process.rank(column))
-  clocked = case.entries.filter(entry => entry.has_clock).group_by(entry => date_of(entry.at))
+  clocked = case.entries.filter(entry => entry.has_clock).group_by(entry => case.date_of(entry.at))
   case.entries.map(entry => {
     column = numbers[entry.status]
-    if not entry.has_clock and clocked.get(date_of(entry.at)) is some(same_day) {
+    if not entry.has_clock and clocked.get(case.date_of(entry.at)) is some(same_day) {
       Event { at: time_among(same_day, entry, case, ranks), column }
     } else {
       Event { at: entry.at, column }

@@ -1,3 +1,4 @@
+import ../log/timestamps { day }
 import ./examples { carrier, decision, intake, needs_info, official, withdrawn }
 import ./journey { Journey }
 
@@ -12,7 +13,7 @@ fn traced(rows: [(Int, Int, Bool)]) -> Journey {
     line: 1,
   })
 
-  case = Case { id: "case", entries, has_skipped_rows: false }
+  case = Case { id: "case", entries, offset: 0, has_skipped_rows: false }
   journey.trace("case", events_of(case, [0, 1, 2, 3, 4], official), false, official, 9 * day)
 }
 
