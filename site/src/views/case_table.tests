@@ -1,5 +1,7 @@
 import test_tabs { css, role }
-import ./fixture { case_row, figures, in_march, notice, open_log, open_march, table_rows }
+import ./fixture {
+  case_row, draw_route, figures, in_march, notice, open_log, open_march, table_rows,
+}
 
 with test_tabs
 
@@ -93,4 +95,17 @@ test "a date alone is a day in its case's offset, east or west of UTC" {
     """)
   expect case_row(tab, "C") == "C | Intake → Carrier → Decision ? uncertain | Closed | 0 | 3"
   expect case_row(tab, "D") == "D | Intake → Carrier → Decision | Closed | 0 | 3"
+}
+
+test "a date alone goes before the next stop's clocks, however far along the route it is" {
+  tab = open_log(
+    in_march("A", [("Intake", 1), ("Carrier", 2), ("Decision", 31)])
+      + in_march("J", [("Intake", 1), ("Review", 2), ("Carrier", 3)])
+      + "J,Decision,2026-03-03 06:00\nJ,Decision,2026-03-03 18:00"
+  )
+  draw_route(tab, ["Intake", "Review", "Carrier", "Decision"])
+  expect case_row(tab, "J")
+    == "J | Intake → Review → Carrier → Decision ? uncertain | Closed | 0 | 2.8"
+  tab.click("J")
+  expect tab.texts(css(".total b")) == ["2 d 18 h"]
 }

@@ -60,10 +60,14 @@ pub fn in_march(case: Str, events: [(Str, Int)]) -> Text {
 pub fn open_march(rows: Str) -> BrowserTab {
   steady = in_march("A", [("Intake", 1), ("Carrier", 2), ("Decision", 31)])
   tab = open_log("Case,Status,Time\n{steady}{rows}")
-  tab.press_in("Sample card", "enter")
-  for i, name in ["Intake", "Carrier", "Decision"] { tab.click("Add {name} as stop {i + 1}") }
-  tab.click("Use this route")
+  draw_route(tab, ["Intake", "Carrier", "Decision"])
   tab
+}
+
+pub fn draw_route(tab: BrowserTab, stops: [Str]) {
+  tab.press_in("Sample card", "enter")
+  for i, name in stops { tab.click("Add {name} as stop {i + 1}") }
+  tab.click("Use this route")
 }
 
 // The share that kept to the route, the detour days, the quick cases, the median and the ties.
