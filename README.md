@@ -45,7 +45,11 @@ They cover the calls that return, so they don't rule out a panic or running out 
   from its earliest event to its latest (case_numbers.stet, log.stet).
 - **A logged time of day is never changed.** A row with only a date keeps that date, in the offset of
   its case's earliest row that has one. It takes the time of one of the case's rows that day, if any
-  has one. Which it takes is only tested (log.stet, timing.stet).
+  has one (log.stet, timing.stet).
+- **A date alone invents no detour.** A case has none if some hours for those rows, each within its
+  day, let it only go forward along the route, or do so and then end in a closing column off it
+  (timing.stet, study.stet). If no hours do, which row a date alone ties with is only tested. So is
+  its effect on the guessed route.
 - **A case is measured from those rows and that mark, in its merged columns,** up to the log's end.
   A merge moves just the chosen column's statuses. Your word on whether a column closes is followed,
   and so is your route if the log has all its stops (setup.stet, columns.stet, study.stet). That

@@ -270,6 +270,10 @@ pub fn trace(
     exits_are_no_detours(result.visits, events, process)
   }
 
+  claim if ties.could_go_forward(events, process) {
+    every visit in result.visits { not visit.step.is_detour() }
+  }
+
   ordered = ties.in_order(events, process, log_end)
   var visits = visits_of(ordered, process)
   outcome = outcome_of(ordered, visits, has_skipped_rows, process)

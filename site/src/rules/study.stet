@@ -47,6 +47,17 @@ pub fn of(log: Log, setup: Setup) -> Study {
         == journey.trace(case.id, events, case.has_skipped_rows, result.process, log.end)
   }
 
+  // It has no detour if some hours for its dates alone, and some order of its ties, only go
+  // forward.
+  claim every i, case in log.cases {
+    every possible: List<Event> {
+      if timing.is_possible(possible, case, column_numbers(log, result.columns))
+          and ties.could_go_forward(possible, result.process) {
+        every visit in result.journeys[i].visits { not visit.step.is_detour() }
+      }
+    }
+  }
+
   claim result.start == log.start and result.end == log.end
 
   // The columns, the closing ones and the route are as the supervisor decided.

@@ -32,6 +32,10 @@ pub spec fn could_exit(events: [Event], exit: Int, process: Process) -> Bool {
     }
 }
 
+pub spec fn could_go_forward(events: [Event], process: Process) -> Bool {
+  could_follow(events, process) or any exit in process.closing { could_exit(events, exit, process) }
+}
+
 pub spec fn is_in_time_order(events: [Event]) -> Bool {
   every i in 0..events.size {
     every j in i..events.size { events[i].at <= events[j].at }
