@@ -64,3 +64,9 @@ test "a same-day appeal is shown before its decision, and the case says why" {
   expect tab.texts(css(".length")) == ["4 d", "4 d", "0 min", "0 min"]
   expect tab.has_text(role(:dialog), "strays least from the route, of those that end closed.")
 }
+
+test "a stay that begins with a date alone shows its line" {
+  tab = open_log("9,Intake,2026-03-02\n9,Carrier,2026-03-02 08:00\n9,Closed,2026-03-05 08:00")
+  tab.click("Case 9, in Closed")
+  expect tab.texts(css("dialog li small"))[0] == "2 Mar 2026, 08:00 · line 1"
+}
