@@ -70,3 +70,21 @@ test "a stay that begins with a date alone shows its line" {
   tab.click("Case 9, in Closed")
   expect tab.texts(css("dialog li small"))[0] == "2 Mar 2026, 08:00 · line 1"
 }
+
+test "whichever rows have only a date, each stay shows just its own line" {
+  set_time_limit(120s)
+  rows = [
+    ("Intake", 2, 8), ("Carrier", 2, 9), ("Info", 3, 7), ("Carrier", 4, 8), ("Decision", 4, 9),
+  ]
+  lines = List.filled_by(rows.size, i => "line {i + 5}")
+  vague: List<Int> = each([0], [1], [2], [3], [4], [0, 3], [1, 4], [0, 1, 2, 3, 4])
+  var text = ""
+  for i, (status, date, hour) in rows {
+    text.add("9,{status},2026-03-0{date}{if vague.has(i) { "" } else { " {hour}:00+11:00" }}\n")
+  }
+
+  tab = open_march(text)
+  tab.click(role(:tab, "Cases"))
+  tab.click("9")
+  expect tab.texts(css("dialog li small")).map(it => Text(it.cut_text("· ").1 else "")) == lines
+}
