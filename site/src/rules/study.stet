@@ -104,6 +104,11 @@ pub fn of(log: Log, setup: Setup) -> Study {
 
 pub fn Study.name(self, column: Int) -> Text { @columns[column].name }
 
+// The event that each of a case's entries was taken to be. `log` is the one that was studied.
+pub fn Study.events_of(self, case: Case, log: Log) -> List<Event> {
+  timing.events_of(case, column_numbers(log, @columns), @process)
+}
+
 fn column_numbers(log: Log, found: [Column]) -> List<Int> {
   claim result.size == log.statuses.size
   claim every i, number in result {

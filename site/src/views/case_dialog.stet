@@ -3,6 +3,7 @@ import icons { Icon }
 import widgets/dialog
 import ../log/log { Case }
 import ../rules/journey { Journey, Visit }
+import ../rules/ties { Event }
 import ../state/focus
 import ../state/workspace
 import ./trail { Stop, Trail }
@@ -13,6 +14,8 @@ pub view CaseDialog() {
 
   if @number is some(case) {
     journey = workspace.current.journeys[case]
+    logged = workspace.current_log.cases[case]
+    events = workspace.current.events_of(logged, workspace.current_log)
     <dialog.Dialog class="case" aria-label="Case {journey.id}" on.close={focus.close_case()}>
       <header>
         <h2>"Case {journey.id}"</h2>
@@ -28,7 +31,7 @@ pub view CaseDialog() {
       </div>
       <ol>
         for i, visit in journey.visits key i {
-          <Stay visit={visit} source={source_of(visit, workspace.current_log.cases[case])}/>
+          <Stay visit={visit} source={source_of(visit, logged, events)}/>
         }
       </ol>
       <p class="total">
@@ -72,19 +75,21 @@ view Doubts(journey: Journey) {
   }
 }
 
-fn source_of(visit: Visit, case: Case) -> Text {
-  column = workspace.current.columns[visit.column]
-  case.entries
-    .filter_map(entry => {
-      status = workspace.current_log.statuses[entry.status]
-      if not column.statuses.has(status) or not visit.from <= entry.at <= visit.to { return none }
-      some(
-        if status.name == column.name {
-          "line {entry.line}"
-        } else {
-          "line {entry.line}, as “{status.name}”"
-        }
-      )
-    })
-    .join(" · ")
+// A date alone may have been tied to a later time, so this goes by each entry's event.
+fn source_of(visit: Visit, case: Case, events: [Event]) -> Text {
+  var lines = List<Text>()
+  for i, event in events {
+    if event.column != visit.column or not visit.from <= event.at <= visit.to { continue }
+    entry = case.entries[i]
+    status = workspace.current_log.statuses[entry.status]
+    lines.push(
+      if status.name == workspace.current.name(visit.column) {
+        "line {entry.line}"
+      } else {
+        "line {entry.line}, as “{status.name}”"
+      }
+    )
+  }
+
+  lines.join(" · ")
 }
