@@ -227,3 +227,11 @@ test "a case goes the same way in whichever offset its clocks are, by a drawn or
   )
   expect stays[1] == stays[0]
 }
+
+test "a date alone doesn't turn the guessed route against that day's clocks" {
+  newest_first: List<(Hour, Letter, Bool)> = [
+    (30, 3, true), (12, 2, true), (9, 1, true), (8, 0, false),
+  ]
+  visits = of(written_in("", newest_first), Setup {}).journeys[0].visits
+  expect visits.map(visit => visit.step) == List.filled(4, :onward(0))
+}
