@@ -235,3 +235,14 @@ test "a date alone doesn't turn the guessed route against that day's clocks" {
   visits = of(written_in("", newest_first), Setup {}).journeys[0].visits
   expect visits.map(visit => visit.step) == List.filled(4, :onward(0))
 }
+
+test "whichever rows have only a date, a case that never goes back keeps to its guessed route" (
+  first: (Hour, Letter, Bool, u8),
+  rest: List<(Hour, Letter, Bool, u8)>,
+) {
+  drawn = [first] + rest
+  (hours, stops) = (drawn.map(row => row.0).sorted(), drawn.map(row => row.1).sorted())
+  shuffled = List.filled_by(drawn.size, i => i).sorted_by(i => drawn[i].3)
+  study = of(written_in("+11:00", shuffled.map(i => (hours[i], stops[i], drawn[i].2))), Setup {})
+  expect study.journeys[0].visits.all(visit => visit.step == :onward(0))
+}
