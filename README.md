@@ -134,7 +134,8 @@ These are only tested.
   which is one Undo. Until then, the guess stands. Your answers are kept with your merges.
 - Each notice lists five columns at most, and a button shows the rest. "Confirm all" covers those too.
 - The guessed route is the order in which most cases first reach their columns, preferring one that
-  ends closed. Tied columns go in the order that other cases' times show, with the closing ones last.
+  ends closed. Tied columns go in the order that the cases' other times show, with the closing ones
+  last. Where two were reached together, the one that a case was in later counts as the second.
 - Ending the route at a column doesn't make it closing. A merged column goes by the name and the
   setting of the one that it was merged into. In a later log that lacks that status, the name is in
   lower case.
@@ -184,8 +185,9 @@ These are only tested.
 ## Limits
 
 - A case has one offset for all its dates alone. If its rows have several, as when summer time ends,
-  or if some have a clock but no zone, a row near midnight can fall on the next day or the one before.
-  A date alone then doesn't tie with it, which can show a false detour. Give that date a clock.
+  a row in another offset can fall on the day before or after the one that's written. So can a clock
+  with no zone, which counts as UTC. A date alone then doesn't tie with that row, which can show a
+  false detour. To mend that, give the date a clock.
 - A row with no case number is listed and counted, but marks no case. If it reopened one, that case
   can still be quick.
 - Separate doesn't change the route, so it doesn't put back a stop that a merge took off. Undo does,

@@ -236,6 +236,11 @@ test "a date alone doesn't turn the guessed route against that day's clocks" {
   expect visits.map(visit => visit.step) == List.filled(4, :onward(0))
 }
 
+test "of two columns that a case reached together, the one that it's in later is guessed second" {
+  study = of(dated_log([[("Carrier", 1), ("Intake", 1), ("Carrier", 2)]]), Setup {})
+  expect study.names(study.process.route) == "Intake>Carrier"
+}
+
 test "whichever rows have only a date, a case that never goes back keeps to its guessed route" (
   first: (Hour, Letter, Bool, u8),
   rest: List<(Hour, Letter, Bool, u8)>,
