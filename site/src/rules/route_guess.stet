@@ -12,7 +12,9 @@ data Span { first: Sighting, last: Sighting }
 pub fn commonest(log: Log, numbers: [Int], closing: [Int]) -> List<Int> {
   leads = leads_in(log.cases, numbers)
   var counts = Map<List<Int>, Int>()
-  for case in log.cases { counts.increment(path_of(arrivals_of(case, numbers), leads, closing)) }
+  for case in log.cases {
+    counts.increment(path_of(arrivals_of(case, numbers), leads, closing))
+  }
 
   counts.keys()
       .max_by(route => (closing.has(route[route.size - 1]), counts[route], -route.size, route[..]))
@@ -48,7 +50,11 @@ fn leads_in(cases: [Case], numbers: [Int]) -> Set<(Int, Int)> {
 fn spans_of(case: Case, numbers: [Int]) -> Map<Int, Span> {
   var spans = Map<Int, Span>()
   for entry in case.entries.sorted_by(it => (it.at, it.has_clock)) {
-    seen = Sighting { date: case.date_of(entry.at), clock: if entry.has_clock { entry.at } else { none } }
+    seen = Sighting {
+      date: case.date_of(entry.at),
+      clock: if entry.has_clock { entry.at } else { none },
+    }
+
     edit span = spans.get_or_insert(numbers[entry.status], Span { first: seen, last: seen })
 
     // A clock says more than that day's date alone.
@@ -60,12 +66,18 @@ fn spans_of(case: Case, numbers: [Int]) -> Map<Int, Span> {
 }
 
 fn Sighting.is_before(self, other: Sighting) -> Bool {
-  if @clock is some(early) and other.clock is some(late) { early < late } else { @date < other.date }
+  if @clock is some(early) and other.clock is some(late) {
+    early < late
+  } else {
+    @date < other.date
+  }
 }
 
-// If the log can't say which column the case reached first, the one that it was in later goes second.
+// If the log can't say which column the case reached first, the one that it was in later goes
+// second.
 fn Span.leads(self, other: Span) -> Bool {
-  @first.is_before(other.first) or (not other.first.is_before(@first) and @last.is_before(other.last))
+  @first.is_before(other.first)
+    or (not other.first.is_before(@first) and @last.is_before(other.last))
 }
 
 // Tied columns go in the order that the cases show, or else in the board's, with the closing ones
