@@ -24,6 +24,10 @@ It opens on an invented sample.
    the stops by button. Until then, the route is a guess.
 5. **Read where the days go:** detours, repeated handoffs, paths and cases. Click a detour, a
    handoff or a path to replay only its cases.
+6. **Compare** the cases by any other field of the log, such as the carrier, or by the month in which
+   they were opened. Click a group to narrow the page to it. A bar above the figures names your
+   choices, and removes them.
+7. **Download** any of those tables, with every row that matches.
 
 The log and your decisions are kept in the browser until you press Forget it. One log is kept at a
 time, so the dialog for another says that building replaces it.
@@ -181,6 +185,24 @@ These are only tested.
   date such as 9999-12-31.
 - A log can have up to 80 statuses, and the board draws its 30 busiest arrows. A heading takes up
   to two lines, and its tooltip has the whole name.
+
+## Groups
+
+- Any field that isn't the case number, the status, the time or the time of day can group the cases.
+  It goes by its header, or else as "Field 4". The Cases file and a case's history show these fields.
+- A case's value is that of its latest row that's read and isn't blank there. A date alone counts as
+  its day's start, and at equal times the later line wins. Cases with no value are "Not given".
+- Values that differ only in capitals or spacing are one, under the first spelling in a row that's
+  read. A case has several values if its rows that are read still differ, and Compare counts those.
+- "Month opened" is that of a case's first event, in the offset in which its dates alone are read.
+- Most detour days come first, then most cases, then by name. Months go in calendar order.
+- You can choose one group from each field. The figures, the board, the findings and the downloads
+  then have the cases that are in all of them, and shares are of those. The columns, the route, the
+  guesses, the notices, the merge hints and the log's end remain the whole log's.
+- Compare counts the cases within your choices in the other fields, and lists no empty group. It
+  ignores a click on a detour, a handoff or a path, which a change of your choices clears.
+- Choices outlast a merge, a new route, a closing answer and Undo, and aren't steps for Undo. A
+  reload, building a board or Forget it clears them.
 
 ## Limits
 
