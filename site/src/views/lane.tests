@@ -73,7 +73,7 @@ test "merges carry over to the next log, unless she says not" {
   expect lanes(tab) == merged and tab.is_disabled("Undo")
   tab.click("Paste a log")
   tab.type("Rows of the log", small_log)
-  tab.click("Keep my merges and my route")
+  tab.click("Keep my merges, my route and my closing answers")
   tab.click("Build the board")
   expect tab.count(css(".lane")) == 5
 }
