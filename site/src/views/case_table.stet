@@ -1,13 +1,9 @@
 // A table of the cases that the board shows, which can be searched and downloaded.
-import browser
-import csv
 import fields
-import icons { Icon }
 import extra/data_table
-import ../log/timestamps { day }
 import ../rules/journey { Journey }
 import ../state/focus
-import ../state/workspace
+import ./download { DownloadButton, in_days }
 import ./trail { Trail }
 import ./words
 
@@ -38,9 +34,7 @@ pub view CaseTable() {
   <div class="row">
     <data_table.Search table={@table} label="Search the cases"/>
     <data_table.Filter table={@table} field="outcome"/>
-    <button class="end" on.click={download(@table.matching_rows())}>
-      <Icon name={icons.download}/>"Download CSV"
-    </button>
+    <DownloadButton on.click={save(@table.matching_rows())}/>
   </div>
   <data_table.Table table={@table} label="Cases">
     view cell(row, field) {
@@ -64,7 +58,7 @@ fn row_for(place: Int, journey: Journey) -> CaseRow {
   CaseRow {
     place,
     id: journey.id,
-    path: journey.visits.map(visit => workspace.current.name(visit.column)).join(" > "),
+    path: trail.as_text(journey.path()),
     outcome: words.outcome(journey.outcome),
     is_uncertain: journey.is_uncertain(),
     detour_time: journey.detour_time(),
@@ -72,23 +66,10 @@ fn row_for(place: Int, journey: Journey) -> CaseRow {
   }
 }
 
-fn download(rows: [CaseRow]) {
-  var writer = csv.Writer.for_people(',')
-  writer.write_row(["Case", "Path", "Outcome", "Order", "Detour days", "Days"])
-  for row in rows {
+fn save(rows: [CaseRow]) {
+  header: List<Text> = ["Case", "Path", "Outcome", "Order", "Detour days", "Days"]
+  download.save("Cases", header, rows.map(row => {
     order = if row.is_uncertain { "Uncertain" } else { "Certain" }
-    writer.write_row([
-      row.id,
-      row.path,
-      row.outcome,
-      order,
-      in_days(row.detour_time),
-      in_days(row.time),
-    ])
-  }
-
-  // Excel needs the byte-order mark to read accents.
-  Files.download(File(["\u{feff}{writer.take_text()}"], "cases.csv"))
+    [row.id, row.path, row.outcome, order, in_days(row.detour_time), in_days(row.time)]
+  }))
 }
-
-fn in_days(time: Int) -> Text { (F64(time) / F64(day)).to_fixed(3).without_trailing_zeros() }

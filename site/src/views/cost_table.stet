@@ -3,7 +3,9 @@ import fields
 import extra/data_table
 import ../rules/costs { Cost }
 import ../state/workspace
+import ./download { DownloadButton }
 import ./finding_parts { Bar, FocusButton }
+import ./trail
 import ./words
 
 // `place` is the row's position among the costs.
@@ -32,6 +34,12 @@ pub view CostTable(costs: [Cost], label: Str, heading: Str, empty: Str) {
   live table = data_table.table(@rows, row => "{row.place}", @columns, default_sort: "-time")
   live all_time = workspace.current.journeys.sum(journey => journey.duration())
 
+  fn save() {
+    header: List<Text> = [heading, "Kind", "Cases", "Times", "Uncertain", "Days consumed"]
+    download.save(label, header, @table.matching_rows().map(row => cells_of(costs[row.place])))
+  }
+
+  <div class="row"><DownloadButton on.click={save()}/></div>
   <data_table.Table table={@table} label={label} empty={empty}>
     view cell(row, field) {
       cost = costs.get(row.place) else return
@@ -51,4 +59,15 @@ pub view CostTable(costs: [Cost], label: Str, heading: Str, empty: Str) {
     }
   </data_table.Table>
   if @table.page_count > 1 { <data_table.Footer table={@table}/> }
+}
+
+fn cells_of(cost: Cost) -> List<Text> {
+  [
+    trail.pattern_text(cost.pattern),
+    cost.pattern.kind.label,
+    "{cost.cases.size}",
+    "{cost.occurrences}",
+    "{cost.uncertain}",
+    download.in_days(cost.time),
+  ]
 }

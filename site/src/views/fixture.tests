@@ -98,3 +98,11 @@ pub fn case_row(tab: BrowserTab, case: Str) -> Text {
   tab.click(role(:tab, "Cases"))
   table_rows(tab).first_where(row => row.starts_with("{case} |")) else panic("no case {case}")
 }
+
+// Downloads the table of findings, and returns the file's lines.
+pub fn downloaded(tab: BrowserTab) -> List<Text> {
+  tab.click("Download CSV")
+  file = tab.downloads().last() else panic("nothing was downloaded")
+  text = file.text()
+  (text.strip_prefix("\u{feff}") else text[..]).lines().map(line => Text(line))
+}

@@ -6,7 +6,9 @@ import ../rules/paths { PathGroup }
 import ../rules/totals
 import ../state/focus
 import ../state/workspace
+import ./download { DownloadButton, in_days }
 import ./finding_parts { Bar, FocusButton }
+import ./trail
 import ./words
 
 // `place` is the row's position among the groups. A group of open cases has no median.
@@ -35,6 +37,7 @@ pub view PathTable() {
   ]
   live table = data_table.table(@rows, row => "{row.place}", @columns, default_sort: "-cases")
 
+  <div class="row"><DownloadButton on.click={save(@table.matching_rows())}/></div>
   <data_table.Table table={@table} label="Paths">
     view cell(row, field) {
       group = focus.groups.get(row.place) else return
@@ -67,6 +70,18 @@ fn row_for(place: Int, group: PathGroup) -> PathRow {
     detour_time: sums.detour_time,
     cases: sums.cases,
   }
+}
+
+fn save(rows: [PathRow]) {
+  header: List<Text> = ["Path", "Verdict", "Uncertain", "Median days", "Detour days", "Cases"]
+  download.save("Paths", header, rows.map(row => [
+    trail.as_text(focus.groups[row.place].path),
+    row.verdict,
+    "{row.uncertain}",
+    row.median.map(in_days) else "",
+    in_days(row.detour_time),
+    "{row.cases}",
+  ]))
 }
 
 // Cases with the same path have the same steps, so any of them can speak for its group.

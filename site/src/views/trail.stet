@@ -20,6 +20,13 @@ pub view Trail(stops: [Stop]) {
   </span>
 }
 
+// The same, for a file or a search.
+pub fn as_text(columns: [Int]) -> Text {
+  columns.map(column => workspace.current.name(column)).join(" > ")
+}
+
+pub fn pattern_text(pattern: Pattern) -> Text { as_text(of_pattern(pattern).map(stop => stop.column)) }
+
 pub fn of_finding(finding: Finding) -> List<Stop> {
   match finding {
     :pattern(pattern) => of_pattern(pattern)
@@ -39,7 +46,7 @@ pub table tone_of(step: Step) -> Tone {
   :exit           => :exit
 }
 
-fn of_pattern(pattern: Pattern) -> List<Stop> {
+pub fn of_pattern(pattern: Pattern) -> List<Stop> {
   var stops = pattern.through.map(column => Stop { column, tone: :detour })
   if pattern.from is some(column) { stops.insert(0, Stop { column, tone: :plain }) }
   if pattern.to is some(column) { stops.push(Stop { column, tone: :plain }) }
