@@ -9,8 +9,10 @@ part proofs/log
 // More than this is almost surely a field of notes or names, and wouldn't make a readable board.
 pub const max_statuses = 80
 
-// Spellings that differ only in capitals or in spacing have the same key.
 pub data Status { key key: Text, name: Text }
+
+// Spellings that differ only in capitals or in spacing have the same key.
+pub fn key_of(name: Str) -> Text { unicode.name_key(evenly_spaced(name)) }
 
 pub fn evenly_spaced(name: Str) -> Text {
   sheet.with_plain_spaces(name).words().map(word => Text(word)).join(" ")
@@ -164,7 +166,7 @@ fn read_row(row: Row, id: Str, layout: Layout) -> Reading {
 
   stamp = timestamps.parse(time, layout.date_order)
     else return :left_out(SkippedRow { line: row.line, case: id, fault: :bad_time(time.trim()) })
-  key = unicode.name_key(evenly_spaced(status))
+  key = key_of(status)
   :used(Record { id, status: Status { key, name: status }, stamp, line: row.line })
 }
 

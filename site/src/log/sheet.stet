@@ -34,6 +34,10 @@ pub data Layout {
 
 pub Layout is Json
 
+pub fn Layout.uses(self, field: Int) -> Bool {
+  field == @case or field == @status or field == @time or field == @clock
+}
+
 pub fn Layout.time_text(self, row: Row) -> Text {
   if @clock is some(clock) { row.joined(@time, clock) } else { row.cell(@time) }
 }

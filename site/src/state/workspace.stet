@@ -2,6 +2,7 @@
 import json { Json }
 import storage
 import extra/undo
+import ../log/case_fields { Field }
 import ../log/log { Log }
 import ../log/sample
 import ../log/sheet { Layout }
@@ -31,8 +32,15 @@ pub live has_save_failed = @saved_log.has_failed or @saved_setup.has_failed
 
 live own_log = if @source is some(pasted) { read(pasted) } else { none }
 pub live is_sample = @own_log is none
-pub live current_log = @own_log else sample_log()
+pub live current_log = @own_log else (read(sample_source()) else panic("the sample has events"))
 pub live current = study.of(@current_log, @decisions)
+
+// The rows are split again for this, so that a large log doesn't pay until its fields are wanted.
+pub live other_fields: List<Field> = {
+  shown = if @source is some(pasted) and not @is_sample { pasted } else { sample_source() }
+  rows = sheet.split(shown.text) catch _ { panic("the log was read from this text") }
+  case_fields.others(@current_log, rows, shown.layout)
+}
 
 // With no source, this goes back to the sample.
 pub fn open(pasted: Source?, keeps_decisions: Bool = false) {
@@ -81,8 +89,8 @@ fn read(pasted: Source) -> Log? {
   log.read(sheet.split(pasted.text), pasted.layout) catch _ { return none }
 }
 
-fn sample_log() -> Log {
+fn sample_source() -> Source {
   rows = sheet.split(sample.text) catch _ { panic("the sample is well formed") }
   layout = sheet.guess_layout(rows) else panic("the sample has three fields")
-  log.read(rows, layout) catch _ { panic("the sample has events") }
+  Source { text: sample.text, layout }
 }

@@ -3,6 +3,10 @@ header { display: flex; gap: 0.6rem; align-items: center; justify-content: start
 header button { margin-inline-start: auto }
 h2 { flex: 0 1 auto; margin: 0; overflow-wrap: anywhere }
 
+.other-fields { display: flex; flex-wrap: wrap; gap: 0.4rem 1.5rem; margin: 0.75rem 0 0 }
+dt, dd { margin: 0; overflow-wrap: anywhere }
+dt { color: var(--muted-foreground); font-size: 0.8rem }
+
 .strip { display: flex; gap: 2px; height: 0.7rem; margin-block: 1rem 0.5rem }
 .strip i { flex-basis: 4px; border-radius: 3px; background: var(--exit) }
 .strip .route { background: var(--route) }

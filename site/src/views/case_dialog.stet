@@ -24,6 +24,7 @@ pub view CaseDialog() {
           <Icon name={icons.x}/>
         </button>
       </header>
+      <OtherFields case={case}/>
       <div class="strip" aria-hidden="true">
         for i, visit in journey.visits key i {
           <i class="{trail.tone_of(visit.step).name}" style.flex-grow={visit.time()}></i>
@@ -47,6 +48,16 @@ pub view CaseDialog() {
       <Doubts journey={journey}/>
     </dialog.Dialog>
   }
+}
+
+view OtherFields(case: Int) {
+  if workspace.other_fields.is_empty() { return }
+
+  <dl class="other-fields">
+    for i, field in workspace.other_fields key i {
+      <div><dt>{field.name}</dt><dd>{words.value(field.values[case])}</dd></div>
+    }
+  </dl>
 }
 
 view Stay(visit: Visit, source: Str) {

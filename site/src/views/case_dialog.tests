@@ -1,5 +1,5 @@
 import test_tabs { css, role }
-import ./fixture { in_march, open_log, open_march, small_log }
+import ./fixture { in_march, open_carriers, open_log, open_march, small_log }
 
 with test_tabs
 
@@ -13,6 +13,14 @@ test "a card opens its case, whose stays add up to its duration" {
   expect tab.texts(css("dialog li small"))[1] == "2 Mar 2026, 11:30 · line 2"
   tab.click("Close")
   expect tab.count(role(:dialog)) == 0
+}
+
+test "a case's history has its other fields, also after a reload" {
+  tab = open_carriers()
+  tab.reload()
+  (case, carrier) = each(("B", "Vela"), ("E", "Not given"))
+  tab.click("Case {case}, in Decision")
+  expect tab.texts(css("dialog dt, dialog dd")) == ["Carrier", carrier, "Category", "Billing"]
 }
 
 test "opening a card pauses the replay" {

@@ -3,6 +3,7 @@ import fields
 import extra/data_table
 import ../rules/journey { Journey }
 import ../state/focus
+import ../state/workspace
 import ./download { DownloadButton, in_days }
 import ./trail { Trail }
 import ./words
@@ -67,9 +68,20 @@ fn row_for(place: Int, journey: Journey) -> CaseRow {
 }
 
 fn save(rows: [CaseRow]) {
+  (others, cases) = (workspace.other_fields, workspace.current_log.cases)
+  positions = Map.of_pairs(List.filled_by(cases.size, case => (cases[case].id, case)))
   header: List<Text> = ["Case", "Path", "Outcome", "Order", "Detour days", "Days"]
-  download.save("Cases", header, rows.map(row => {
+  download.save("Cases", header + others.map(field => field.name), rows.map(row => {
     order = if row.is_uncertain { "Uncertain" } else { "Certain" }
-    [row.id, row.path, row.outcome, order, in_days(row.detour_time), in_days(row.time)]
+    cells: List<Text> = [
+      row.id,
+      row.path,
+      row.outcome,
+      order,
+      in_days(row.detour_time),
+      in_days(row.time),
+    ]
+    case = positions[row.id]
+    cells + others.map(field => if field.values[case] is :given(text) { text } else { "" })
   }))
 }

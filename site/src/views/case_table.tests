@@ -1,6 +1,7 @@
 import test_tabs { css, role }
 import ./fixture {
-  case_row, draw_route, figures, in_march, notice, open_log, open_march, table_rows,
+  carrier_log, case_row, downloaded, draw_route, figures, in_march, notice, open_carriers, open_log,
+  open_march, table_rows,
 }
 
 with test_tabs
@@ -36,6 +37,30 @@ test "the download has the cases that match the search" {
   expect tab.downloads()[0].text().lines()[1..] == [
     "B,Intake > Carrier > Info > Carrier > Info > Carrier > Decision,Closed,Certain,15,18",
     "G,Intake > Carrier > Info,Open,Certain,8,11",
+  ]
+}
+
+test "the download ends with the log's other fields, blank where they aren't given" {
+  tab = open_carriers("F,Intake,2026-03-31,VELA,=1+1")
+  tab.click(role(:tab, "Cases"))
+  lines = downloaded(tab)
+  expect lines[..6] == [
+    "Case,Path,Outcome,Order,Detour days,Days,Carrier,Category",
+    "D,Intake > Sent > Decision,Closed,Certain,0,32,Northline,Outage",
+    "C,Intake > Sent > Intake > Sent,Open,Certain,26,29,Vela,Outage",
+    "B,Intake > Sent > Info > Sent > Decision,Closed,Certain,17,20,Vela,Billing",
+    "A,Intake > Sent > Decision,Closed,Certain,0,4,Northline,Billing",
+    "E,Intake > Decision,Closed,Certain,0,2,,Billing",
+  ]
+  expect lines[6].replace(`"`, "") == "F,Intake,Open,Certain,0,0,Vela,'=1+1"
+}
+
+test "a log with only three fields adds nothing to the download" {
+  tab = open_log(carrier_log.lines().map(line => line.split(',').list()[..3].join(",")).join("\n"))
+  tab.click(role(:tab, "Cases"))
+  expect downloaded(tab)[..2] == [
+    "Case,Path,Outcome,Order,Detour days,Days",
+    "D,Intake > Sent > Decision,Closed,Certain,0,32",
   ]
 }
 

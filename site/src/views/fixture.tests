@@ -64,6 +64,41 @@ pub fn open_march(rows: Str) -> BrowserTab {
   tab
 }
 
+// Five cases with a carrier and a category. The log ends on 31 March.
+//
+//   A  Northline  Billing  Intake 1, Sent 3, Decision                    4 days
+//   B  Vela       Billing  Intake 1, Sent 2, Info 3, Sent 14, Decision  20 days, 17 on a detour
+//   C  Vela       Outage   Intake 1, Sent 2, Intake 1, Sent 25, open    29 days, 26 on a detour
+//   D  Northline  Outage   Intake 3 from February, Sent 29, Decision    32 days
+//   E             Billing  Intake 2, Decision                            2 days
+pub const carrier_log = """
+  Case,Status,Time,Carrier,Category
+  A,Intake,2026-03-01,Northline,Billing
+  A,Sent,2026-03-02,Northline,Billing
+  A,Decision,2026-03-05,Northline,Billing
+  B,Intake,2026-03-01,Vela,Billing
+  B,Sent,2026-03-02,Vela,Billing
+  B,Info,2026-03-04,Vela,Billing
+  B,Sent,2026-03-07,Vela,Billing
+  B,Decision,2026-03-21,Vela,Billing
+  C,Intake,2026-03-02,Vela,Outage
+  C,Sent,2026-03-03,Vela,Outage
+  C,Intake,2026-03-05,Vela,Outage
+  C,Sent,2026-03-06,Vela,Outage
+  D,Intake,2026-02-27,Northline,Outage
+  D,Sent,2026-03-02,Northline,Outage
+  D,Decision,2026-03-31,Northline,Outage
+  E,Intake,2026-03-10,,Billing
+  E,Decision,2026-03-12,,Billing
+  """
+
+// Opens that log with these rows after it, and draws its route.
+pub fn open_carriers(rows: Str = "") -> BrowserTab {
+  tab = open_log("{carrier_log}\n{rows}")
+  draw_route(tab, ["Intake", "Sent", "Decision"])
+  tab
+}
+
 pub fn draw_route(tab: BrowserTab, stops: [Str]) {
   tab.press_in("Sample card", "enter")
   for i, name in stops { tab.click("Add {name} as stop {i + 1}") }

@@ -108,7 +108,8 @@ pub view PasteDialog(start: Source?, on.close) {
     }
     if @has_decisions {
       <label>
-        <input type="checkbox" checked={edit @keeps_decisions}/>"Keep my merges, my route and my closing answers"
+        <input type="checkbox" checked={edit @keeps_decisions}/>
+        "Keep my merges, my route and my closing answers"
       </label>
     }
     <footer>

@@ -25,7 +25,9 @@ pub fn as_text(columns: [Int]) -> Text {
   columns.map(column => workspace.current.name(column)).join(" > ")
 }
 
-pub fn pattern_text(pattern: Pattern) -> Text { as_text(of_pattern(pattern).map(stop => stop.column)) }
+pub fn pattern_text(pattern: Pattern) -> Text {
+  as_text(of_pattern(pattern).map(stop => stop.column))
+}
 
 pub fn of_finding(finding: Finding) -> List<Stop> {
   match finding {

@@ -1,0 +1,63 @@
+// What else a log says about each case, such as its carrier.
+import ./log { Case, Entry, Log }
+import ./sheet { Layout, Row }
+
+// All the spellings of a value are `given` as the first of them.
+pub type Value = not_given | given(Text)
+
+// `values` is in the order of the log's cases, and `mixed` has the positions of those whose rows
+// had several values.
+pub data Field { name: Text, values: List<Value>, mixed: Set<Int> = Set() }
+
+// The fields that the board isn't built from. `found` is the log that was read from these rows.
+pub fn others(found: Log, rows: [Row], layout: Layout) -> List<Field> {
+  left_out = Set.of(found.skipped.map(row => row.line))
+  List
+    .filled_by(sheet.width(rows), number => number)
+    .filter(number => not layout.uses(number))
+    .map(number => {
+      by_line = values_by_line(layout.body(rows), left_out, number)
+      field_of(name_of(number, rows, layout), found.cases, by_line)
+    })
+}
+
+fn name_of(number: Int, rows: [Row], layout: Layout) -> Text {
+  written = if layout.has_header and rows.first() is some(header) {
+    header.cell(number)
+  } else {
+    ""
+  }
+
+  if written.is_empty() { "Field {number + 1}" } else { written }
+}
+
+// Has each row that's read and isn't blank in this field.
+fn values_by_line(rows: [Row], left_out: Set<Int>, number: Int) -> Map<Int, Text> {
+  var first_spellings = Map<Text, Text>(), by_line = Map<Int, Text>()
+  for row in rows {
+    cell = row.cell(number)
+    if cell.is_empty() or left_out.has(row.line) { continue }
+    by_line[row.line] = first_spellings.get_or_insert(log.key_of(cell), cell)
+  }
+
+  by_line
+}
+
+fn field_of(name: Str, cases: [Case], by_line: Map<Int, Text>) -> Field {
+  values = cases.map(case => latest_value(case.entries, by_line))
+  mixed = List
+    .filled_by(cases.size, case => case)
+    .filter(
+      case => cases[case].entries.any(
+        entry => by_line.get(entry.line) is some(text) and values[case] != :given(text)
+      )
+    )
+  Field { name, values, mixed: Set.of(mixed) }
+}
+
+// An entry with only a date is already at the start of its day.
+fn latest_value(entries: [Entry], by_line: Map<Int, Text>) -> Value {
+  latest = entries.filter(entry => by_line.has(entry.line)).max_by(entry => (entry.at, entry.line))
+    else return :not_given
+  :given(by_line[latest.line])
+}
