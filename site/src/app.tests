@@ -1,5 +1,5 @@
 import test_tabs { css, open_tab, role, wait }
-import ./views/fixture { lanes, open_log }
+import ./views/fixture { downloaded, figures, lanes, open_log }
 
 with test_tabs
 
@@ -11,6 +11,13 @@ test "the page opens on the sample, with a column for each status and a card for
     "Withdrawn",
   ]
   expect tab.texts(css(".lane .count")).sum(count => count.to_int() else 0) == 160
+}
+
+test "the sample has a carrier and a category, which don't change its figures" {
+  tab = open_tab("/")
+  expect figures(tab) == ["31%", "1,515.6", "75", "12.9", "10"]
+  tab.click(role(:tab, "Cases"))
+  expect downloaded(tab)[0].ends_with(",Days,Carrier,Category")
 }
 
 test "the page fits a phone" {

@@ -7,6 +7,8 @@ import ./timestamps { day }
 const case_count = 160
 const first_day = time.Date { year: 2026, month: 9, day: 1 }
 const days_logged = 105
+const steady_carriers = ["Northline", "Tessel Mobile", "Brightmoor"]
+const categories = ["Billing", "Outage", "Contract", "Coverage"]
 
 pub const text: Text = generate()
 
@@ -15,18 +17,23 @@ type Leg = (Text, F64)
 
 fn generate() -> Text {
   var rng = random.new(11), rows = List<(Int, Text)>()
+
+  // The other fields have their own numbers, so that changing them changes no case's days.
+  var field_rng = random.new(7)
   for number in 0..case_count {
     var at = office_hours(number * days_logged * day / case_count, edit rng)
-    for (status, usual_days) in story(edit rng) {
+    legs = story(edit rng)
+    others = other_fields(legs, edit field_rng)
+    for (status, usual_days) in legs {
       if at >= days_logged * day { break }
 
       // Going in at the front lists tied rows backward, as an export that's newest first does.
-      rows.insert(0, (at, "TC-{4100 + number},{status},{written(at)}"))
+      rows.insert(0, (at, "TC-{4100 + number},{status},{written(at)},{others}"))
       if usual_days > 0.0 { at = later(at, usual_days, edit rng) }
     }
   }
 
-  "Case,Status,Time\n" + rows.sorted_by(row => row.0).map(row => row.1).join("\n")
+  "Case,Status,Time,Carrier,Category\n" + rows.sorted_by(row => row.0).map(row => row.1).join("\n")
 }
 
 fn story(edit rng: random.Rng) -> List<Leg> {
@@ -47,6 +54,18 @@ fn story(edit rng: random.Rng) -> List<Leg> {
 
   if rng.chance(0.13) { legs.push(("Escalated", 16.0)) }
   legs + [("Decision", 0.0)]
+}
+
+// Vela has few cases, but many of those that need more information or are escalated.
+fn other_fields(legs: [Leg], edit rng: random.Rng) -> Text {
+  is_troubled = legs.any(leg => leg.0 == "Needs info" or leg.0 == "Escalated")
+  carrier = if rng.chance(if is_troubled { 0.55 } else { 0.03 }) {
+    "Vela"
+  } else {
+    steady_carriers[rng.below(steady_carriers.size)]
+  }
+
+  "{carrier},{categories[rng.below(categories.size)]}"
 }
 
 fn later(at: Int, usual_days: F64, edit rng: random.Rng) -> Int {

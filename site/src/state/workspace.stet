@@ -91,6 +91,6 @@ fn read(pasted: Source) -> Log? {
 
 fn sample_source() -> Source {
   rows = sheet.split(sample.text) catch _ { panic("the sample is well formed") }
-  layout = sheet.guess_layout(rows) else panic("the sample has three fields")
+  layout = sheet.guess_layout(rows) else panic("the sample has its fields")
   Source { text: sample.text, layout }
 }
