@@ -1,9 +1,21 @@
-// What else a log says about each case, such as its carrier.
+// What else a log says about each case, such as its carrier or the month in which it was opened.
+import time
 import ./log { Case, Entry, Log }
 import ./sheet { Layout, Row }
 
+const days_in_400_years = 146_097
+
 // All the spellings of a value are `given` as the first of them.
-pub type Value = not_given | given(Text)
+pub type Value = not_given | given(Text) | month(year: Int, month: time.Month)
+
+// A log's own "Not given" is put in quotes, so that it can be told from the cases with no value.
+pub fn Value.name(self) -> Text {
+  match self {
+    :not_given => "Not given"
+    :given(text) => if text.equals_no_case_ascii("Not given") { "“{text}”" } else { text }
+    :month(year, month) => "{time.month_names[month - 1]} {year}"
+  }
+}
 
 // `values` is in the order of the log's cases, and `mixed` has the positions of those whose rows
 // had several values.
@@ -60,4 +72,20 @@ fn latest_value(entries: [Entry], by_line: Map<Int, Text>) -> Value {
   latest = entries.filter(entry => by_line.has(entry.line)).max_by(entry => (entry.at, entry.line))
     else return :not_given
   :given(by_line[latest.line])
+}
+
+pub fn month_opened(found: Log) -> Field {
+  values = found.cases.map(case => {
+    first = case.entries.map(entry => entry.at).min() else panic("a case has an entry")
+    month_of(case.date_of(first))
+  })
+
+  Field { name: "Month opened", values }
+}
+
+// An offset can take a date back before the year 0, which no Date has. So this finds the same day
+// in another round of the calendar, which repeats every 400 years.
+fn month_of(date: Int) -> Value {
+  same_day = time.Date.from_day_number(date.floor_mod(days_in_400_years))
+  :month(same_day.year + 400 * date.floor_div(days_in_400_years), same_day.month)
 }

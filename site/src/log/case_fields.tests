@@ -60,3 +60,27 @@ test "values agree with a plain model, whatever their spellings and the rows' or
     expect field.mixed.has(place) == (Set.of(given.map(row => row.value)).size > 1)
   }
 }
+
+test "a log's own “Not given” isn't taken for a blank" {
+  values = fields_in("A,x,2026-03-01,\nB,x,2026-03-01,Not given")[0].values
+  expect values.map(value => value.name()) == ["Not given", "“Not given”"]
+}
+
+// The month of a case with rows at these times.
+fn month_for(times: [Str]) -> Text {
+  rows = sheet.split(times.map(at => "A,x,{at}\n").join(""))
+  month_opened(log.read(rows, layout)).values[0].name()
+}
+
+test "a case was opened in the month of its first event, in the offset of its dates alone" {
+  expect month_for(["2026-03-02", "2026-02-27", "2026-01-99"]) == "February 2026"
+  expect month_for(["2026-04-01 08:00+11:00"]) == "April 2026"
+  expect month_for(["2026-12-31 21:00-05:00"]) == "December 2026"
+  expect month_for(["2026-04-01", "2026-04-09 08:00+11:00"]) == "April 2026"
+  expect month_for(["2026-03-31 22:00", "2026-04-09 08:00+11:00"]) == "April 2026"
+  expect month_for(["0000-01-01 01:00", "2026-04-09 08:00-05:00"]) == "December -1"
+}
+
+test "any date is in its own month" (date: time.Date) {
+  expect month_for(["{date}"]) == "{time.month_names[date.month - 1]} {date.year}"
+}

@@ -55,7 +55,7 @@ view OtherFields(case: Int) {
 
   <dl class="other-fields">
     for i, field in workspace.other_fields key i {
-      <div><dt>{field.name}</dt><dd>{words.value(field.values[case])}</dd></div>
+      <div><dt>{field.name}</dt><dd>{field.values[case].name()}</dd></div>
     }
   </dl>
 }

@@ -1,6 +1,5 @@
-// How times, shares and values are written.
+// How times and shares are written.
 import time
-import ../log/case_fields { Value }
 import ../log/timestamps { Time, day }
 import ../rules/journey { Outcome }
 
@@ -30,14 +29,6 @@ pub table outcome(of: Outcome) -> Str {
   :open            => "Open"
   :probably_closed => "Probably closed"
   :closed          => "Closed"
-}
-
-// A log's own "Not given" is put in quotes, so that it can be told from the cases with no value.
-pub fn value(of: Value) -> Text {
-  match of {
-    :not_given => "Not given"
-    :given(text) => if text.equals_no_case_ascii("Not given") { "“{text}”" } else { text }
-  }
 }
 
 // Only none is 0%, and only all is 100%. What's within 1% of either isn't rounded.
