@@ -25,10 +25,13 @@ test "the page fits a phone" {
   tab = open_tab("/")
   tab.resize(390, 800)
   expect not tab.overflows_horizontally(css("html"))
-  for name in ["Paths", "Cases"] {
+  for name in ["Paths", "Cases", "Compare"] {
     tab.click(role(:tab, name))
     expect not tab.overflows_horizontally(css("html"))
   }
+
+  expect not tab.overflows_horizontally(css(".groups"))
+  expect not tab.overflows_horizontally(css(`[role="tablist"]`))
 }
 
 test "random clicking never breaks the page" {
@@ -78,7 +81,7 @@ test "a large log with a date of 9999-12-31 is refused, and doesn't break the pa
 // A heading's tooltip has its names, which the keyboard finds in the columns' menus.
 test "whatever has a tooltip can take the focus, apart from the headings" {
   tab = open_tab("/")
-  for name in ["Detours", "Repeated handoffs", "Paths", "Cases"] {
+  for name in ["Detours", "Repeated handoffs", "Paths", "Cases", "Compare"] {
     tab.click(role(:tab, name))
     expect tab.count(css(`[data-tip]:not(button, [tabindex="0"], h3)`)) == 0
   }

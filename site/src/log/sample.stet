@@ -56,10 +56,11 @@ fn story(edit rng: random.Rng) -> List<Leg> {
   legs + [("Decision", 0.0)]
 }
 
-// Vela has few cases, but many of those that need more information or are escalated.
+// Vela has most of the cases that are escalated or keep needing more information.
 fn other_fields(legs: [Leg], edit rng: random.Rng) -> Text {
-  is_troubled = legs.any(leg => leg.0 == "Needs info" or leg.0 == "Escalated")
-  carrier = if rng.chance(if is_troubled { 0.55 } else { 0.03 }) {
+  is_troubled =
+    legs.any(leg => leg.0 == "Escalated") or legs.count(leg => leg.0 == "Needs info") > 1
+  carrier = if rng.chance(if is_troubled { 0.75 } else { 0.05 }) {
     "Vela"
   } else {
     steady_carriers[rng.below(steady_carriers.size)]

@@ -9,6 +9,8 @@ import ../log/sheet { Layout }
 import ../rules/setup { Setup }
 import ../rules/study
 
+pub type QuickDays = Int where 0 <= it <= 9999, "Enter a whole number of days, up to 9999."
+
 pub data Source { text: Text, layout: Layout }
 Source is Json
 
@@ -22,12 +24,15 @@ live saved_log =
 live saved_setup =
   storage.slot("setup", Setup {}, shows_notice: false, on.outside_change: @history.clear())
 
+live saved_quick_days = storage.slot<QuickDays>("quick-days", 14, shows_notice: false)
+
 var history = undo.History<Setup>.new()
 
 pub live can_undo = @history.can_undo()
 pub live can_redo = @history.can_redo()
 pub live source = @saved_log.value.source
 pub live decisions = @saved_setup.value.with_plain_keys()
+pub live quick_days = @saved_quick_days.value
 pub live has_save_failed = @saved_log.has_failed or @saved_setup.has_failed
 
 live own_log = if @source is some(pasted) { read(pasted) } else { none }
@@ -41,6 +46,9 @@ pub live other_fields: List<Field> = {
   rows = sheet.split(shown.text) catch _ { panic("the log was read from this text") }
   case_fields.others(@current_log, rows, shown.layout)
 }
+
+// All that the cases can be grouped by.
+pub live fields = @other_fields + [case_fields.month_opened(@current_log)]
 
 // With no source, this goes back to the sample.
 pub fn open(pasted: Source?, keeps_decisions: Bool = false) {
@@ -65,6 +73,8 @@ pub fn confirm_closing(columns: [Int]) {
 }
 
 pub fn set_route(columns: [Text]) { decide(it => it.route = columns.list()) }
+
+pub fn set_quick_days(days: QuickDays) { @saved_quick_days.set(days) }
 
 pub fn undo_last() {
   var next = copy @decisions

@@ -1,23 +1,15 @@
 // The headline figures, which are always for the whole log.
-import storage
 import ../log/timestamps { day }
 import ../rules/totals
 import ../state/workspace
 import ./words
 
-type QuickDays = Int where 0 <= it <= 9999, "Enter a whole number of days, up to 9999."
-
 pub view Figures() {
-  live quick_days = storage.slot<QuickDays>("quick-days", 14, shows_notice: false)
   live sums = totals.of(workspace.current.journeys, workspace.current.process)
-  live quick = totals.quick_count(workspace.current.journeys, @quick_days.value * day)
+  live quick = totals.quick_count(workspace.current.journeys, workspace.quick_days * day)
 
   <dl class="figures">
-    <Figure
-      name="Kept to the route"
-      number={if @sums.closed() == 0 { "–" } else { words.percent(@sums.on_route, @sums.closed()) }}
-      class="route"
-    >
+    <Figure name="Kept to the route" number={words.kept(@sums) else "–"} class="route">
       "{@sums.on_route.with_commas()} of {@sums.closed().with_noun("closed case", "closed cases")}"
     </Figure>
     <Figure name="Days on detours" number={words.day_number(@sums.detour_time)} class="detour">
@@ -29,8 +21,8 @@ pub view Figures() {
       <input
         inputmode="numeric"
         aria-label="Days that count as quick"
-        value={@quick_days.value}
-        on.change={@quick_days.set(value)}
+        value={workspace.quick_days}
+        on.change={workspace.set_quick_days(value)}
       />
       " days"
     </Figure>

@@ -134,6 +134,16 @@ pub fn case_row(tab: BrowserTab, case: Str) -> Text {
   table_rows(tab).first_where(row => row.starts_with("{case} |")) else panic("no case {case}")
 }
 
+pub fn compare_by(tab: BrowserTab, field: Str) {
+  tab.click(role(:tab, "Compare"))
+  tab.type("Group by", field)
+}
+
+// Each group's name, and the number of cases in it.
+pub fn group_sizes(tab: BrowserTab) -> Text {
+  table_rows(tab).map(row => row.split_text(" | ").list()[..2].join(" ")).join(", ")
+}
+
 // Downloads the table of findings, and returns the file's lines.
 pub fn downloaded(tab: BrowserTab) -> List<Text> {
   tab.click("Download CSV")

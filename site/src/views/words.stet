@@ -2,6 +2,7 @@
 import time
 import ../log/timestamps { Time, day }
 import ../rules/journey { Outcome }
+import ../rules/totals { Totals }
 
 // A little time is never rounded down to none.
 pub fn day_number(length: Int) -> Text {
@@ -39,6 +40,11 @@ pub fn percent(part: Int, whole: Int) -> Text {
   if part < hundredth { return "<1%" }
   if whole - part < hundredth { return ">99%" }
   "{(F64(part) * 100.0 / F64(whole)).round().to_int_clamped(1, 99)}%"
+}
+
+// The share of the closed cases that kept to the route, if any are closed.
+pub fn kept(sums: Totals) -> Text? {
+  if sums.closed() == 0 { none } else { percent(sums.on_route, sums.closed()) }
 }
 
 pub fn date(at: Time) -> Text {
