@@ -47,3 +47,5 @@ html, body { background: var(--paper) }
   border-radius: 14px;
   background: var(--card);
 }
+
+#summary { scroll-margin-top: 1rem }

@@ -3,6 +3,7 @@ import widgets/dialog
 import widgets/tooltips
 import ./views/board { Board }
 import ./views/case_dialog { CaseDialog }
+import ./views/choice_bar { ChoiceBar }
 import ./views/figures { Figures }
 import ./views/findings { Findings, FocusBar }
 import ./views/hints { Hints }
@@ -13,7 +14,11 @@ import ./views/route_bar { RouteBar }
 view Page() {
   <main class="page">
     <Masthead/>
-    <Figures/>
+    // This gets the focus when a choice's button is removed.
+    <section id="summary" aria-label="The figures" tabindex="-1">
+      <ChoiceBar/>
+      <Figures/>
+    </section>
     <section id="stage" class="stage" aria-label="The board">
       <RouteBar/>
       <Hints/>

@@ -2,11 +2,12 @@
 import ../rules/costs { Pattern }
 import ../rules/journey { Journey }
 import ../rules/paths
+import ./grouping
 import ./workspace
 
-pub live detours = costs.ranked_detours(workspace.current.journeys)
-pub live handoffs = costs.ranked_handoffs(workspace.current.journeys)
-pub live groups = paths.group(workspace.current.journeys)
+pub live detours = costs.ranked_detours(grouping.journeys)
+pub live handoffs = costs.ranked_handoffs(grouping.journeys)
+pub live groups = paths.group(grouping.journeys)
 
 pub type Finding = pattern(Pattern) | path(List<Int>)
 
@@ -15,14 +16,15 @@ pub var open_case: Text? = none
 
 // The cases that the board shows.
 pub live shown: List<Journey> = if @chosen is some(finding) {
-  cases_of(finding).map(case => workspace.current.journeys[case])
+  cases_of(finding).map(case => grouping.journeys[case])
 } else {
-  workspace.current.journeys
+  grouping.journeys
 }
 
-// A finding names columns by their numbers, which mean something else after any change.
+// A finding names columns by their numbers, which mean something else after any change. Other
+// choices may have none of its cases.
 task clear_when_outdated {
-  restart on workspace.decisions, workspace.source
+  restart on workspace.decisions, workspace.source, grouping.choices
 
   clear()
 }

@@ -28,6 +28,9 @@ live saved_quick_days = storage.slot<QuickDays>("quick-days", 14, shows_notice: 
 
 var history = undo.History<Setup>.new()
 
+// Building the same log again leaves `source` as it was, but changes this.
+pub var boards_opened = 0
+
 pub live can_undo = @history.can_undo()
 pub live can_redo = @history.can_redo()
 pub live source = @saved_log.value.source
@@ -55,6 +58,7 @@ pub fn open(pasted: Source?, keeps_decisions: Bool = false) {
   if not keeps_decisions { @saved_setup.set(Setup {}) }
   @saved_log.set(SavedLog { source: pasted })
   @history.clear()
+  @boards_opened += 1
 }
 
 pub fn merge(from: Int, into: Int) {

@@ -1,10 +1,13 @@
 // A table that compares the cases by one of their fields, with a row for each group.
 import fields
+import icons { Icon }
 import extra/data_table
+import ../log/case_fields { Value }
 import ../log/timestamps { day }
 import ../rules/groups { Group }
 import ../state/grouping
 import ../state/workspace
+import ./choice_bar
 import ./download { DownloadButton, in_days }
 import ./finding_parts { Bar }
 import ./trail { Trail }
@@ -31,10 +34,11 @@ pub view CompareTable() {
   live found = groups.compare(
     workspace.current,
     workspace.fields,
-    Map(),
+    grouping.choices,
     grouping.compared,
     workspace.quick_days * day,
   )
+  live others = grouping.choices.filter((field, _) => field != grouping.compared)
   live mixed = @found.sum(group => group.mixed)
 
   <label class="field-choice">
@@ -45,6 +49,12 @@ pub view CompareTable() {
       }
     </select>
   </label>
+  if not @others.is_empty() {
+    names = @others.map((field, value) => choice_bar.describe(field, value)).join(" and ")
+    <p class="within">
+      "Counting only the {@found.sum(group => group.totals.cases).with_noun("case", "cases")} with {names}."
+    </p>
+  }
   if @mixed > 0 {
     <p class="mixed">
       "{@mixed.with_noun("case", "cases")} had several values. A case is counted under its latest."
@@ -94,11 +104,11 @@ view GroupTable(found: [Group], heading: Str) {
     <data_table.Search table={@table} label="Search the groups"/>
     <DownloadButton on.click={save()}/>
   </div>
-  <data_table.Table table={@table} label="Groups" class="groups pin-first">
+  <data_table.Table table={@table} label="Groups" class="groups">
     view cell(row, field) {
       group = found.get(row.place) else return
       match field {
-        "name" | "month" => "{row.name}"
+        "name" | "month" => <GroupButton group={group.value}/>
         "cases" => "{row.cases.with_commas()}"
         "open" => "{row.open.with_commas()}"
         "kept" => "{words.kept(group.totals) else "–"}"
@@ -117,6 +127,21 @@ view GroupTable(found: [Group], heading: Str) {
     }
   </data_table.Table>
   if @table.page_count > 1 { <data_table.Footer table={@table}/> }
+}
+
+// It covers its whole row, and narrows the page to the row's cases.
+view GroupButton(group: Value) {
+  live is_chosen = grouping.choices.get(grouping.compared) == group
+
+  fn choose() {
+    grouping.choose(group)
+    Window.scroll_to("summary")
+  }
+
+  <button class="link row-link" aria-current={@is_chosen} on.click={choose()}>
+    {group.name()}
+    if @is_chosen { <Icon name={icons.check}/> }
+  </button>
 }
 
 fn number_column(field: Str, label: Str) -> data_table.Column {

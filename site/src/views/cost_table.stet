@@ -2,7 +2,7 @@
 import fields
 import extra/data_table
 import ../rules/costs { Cost }
-import ../state/workspace
+import ../state/grouping
 import ./download { DownloadButton }
 import ./finding_parts { Bar, FocusButton }
 import ./trail
@@ -32,7 +32,7 @@ pub view CostTable(costs: [Cost], label: Str, heading: Str, empty: Str) {
     data_table.column("time", "Days consumed", numeric: true, cell_class: "bar-cell"),
   ]
   live table = data_table.table(@rows, row => "{row.place}", @columns, default_sort: "-time")
-  live all_time = workspace.current.journeys.sum(journey => journey.duration())
+  live all_time = grouping.journeys.sum(journey => journey.duration())
 
   fn save() {
     header: List<Text> = [heading, "Kind", "Cases", "Times", "Uncertain", "Days consumed"]

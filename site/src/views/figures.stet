@@ -1,12 +1,13 @@
-// The headline figures, which are always for the whole log.
+// The headline figures, for the cases within her choices of groups.
 import ../log/timestamps { day }
 import ../rules/totals
+import ../state/grouping
 import ../state/workspace
 import ./words
 
 pub view Figures() {
-  live sums = totals.of(workspace.current.journeys, workspace.current.process)
-  live quick = totals.quick_count(workspace.current.journeys, workspace.quick_days * day)
+  live sums = totals.of(grouping.journeys, workspace.current.process)
+  live quick = totals.quick_count(grouping.journeys, workspace.quick_days * day)
 
   <dl class="figures">
     <Figure name="Kept to the route" number={words.kept(@sums) else "–"} class="route">

@@ -9,7 +9,7 @@ h2 { margin: 0 0 0.25rem; font: 700 1.45rem var(--font-heading) }
 .findings :global(.trail-cell) { width: 50%; max-width: none; white-space: normal }
 /* On a phone each row sizes its own cells, so a bar gets a line to itself. */
 .findings :global(.bar-cell) { flex-basis: 100% }
-.findings :global([role="tablist"]) { flex-wrap: wrap }
+.findings :global([role="tablist"]) { flex-wrap: wrap; gap: 0 clamp(0.5rem, 2.5vw, 1.25rem) }
 .explanation { margin: 0.75rem 0; color: var(--muted-foreground); font-size: 0.85rem }
 
 .focus-bar {

@@ -12,7 +12,7 @@ table Tab  | label: Str          | about: Str {
   handoffs | "Repeated handoffs" | "The wait after a case makes the same move for a second time or more. These days overlap the detours'. Moves in uncertain order are left out."
   paths    | "Paths"             | "Every case is in exactly one of these groups. A shortcut jumps over a stop on the route."
   cases    | "Cases"             | "An open case is counted up to the last time in the log."
-  compare  | "Compare"           | "Every case is in exactly one of these groups. Kept is the share of its closed cases that kept to the route, and Median is their days to close."
+  compare  | "Compare"           | "Click a group to narrow the page to it. Kept is the share of its closed cases that kept to the route, and Median is their days to close."
 }
 
 var selected = Tab.detours

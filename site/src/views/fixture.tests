@@ -139,6 +139,11 @@ pub fn compare_by(tab: BrowserTab, field: Str) {
   tab.type("Group by", field)
 }
 
+pub fn choose_group(tab: BrowserTab, field: Str, group: Str) {
+  compare_by(tab, field)
+  tab.click(css("tbody .row-link", text: group))
+}
+
 // Each group's name, and the number of cases in it.
 pub fn group_sizes(tab: BrowserTab) -> Text {
   table_rows(tab).map(row => row.split_text(" | ").list()[..2].join(" ")).join(", ")

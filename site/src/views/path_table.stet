@@ -5,6 +5,7 @@ import ../rules/journey { Journey }
 import ../rules/paths { PathGroup }
 import ../rules/totals
 import ../state/focus
+import ../state/grouping
 import ../state/workspace
 import ./download { DownloadButton, in_days }
 import ./finding_parts { Bar, FocusButton }
@@ -51,7 +52,7 @@ pub view PathTable() {
         "detour_time" => "{words.day_number(row.detour_time)}"
         else => <Bar part={row.cases} most={@most}>
           <b>{row.cases.with_commas()}</b>
-          " " <small>{words.percent(row.cases, workspace.current.journeys.size)}</small>
+          " " <small>{words.percent(row.cases, grouping.journeys.size)}</small>
         </Bar>
       }
     }
@@ -60,7 +61,7 @@ pub view PathTable() {
 }
 
 fn row_for(place: Int, group: PathGroup) -> PathRow {
-  journeys = group.cases.map(case => workspace.current.journeys[case])
+  journeys = group.cases.map(case => grouping.journeys[case])
   sums = totals.of(journeys, workspace.current.process)
   PathRow {
     place,

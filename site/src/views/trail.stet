@@ -3,6 +3,7 @@ import ../rules/costs { Pattern }
 import ../rules/journey { Journey }
 import ../rules/process { Step }
 import ../state/focus { Finding }
+import ../state/grouping
 import ../state/workspace
 
 // `plain` is for a column that's only named to show where something begins or ends.
@@ -32,8 +33,7 @@ pub fn pattern_text(pattern: Pattern) -> Text {
 pub fn of_finding(finding: Finding) -> List<Stop> {
   match finding {
     :pattern(pattern) => of_pattern(pattern)
-    :path(_) =>
-      of_journey(workspace.current.journeys[focus.cases_of(finding).first() else return []])
+    :path(_) => of_journey(grouping.journeys[focus.cases_of(finding).first() else return []])
   }
 }
 
