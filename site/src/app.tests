@@ -1,5 +1,7 @@
 import test_tabs { css, open_tab, role, wait }
-import ./views/fixture { downloaded, figures, lanes, open_log }
+import ./views/fixture {
+  choose_group, compare_by, downloaded, figures, group_sizes, lanes, open_carriers, open_log,
+}
 
 with test_tabs
 
@@ -40,6 +42,14 @@ test "random clicking never breaks the page" {
   tab.run_random_steps(80)
 }
 
+test "nor does it while the page is narrowed" {
+  set_time_limit(120s)
+  tab = open_carriers()
+  choose_group(tab, "Carrier", "Vela")
+  compare_by(tab, "Category")
+  tab.run_random_steps(60)
+}
+
 test "a saved log that no longer reads gives way to the sample" {
   tab = open_log()
   saved = tab.stored(:local, "log") else ""
@@ -67,6 +77,22 @@ test "a log of 32,000 rows is read, measured and replayed" {
   tab.click("Replay")
   wait(1s)
   expect lanes(tab) == "Intake 0, Carrier 10,000, Info 0, Decision 0"
+}
+
+// Each case has an account of its own, and case 777 alone takes a detour.
+test "100,000 rows can be compared by a field that differs for every case" {
+  set_time_limit(300s)
+  var text = "Case,Status,Time,Account\n"
+  for case in 0..49_999 {
+    text.add("{case},Intake,2026-03-01,N{case}\n{case},Decision,2026-03-11,N{case}\n")
+  }
+
+  tab = open_log("{text}777,Info,2026-03-04,\n777,Intake,2026-03-06,")
+  compare_by(tab, "Account")
+  expect group_sizes(tab).starts_with("N777 1, N0 1, N1 1, N2 1,")
+  expect downloaded(tab).size == 1 + 49_999
+  tab.click("N777")
+  expect tab.texts(css(".choice-bar p")) == ["1 of 49,999 cases"] and figures(tab)[1] == "7"
 }
 
 test "a large log with a date of 9999-12-31 is refused, and doesn't break the page" {

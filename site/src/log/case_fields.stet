@@ -46,10 +46,18 @@ fn name_of(number: Int, rows: [Row], layout: Layout) -> Text {
 // Has each row that's read and isn't blank in this field.
 fn values_by_line(rows: [Row], left_out: Set<Int>, number: Int) -> Map<Int, Text> {
   var first_spellings = Map<Text, Text>(), by_line = Map<Int, Text>()
+
+  // Most cells repeat an earlier one, and it's slow to find their keys again.
+  var known = Map<Text, Text>()
   for row in rows {
-    cell = row.cell(number)
-    if cell.is_empty() or left_out.has(row.line) { continue }
-    by_line[row.line] = first_spellings.get_or_insert(log.key_of(cell), cell)
+    if left_out.has(row.line) { continue }
+    written = row.cells.get(number) else continue
+    value = known.get_or_insert_by(written, () => {
+      cell = row.cell(number)
+      if cell.is_empty() { "" } else { first_spellings.get_or_insert(log.key_of(cell), cell) }
+    })
+
+    if not value.is_empty() { by_line[row.line] = value }
   }
 
   by_line

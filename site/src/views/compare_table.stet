@@ -31,14 +31,15 @@ data GroupRow {
 pub GroupRow is fields.Fields
 
 pub view CompareTable() {
+  // Choosing one of these groups leaves this as it is, so they aren't measured again.
+  live others = grouping.choices.filter((field, _) => field != grouping.compared)
   live found = groups.compare(
     workspace.current,
     workspace.fields,
-    grouping.choices,
+    @others,
     grouping.compared,
     workspace.quick_days * day,
   )
-  live others = grouping.choices.filter((field, _) => field != grouping.compared)
   live mixed = @found.sum(group => group.mixed)
 
   <label class="field-choice">
