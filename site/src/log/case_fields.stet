@@ -64,6 +64,17 @@ fn values_by_line(rows: [Row], left_out: Set<Int>, number: Int) -> Map<Int, Text
 }
 
 fn field_of(name: Str, cases: [Case], by_line: Map<Int, Text>) -> Field {
+  claim result.values == cases.map(case => latest_value(case.entries, by_line))
+
+  // A case is mixed just when two of its rows disagree.
+  claim every i, case in cases {
+    result.mixed.has(i) == any a in case.entries {
+      any b in case.entries {
+        by_line.has(a.line) and by_line.has(b.line) and by_line[a.line] != by_line[b.line]
+      }
+    }
+  }
+
   values = cases.map(case => latest_value(case.entries, by_line))
   mixed = List
     .filled_by(cases.size, case => case)
@@ -77,6 +88,15 @@ fn field_of(name: Str, cases: [Case], by_line: Map<Int, Text>) -> Field {
 
 // An entry with only a date is already at the start of its day.
 fn latest_value(entries: [Entry], by_line: Map<Int, Text>) -> Value {
+  claim (result == :not_given) == every entry in entries { not by_line.has(entry.line) }
+  claim result == :not_given or any last in entries {
+    by_line.get(last.line) is some(text) and result == :given(text) and every other in entries {
+      not by_line.has(other.line)
+        or other.at < last.at
+        or (other.at == last.at and other.line <= last.line)
+    }
+  }
+
   latest = entries.filter(entry => by_line.has(entry.line)).max_by(entry => (entry.at, entry.line))
     else return :not_given
   :given(by_line[latest.line])

@@ -26,6 +26,6 @@ task clear_for_another_board {
 
 pub fn compare_by(field: Int) { @picked = field }
 
-pub fn choose(value: Value) { @choices[@compared] = value }
+pub fn choose(value: Value) { @choices = groups.choosing(@choices, @compared, value) }
 
-pub fn remove(field: Int) { @choices.retain((other, _) => other != field) }
+pub fn remove(field: Int) { @choices = groups.without(@choices, field) }

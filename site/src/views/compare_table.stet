@@ -32,7 +32,7 @@ pub GroupRow is fields.Fields
 
 pub view CompareTable() {
   // Choosing one of these groups leaves this as it is, so they aren't measured again.
-  live others = grouping.choices.filter((field, _) => field != grouping.compared)
+  live others = groups.without(grouping.choices, grouping.compared)
   live found = groups.compare(
     workspace.current,
     workspace.fields,
