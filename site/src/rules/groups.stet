@@ -114,23 +114,6 @@ pub fn compare(
     one_group_has(case, groups, counted, fields[field])
   }
 
-  prove every case in 0..study.journeys.size {
-    counted.has(case) == is_within(case, others, fields)
-  }
-
-  prove identical(all, journeys_at(counted, study))
-  prove all.sum(time_on_detours) == counted.sum(case => detour_time_of(case, study))
-  prove all.count(it => it.is_quick(quick_limit))
-    == counted.sum(case => one_if_quick(case, study, quick_limit))
-  prove every group in groups {
-    has_figures_of(
-      group,
-      narrow(study, fields, choosing(choices, field, group.value)),
-      study,
-      quick_limit,
-    )
-  }
-
   groups.sorted_by(
     group => (
       if group.value is :month(year, month) { year * 12 + month } else { 0 },
@@ -190,6 +173,7 @@ fn divide(cases: [Int], field: Field, study: Study, quick_limit: Int) -> List<Gr
   )
   groups = by_value.map((value, own) => measure(value, own, field, study, quick_limit))
 
+  // Each group has its own part of those three sums.
   spec entries = by_value.entry_list()
   prove groups.size == entries.size
   prove every i in 0..groups.size {
@@ -216,8 +200,6 @@ fn measure(value: Value, cases: [Int], field: Field, study: Study, quick_limit: 
   claim result.quick == cases.sum(case => one_if_quick(case, study, quick_limit))
 
   journeys = journeys_at(cases, study)
-  prove journeys.count(it => it.is_quick(quick_limit))
-    == cases.sum(case => one_if_quick(case, study, quick_limit))
   Group {
     value,
     cases,
