@@ -1,7 +1,7 @@
 // Pastes drawn logs into the page, and compares what it shows with a plain model of README.md's
 // rules. No claim says what a view draws, so this is what ties the proved figures to the screen.
 import test_tabs { BrowserTab, css, role }
-import ./fixture { figures, guesses, lanes, open_march, table_rows }
+import ./fixture { choose_group, compare_by, figures, guesses, lanes, open_march, table_rows }
 
 with test_tabs
 
@@ -130,4 +130,71 @@ test "the figures, the columns and the tables agree with a plain model" (drawn: 
 
   tab.click(role(:tab, "Cases"))
   expect table_rows(tab).sorted() == cases.map(case => case.row()).sorted()
+}
+
+const carriers = ["", "Vela", "Northline"]
+const categories = ["", "Billing", "Outage"]
+
+type Label = Int where 0 <= it <= 2
+data Labeled { story: Story, carrier: Label, category: Label }
+type LabeledStories = List<Labeled> where it.size <= 4
+
+fn group_name(written: Str) -> Text {
+  if written.is_empty() { "Not given" } else { written }
+}
+
+// The share that kept to the route, the detour days, the quick cases and the median.
+fn modeled_figures(cases: [Case]) -> List<Text> {
+  closed = cases.filter(case => case.outcome != "Open")
+  kept = closed.count(case => case.path() == route.join(" → "))
+  days = closed.map(case => case.days()).sorted()
+  detour_days = "{cases.sum(case => case.detour_days())}"
+  quick = "{closed.count(case => case.outcome == "Closed" and case.days() <= 14)}"
+  if closed.is_empty() { return ["–", detour_days, quick, "–"] }
+  twice = days[(days.size - 1) / 2] + days[days.size / 2]
+  median = "{twice / 2}{if twice % 2 == 1 { ".5" } else { "" }}"
+  ["{(kept * 200 + closed.size) / (closed.size * 2)}%", detour_days, quick, median]
+}
+
+test "within a category, each carrier's row and its figures agree with that model" (
+  drawn: LabeledStories,
+) {
+  set_time_limit(120s)
+
+  first = Story { first: 5, rest: [(1, 3), (2, 4)], has_bad_row: false }
+  stories = [Labeled { story: first, carrier: 1, category: 1 }] + drawn
+  var text = "", billing = Map<Text, List<Case>>()
+  for i, it in stories {
+    for (date, status) in it.story.events() {
+      text.add("C{i},{status},2026-03-{date},{carriers[it.carrier]},{categories[it.category]}\n")
+    }
+
+    if it.story.has_bad_row { text.add("C{i},Carrier,soon,Orrin,Contract\n") }
+    if it.category != 1 { continue }
+    case = modeled("C{i}", it.story.events(), it.story.has_bad_row)
+    billing.get_or_insert(group_name(carriers[it.carrier]), []).push(case)
+  }
+
+  tab = open_march(text)
+  tab.click("Change Provider")
+  tab.click("Merge into Carrier")
+  for column in ["Decision", "Withdrawn"] { count_as_closed(tab, column) }
+  choose_group(tab, "Field 5", "Billing")
+  compare_by(tab, "Field 4")
+  rows = table_rows(tab).map(row => row.split_text(" | ").map(cell => Text(cell)))
+  expect rows.map(row => row[0]) == billing.keys().sorted_by(
+    name => (-billing[name].sum(case => case.detour_days()), -billing[name].size, Text(name))
+  )
+
+  for row in rows {
+    cases = billing[row[0]]
+    expect row[1..3] == ["{cases.size}", "{cases.count(case => case.outcome == "Open")}"]
+    expect [row[3], row[4], row[6], row[7]] == modeled_figures(cases)
+    choose_group(tab, "Field 4", row[0])
+    expect figures(tab)[..4] == modeled_figures(cases)
+    tab.click("Detours")
+    expect row[8] == (tab.texts(css("tbody .row-link")).first() else "–")
+    tab.click(role(:tab, "Cases"))
+    expect table_rows(tab).sorted() == cases.map(case => case.row()).sorted()
+  }
 }
