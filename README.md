@@ -105,6 +105,18 @@ They cover the calls that return, so they don't rule out a panic or running out 
   most half of the rest on either side. That it's midway between the middle two is only tested
   (totals.stet).
 
+**The groups,** once each row's value in a field is known
+
+- **A case has the value of its latest row that has one,** and of the later line at equal times. It's
+  "Not given" just when no row has one, and has several just when two differ (case_fields.stet).
+- **Every case that Compare counts is in exactly one group,** the only one with its value. It counts
+  just the cases within your choices in the other fields, and no group is empty. The groups' cases,
+  quick cases and detour days add up to those cases' totals (groups.stet).
+- **Narrowing never changes a case.** It gives just the cases that are in all the chosen groups, each
+  with the path, days, outcome and uncertain order that it has in the whole log (groups.stet).
+- **A group has the figures and the costliest detour that you get by choosing it** (groups.stet).
+  That its row and the page show those is only tested.
+
 These are only tested.
 
 - When no order of its ties spares a case a detour, they get the best order by the rules below,
@@ -117,11 +129,14 @@ These are only tested.
 - Finding the columns that "Are these cases finished?" asks about.
 - Where one detour ends and the next begins, telling loops, side trips and unfinished ones apart,
   and naming the columns on either side.
+- Which fields are offered and their names, which rows and spellings give a value, and the month in
+  which a case was opened. The groups' order, their days per case, and counting those of their cases
+  that had several values. When your choices are kept and cleared.
 - The arrows, and where the cards are at each moment of the replay.
-- All that the page draws and saves, including how a table sorts its rows. Page tests read its
-  figures, tables, cards and arrows back against a log that was worked out by hand. Another compares
-  its detour days, quick cases, columns and tables with a plain model, on drawn logs without ties.
-  The largest log tested has 32,000 rows.
+- All that the page draws, saves and downloads, including how a table sorts its rows. Page tests read
+  its figures, tables, cards, arrows and files back against logs that were worked out by hand. Others
+  compare its detour days, quick cases, columns, tables and groups with a plain model, on drawn logs
+  without ties. The largest log tested has 100,000 rows.
 
 ## Where the brief is silent
 
@@ -192,17 +207,23 @@ These are only tested.
   It goes by its header, or else as "Field 4". The Cases file and a case's history show these fields.
 - A case's value is that of its latest row that's read and isn't blank there. A date alone counts as
   its day's start, and at equal times the later line wins. Cases with no value are "Not given".
+  If the log itself says "Not given", that's another group, whose name is shown in quotes.
 - Values that differ only in capitals or spacing are one, under the first spelling in a row that's
   read. A case has several values if its rows that are read still differ, and Compare counts those.
 - "Month opened" is that of a case's first event, in the offset in which its dates alone are read.
-- Most detour days come first, then most cases, then by name. Months go in calendar order.
+- Most detour days come first, then most cases, then by name. Names ignore capitals and accents, and
+  put "Desk 9" before "Desk 10". Months go in calendar order, also when you sort by that column.
+- Compare's search reads a group's name and its costliest detour. Choosing another field clears the
+  search and the sort.
 - You can choose one group from each field. The figures, the board, the findings and the downloads
   then have the cases that are in all of them, and shares are of those. The columns, the route, the
   guesses, the notices, the merge hints and the log's end remain the whole log's.
 - Compare counts the cases within your choices in the other fields, and lists no empty group. It
   ignores a click on a detour, a handoff or a path, which a change of your choices clears.
 - Choices outlast a merge, a new route, a closing answer and Undo, and aren't steps for Undo. A
-  reload, building a board or Forget it clears them.
+  reload, building a board or Forget it clears them. Each browser tab has its own.
+- Clicking a group scrolls up to the figures. Clicking the chosen one again leaves it chosen.
+- A file has days to three places, ">" between columns, and a blank where the page shows "–".
 
 ## Limits
 
@@ -216,6 +237,8 @@ These are only tested.
   until a reload, or you can draw the route again.
 - A mistyped first row that's its case's only row is guessed to be a header, so it isn't listed as
   left out until you clear that checkbox.
+- The other fields are all read the first time that Compare, a history or the Cases file needs one.
+  With 100,000 rows that takes about half a second for 3 fields, and two seconds for 15.
 - The board doesn't scroll during a drag. For a column that's out of sight, use the menus and buttons.
 - A case whose ties can go forward along the route isn't made probably closed by them, though another
   order might have reopened it. "Already in a closing column" goes by the order that's shown.
@@ -232,4 +255,4 @@ drag gesture of extra/sortable. It leaves these parts:
 - extra/zoomable and extra/panes, since the board scrolls sideways, and zooming would compete with
   dragging on it.
 - Toasts and shortcuts, since each change shows on the board at once, and Undo is always in the header.
-- The combobox, since every choice is from a short list.
+- The combobox, since every choice is from a short list, or from a table that can be searched.

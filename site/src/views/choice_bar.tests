@@ -119,6 +119,8 @@ test "a group's row follows the days that count as quick, as the figure does" {
   tab.press("enter")
   expect table_rows(tab)[0] == "Vela | 2 | 1 | 0% | 43 | 21.5 | 1 | 20 | Sent → Intake → Sent"
   expect figures(tab)[2] == "1"
+  tab.reload()
+  expect tab.value("Days that count as quick") == "20"
 }
 
 test "building a board clears the choices, even from the same log, and so does Forget it" {
