@@ -18,8 +18,8 @@ It opens on an invented sample.
    card for its history.
 3. **Merge** two names for one status, by dragging one heading onto the other. A column's ⋯ menu
    does that too, and sets whether its cases count as closed. Notices above the board ask you about
-   each column that closes only by a guess, and each where cases pile up off the route. Undo takes
-   back any answer.
+   each column that closes only by a guess, and each where cases pile up off the route. The menu can
+   also **ignore** a column such as "Note added", whose rows aren't moves. Undo takes back any answer.
 4. **Drag the sample card** to each column of the intended route. You can also click it, and add
    the stops by button. Until then, the route is a guess.
 5. **Read where the days go:** detours, repeated handoffs, paths and cases. Click a detour, a
@@ -210,7 +210,7 @@ These are only tested.
   If the log itself says "Not given", that's another group, whose name is shown in quotes.
 - Values that differ only in capitals or spacing are one, under the first spelling in a row that's
   read. A case has several values if its rows that are read still differ, and Compare counts those.
-- "Month opened" is that of a case's first event, in the offset in which its dates alone are read.
+- "Month opened" is that of a case's first row, in the offset of its earliest row that has one.
 - Most detour days come first, then most cases, then by name. Names ignore capitals and accents, and
   put "Desk 9" before "Desk 10". Months go in calendar order, also when you sort by that column.
 - Compare's search reads a group's name and its costliest detour. Choosing another field clears the
@@ -224,6 +224,33 @@ These are only tested.
   reload, building a board or Forget it clears them. Each browser tab has its own.
 - Clicking a group scrolls up to the figures. Clicking the chosen one again leaves it chosen.
 - A file has days to three places, ">" between columns, and a blank where the page shows "–".
+
+## Ignored columns
+
+Two questions for the owner, since the ticket's cases have neither:
+
+- **Should an ignored row lengthen a case?** Here it doesn't, since it isn't one of the case's events.
+  A case begins at its first row that counts, and a closed one ends at its last. So a note after the
+  decision neither reopens a case nor stops it being quick.
+- **Where does a case go if all its rows are ignored?** Every case has to be in a path group, so it
+  stays, under the path "Only ignored rows". It's open, has 0 days, and is in no column. The line
+  above the board counts such cases.
+
+The rest:
+
+- Ignoring a column covers every status that's merged into it. Its rows move no case, so they make
+  no detour, repeated handoff or uncertain order. Nor do they give a date alone its time or offset.
+- It leaves the board, the notices and the merge hints, and the guesses are made again without it.
+- It isn't offered for a stop on a route that you've drawn or are drawing. If a route that you kept
+  from another log has an ignored stop, the route is guessed until you count that column again.
+- A line above the board names each ignored column that this log has, with its rows in the whole
+  log and a "Count again" of its own, which brings back every figure as it was.
+- Each of those is one step for Undo. They're saved and kept with your merges, and your choices of
+  groups outlast them.
+- Ignored rows still count for the log's start and end, so an open case ages until the last row of
+  any kind. They still give a case its other fields, and its "Month opened".
+- They aren't listed as left out, or in a case's history. A row that can't be read is left out as
+  before, whatever its status: it marks its case, and isn't among the line's rows.
 
 ## Limits
 
