@@ -18,14 +18,14 @@ pub fn evenly_spaced(name: Str) -> Text {
   sheet.with_plain_spaces(name).words().map(word => Text(word)).join(" ")
 }
 
-// `status` is a position in the log's statuses.
-pub data Entry { at: Time, has_clock: Bool, status: Int, line: Int }
+// `status` is a position in the log's statuses. `written` is the row's own time, from which `at`
+// can be found again in another offset.
+pub data Entry { at: Time, has_clock: Bool, status: Int, line: Int, written: Stamp }
 
 // `offset` says when the case's days begin, and an entry without a clock is at the start of its
-// day.
+// day. It has no entries if all its rows are ignored.
 pub data Case { id: Text, entries: List<Entry>, offset: Offset, has_skipped_rows: Bool }
-  where entries.size > 0
-    and entries.all(entry => entry.has_clock or timestamps.is_start_of_day(entry.at, offset))
+  where entries.all(entry => entry.has_clock or timestamps.is_start_of_day(entry.at, offset))
 
 pub fn Case.date_of(self, at: Time) -> Int { date_in(@offset, at) }
 
@@ -56,6 +56,7 @@ pub type Log {
   claim every case in @cases {
     every entry in case.entries { 0 <= entry.status < @statuses.size }
   }
+  claim every case in @cases { case.entries.size > 0 and is_dated_by_its_entries(case) }
   claim is_span(@start, @end, @cases)
   // The cases' days can be added up, even if each lasts as long as the log.
   claim @cases.size * (@end - @start) <= Int.max_value()
@@ -239,7 +240,7 @@ fn cases_of(records: [Record], skipped: [SkippedRow], names: Map<Text, Text>) ->
   by_case = records.group_by(record => record.id)
   proof sum_by_groups(records, record => record.id, by_case, _ => 1)
   cases = by_case.map((id, own) => {
-    offset = offset_of(own)
+    offset = offset_of(own.map(record => record.stamp))
     Case { id, entries: entries_of(own, offset, names), offset, has_skipped_rows: damaged.has(id) }
   })
 
@@ -262,62 +263,91 @@ spec fn is_span(start: Time, end: Time, cases: [Case]) -> Bool {
     }
 }
 
-fn span_of(cases: [Case]) -> (Time, Time)? {
-  claim (result is none) == cases.is_empty()
+pub fn span_of(cases: [Case]) -> (Time, Time)? {
+  claim (result is none) == cases.all(case => case.entries.is_empty())
   claim if result is some((first, last)) { is_span(first, last, cases) }
 
   times = cases.flat_map(case => case.entries.map(entry => entry.at))
   (try times.min(), try times.max())
 }
 
-// It's the offset of the earliest record that has one, and otherwise UTC's.
-spec fn is_offset_of(offset: Offset, records: [Record]) -> Bool {
-  if every record in records { record.stamp.offset is none } { return offset == 0 }
-  any first in records {
-    first.stamp.offset == offset and every other in records {
-      other.stamp.offset is none or first.stamp.at <= other.stamp.at
-    }
+// It's the offset of the earliest stamp that has one, and otherwise UTC's.
+spec fn is_offset_of(offset: Offset, stamps: [Stamp]) -> Bool {
+  if every stamp in stamps { stamp.offset is none } { return offset == 0 }
+  any first in stamps {
+    first.offset == offset
+      and every other in stamps { other.offset is none or first.at <= other.at }
   }
 }
 
-fn offset_of(records: [Record]) -> Offset {
-  claim is_offset_of(result, records)
+fn offset_of(stamps: [Stamp]) -> Offset {
+  claim is_offset_of(result, stamps)
 
   // If two tie, the order of the rows mustn't decide.
-  zoned = records.filter(record => record.stamp.offset is not none)
-  zoned.min_by(record => (record.stamp.at, record.stamp.offset else 0))?.stamp.offset else 0
+  zoned = stamps.filter(stamp => stamp.offset is not none)
+  zoned.min_by(stamp => (stamp.at, stamp.offset else 0))?.offset else 0
 }
 
 // A clock keeps its time, and a date alone keeps its date, in the case's offset.
+spec fn is_dated_in(offset: Offset, entry: Entry) -> Bool {
+  entry.has_clock == entry.written.has_clock
+    and if entry.has_clock {
+      entry.at == entry.written.at
+    } else {
+      date_in(offset, entry.at) == date_in(0, entry.written.at)
+        and timestamps.is_start_of_day(entry.at, offset)
+    }
+}
+
+// No row but these has any part in the case's offset or its times.
+pub spec fn is_dated_by_its_entries(case: Case) -> Bool {
+  is_offset_of(case.offset, case.entries.map(entry => entry.written))
+    and every entry in case.entries { is_dated_in(case.offset, entry) }
+}
+
 spec fn are_entries_of(entries: [Entry], offset: Offset, own: [Record], keys: [Text]) -> Bool {
-  is_offset_of(offset, own) and entries.size == own.size and every i, entry in entries {
-    entry.line == own[i].line
-      and keys.get(entry.status) == own[i].status.key
-      and entry.has_clock == own[i].stamp.has_clock
-      and if entry.has_clock {
-        entry.at == own[i].stamp.at
-      } else {
-        date_in(offset, entry.at) == date_in(0, own[i].stamp.at)
-          and timestamps.is_start_of_day(entry.at, offset)
-      }
-  }
+  is_offset_of(offset, own.map(record => record.stamp))
+    and entries.size == own.size
+    and every i, entry in entries {
+      entry.line == own[i].line
+        and keys.get(entry.status) == own[i].status.key
+        and entry.written == own[i].stamp
+        and is_dated_in(offset, entry)
+    }
 }
 
 fn entries_of(records: [Record], offset: Offset, names: Map<Text, Text>) -> List<Entry> {
-  proved require is_offset_of(offset, records)
+  proved require is_offset_of(offset, records.map(record => record.stamp))
 
   claim are_entries_of(result, offset, records, names.keys())
 
-  records.map(record => Entry {
-    at: if record.stamp.has_clock {
-      record.stamp.at
-    } else {
-      timestamps.start_of_day(date_in(0, record.stamp.at), offset)
-    },
-    has_clock: record.stamp.has_clock,
-    status: names.position(record.status.key) else panic("every status was named"),
-    line: record.line,
+  records.map(record => {
+    status = names.position(record.status.key) else panic("every status was named")
+    entry_in(offset, record.stamp, status, record.line)
   })
+}
+
+fn entry_in(offset: Offset, written: Stamp, status: Int, line: Int) -> Entry {
+  at = if written.has_clock {
+    written.at
+  } else {
+    timestamps.start_of_day(date_in(0, written.at), offset)
+  }
+
+  Entry { at, has_clock: written.has_clock, status, line, written }
+}
+
+// The case as it would have been read with only some of its rows. `places` has the new position of
+// each status, or none if its rows are to go.
+pub fn Case.keeping(self, places: [Int?]) -> Case {
+  kept = @entries.filter(entry => places[entry.status] is not none)
+  offset = offset_of(kept.map(entry => entry.written))
+  entries = kept.map(entry => {
+    status = places[entry.status] else panic("its status is kept")
+    entry_in(offset, entry.written, status, entry.line)
+  })
+
+  Case { id: @id, entries, offset, has_skipped_rows: @has_skipped_rows }
 }
 
 // The entries in order of time, for the guesses that are made before there's a route. A date alone

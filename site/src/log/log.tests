@@ -115,3 +115,13 @@ test "the first and the last date there is are still read, beside any offset" {
   expect log.cases[0].date_of(log.cases[0].entries[0].at)
     == log.cases[1].date_of(log.cases[1].entries[0].at)
 }
+
+test "a case that keeps some of its rows is as if it had been read without the others" {
+  rows = "A,Intake,2026-03-02\nA,Sent,2026-03-02 09:00+11:00\n"
+  whole = read_text("{rows}A,Note,2026-03-01 09:00Z").cases[0]
+  expect whole.offset == 0
+  expect whole.keeping([0, 1, none]) == read_text(rows).cases[0]
+  expect whole.keeping([0, 1, 2]) == whole
+  expect whole.keeping([none, 0, none]).entries.map(it => (it.status, it.line)) == [(0, 2)]
+  expect whole.keeping([none, none, none]).entries.is_empty()
+}

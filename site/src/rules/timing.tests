@@ -1,4 +1,4 @@
-import ../log/timestamps { day }
+import ../log/timestamps { Stamp, day }
 import ./examples { carrier, decision, intake, needs_info, official, withdrawn }
 import ./journey { Journey }
 
@@ -6,11 +6,9 @@ const hour = day / 24
 
 // Each row is an hour since the log began, a column, and whether the row shows its time of day.
 fn traced(rows: [(Int, Int, Bool)]) -> Journey {
-  entries = rows.map(((hours, status, has_clock)) => Entry {
-    at: if has_clock { hours * hour } else { hours / 24 * day },
-    has_clock,
-    status,
-    line: 1,
+  entries = rows.map(((hours, status, has_clock)) => {
+    at = if has_clock { hours * hour } else { hours / 24 * day }
+    Entry { at, has_clock, status, line: 1, written: Stamp { at, has_clock, offset: none } }
   })
 
   case = Case { id: "case", entries, offset: 0, has_skipped_rows: false }
