@@ -10,6 +10,8 @@ pub data Setup {
   closes: Map<Text, Bool> = Map(),
   // This is empty until she has drawn one.
   route: List<Text> = [],
+  // The columns whose rows don't move a case.
+  ignored: List<Text> = [],
 }
 
 pub Setup is Json
@@ -55,6 +57,14 @@ pub fn Setup.separate(edit self, status: Str) {
 
   @merged_into.swap_remove(status)
 }
+
+pub fn Setup.ignores(self, status: Str) -> Bool { @ignored.has(@column_of(status)) }
+
+pub fn Setup.ignore(edit self, column: Str) {
+  if not @ignored.has(column) { @ignored.push(column) }
+}
+
+pub fn Setup.count_again(edit self, column: Str) { @ignored.retain(key => key != column) }
 
 // A key that was saved earlier may have an odd kind of space, which no status's key has now. This
 // moves each decision about it to the plain spelling, unless that has one of its own.
