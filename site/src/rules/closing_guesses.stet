@@ -13,7 +13,7 @@ pub fn find(study: Study) -> List<Guess> {
   }
 
   claim every guess in result {
-    guess.cases == study.journeys.count(it => it.visits[it.visits.size - 1].column == guess.column)
+    guess.cases == study.journeys.count(it => it.visits.last()?.column == guess.column)
   }
 
   claim every i in 1..result.size { result[i - 1].cases >= result[i].cases }
@@ -32,8 +32,8 @@ pub fn find(study: Study) -> List<Guess> {
 pub proof fn quick_is_confirmed_or_asked(log: Log, setup: Setup, limit: Int) {
   claim if study.of(log, setup) returns found and find(found) returns guesses {
     every journey in found.journeys {
-      last = journey.visits[journey.visits.size - 1].column
       if journey.is_quick(limit) {
+        last = journey.visits[journey.visits.size - 1].column
         (found.columns.get(last) is some(column) and setup.closes.get(column.key) == true)
           or any guess in guesses { guess.column == last }
       }

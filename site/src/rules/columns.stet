@@ -1,6 +1,7 @@
 // Infers the board's columns from a log: which there are, their order, and which close a case.
 import unicode
-import ../log/log { Case, Log, Status }
+import ../log/log { Case, Status }
+import ./ignoring { Counted }
 import ./setup { Setup }
 
 const closing_words = [
@@ -26,7 +27,7 @@ pub data Column {
 // How the cases use one column. `depth` adds up how many columns each of them had seen before it.
 data Use { cases: Int = 0, endings: Int = 0, depth: Int = 0 }
 
-pub spec fn is_as_decided(column: Column, log: Log, setup: Setup) -> Bool {
+pub spec fn is_as_decided(column: Column, log: Counted, setup: Setup) -> Bool {
   (every status in column.statuses { log.statuses.has(status) })
     and (every status in log.statuses {
       column.statuses.has(status) == (setup.column_of(status.key) == column.key)
@@ -37,7 +38,7 @@ pub spec fn is_as_decided(column: Column, log: Log, setup: Setup) -> Bool {
 }
 
 // The columns are in the order in which cases tend to reach them, with the closing ones last.
-pub fn infer(log: Log, setup: Setup) -> List<Column> {
+pub fn infer(log: Counted, setup: Setup) -> List<Column> {
   // Each merged column has just the statuses that were merged into it, the name of the one that
   // they were merged into, and her word on closing.
   claim every column in result { is_as_decided(column, log, setup) }

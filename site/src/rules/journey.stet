@@ -28,10 +28,16 @@ pub type Journey {
   pub readonly ended: Time,
   pub readonly outcome: Outcome,
 }
-  claim @visits.size > 0
+  // Only a case whose rows are all ignored has no visit, and nothing has closed that.
+  claim @visits.size > 0 or @outcome == :open
   claim every i in 1..@visits.size { @visits[i].from == @visits[i - 1].to }
   // A case's time in columns adds up to its duration.
   claim @visits.sum(visit => visit.time()) == @ended - @started
+
+// A case whose rows are all ignored hasn't entered any column by the log's end.
+pub fn unplaced(id: Str, log_end: Time) -> Journey {
+  Journey { id, visits: [], started: log_end, ended: log_end, outcome: :open }
+}
 
 pub fn Journey.duration(self) -> Int { Int(@ended) - @started }
 

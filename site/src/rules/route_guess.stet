@@ -1,5 +1,5 @@
 // Guesses the intended route, until the supervisor draws it.
-import ../log/log { Case, Log }
+import ../log/log { Case }
 import ../log/timestamps { Time }
 import ./ties { Event }
 
@@ -9,10 +9,11 @@ data Span { first: Sighting, last: Sighting }
 
 // The order in which most cases first reach their columns. A path that ends in a closing column is
 // preferred to any that doesn't. `numbers` has the column of each status.
-pub fn commonest(log: Log, numbers: [Int], closing: [Int]) -> List<Int> {
-  leads = leads_in(log.cases, numbers)
+pub fn commonest(cases: [Case], numbers: [Int], closing: [Int]) -> List<Int> {
+  leads = leads_in(cases, numbers)
   var counts = Map<List<Int>, Int>()
-  for case in log.cases {
+  for case in cases {
+    if case.entries.is_empty() { continue }
     counts.increment(path_of(arrivals_of(case, numbers), leads, closing))
   }
 

@@ -2,6 +2,7 @@
 import ../log/log { Case, Log }
 import ../log/timestamps { Time }
 import ./columns { Column }
+import ./ignoring { Counted }
 import ./journey { Journey }
 import ./process { Process }
 import ./route_guess
@@ -24,7 +25,7 @@ pub data Study {
 spec fn are_events_of(
   events: [Event],
   case: Case,
-  log: Log,
+  log: Counted,
   setup: Setup,
   found: [Column],
 ) -> Bool {
@@ -35,7 +36,9 @@ spec fn are_events_of(
   }
 }
 
-pub fn of(log: Log, setup: Setup) -> Study {
+pub fn of(log: Log, setup: Setup) -> Study { measure(ignoring.counted(log, setup), setup) }
+
+fn measure(log: Counted, setup: Setup) -> Study {
   // Every case of the log has its journey.
   claim result.journeys.map(journey => journey.id) == log.cases.map(case => case.id)
 
@@ -44,7 +47,11 @@ pub fn of(log: Log, setup: Setup) -> Study {
     events = timing.events_of(case, column_numbers(log, result.columns), result.process)
     are_events_of(events, case, log, setup, result.columns)
       and result.journeys[i]
-        == journey.trace(case.id, events, case.has_skipped_rows, result.process, log.end)
+        == if events.is_empty() {
+          journey.unplaced(case.id, log.end)
+        } else {
+          journey.trace(case.id, events, case.has_skipped_rows, result.process, log.end)
+        }
   }
 
   // It has no detour if some hours for its dates alone, and some order of its ties, only go
@@ -72,7 +79,7 @@ pub fn of(log: Log, setup: Setup) -> Study {
 
   claim every journey in result.journeys {
     (journey.outcome != :open)
-      == result.process.closes(journey.visits[journey.visits.size - 1].column)
+      == (journey.visits.last() is some(last) and result.process.closes(last.column))
   }
 
   claim result.is_route_guessed == not can_draw(setup.route, result.columns)
@@ -82,16 +89,17 @@ pub fn of(log: Log, setup: Setup) -> Study {
   numbers = column_numbers(log, found)
   closing = List.filled_by(found.size, number => number).filter(number => found[number].closes)
   drawn = drawn_route(setup, found)
-  process = Process { route: drawn else route_guess.commonest(log, numbers, closing), closing }
-  journeys = log.cases.map(
-    case => journey.trace(
-      case.id,
-      timing.events_of(case, numbers, process),
-      case.has_skipped_rows,
-      process,
-      log.end,
-    )
-  )
+  process = Process {
+    route: drawn else route_guess.commonest(log.cases, numbers, closing),
+    closing,
+  }
+
+  journeys = log.cases.map(case => {
+    if case.entries.is_empty() { return journey.unplaced(case.id, log.end) }
+    events = timing.events_of(case, numbers, process)
+    journey.trace(case.id, events, case.has_skipped_rows, process, log.end)
+  })
+
   Study {
     columns: found,
     process,
@@ -104,12 +112,12 @@ pub fn of(log: Log, setup: Setup) -> Study {
 
 pub fn Study.name(self, column: Int) -> Text { @columns[column].name }
 
-// The event that each of a case's entries was taken to be. `log` is the one that was studied.
-pub fn Study.events_of(self, case: Case, log: Log) -> List<Event> {
+// The event that each of a case's entries was taken to be. `log` has the rows that were studied.
+pub fn Study.events_of(self, case: Case, log: Counted) -> List<Event> {
   timing.events_of(case, column_numbers(log, @columns), @process)
 }
 
-fn column_numbers(log: Log, found: [Column]) -> List<Int> {
+fn column_numbers(log: Counted, found: [Column]) -> List<Int> {
   claim result.size == log.statuses.size
   claim every i, number in result {
     0 <= number < found.size and found[number].statuses.has(log.statuses[i])
@@ -131,7 +139,7 @@ spec fn is_drawn(route: [Int], keys: [Text], found: [Column]) -> Bool {
   route.size == keys.size and every i, stop in route { found.get(stop)?.key == keys[i] }
 }
 
-// A route that was drawn for another log is used only if this one has all its stops.
+// A route that was drawn for another log is used only if this board has all its stops.
 fn drawn_route(setup: Setup, found: [Column]) -> List<Int>? {
   claim (result is not none) == can_draw(setup.route, found)
   claim if result is some(stops) { is_drawn(stops, setup.route, found) }

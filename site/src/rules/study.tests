@@ -251,3 +251,61 @@ test "whichever rows have only a date, a case that never goes back keeps to its 
   study = of(written_in("+11:00", shuffled.map(i => (hours[i], stops[i], drawn[i].2))), Setup {})
   expect study.journeys[0].visits.all(visit => visit.step == :onward(0))
 }
+
+test "an ignored column leaves the board, and the route and the closing columns are guessed again" {
+  noted = log_of(["Intake>Note>Decision>Note", "Intake>Note>Decision>Note"])
+  expect of(noted, Setup {}).process.closing.is_empty()
+  study = of(noted, Setup { ignored: ["note"] })
+  expect study.columns.size == 2 and study.names(study.process.route) == "Intake>Decision"
+  expect study.names(study.process.closing) == "Decision"
+}
+
+test "an ignored row neither begins a case nor lengthens a closed one, but an open one ages on" {
+  study = of(log_of(["Note>Intake>Decision>Note>Note", "Intake>Note"]), Setup { ignored: ["note"] })
+  expect study.journeys.map(it => (it.outcome, it.duration() / timestamps.day))
+    == [(:closed, 1), (:open, 4)]
+}
+
+test "a case whose rows are all ignored is open, and in no column" {
+  study = of(log_of(["Note>Note", each("Intake>Note>Note", "Note")]), Setup { ignored: ["note"] })
+  found = study.journeys[0]
+  expect study.journeys.size == 2 and found.id == "C0" and found.outcome == :open
+  expect found.visits.is_empty() and found.duration() == 0
+}
+
+test "a kept route with an ignored stop gives way to the guess" {
+  setup = Setup { route: ["intake", "info", "decision"], ignored: ["info"] }
+  study = of(log_of(mixed), setup)
+  expect study.is_route_guessed and study.names(study.process.route) == "Intake>Carrier>Decision"
+}
+
+const row_names = ["Intake", "Sent", "Decision", "Info", "Note", "Comment"]
+const zones = ["", "Z", "+11:00", "-08:00"]
+type RowName = Int where 0 <= it < row_names.size
+type Zone = Int where 0 <= it < zones.size
+
+// A row with no zone at all has only a date. The hours are few, so that many rows tie.
+data DrawnRow { case: Bool, name: RowName, hours: Hour, zone: Zone? }
+
+fn drawn_log(rows: [DrawnRow]) -> Log {
+  lines = rows.map(row => {
+    clock = if row.zone is some(zone) { " {row.hours % 24 / 11 * 11}:00{zones[zone]}" } else { "" }
+    "{row.case},{row_names[row.name]},2026-03-0{row.hours / 24 + 2}{clock}\n"
+  })
+
+  // These give both logs the same cases in the same order, and the same start and end.
+  frame =
+    "true,Intake,2026-03-03\nfalse,Sent,2026-03-03\nZ,Intake,2026-02-01\nZ,Decision,2026-04-01"
+  layout = sheet.Layout { case: 0, status: 1, time: 2, has_header: false }
+  log.read(sheet.split("{frame}\n{lines.join("")}"), layout)
+}
+
+test "whatever their times and zones, ignored rows leave the study as if they weren't logged" (
+  rows: List<DrawnRow>,
+) {
+  var setup = each(Setup {}, Setup { route: ["intake", "sent", "decision"] })
+  setup.merge("comment", "note")
+  never_logged = of(drawn_log(rows.filter(row => row.name < 4)), setup)
+  setup.ignore("note")
+  expect of(drawn_log(rows), setup) == never_logged
+}

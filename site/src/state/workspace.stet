@@ -6,6 +6,7 @@ import ../log/case_fields { Field }
 import ../log/log { Log }
 import ../log/sample
 import ../log/sheet { Layout }
+import ../rules/ignoring
 import ../rules/setup { Setup }
 import ../rules/study
 
@@ -42,6 +43,9 @@ live own_log = if @source is some(pasted) { read(pasted) } else { none }
 pub live is_sample = @own_log is none
 pub live current_log = @own_log else (read(sample_source()) else panic("the sample has events"))
 pub live current = study.of(@current_log, @decisions)
+
+// The rows that `current` was measured from, which only a case's history needs.
+pub live counted_log = ignoring.counted(@current_log, @decisions)
 
 // The rows are split again for this, so that a large log doesn't pay until its fields are wanted.
 pub live other_fields: List<Field> = {

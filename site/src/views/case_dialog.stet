@@ -14,8 +14,8 @@ pub view CaseDialog() {
 
   if @number is some(case) {
     journey = workspace.current.journeys[case]
-    logged = workspace.current_log.cases[case]
-    events = workspace.current.events_of(logged, workspace.current_log)
+    logged = workspace.counted_log.cases[case]
+    events = workspace.current.events_of(logged, workspace.counted_log)
     <dialog.Dialog class="case" aria-label="Case {journey.id}" on.close={focus.close_case()}>
       <header>
         <h2>"Case {journey.id}"</h2>
@@ -92,7 +92,7 @@ fn source_of(visit: Visit, case: Case, events: [Event]) -> Text {
   for i, event in events {
     if event.column != visit.column or not visit.from <= event.at <= visit.to { continue }
     entry = case.entries[i]
-    status = workspace.current_log.statuses[entry.status]
+    status = workspace.counted_log.statuses[entry.status]
     lines.push(
       if status.name == workspace.current.name(visit.column) {
         "line {entry.line}"
