@@ -7,6 +7,7 @@ import ./views/choice_bar { ChoiceBar }
 import ./views/figures { Figures }
 import ./views/findings { Findings, FocusBar }
 import ./views/hints { Hints }
+import ./views/ignored_bar { IgnoredBar }
 import ./views/masthead { Masthead }
 import ./views/player { Player }
 import ./views/route_bar { RouteBar }
@@ -19,9 +20,11 @@ view Page() {
       <ChoiceBar/>
       <Figures/>
     </section>
-    <section id="stage" class="stage" aria-label="The board">
+    // And this gets it when the last ignored column is counted again.
+    <section id="stage" class="stage" aria-label="The board" tabindex="-1">
       <RouteBar/>
       <Hints/>
+      <IgnoredBar/>
       <FocusBar/>
       <Board/>
       <Player/>

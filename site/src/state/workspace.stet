@@ -71,6 +71,10 @@ pub fn merge(from: Int, into: Int) {
 
 pub fn separate(status: Str) { decide(it => it.separate(status)) }
 
+pub fn ignore(column: Str) { decide(it => it.ignore(column)) }
+
+pub fn count_again(column: Str) { decide(it => it.count_again(column)) }
+
 pub fn set_closes(column: Str, closes: Bool) { decide(it => it.closes[column] = closes) }
 
 // This is one step for Undo, however many columns there are.

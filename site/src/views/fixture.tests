@@ -105,6 +105,11 @@ pub fn draw_route(tab: BrowserTab, stops: [Str]) {
   tab.click("Use this route")
 }
 
+pub fn ignore(tab: BrowserTab, column: Str) {
+  tab.click("Change {column}")
+  tab.click("Ignore this column")
+}
+
 // The share that kept to the route, the detour days, the quick cases, the median and the ties.
 pub fn figures(tab: BrowserTab) -> List<Text> { tab.texts(css(".figure")) }
 

@@ -46,11 +46,23 @@ pub view Lane(column: Column, count: Int, hidden: Int, time: Int) {
 }
 
 view LaneMenu(number: Int, column: Column) {
+  live is_drawn_stop = drawing.stops.has(number)
+    or (not workspace.current.is_route_guessed and workspace.current.process.route.has(number))
+
+  // This menu goes with its column, so the focus moves to the line that names it.
+  fn ignore() {
+    workspace.ignore(column.key)
+    Window.focus("ignored")
+  }
+
   <menus.Menu class="ghost icon small" aria-label="Change {column.name}">
     view label() { <Icon name={icons.ellipsis}/> }
     <menus.MenuItem on.click={workspace.set_closes(column.key, not column.closes)}>
       if column.closes { "Count cases here as open" } else { "Count cases here as closed" }
     </menus.MenuItem>
+    if not @is_drawn_stop {
+      <menus.MenuItem on.click={ignore()}>"Ignore this column"</menus.MenuItem>
+    }
     for status in column.statuses {
       if status.key == column.key { continue }
       <menus.MenuItem on.click={workspace.separate(status.key)}>

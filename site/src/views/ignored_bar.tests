@@ -1,0 +1,235 @@
+import test_tabs { BrowserTab, css, open_blank_tab, open_tab, role }
+import ./fixture {
+  case_row, choose_group, compare_by, downloaded, draw_route, figures, group_sizes, guesses, ignore,
+  in_march, lanes, notice, open_log, paste_log, table_rows,
+}
+
+with test_tabs
+
+const header = "Case,Status,Time,Carrier\n"
+const route = ["Intake", "Sent", "Decision"]
+
+fn with_carrier(case: Str, carrier: Str, events: [(Str, Int)]) -> Text {
+  in_march(case, events).replace("\n", ",{carrier}\n")
+}
+
+fn case_a() -> Text {
+  with_carrier("A", "Northline", [("Intake", 1), ("Sent", 2), ("Note", 4), ("Decision", 8)])
+}
+
+// The ticket's log, which ends on 31 March.
+fn noted_log(a: Str) -> Text {
+  b = [("Intake", 1), ("Note", 2), ("Sent", 3), ("Note", 5), ("Sent", 9), ("Decision", 21)]
+  c = [("Intake", 2), ("Sent", 3), ("Info", 5), ("Note", 6), ("Sent", 9), ("Decision", 31)]
+  d = [("Intake", 10), ("Sent", 12), ("Note", 12), ("Decision", 15)]
+  e = [("Intake", 20), ("Note", 21), ("Sent", 25)]
+  header
+    + a
+    + with_carrier("B", "Vela", b)
+    + with_carrier("C", "Vela", c)
+    + with_carrier("D", "Northline", d)
+    + with_carrier("E", "Northline", e)
+}
+
+// Opens that log with these rows after it, and draws its route.
+fn open_noted(rows: Str = "") -> BrowserTab {
+  tab = open_log(noted_log(case_a()) + rows)
+  draw_route(tab, route)
+  tab
+}
+
+fn line(tab: BrowserTab) -> List<Text> { tab.texts(css(".ignored-bar li span")) }
+
+fn kept(tab: BrowserTab) -> Text { tab.texts(css(".detail"))[0] }
+
+// Each column's name and its days.
+fn days(tab: BrowserTab) -> Text {
+  (names, footers) = (tab.texts(css(".lane h3")), tab.texts(css(".lane footer")))
+  List.filled_by(names.size, i => "{names[i]} {footers[i].cut(' ').0}").join(", ")
+}
+
+fn stops(tab: BrowserTab) -> List<Text> { tab.texts(css(".route-bar .stop")) }
+
+fn menu(tab: BrowserTab, column: Str) -> List<Text> {
+  tab.click("Change {column}")
+  items = tab.texts(css(`[role="menuitem"]`))
+  tab.press("escape")
+  items
+}
+
+fn can_ignore(tab: BrowserTab, column: Str) -> Bool { menu(tab, column).has("Ignore this column") }
+
+test "ignoring Note changes the figures, and its days count where the cases were" {
+  tab = open_noted()
+  expect kept(tab) == "0 of 4 closed cases" and figures(tab)[1] == "51" and figures(tab)[4] == "1"
+  expect tab.count(css(".ignored-bar")) == 0
+  ignore(tab, "Note")
+  expect line(tab) == ["Note: 6 rows"] and figures(tab) == ["75%", "26", "2", "13.5", "0"]
+  expect tab.texts(css(".detail"))[..2] == ["3 of 4 closed cases", "36% of 72 days · see where"]
+  expect days(tab) == "Intake 11, Sent 57, Info 4, Decision 0"
+  expect tab.texts(css(".about")) == ["Your log: 5 cases, 1 Mar 2026 to 31 Mar 2026"]
+}
+
+test "the findings, a history and the Cases file follow" {
+  tab = open_noted()
+  ignore(tab, "Note")
+  expect table_rows(tab) == ["Sent → Info → Sent | Loop | 1 | 1 | 26 36%"]
+  tab.click("Repeated handoffs")
+  expect tab.is_visible("No case made the same handoff twice.")
+  tab.click("Paths")
+  expect table_rows(tab).size == 3
+  tab.click("Intake → Sent → Decision")
+  expect tab.texts(css(".case-card .id")) == ["A", "B", "D"]
+  tab.click(role(:tab, "Cases"))
+  expect downloaded(tab).has("B,Intake > Sent > Decision,Closed,Certain,0,20,Vela")
+  tab.click("B")
+  expect tab.texts(css(".case li .stop")) == ["Intake", "Sent", "Decision"]
+  expect tab.texts(css(".case .length")) == ["2 d", "18 d", "0 min"]
+  expect tab.texts(css(".case li small"))[1] == "3 Mar 2026, 00:00 · line 8 · line 10"
+}
+
+test "so do the arrows and the replay" {
+  tab = open_noted()
+  ignore(tab, "Note")
+  expect tab.count(css(".arrow")) == 4
+  expect tab.is_visible(css(`[aria-label="Intake to Sent: 5 moves"]`))
+  tab.type("Time in the log", "220")
+  expect tab.texts(css(".clock")) == ["6 Mar 2026, 12:00"]
+  expect lanes(tab) == "Intake 0, Sent 2, Info 1, Decision 0"
+}
+
+test "ignoring and counting again are each one step for Undo, and outlast a reload" {
+  tab = open_noted()
+  ignore(tab, "Note")
+  ignore(tab, "Info")
+  expect line(tab) == ["Note: 6 rows", "Info: 1 row"] and kept(tab) == "4 of 4 closed cases"
+  expect tab.is_visible("No case took a detour.") and days(tab) == "Intake 11, Sent 61, Decision 0"
+  tab.click("Undo")
+  expect line(tab) == ["Note: 6 rows"] and figures(tab)[1] == "26"
+  tab.reload()
+  expect line(tab) == ["Note: 6 rows"] and figures(tab)[1] == "26"
+  tab.click("Count again")
+  expect figures(tab)[1] == "51" and figures(tab)[4] == "1" and tab.count(css(".ignored-bar")) == 0
+  tab.click("Undo")
+  expect line(tab) == ["Note: 6 rows"] and figures(tab)[1] == "26"
+}
+
+test "each column is counted again by its own button, and then the page is as it was" {
+  tab = open_noted()
+  before = tab.screen()
+  for column in ["Note", "Info"] { ignore(tab, column) }
+  tab.click(css(".ignored-bar li:first-child button"))
+  expect line(tab) == ["Info: 1 row"]
+  tab.click("Count again")
+  expect tab.screen() == before
+}
+
+test "a stop can be ignored on a guessed route, but not on one that she has drawn or is drawing" {
+  tab = open_log(noted_log(case_a()))
+  expect stops(tab) == ["Intake", "Sent", "Note", "Decision"]
+  expect route.all(stop => can_ignore(tab, stop))
+  ignore(tab, "Note")
+  expect stops(tab) == ["Intake", "Sent", "Decision"]
+  draw_route(tab, route)
+  expect not route.any(stop => can_ignore(tab, stop)) and can_ignore(tab, "Info")
+  tab.press_in("Sample card", "enter")
+  tab.click("Add Info as stop 1")
+  expect not can_ignore(tab, "Info") and not can_ignore(tab, "Intake")
+}
+
+test "an ignored column leaves the notices and the hints, and can't be a stop or be merged into" {
+  tab = open_noted(
+    in_march("F", [("Intake", 1), ("Withdrawn", 2)]) + in_march("G", [("Intake", 1), ("Parked", 2)])
+  )
+  expect guesses(tab).has("Withdrawn: 1 case") and notice(tab) == ["Parked: 1 case, 29 days"]
+  tab.click("Change Withdrawn")
+  tab.click("Count cases here as open")
+  expect tab.texts(css(".hints button")) == ["Merge “Parked” into “Withdrawn”"]
+  tab.click("Undo")
+  for column in ["Withdrawn", "Parked", "Note"] { ignore(tab, column) }
+  expect guesses(tab) == ["Decision: 4 cases"] and notice(tab).is_empty()
+  expect tab.count(css(".hints button")) == 0
+  expect menu(tab, "Info").filter(item => item.starts_with("Merge"))
+    == route.map(stop => "Merge into {stop}")
+  tab.press_in("Sample card", "enter")
+  expect tab.count(css(".stop-slot")) == 4
+}
+
+test "ignoring covers the statuses that are merged in, and they come back as one column" {
+  f = [("Intake", 1), ("Comment", 2), ("Sent", 4), ("Decision", 6)]
+  tab = open_noted(with_carrier("F", "Vela", f))
+  tab.click("Change Comment")
+  tab.click("Merge into Note")
+  ignore(tab, "Note")
+  expect line(tab) == ["Note: 7 rows"] and kept(tab) == "4 of 5 closed cases"
+  expect figures(tab)[2..4] == ["3", "7"]
+  tab.click("Count again")
+  names = tab.texts(css(".lane h3"))
+  expect names.sorted() == ["Decision", "Info", "Intake", "Note", "Sent"]
+  expect tab.texts(css(".lane .role"))[names.find("Note") else -1] == "Off route · 2 names"
+}
+
+test "her choice of a group outlasts both, and an ignored row still gives a carrier" {
+  a = in_march("A", [("Intake", 1), ("Sent", 2), ("Decision", 8)])
+  tab = open_log(noted_log(a + with_carrier("A", "Northline", [("Note", 4)])))
+  draw_route(tab, route)
+  choose_group(tab, "Carrier", "Vela")
+  ignore(tab, "Note")
+  expect tab.is_visible("Remove Carrier: Vela") and line(tab) == ["Note: 6 rows"]
+  expect kept(tab) == "1 of 2 closed cases" and figures(tab)[1] == "26"
+  expect group_sizes(tab) == "Vela 2, Northline 3"
+  expect table_rows(tab)[1].starts_with("Northline | 3 | 1 | 100% | 0 |")
+  tab.click("Count again")
+  expect tab.is_visible("Remove Carrier: Vela") and kept(tab) == "0 of 2 closed cases"
+}
+
+test "what's ignored goes to the next log with her merges, and is named if that log has it" {
+  tab = open_noted()
+  ignore(tab, "Note")
+  paste_log(tab, header + in_march("A", [("Intake", 1), ("Sent", 2), ("Decision", 8)]))
+  expect tab.count(css(".ignored-bar")) == 0
+  paste_log(tab, header + case_a())
+  expect line(tab) == ["Note: 1 row"] and kept(tab) == "1 of 1 closed case"
+
+  tab.click("Paste a log")
+  tab.paste("Rows of the log", header + case_a())
+  tab.click("Keep my merges, my route and my closing answers")
+  tab.click("Build the board")
+  expect tab.count(css(".ignored-bar")) == 0 and tab.texts(css(".lane h3")).has("Note")
+}
+
+test "two tabs see what each other ignores" {
+  first = open_noted()
+  second = open_tab("/")
+  ignore(first, "Note")
+  ignore(second, "Info")
+  expect [line(first), line(second)].all(it => it == ["Note: 6 rows", "Info: 1 row"])
+}
+
+test "a column is ignored and counted again by keyboard, and the focus isn't lost" {
+  tab = open_noted()
+  tab.press_in("Change Note", "enter")
+  tab.press("down")
+  expect tab.is_focused("Ignore this column")
+  tab.press("enter")
+  expect line(tab) == ["Note: 6 rows"] and tab.is_focused(css("#ignored"))
+  tab.press("tab")
+  expect tab.is_focused("Count again")
+  tab.press("enter")
+  expect line(tab).is_empty() and tab.is_focused(css("#stage"))
+}
+
+test "on a phone, a column is ignored and counted again by touch, and a long name fits" {
+  set_time_limit(120s)
+  long = "Verylongname".repeat(12)
+  tab = open_blank_tab()
+  tab.add_touch_screen()
+  tab.resize(390, 800)
+  tab.visit("/")
+  paste_log(tab, noted_log(case_a()).replace("Note", long))
+  tab.tap("Change {long}")
+  tab.tap("Ignore this column")
+  expect line(tab) == ["{long}: 6 rows"] and not tab.overflows_horizontally(css("html"))
+  tab.tap("Count again")
+  expect line(tab).is_empty() and tab.count(css(".lane")) == 5
+}
