@@ -5,7 +5,7 @@ import ../rules/journey { Journey }
 import ../state/focus
 import ../state/workspace
 import ./download { DownloadButton, in_days }
-import ./trail { Trail }
+import ./trail { PathTrail }
 import ./words
 
 // `place` is the row's position among the cases that are shown.
@@ -43,7 +43,7 @@ pub view CaseTable() {
       match field {
         "id" => <button class="link row-link" on.click={focus.show_case(row.id)}>{row.id}</button>
         "path" => {
-          <Trail stops={trail.of_journey(journey)}/>
+          <PathTrail stops={trail.of_journey(journey)}/>
           if row.is_uncertain { " " <span class="badge">"? uncertain"</span> }
         }
         "outcome" => "{row.outcome}"

@@ -1,6 +1,6 @@
 // What the tables of findings have in common.
 import ../state/focus { Finding }
-import ./trail { Trail }
+import ./trail { PathTrail }
 
 // It covers its whole row, and narrows the board to the row's cases.
 pub view FocusButton(finding: Finding) {
@@ -10,7 +10,7 @@ pub view FocusButton(finding: Finding) {
   }
 
   <button class="plain row-link" aria-current={focus.chosen == finding} on.click={show()}>
-    <Trail stops={trail.of_finding(finding)}/>
+    <PathTrail stops={trail.of_finding(finding)}/>
   </button>
 }
 

@@ -5,7 +5,7 @@ import ./case_table { CaseTable }
 import ./compare_table { CompareTable }
 import ./cost_table { CostTable }
 import ./path_table { PathTable }
-import ./trail { Trail }
+import ./trail { PathTrail }
 
 table Tab  | label: Str          | about: Str {
   detours  | "Detours"           | "A detour lasts from leaving the route until the case gets further along it than before. Its days are those spent at the steps in orange."
@@ -65,7 +65,7 @@ pub view FocusBar(can_list: Bool = true) {
   <div class="focus-bar" role="status">
     <p>
       "Showing only the {focus.shown.size.with_noun("case", "cases")} with "
-      <Trail stops={trail.of_finding(finding)}/>
+      <PathTrail stops={trail.of_finding(finding)}/>
     </p>
     if can_list {
       <button class="small" on.click={list_cases()}>"List them"</button>

@@ -25,7 +25,9 @@ pub view Hints() {
       </button>
     }
   </div>
-  if @study.process.closing.is_empty() {
+  if @study.columns.is_empty() {
+    <p class="alert warning" role="status">"Every column is ignored, so the board is empty."</p>
+  } else if @study.process.closing.is_empty() {
     <p class="alert warning" role="status">
       "No column closes a case, so every case counts as open. Choose one from its ⋯ menu."
     </p>

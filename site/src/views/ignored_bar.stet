@@ -5,6 +5,7 @@ import ../state/workspace
 
 pub view IgnoredBar() {
   live ignored = ignoring.ignored_columns(workspace.current_log, workspace.decisions)
+  live unplaced = workspace.current.journeys.count(journey => journey.visits.is_empty())
 
   if @ignored.is_empty() { return }
 
@@ -25,5 +26,10 @@ pub view IgnoredBar() {
         </li>
       }
     </ul>
+    if @unplaced > 0 {
+      <p class="unplaced">
+        "{@unplaced.with_noun("case has", "cases have")} only ignored rows, and no card."
+      </p>
+    }
   </div>
 }

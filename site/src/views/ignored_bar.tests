@@ -198,6 +198,56 @@ test "what's ignored goes to the next log with her merges, and is named if that 
   expect tab.count(css(".ignored-bar")) == 0 and tab.texts(css(".lane h3")).has("Note")
 }
 
+test "a case with only ignored rows has a path of its own, and is still counted" {
+  tab = open_noted(with_carrier("F", "Orrin", [("Note", 3), ("Note", 7)]))
+  ignore(tab, "Note")
+  expect line(tab) == ["Note: 8 rows"] and figures(tab) == ["75%", "26", "2", "13.5", "0"]
+  expect tab.texts(css(".unplaced")) == ["1 case has only ignored rows, and no card."]
+  expect tab.is_visible("leaving out 2 open cases") and tab.count(css(".case-card")) == 5
+  expect case_row(tab, "F") == "F | Only ignored rows | Open | 0 | 0 so far"
+  expect downloaded(tab).has("F,Only ignored rows,Open,Certain,0,0,Orrin")
+  tab.click("F")
+  expect tab.has_text(css(".case"), "All of this case's rows are ignored")
+  tab.click("Close")
+
+  tab.click("Paths")
+  expect table_rows(tab).has("Only ignored rows | Open | – | 0 | 1 17%")
+  expect downloaded(tab).has("Only ignored rows,Open,0,,0,1")
+  tab.click("Only ignored rows")
+  expect tab.has_text(css(".focus-bar"), "Showing only the 1 case with Only ignored rows")
+  choose_group(tab, "Carrier", "Orrin")
+  expect table_rows(tab).has("Orrin | 1 | 1 | – | 0 | 0 | 0 | – | –")
+  expect figures(tab) == ["–", "0", "0", "–", "0"]
+}
+
+test "a note before the first status or after the decision adds no days, but gives the month" {
+  f = with_carrier("F", "Vela", [("Intake", 2), ("Sent", 3), ("Decision", 5), ("Note", 30)])
+  tab = open_noted("F,Note,2026-02-20,\n{f}E,Note,2026-04-02,")
+  ignore(tab, "Note")
+  expect case_row(tab, "F") == "F | Intake → Sent → Decision | Closed | 0 | 3"
+  expect case_row(tab, "E") == "E | Intake → Sent | Open | 0 | 13 so far"
+  compare_by(tab, "Month opened")
+  expect group_sizes(tab) == "February 2026 1, March 2026 5" and tab.count(css(".unplaced")) == 0
+}
+
+test "a note that can't be read is still left out" {
+  tab = open_noted("A,Note,soon,Northline")
+  ignore(tab, "Note")
+  expect line(tab) == ["Note: 6 rows"] and tab.has_text(css(".about"), ", 1 row left out")
+  expect case_row(tab, "A") == "A | Intake → Sent → Decision | Probably closed | 0 | 7"
+}
+
+test "every column can be ignored, and then the board says that it's empty" {
+  set_time_limit(120s)
+  tab = open_log(noted_log(case_a()))
+  for column in tab.texts(css(".lane h3")) { ignore(tab, column) }
+  expect tab.is_visible("Every column is ignored, so the board is empty.") and line(tab).size == 5
+  expect figures(tab) == ["–", "0", "0", "–", "0"]
+  tab.click("Paths")
+  expect table_rows(tab) == ["Only ignored rows | Open | – | 0 | 5 100%"]
+  tab.run_random_steps(40)
+}
+
 test "two tabs see what each other ignores" {
   first = open_noted()
   second = open_tab("/")

@@ -6,6 +6,9 @@ import ../state/focus { Finding }
 import ../state/grouping
 import ../state/workspace
 
+// The path of a case that's in no column.
+const no_path = "Only ignored rows"
+
 // `plain` is for a column that's only named to show where something begins or ends.
 pub type Tone = route | detour | shortcut | exit | plain
 pub data Stop { column: Int, tone: Tone }
@@ -21,8 +24,14 @@ pub view Trail(stops: [Stop]) {
   </span>
 }
 
+// A case's path or a finding. Unlike a route that's being drawn, it says so if it's empty.
+pub view PathTrail(stops: [Stop]) {
+  if stops.is_empty() { <span class="trail">{no_path}</span> } else { <Trail stops={stops}/> }
+}
+
 // The same, for a file or a search.
 pub fn as_text(columns: [Int]) -> Text {
+  if columns.is_empty() { return no_path }
   columns.map(column => workspace.current.name(column)).join(" > ")
 }
 
