@@ -1,6 +1,7 @@
 import test_tabs { css, open_tab, role, wait }
 import ./views/fixture {
-  choose_group, compare_by, downloaded, figures, group_sizes, lanes, open_carriers, open_log,
+  choose_group, compare_by, downloaded, figures, group_sizes, ignore, in_march, lanes,
+  open_carriers, open_log,
 }
 
 with test_tabs
@@ -93,6 +94,15 @@ test "100,000 rows can be compared by a field that differs for every case" {
   expect downloaded(tab).size == 1 + 49_999
   tab.click("N777")
   expect tab.texts(css(".choice-bar p")) == ["1 of 49,999 cases"] and figures(tab)[1] == "7"
+}
+
+// Each case has one note between its two statuses, and another after them.
+test "half of 100,000 rows can be ignored" {
+  set_time_limit(300s)
+  events = [("Intake", 1), ("Note", 3), ("Decision", 11), ("Note", 30)]
+  tab = open_log(List.filled_by(25_000, case => in_march("{case}", events)).join(""))
+  ignore(tab, "Note")
+  expect tab.is_visible("Note: 50,000 rows") and figures(tab) == ["100%", "0", "25,000", "10", "0"]
 }
 
 test "a large log with a date of 9999-12-31 is refused, and doesn't break the page" {

@@ -73,7 +73,9 @@ view Stay(visit: Visit, source: Str) {
 
 view Doubts(journey: Journey) {
   if journey.visits.is_empty() {
-    <p class="doubt">"All of this case's rows are ignored, so it's in no column, and has no days."</p>
+    <p class="doubt">
+      "All of this case's rows are ignored, so it's in no column, and has no days."
+    </p>
   }
   if journey.is_uncertain() {
     <p class="doubt">

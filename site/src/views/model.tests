@@ -1,7 +1,9 @@
 // Pastes drawn logs into the page, and compares what it shows with a plain model of README.md's
 // rules. No claim says what a view draws, so this is what ties the proved figures to the screen.
 import test_tabs { BrowserTab, css, role }
-import ./fixture { choose_group, compare_by, figures, guesses, lanes, open_march, table_rows }
+import ./fixture {
+  choose_group, compare_by, figures, guesses, ignore, lanes, open_march, table_rows,
+}
 
 with test_tabs
 
@@ -16,6 +18,11 @@ type Wait = Int where 1 <= it <= 4
 // Each status comes some days after the one before, so there are no ties.
 data Story { first: Status, rest: List<(Wait, Status)>, has_bad_row: Bool } where rest.size <= 7
 type Stories = List<Story> where it.size <= 4
+
+// A note is added to one of the cases on any date, and gets ignored. It moves no case, so the model
+// doesn't look at it.
+type Date = Int where 1 <= it <= last_date
+data Note { case: u8, date: Date }
 
 data Stay { column: Text, days: Int, is_detour: Bool }
 data Case { id: Text, stays: List<Stay>, outcome: Text }
@@ -78,7 +85,10 @@ fn amounts(tab: BrowserTab) -> List<Int> {
   tab.texts(css("tbody .amount b")).map(text => text.to_int() else panic("{text} isn't whole"))
 }
 
-test "the figures, the columns and the tables agree with a plain model" (drawn: Stories) {
+test "the figures, the columns and the tables agree with a plain model" (
+  drawn: Stories,
+  notes: List<Note>,
+) {
   set_time_limit(120s)
 
   // The fixture adds case A, and the first story here brings in the statuses that A lacks.
@@ -91,10 +101,19 @@ test "the figures, the columns and the tables agree with a plain model" (drawn: 
     if story.has_bad_row { rows.push((3, "C{i},Carrier,soon")) }
   }
 
+  for note in notes {
+    rows.push((note.date, "{cases[note.case % cases.size].id},Note,2026-03-{note.date}"))
+  }
+
   // The newest row comes first, so the cases' rows are mixed together.
   tab = open_march(rows.sorted().reversed().map(row => row.1).join("\n"))
   tab.click("Change Provider")
   tab.click("Merge into Carrier")
+  if not notes.is_empty() {
+    ignore(tab, "Note")
+    expect tab.texts(css(".ignored-bar span")) == ["Note: {notes.size.with_noun("row", "rows")}"]
+  }
+
   guessed = tab.texts(css(".lane.closing h3"))
   for column in ["Decision", "Withdrawn"] { count_as_closed(tab, column) }
 
