@@ -234,6 +234,7 @@ fn cases_of(records: [Record], skipped: [SkippedRow], names: Map<Text, Text>) ->
     case.has_skipped_rows == any row in skipped { row.case == case.id }
   }
 
+  claim every case in result { case.entries.size > 0 and is_dated_by_its_entries(case) }
   claim result.sum(case => case.entries.size) == records.size
 
   damaged = Set.of(skipped.map(row => row.case))
@@ -320,6 +321,7 @@ fn entries_of(records: [Record], offset: Offset, names: Map<Text, Text>) -> List
   proved require is_offset_of(offset, records.map(record => record.stamp))
 
   claim are_entries_of(result, offset, records, names.keys())
+  claim is_offset_of(offset, result.map(entry => entry.written))
 
   records.map(record => {
     status = names.position(record.status.key) else panic("every status was named")
@@ -340,6 +342,18 @@ fn entry_in(offset: Offset, written: Stamp, status: Int, line: Int) -> Entry {
 // The case as it would have been read with only some of its rows. `places` has the new position of
 // each status, or none if its rows are to go.
 pub fn Case.keeping(self, places: [Int?]) -> Case {
+  require every entry in @entries { 0 <= entry.status < places.size }
+
+  spec own = @entries.filter(entry => places[entry.status] is not none)
+  claim result.entries.size == own.size and every i, entry in result.entries {
+    entry.line == own[i].line
+      and entry.written == own[i].written
+      and places[own[i].status] == entry.status
+  }
+
+  claim is_dated_by_its_entries(result)
+  claim result.id == @id and result.has_skipped_rows == @has_skipped_rows
+
   kept = @entries.filter(entry => places[entry.status] is not none)
   offset = offset_of(kept.map(entry => entry.written))
   entries = kept.map(entry => {

@@ -42,13 +42,21 @@ pub fn infer(log: Counted, setup: Setup) -> List<Column> {
   // Each merged column has just the statuses that were merged into it, the name of the one that
   // they were merged into, and her word on closing.
   claim every column in result { is_as_decided(column, log, setup) }
+  claim every column in result {
+    any status in log.statuses { setup.column_of(status.key) == column.key }
+  }
+
   claim every j in 0..result.size {
     every i in 0..j { result[i].key != result[j].key }
   }
 
   keys = log.statuses.map(status => setup.column_of(status.key))
   var uses = Map<Text, Use>()
-  for case in log.cases { count_uses(edit uses, case, keys) }
+  for case in log.cases {
+    invariant every key, _ in uses { keys.has(key) }
+
+    count_uses(edit uses, case, keys)
+  }
 
   columns = uses.map((key, use) => {
     statuses = log.statuses
@@ -90,14 +98,20 @@ fn along_route(columns: [Column], route: [Text]) -> List<Column> {
 }
 
 fn count_uses(edit uses: Map<Text, Use>, case: Case, keys: [Text]) {
+  claim every key, _ in uses { (old uses).has(key) or keys.has(key) }
+
   var arrivals = Map<Text, Int>(), last_seen = Map<Text, Int>(), end = 0
   for entry in case.rough_entries() {
+    invariant every key, _ in arrivals { keys.has(key) }
+
     _ = arrivals.get_or_insert(keys[entry.status], entry.at)
     last_seen[keys[entry.status]] = entry.at
     end = entry.at
   }
 
   for key, arrival in arrivals {
+    invariant every used, _ in uses { (old uses).has(used) or keys.has(used) }
+
     edit use = uses.get_or_insert(key, Use {})
     use.cases += 1
     use.depth += arrivals.count((_, other) => other < arrival)

@@ -25,7 +25,7 @@ pub fn Setup.merge(edit self, from: Str, into: Str) {
     @column_of(status) == if from != into and (was == from or status == from) { into } else { was }
   }
 
-  claim identical(@closes, old @closes)
+  claim identical(@closes, old @closes) and @ignored == old @ignored
   claim every stop in old @route {
     @route.has(if stop == from { into } else { stop })
   }
@@ -61,10 +61,25 @@ pub fn Setup.separate(edit self, status: Str) {
 pub fn Setup.ignores(self, status: Str) -> Bool { @ignored.has(@column_of(status)) }
 
 pub fn Setup.ignore(edit self, column: Str) {
+  // It covers every status that's merged into the column, and no other.
+  claim every status: Text {
+    @ignores(status) == ((old self).ignores(status) or @column_of(status) == column)
+  }
+
+  claim identical(self, Setup { ..old self, ignored: @ignored })
+
   if not @ignored.has(column) { @ignored.push(column) }
 }
 
-pub fn Setup.count_again(edit self, column: Str) { @ignored.retain(key => key != column) }
+pub fn Setup.count_again(edit self, column: Str) {
+  claim every status: Text {
+    @ignores(status) == ((old self).ignores(status) and @column_of(status) != column)
+  }
+
+  claim identical(self, Setup { ..old self, ignored: @ignored })
+
+  @ignored.retain(key => key != column)
+}
 
 // A key that was saved earlier may have an odd kind of space, which no status's key has now. This
 // moves each decision about it to the plain spelling, unless that has one of its own.

@@ -1,5 +1,5 @@
 // Everything that the page knows about a log, once the supervisor's setup is applied to it.
-import ../log/log { Case, Log }
+import ../log/log { Case, Entry, Log }
 import ../log/timestamps { Time }
 import ./columns { Column }
 import ./ignoring { Counted }
@@ -9,6 +9,8 @@ import ./route_guess
 import ./setup { Setup }
 import ./ties { Event }
 import ./timing
+
+part proofs/study
 
 // A column's number is its position in `columns`, and the journeys are in the order of the cases.
 pub data Study {
@@ -36,7 +38,90 @@ spec fn are_events_of(
   }
 }
 
-pub fn of(log: Log, setup: Setup) -> Study { measure(ignoring.counted(log, setup), setup) }
+spec fn is_traced(
+  shown: Journey,
+  case: Case,
+  events: [Event],
+  process: Process,
+  end: Time,
+) -> Bool {
+  if events.is_empty() { return shown == journey.unplaced(case.id, end) }
+  journey.trace(case.id, events, case.has_skipped_rows, process, end) returns _
+    and identical(shown, journey.trace(case.id, events, case.has_skipped_rows, process, end))
+}
+
+pub fn of(log: Log, setup: Setup) -> Study {
+  // All that `measure` claims holds of the rows that count, and no case is lost with the others.
+  claim result == measure(ignoring.counted(log, setup), setup)
+  claim result.journeys.map(journey => journey.id) == log.cases.map(case => case.id)
+  claim every column in result.columns { not setup.ignored.has(column.key) }
+  claim every i, case in log.cases {
+    has_no_ignored_row(result.journeys[i], case, log, setup, result.columns)
+  }
+
+  counted = ignoring.counted(log, setup)
+  found = measure(counted, setup)
+  prove every i, case in log.cases {
+    has_no_ignored_row(found.journeys[i], case, log, setup, found.columns)
+  } by {
+    only_counted_rows_show(
+      found.journeys[i],
+      timing.events_of(counted.cases[i], column_numbers(counted, found.columns), found.process),
+      counted.cases[i],
+      counted,
+      case,
+      log,
+      setup,
+      found.columns,
+      found.process,
+    )
+  }
+
+  found
+}
+
+// Ignoring a column and counting it again leaves every figure as it was.
+pub proof fn counting_again_restores(log: Log, setup: Setup, column: Text) {
+  require not setup.ignored.has(column)
+
+  claim if ignored_and_counted_again(setup, column) returns after {
+    identical(after, setup) and if of(log, setup) returns before { of(log, after) == before }
+  }
+}
+
+fn ignored_and_counted_again(setup: Setup, column: Text) -> Setup {
+  var after = setup
+  after.ignore(column)
+  after.count_again(column)
+  after
+}
+
+// The case is only ever in a column that a row that counts put it in, and its order is uncertain
+// only if two such rows may be tied.
+spec fn has_no_ignored_row(
+  shown: Journey,
+  case: Case,
+  log: Log,
+  setup: Setup,
+  found: [Column],
+) -> Bool {
+  (every visit in shown.visits {
+    any entry in case.entries {
+      ignoring.counts(entry, log, setup)
+        and ignoring.column_key(entry, log.statuses, setup) == found.get(visit.column)?.key
+    }
+  })
+    and (not shown.is_uncertain() or any a in case.entries {
+      any b in case.entries { may_be_tied(a, b, log, setup) }
+    })
+}
+
+spec fn may_be_tied(a: Entry, b: Entry, log: Log, setup: Setup) -> Bool {
+  ignoring.counts(a, log, setup)
+    and ignoring.counts(b, log, setup)
+    and ignoring.column_key(a, log.statuses, setup) != ignoring.column_key(b, log.statuses, setup)
+    and (a.at == b.at or not a.has_clock or not b.has_clock)
+}
 
 fn measure(log: Counted, setup: Setup) -> Study {
   // Every case of the log has its journey.
@@ -46,12 +131,7 @@ fn measure(log: Counted, setup: Setup) -> Study {
   claim every i, case in log.cases {
     events = timing.events_of(case, column_numbers(log, result.columns), result.process)
     are_events_of(events, case, log, setup, result.columns)
-      and result.journeys[i]
-        == if events.is_empty() {
-          journey.unplaced(case.id, log.end)
-        } else {
-          journey.trace(case.id, events, case.has_skipped_rows, result.process, log.end)
-        }
+      and is_traced(result.journeys[i], case, events, result.process, log.end)
   }
 
   // It has no detour if some hours for its dates alone, and some order of its ties, only go
@@ -69,6 +149,10 @@ fn measure(log: Counted, setup: Setup) -> Study {
 
   // The columns, the closing ones and the route are as the supervisor decided.
   claim every column in result.columns { columns.is_as_decided(column, log, setup) }
+  claim every column in result.columns {
+    any status in log.statuses { setup.column_of(status.key) == column.key }
+  }
+
   claim every j in 0..result.columns.size {
     every i in 0..j { result.columns[i].key != result.columns[j].key }
   }
