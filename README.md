@@ -34,9 +34,10 @@ time, so the dialog for another says that building replaces it.
 
 ## The rules
 
-These are proved for any rows, merges, route and closing columns, in site/src/log and site/src/rules.
-The proofs begin once the text is split into rows, and end at the values that the views are given.
-They cover the calls that return, so they don't rule out a panic or running out of memory.
+These are proved for any rows, merges, route, and closing or ignored columns, in site/src/log and
+site/src/rules. The proofs begin once the text is split into rows, and end at the values that the
+views are given. They cover the calls that return, so they don't rule out a panic or running out of
+memory.
 
 **From the rows to the cases**
 
@@ -56,10 +57,19 @@ They cover the calls that return, so they don't rule out a panic or running out 
   its effect on the guessed route.
 - **A case is measured from those rows and that mark, in its merged columns,** up to the log's end.
   A merge moves just the chosen column's statuses. Your word on whether a column closes is followed,
-  and so is your route if the log has all its stops (setup.stet, columns.stet, study.stet). That
-  every status has some column is checked on every call.
+  and so is your route if the board has all its stops (setup.stet, columns.stet, study.stet). That
+  every status that isn't ignored has some column is checked on every call.
+- **An ignored row never makes a detour or a repeated handoff, or makes an order uncertain.** A case's
+  times, offset and stays come from its other rows alone, and it loses none of those. No ignored
+  column is on the board, and no case is lost (log.stet, ignoring.stet, study.stet). That ignored rows
+  don't sway the guessed route or the closing guesses is only tested.
+- **Ignoring a column and counting it again gives the same columns, route and cases as before,** and
+  so the same figures. With none of its statuses ignored, a log is measured just as it was read
+  (study.stet, ignoring.stet).
+- **The ignored columns that are listed are just those that the log has,** each with the number of its
+  rows that were read (ignoring.stet). Their names, and that the line shows them, are only tested.
 
-**Each case,** once its rows have those times
+**Each case,** once its rows have those times. Its events are its rows that aren't ignored.
 
 - **Every case is in exactly one path group,** with all the cases that have the same path, and no
   others (paths.stet).
@@ -132,15 +142,17 @@ These are only tested.
 - Which fields are offered and their names, which rows and spellings give a value, and the month in
   which a case was opened. The groups' order, their days per case, and counting those of their cases
   that had several values. When your choices are kept and cleared.
+- Which columns' menus offer to ignore them, and that what's ignored is saved, kept and undone.
 - The arrows, and where the cards are at each moment of the replay.
 - All that the page draws, saves and downloads, including how a table sorts its rows. Page tests read
   its figures, tables, cards, arrows and files back against logs that were worked out by hand. Others
   compare its detour days, quick cases, columns, tables and groups with a plain model, on drawn logs
-  without ties. The largest log tested has 100,000 rows.
+  whose only ties are with ignored notes. The largest log tested has 100,000 rows.
 
 ## Where the brief is silent
 
 - A closed case lasts from its first event to its last. An open one lasts until the log's last time.
+  Ignored rows aren't events, which leaves [two questions for the owner](#ignored-columns).
 - A column is guessed to close cases if its English name sounds final and most cases that reach it
   stop there. A name whose first word is "Closed" sounds final, whatever follows. Any other needs a
   word such as "resolved" or "upheld", and none such as "not", "partially" or "pending".
@@ -198,8 +210,8 @@ These are only tested.
   passed ties with the first that's further along, and anything else with the last.
 - A log is refused if its days might be too many to add up. That takes over 29,000 cases, and a
   date such as 9999-12-31.
-- A log can have up to 80 statuses, and the board draws its 30 busiest arrows. A heading takes up
-  to two lines, and its tooltip has the whole name.
+- A log can have up to 80 statuses, ignored or not, and the board draws its 30 busiest arrows. A
+  heading takes up to two lines, and its tooltip has the whole name.
 
 ## Groups
 
@@ -248,7 +260,8 @@ The rest:
 - Each of those is one step for Undo. They're saved and kept with your merges, and your choices of
   groups outlast them.
 - Ignored rows still count for the log's start and end, so an open case ages until the last row of
-  any kind. They still give a case its other fields, and its "Month opened".
+  any kind. They still give a case its other fields, and its "Month opened". If a date alone loses an
+  ignored row's offset and so falls just outside the log, the log is stretched to reach it.
 - They aren't listed as left out, or in a case's history. A row that can't be read is left out as
   before, whatever its status: it marks its case, and isn't among the line's rows.
 
