@@ -60,9 +60,9 @@ memory.
   and so is your route if the board has all its stops (setup.stet, columns.stet, study.stet). That
   every status that isn't ignored has some column is checked on every call.
 - **An ignored row never makes a detour or a repeated handoff, or makes an order uncertain.** A case's
-  times, offset and stays come from its other rows alone, and it loses none of those. No ignored
-  column is on the board, and no case is lost (log.stet, ignoring.stet, study.stet). That ignored rows
-  don't sway the guessed route or the closing guesses is only tested.
+  times, offset and stays come from all its other rows and from those alone, though an open case's
+  last stay runs to the whole log's end. No ignored column is on the board, and no case is lost
+  (log.stet, ignoring.stet, study.stet). That ignored rows don't sway the guesses is only tested.
 - **Ignoring a column and counting it again gives the same columns, route and cases as before,** and
   so the same figures. With none of its statuses ignored, a log is measured just as it was read
   (study.stet, ignoring.stet).
