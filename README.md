@@ -35,9 +35,13 @@ time, so the dialog for another says that building replaces it.
 ## The rules
 
 These are proved for any rows, merges, route, and closing or ignored columns, in site/src/log and
-site/src/rules. The proofs begin once the text is split into rows, and end at the values that the
-views are given. They cover the calls that return, so they don't rule out a panic or running out of
-memory.
+site/src/rules. They all share three gaps:
+
+- The proofs begin once the text is split into rows and the fields are chosen. Which field is the case
+  number, the status or the time is a guess, and a wrong one gives wrong figures. So check the dialog.
+- They end at the rules' answers. Passing your choices to the rules, and showing their answers, with
+  the shares and the rounding, are only tested.
+- They don't rule out a crash, or running out of memory.
 
 **From the rows to the cases**
 
@@ -46,42 +50,47 @@ memory.
   row is a header, are only tested (log.stet).
 - **Every row that's read belongs to exactly one case,** whichever way the checkbox for capitals is
   set. A case has the rows with its number, and no others, each with its own status and time. It goes
-  by the first spelling, and is marked just when a row with its number was left out. The log runs
-  from its earliest event to its latest (case_numbers.stet, log.stet).
+  by the first spelling, and is marked as having a row left out just when one with its number was.
+  The log runs from its earliest row that's read to its latest (case_numbers.stet, log.stet).
 - **A logged time of day is never changed.** A row with only a date keeps that date, in the offset of
   its case's earliest row that has one. It takes the time of one of the case's rows that day, if any
   has one (log.stet, timing.stet).
-- **A date alone invents no detour.** A case has none if some hours for those rows, each within its
-  day, let it only go forward along the route, or do so and then end in a closing column off it
-  (timing.stet, study.stet). If no hours do, which row a date alone ties with is only tested. So is
-  its effect on the guessed route.
-- **A case is measured from those rows and that mark, in its merged columns,** up to the log's end.
-  A merge moves just the chosen column's statuses. Your word on whether a column closes is followed,
-  and so is your route if the board has all its stops (setup.stet, columns.stet, study.stet). That
-  every status that isn't ignored has some column is checked on every call.
+- **A date alone invents no detour.** That's proved for a case that could have only gone forward along
+  the route, with some hour for each such row, even if it then ends in a closing column off the route
+  (timing.stet, study.stet). A case that has a detour anyway can get another, and so can one whose
+  rows are in several offsets (see [Limits](#limits)). For those, which row a date alone ties with is
+  only tested. So is its effect on the guessed route.
+- **A case is measured from its own rows, in your merged columns.** A merge moves just the chosen
+  column's statuses. Your word on whether a column closes is followed, and so is your route if the
+  board has all its stops (setup.stet, columns.stet, study.stet). That every status that isn't ignored
+  has some column is checked on every call.
 - **An ignored row never makes a detour or a repeated handoff, or makes an order uncertain.** A case's
-  times, offset and stays come from all its other rows and from those alone, though an open case's
-  last stay runs to the whole log's end. No ignored column is on the board, and no case is lost
-  (log.stet, ignoring.stet, study.stet). That ignored rows don't sway the guesses is only tested.
+  times and stays come from its other rows alone. No ignored column is on the board, and no case is
+  lost (log.stet, ignoring.stet, study.stet). But an ignored row can be the log's last, and then it
+  adds days to every open case, which are detour days if that case is on a detour. That ignored rows
+  don't sway the guessed route or closing columns is only tested.
 - **Ignoring a column and counting it again gives the same columns, route and cases as before,** and
   so the same figures. With none of its statuses ignored, a log is measured just as it was read
   (study.stet, ignoring.stet).
 - **The ignored columns that are listed are just those that the log has,** each with the number of its
   rows that were read (ignoring.stet). Their names, and that the line shows them, are only tested.
 
-**Each case,** once its rows have those times. Its events are its rows that aren't ignored.
+**Each case.** Its events are its rows that are read and aren't ignored. A stay is an unbroken time
+in one column, and a tie is two or more events at the same time in different columns.
 
 - **Every case is in exactly one path group,** with all the cases that have the same path, and no
   others (paths.stet).
-- **A case's time in columns adds up to its logged duration.** Its stays leave no gap, each event
-  falls in a stay in its own column, and each stay begins with such an event (journey.stet).
+- **A case's time in columns adds up to its logged duration.** That runs from its first event to its
+  last, or to the log's end if it's open. Its stays leave no gap, each event falls in a stay in its
+  own column, and each stay begins with such an event (journey.stet).
 - **An open case never counts as quickly resolved.** A case is open unless one of its latest events
   is in a closing column. Nor is it quick if a latest event is in a column that's neither closing
   nor on the route, or if it's marked as having a row left out (journey.stet, totals.stet). Which
-  columns close is a guess until you've set them.
-- **A case is quick only if you've said that its last column closes, or that column is among those to
-  ask you about.** Those are just the columns that close only by a guess, each with the number of
-  cases that end there, most first (closing_guesses.stet). That the notice shows them is only tested.
+  columns close is a guess until you've set them. A reopening isn't seen if its row has a missing or
+  mistyped case number.
+- **A case is quick only if you've said that its last column closes, or are asked whether it does.**
+  You're asked about just the columns that close only by a guess, each with the number of cases that
+  end there, most first (closing_guesses.stet). That the notice shows them is only tested.
 - **A case with a closing status among its latest events gathers no detour days after them.** It
   ends in a closing column, unless some order of its ties only goes forward along the route
   (ties.stet, journey.stet).
@@ -90,15 +99,16 @@ memory.
   - It has a row left out.
   - One of its latest events doesn't close it, and is off the route or further along than its ending.
   - One of its latest events doesn't close it, and it was already in a closing column just before
-    them. The exception is again a case whose ties can go forward along the route.
+    them. This doesn't apply if some order of its ties only goes forward along the route.
 - **Events in different columns at the same time are marked as uncertain,** and no stay is marked
   without such an event. No event is lost or moved in time to order them (ties.stet, journey.stet).
-- **A tie invents no detour.** A case has none if some order of its ties only goes forward along the
-  route, or does so and then ends in a closing column off it (ties.stet, journey.stet, costs.stet).
-- **No detour is missed.** A stay is on a detour just when it's at a stop that the case had reached
-  or passed, or off the route, unless the case is closed there for good off the route. If the times
-  alone show that a case went back, or went on from a column off the route, no order of its ties
-  hides that. A shortcut counts just the stops that were jumped (journey.stet).
+- **A tie invents no detour.** That's proved for a case that could have only gone forward along the
+  route, in some order of its ties, even if it then ends in a closing column off the route (ties.stet,
+  journey.stet, costs.stet). For a case that has a detour anyway, the order is only tested.
+- **No detour is missed.** A stay is on a detour just when it's off the route, or at a stop that the
+  case had already reached or passed. The exception is a case's last stay, in a closing column off the
+  route. If the times alone show that a case went back, or went on from a column off the route, no
+  order of its ties hides that. A shortcut counts just the stops that were jumped (journey.stet).
 
 **The findings**
 
@@ -111,9 +121,10 @@ memory.
   and cases. The ranked detours' days add up to the figure above the board (costs.stet, totals.stet).
 - **Each column is credited with the stays in it, and no others,** and the columns' totals add up to
   the cases' durations (totals.stet).
-- **The figures above the board count what they say.** The median leaves out open cases, and has at
-  most half of the rest on either side. That it's midway between the middle two is only tested
-  (totals.stet).
+- **The figures above the board count what they say.** A case kept to the route if its path is exactly
+  the route. That figure and the median leave out open cases, and include probably closed ones. The
+  median has at most half of those cases on either side (totals.stet). That it's midway between the
+  middle two is only tested.
 
 **The groups,** once each row's value in a field is known
 
