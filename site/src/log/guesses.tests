@@ -1,0 +1,70 @@
+// Writes logs whose case number, status and time are known, among fields that look like them, and
+// expects the guess to find those however the fields and the rows are arranged.
+import ./sheet { Row }
+
+const steps = ["Intake", "Sent", "Decision"]
+
+// In a long log that's listed by step, no case comes twice in the first 200 rows.
+data Shape { is_long: Bool, is_by_step: Bool, is_newest_first: Bool, places: [u8; 7] }
+
+// A field's header, and then its cell in each row.
+fn Shape.field(self, header: Str, cell: fn(Int, Int) -> Text) -> List<Text> {
+  cases = if @is_long { 210 } else { 4 }
+  var cells = List.filled_by(cases * 3, row => if @is_by_step {
+    cell(row % cases, row / cases)
+  } else {
+    cell(row / 3, row % 3)
+  })
+
+  if @is_newest_first { cells.reverse() }
+  cells.insert(0, header)
+  cells
+}
+
+fn Shape.statuses(self, header: Str) -> List<Text> { @field(header, (_, step) => steps[step]) }
+
+fn Shape.times(self, header: Str) -> List<Text> {
+  @field(header, (case, step) => "2026-0{step + 1}-{case % 28 + 1} 09:00")
+}
+
+// The headers of the fields that are taken for the case number, the status and the time.
+fn Shape.guessed(self, fields: [List<Text>]) -> List<Text> {
+  order = List.filled_by(fields.size, i => i).sorted_by(i => @places[i])
+  rows = List.filled_by(fields[0].size, i => Row {
+    line: i + 1,
+    cells: order.map(field => fields[field][i]),
+  })
+
+  layout = sheet.guess_layout(rows) else panic("there are three fields")
+  [layout.case, layout.status, layout.time].map(field => rows[0].cell(field))
+}
+
+const number_words = ["case", "Complaint", "TICKET", "Reference", "rEf", "ID", "No", "number"]
+const marks = [" ", "_", ". ", "", " # ", "/", "\u{a0}"]
+
+const other_facts = [
+  "Case officer", "Complaint type", "Provider", "Phone number", "Ticket queue", "Referred by",
+  "Notes", "Case 2",
+]
+
+type NumberWord = Int where 0 <= it < number_words.size
+type Mark = Int where 0 <= it < marks.size
+type OtherFact = Int where 0 <= it < other_facts.size
+
+test "a case number that's plainly headed is found among facts about the case, and a row's ID" (
+  shape: Shape,
+  words: (NumberWord, NumberWord?),
+  mark: Mark,
+  facts: (OtherFact, OtherFact),
+) {
+  header = number_words[words.0] + (words.1.map(it => marks[mark] + number_words[it]) else ".")
+  guessed = shape.guessed([
+    shape.field(other_facts[facts.0], (case, _) => "Desk {case % 2}"),
+    shape.field(other_facts[facts.1], (_, _) => "Vela"),
+    shape.field("Case ID:", (case, step) => if step == 0 { "" } else { "{case * 3 + step}" }),
+    shape.field(header, (case, step) => "{["tc", "Tc", "TC"][step]}-{case}"),
+    shape.statuses("Status"),
+    shape.times("Time"),
+  ])
+  expect guessed == [header, "Status", "Time"]
+}
