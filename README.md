@@ -224,6 +224,19 @@ These are only tested.
 - A log can have up to 80 statuses, ignored or not, and the board draws its 30 busiest arrows. A
   heading takes up to two lines, and its tooltip has the whole name.
 
+## Guessing the fields
+
+These are guesses, so check the dialog. They never change fields that you chose by hand, or those of
+a saved log.
+
+- **The case number.** A field goes first if some value in it repeats, anywhere in the log, and its
+  header has no words but "case", "complaint", "ticket", "reference", "ref", "ID", "no" and "number".
+  Capitals and punctuation don't matter, so "CaseID" counts. Next comes a header that contains "case",
+  "complaint", "ticket", "ref", "number" or "id", in that order, and then the field with the most
+  cells that have a digit.
+  - A "No" that counts each case's steps repeats too. And with no plain header, or one row for each
+    case, "Provider" or "Case officer" can still be taken.
+
 ## Groups
 
 - Any field that isn't the case number, the status, the time or the time of day can group the cases.

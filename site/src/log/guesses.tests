@@ -36,7 +36,7 @@ fn Shape.guessed(self, fields: [List<Text>]) -> List<Text> {
   })
 
   layout = sheet.guess_layout(rows) else panic("there are three fields")
-  [layout.case, layout.status, layout.time].map(field => rows[0].cell(field))
+  [layout.case, layout.status, layout.time].map(field => rows[0].cells[field])
 }
 
 const number_words = ["case", "Complaint", "TICKET", "Reference", "rEf", "ID", "No", "number"]

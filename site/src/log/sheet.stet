@@ -3,12 +3,17 @@ import csv
 import json { Json }
 import unicode
 import ./timestamps { DateOrder }
+import ./variation
 
-// A guess looks no further than this, so that it stays quick while someone types.
+// What a field's cells look like is judged from this many rows, so that a guess stays quick while
+// someone types.
 const rows_to_guess_from = 200
 
 const status_words = ["status", "stage", "state", "step", "activity", "event"]
 const case_words = ["case", "complaint", "ticket", "ref", "number", "id"]
+
+// A header that's made of these alone names the case itself, and not some fact about it.
+const number_words = ["case", "complaint", "ticket", "reference", "ref", "id", "no", "number"]
 
 pub data Row { line: Int, cells: List<Text> }
 
@@ -96,10 +101,22 @@ pub fn guess_layout(rows: [Row]) -> Layout? {
   header = if has_header { top } else { Row { line: 0, cells: [] } }
   named_status = field_named(header, unused, status_words)
   unused.retain(field => field != named_status)
-  case = field_named(header, unused, case_words) else try most_numbered(sample, unused)
+
+  // Exports that are pasted together have the header more than once.
+  body = rows.filter(row => row.cells != header.cells)
+  case = try likeliest_case(header, sample, body, unused)
   status = named_status else try unused.first_where(field => field != case)
 
   Layout { case, status, time, has_header }.with_time(time, rows)
+}
+
+// A plain header isn't enough, since "ID" or "No" may only number the rows.
+fn likeliest_case(header: Row, sample: [Row], body: [Row], fields: [Int]) -> Int? {
+  plain = fields.filter(
+    field => has_only(number_words, header.cell(field)) and variation.repeats(body, field)
+  )
+  candidates = if plain.is_empty() { fields } else { plain[..] }
+  field_named(header, candidates, case_words) else try most_numbered(sample, candidates)
 }
 
 // Takes the time from another field, which may have its own clock beside it and its own order.
@@ -182,6 +199,22 @@ fn field_named(header: Row, fields: [Int], words: [Str]) -> Int? {
   }
 
   none
+}
+
+// The words may be run together, as in "CaseID". Of two that begin alike, the longer comes first.
+fn has_only(words: [Str], name: Str) -> Bool {
+  letters = bare_words(name).join("")
+  var rest = letters[..]
+  while words.first_where(word => rest.starts_with(word)) is some(word) { rest = rest[word.size..] }
+  rest.is_empty() and not letters.is_empty()
+}
+
+// The runs of letters and digits, whatever marks are between them.
+pub fn bare_words(name: Str) -> List<Text> {
+  unicode
+    .split_where(name, c => not unicode.is_letter(c) and not unicode.is_digit(c))
+    .filter(word => not word.is_empty())
+    .map(word => word.lower_ascii())
 }
 
 fn is_time(text: Str) -> Bool {

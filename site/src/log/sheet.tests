@@ -99,3 +99,13 @@ test "an event gets its own time of day, wherever the fields are and however dat
   expect timestamps.parse(guessed(text).time_text(split(text)[1]), :day_first)
     == timestamps.parse("2026-03-02 12:30", :day_first)
 }
+
+test "a header that's pasted twice doesn't make a row's ID repeat" {
+  text = "ID,Case key,Status,Time\n1,K,a,2026-03-01\nID,Case key,Status,Time\n2,K,b,2026-03-02\n"
+  expect guessed(text).case == 1
+}
+
+test "a header with no word at all doesn't name the case" {
+  text = "{each("", "#")},Case key,Status,Time\n1,K,a,2026-03-01\n1,L,a,2026-03-02\n"
+  expect guessed(text).case == 1
+}

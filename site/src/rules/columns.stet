@@ -1,6 +1,6 @@
 // Infers the board's columns from a log: which there are, their order, and which close a case.
-import unicode
 import ../log/log { Case, Status }
+import ../log/sheet { bare_words }
 import ./ignoring { Counted }
 import ./setup { Setup }
 
@@ -133,14 +133,6 @@ fn sounds_closing(name: Str) -> Bool {
 
 // Whether the name is "Closed" and then a reason, which sets it apart from any other ending.
 pub fn is_closed_with_reason(name: Str) -> Bool { bare_words(name) is ["closed", _, ..] }
-
-// The runs of letters and digits, whatever marks are between them.
-fn bare_words(name: Str) -> List<Text> {
-  unicode
-    .split_where(name, c => not unicode.is_letter(c) and not unicode.is_digit(c))
-    .filter(word => not word.is_empty())
-    .map(word => word.lower_ascii())
-}
 
 pub fn words_of(name: Str) -> List<Text> {
   name.lower_ascii().split_in(ascii_set(" -_/:,.()")).map(word => Text(word))
