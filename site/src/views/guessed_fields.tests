@@ -1,7 +1,7 @@
 // Logs with a field that could be mistaken for the case number, the status or the time. No field is
 // chosen by hand.
-import test_tabs { BrowserTab, css }
-import ./fixture { draw_route, figures, in_march, open_log }
+import test_tabs { BrowserTab, css, open_tab }
+import ./fixture { draw_route, figures, in_march, open_log, skip_to_end }
 
 with test_tabs
 
@@ -37,4 +37,35 @@ test "nor is an ID that only numbers the rows" {
     "ID,Case key,Status,Time\n" + List.filled_by(6, i => "{i + 1},{rows[i]}").join("\n")
   )
   expect tab.texts(css(".case-card .id")) == ["K-1", "K-2"]
+}
+
+fn received(case: Int) -> Text { "2026-01-{(case % 28 + 1).zero_pad(2)}" }
+
+test "Date received isn't taken for the time, though a case's rows are far apart" {
+  var text = "Case,Status,Status date,Date received\n"
+  for case in 1..=200 { text.add("{case},Decision,2026-03-31,{received(case)}\n") }
+  for case in 1..=200 {
+    text.add("{case},Intake,{received(case)},{received(case)}\n")
+  }
+
+  expect figures(open_log(text))[2..] == ["0", "76", "0"]
+}
+
+test "nor is it when one time is blank, and that row is left out" {
+  var text = "Case,Status,Time,Date received\n"
+  for case in 1..=60 {
+    sent = if case == 7 { "" } else { "2026-02-10 10:00" }
+    text.add("{case},Intake,{received(case)} 09:00,{received(case)}\n")
+    text.add("{case},Sent,{sent},{received(case)}\n")
+    text.add("{case},Decision,2026-03-31 11:00,{received(case)}\n")
+  }
+
+  tab = open_tab("/")
+  tab.click("Paste a log")
+  tab.paste("Rows of the log", text)
+  expect tab.value("Time") == "2" and tab.texts(css(".skipped li")) == ["Line 21: it has no time."]
+  tab.click("Build the board")
+  skip_to_end(tab)
+  draw_route(tab, ["Intake", "Sent", "Decision"])
+  expect tab.is_visible("59 of 60 closed cases") and figures(tab)[2..] == ["0", "76.6", "0"]
 }
