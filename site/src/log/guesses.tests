@@ -68,3 +68,36 @@ test "a case number that's plainly headed is found among facts about the case, a
   ])
   expect guessed == [header, "Status", "Time"]
 }
+
+const number_headers = ["Case", "Claim", "Case key"]
+const time_headers = ["Time", "Status date", "Case updated"]
+
+type Header = Int where 0 <= it <= 2
+
+// How a date that belongs to the whole case is written in its last row.
+type Restated = alike | blank | unreadable | in_words
+
+test "the time of each step is found among a case's own dates, and one that's mostly blank" (
+  shape: Shape,
+  headers: (Header, Header),
+  restated: Restated,
+  has_gaps: Bool,
+) {
+  (number, time) = (number_headers[headers.0], time_headers[headers.1])
+  guessed = shape.guessed([
+    shape.field(number, (case, step) => "{["tc", "Tc", "TC"][step]}-{case}"),
+    shape.statuses("Status"),
+    shape.field(time, (case, step) => {
+      if has_gaps and step == 0 { "" } else { "2026-0{step + 3}-01" }
+    }),
+    shape.field("Received", (case, step) => match (step, restated) {
+      (2, :blank) => ""
+      (2, :unreadable) => "see above"
+      (2, :in_words) => "{case % 28 + 1} Jan 2026"
+      else => "2026-01-{case % 28 + 1}"
+    }),
+    shape.field("Due", (case, _) => "2026-06-{case % 28 + 1} 17:00"),
+    shape.field("Chased", (case, step) => if case % 5 < 3 { "" } else { "2026-0{step + 3}-02" }),
+  ])
+  expect guessed == [number, "Status", time]
+}
