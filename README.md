@@ -236,6 +236,12 @@ a saved log.
   cells that have a digit.
   - A "No" that counts each case's steps repeats too. And with no plain header, or one row for each
     case, "Provider" or "Case officer" can still be taken.
+- **The time.** Among the fields in which most cells are times, one that changes within a case goes
+  ahead of one that never does, wherever in the log the case's rows are. A cell that's blank or isn't
+  a time is no change. Next comes the field with the most times in the first 200 rows, and then with
+  the most different ones.
+  - One change is enough. So "Date received" can still be taken if it was corrected in one case, as
+    can a due date that moves. A time of day in its own field doesn't count as a change of the date.
 
 ## Groups
 

@@ -1,8 +1,9 @@
 // Splits pasted text into cells, and guesses which cells hold the case, the status and the time.
 import csv
 import json { Json }
+import random
 import unicode
-import ./timestamps { DateOrder }
+import ./timestamps { DateOrder, Time }
 import ./variation
 
 // What a field's cells look like is judged from this many rows, so that a guess stays quick while
@@ -99,15 +100,52 @@ pub fn guess_layout(rows: [Row]) -> Layout? {
   has_header =
     not is_time(top.cell(time)) and not is_case_in(rows, top.cell(numbered), numbered, time)
   header = if has_header { top } else { Row { line: 0, cells: [] } }
-  named_status = field_named(header, unused, status_words)
-  unused.retain(field => field != named_status)
 
   // Exports that are pasted together have the header more than once.
   body = rows.filter(row => row.cells != header.cells)
-  case = try likeliest_case(header, sample, body, unused)
-  status = named_status else try unused.first_where(field => field != case)
 
+  // A date that never changes within a case isn't the time of its events, if another does change.
+  // To tell which do, the cases have to be found without any of them.
+  dated = unused.filter(field => has_many_times(body, field))
+  undated = unused.filter(
+    field => not dated.any(date => field == date or holds_clocks(sample, date, field))
+  )
+  if not dated.is_empty()
+      and case_and_status(header, sample, body, undated) is some((case, status))
+      and not variation.changes(body, case, time, time_in)
+      and changing_time(sample, body, case, dated) is some(changing) {
+    return Layout { case, status, time: changing, has_header }.with_time(changing, rows)
+  }
+
+  (case, status) = try case_and_status(header, sample, body, unused)
   Layout { case, status, time, has_header }.with_time(time, rows)
+}
+
+// A quick sieve for the fields in which most cells may be times. Its rows are from all over the
+// log, since a sorted one can have its blanks at the top.
+fn has_many_times(body: [Row], field: Int) -> Bool {
+  var rng = random.new(1), found = 0
+  tries = min(body.size, rows_to_guess_from)
+  for i in 0..tries {
+    if is_time(body[if tries == body.size { i } else { rng.below(body.size) }].cell(field)) {
+      found += 1
+    }
+  }
+
+  found * 4 > tries
+}
+
+fn changing_time(sample: [Row], body: [Row], case: Int, fields: [Int]) -> Int? {
+  fields
+    .filter(field => variation.changes(body, case, field, time_in))
+    .filter(field => body.count(row => is_time(row.cell(field))) * 2 > body.size)
+    .max_by(field => times_in(sample, field))
+}
+
+fn case_and_status(header: Row, sample: [Row], body: [Row], fields: [Int]) -> (Int, Int)? {
+  named_status = field_named(header, fields, status_words)
+  case = try likeliest_case(header, sample, body, fields.filter(field => field != named_status))
+  (case, named_status else try fields.first_where(field => field != case))
 }
 
 // A plain header isn't enough, since "ID" or "No" may only number the rows.
@@ -217,8 +255,10 @@ pub fn bare_words(name: Str) -> List<Text> {
     .map(word => word.lower_ascii())
 }
 
-fn is_time(text: Str) -> Bool {
-  DateOrder.all.any(order => timestamps.parse(text, order) is not none)
+fn time_in(text: Str) -> Time? {
+  (timestamps.parse(text, :day_first) else try timestamps.parse(text, :month_first)).at
 }
+
+fn is_time(text: Str) -> Bool { time_in(text) is not none }
 
 fn has_digit(text: Str) -> Bool { text.bytes.any(byte => byte.is_digit()) }
