@@ -1,7 +1,7 @@
 // Logs with a field that could be mistaken for the case number, the status or the time. No field is
 // chosen by hand.
 import test_tabs { BrowserTab, css, open_tab }
-import ./fixture { draw_route, figures, in_march, open_log, skip_to_end }
+import ./fixture { case_row, draw_route, figures, in_march, open_log, skip_to_end }
 
 with test_tabs
 
@@ -68,4 +68,34 @@ test "nor is it when one time is blank, and that row is left out" {
   skip_to_end(tab)
   draw_route(tab, ["Intake", "Sent", "Decision"])
   expect tab.is_visible("59 of 60 closed cases") and figures(tab)[2..] == ["0", "76.6", "0"]
+}
+
+// Each row has the status before its own too.
+fn with_old_statuses(case: Str, events: [(Str, Int)]) -> Text {
+  List
+    .filled_by(events.size, i => {
+      before = if i == 0 { "New" } else { events[i - 1].0 }
+      in_march("{case},{before}", [events[i]])
+    })
+    .join("")
+}
+
+test "the new status is taken, and not the old one" {
+  tab = open_routed(
+    "Case,{each("Old status,New status", "From status,To status")},Time\n"
+      + with_old_statuses("A", [("Intake", 1), ("Sent", 2), ("Decision", 21)])
+      + with_old_statuses("B", [("Intake", 1), ("Sent", 2), ("Decision", 5), ("Reopened", 9)])
+      + with_old_statuses("C", [("Intake", 1), ("Sent", 3), ("Decision", 31)])
+  )
+  expect figures(tab) == ["100%", "22", "0", "25", "0"] and tab.is_visible("2 of 2 closed cases")
+  expect case_row(tab, "B") == "B | Intake → Sent → Decision → Reopened | Open | 22 | 30 so far"
+}
+
+test "the step is taken, and not a status that never changes" {
+  (name, value) = each(("Current status", "Closed"), ("State", "TX"))
+  steps = [("Intake", 1), ("Sent", 2), ("Intake", 3), ("Sent", 5), ("Decision", 9)]
+  tab = open_log("Case,{name},Step,Time\n{in_march("A,{value}", steps)}")
+  expect tab.texts(css(".lane h3")) == ["Intake", "Sent", "Decision"]
+  draw_route(tab, ["Intake", "Sent", "Decision"])
+  expect case_row(tab, "A") == "A | Intake → Sent → Intake → Sent → Decision | Closed | 6 | 8"
 }
