@@ -101,3 +101,34 @@ test "the time of each step is found among a case's own dates, and one that's mo
   ])
   expect guessed == [number, "Status", time]
 }
+
+const new_statuses = ["New status", "To stage", "Step", "Activity", "Hold state", "Priority event"]
+const old_statuses = ["Old status", "PREVIOUS_STAGE", "Prior state", "Status (from)", "OldStatus"]
+const fixed_statuses = ["Current status", "Status", "State", "Final stage"]
+
+type NewStatus = Int where 0 <= it < new_statuses.size
+type OldStatus = Int where 0 <= it < old_statuses.size
+type FixedStatus = Int where 0 <= it < fixed_statuses.size
+
+test "the status that a row enters is found among the one before, a case's own, and their dates" (
+  shape: Shape,
+  headers: (NewStatus, OldStatus, FixedStatus),
+) {
+  status = new_statuses[headers.0]
+  guessed = shape.guessed([
+    shape.field("Case", (case, _) => "{case}"),
+    shape.field(
+      fixed_statuses[headers.2],
+      (case, step) => ["Closed {case}", "", "CLOSED  {case}"][step],
+    ),
+    shape.field(old_statuses[headers.1], (_, step) => if step == 0 {
+      "New"
+    } else {
+      steps[step - 1]
+    }),
+    shape.field("Status due", (_, step) => "2026-06-0{step + 1}"),
+    shape.statuses(status),
+    shape.times("Time"),
+  ])
+  expect guessed == ["Case", status, "Time"]
+}
