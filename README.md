@@ -242,6 +242,15 @@ a saved log.
   the most different ones.
   - One change is enough. So "Date received" can still be taken if it was corrected in one case, as
     can a due date that moves. A time of day in its own field doesn't count as a change of the date.
+- **The status.** A header suggests one if it contains "status", "stage", "state", "step", "activity"
+  or "event". Among those fields, one that changes within a case goes first, unless it's a field of
+  times such as "Status date". Then a header with the word "old", "previous", "prior" or "from" goes
+  last, even if none changes. Next comes the order of those six words. With no such header, it's the
+  first field that's left.
+  - "Status changed by" can still be taken ahead of "Step", and "Status before" ahead of "Status after".
+- At a tie, the field furthest left is taken. Only English headers are understood.
+- The time and the status are judged by the guessed case number. If you correct that, check them too,
+  since they aren't guessed again.
 
 ## Groups
 

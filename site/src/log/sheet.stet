@@ -3,6 +3,7 @@ import csv
 import json { Json }
 import random
 import unicode
+import ./log
 import ./timestamps { DateOrder, Time }
 import ./variation
 
@@ -11,6 +12,7 @@ import ./variation
 const rows_to_guess_from = 200
 
 const status_words = ["status", "stage", "state", "step", "activity", "event"]
+const old_words = ["old", "previous", "prior", "from"]
 const case_words = ["case", "complaint", "ticket", "ref", "number", "id"]
 
 // A header that's made of these alone names the case itself, and not some fact about it.
@@ -143,9 +145,28 @@ fn changing_time(sample: [Row], body: [Row], case: Int, fields: [Int]) -> Int? {
 }
 
 fn case_and_status(header: Row, sample: [Row], body: [Row], fields: [Int]) -> (Int, Int)? {
-  named_status = field_named(header, fields, status_words)
-  case = try likeliest_case(header, sample, body, fields.filter(field => field != named_status))
-  (case, named_status else try fields.first_where(field => field != case))
+  named = fields_named(header, fields, status_words)
+  case = try likeliest_case(header, sample, body, fields.filter(field => field != named.first()))
+  status = likeliest_status(header, body, case, named.filter(field => field != case))
+    else try fields.first_where(field => field != case)
+  (case, status)
+}
+
+// A field such as "Status date" changes within cases too, but that doesn't make it the status.
+fn likeliest_status(header: Row, body: [Row], case: Int, named: [Int]) -> Int? {
+  if named.size < 2 { return named.first() }
+  ranked = named.sorted_by(field => is_old_status(header.cell(field)))
+  ranked.first_where(
+    field => not has_many_times(body, field)
+      and variation.changes(body, case, field, name => some(log.key_of(name)))
+  ) else ranked[0]
+}
+
+// The word has to be whole, as it is in "OldStatus", and isn't in "Hold status".
+fn is_old_status(name: Str) -> Bool {
+  var rest = name.lower_ascii()
+  for word in status_words { rest = rest.replace(word, " ") }
+  bare_words(rest).any(word => old_words.has(word))
 }
 
 // A plain header isn't enough, since "ID" or "No" may only number the rows.
@@ -154,7 +175,7 @@ fn likeliest_case(header: Row, sample: [Row], body: [Row], fields: [Int]) -> Int
     field => has_only(number_words, header.cell(field)) and variation.repeats(body, field)
   )
   candidates = if plain.is_empty() { fields } else { plain[..] }
-  field_named(header, candidates, case_words) else try most_numbered(sample, candidates)
+  fields_named(header, candidates, case_words).first() else try most_numbered(sample, candidates)
 }
 
 // Takes the time from another field, which may have its own clock beside it and its own order.
@@ -229,14 +250,16 @@ fn is_case_in(rows: [Row], id: Str, case: Int, time: Int) -> Bool {
     and rows.any(row => unicode.equals_no_case(row.cell(case), id) and is_time(row.cell(time)))
 }
 
-// Earlier words are better evidence than later ones.
-fn field_named(header: Row, fields: [Int], words: [Str]) -> Int? {
-  for word in words {
-    named = fields.first_where(field => header.cell(field).lower_ascii().contains(word))
-    if named is some(field) { return field }
-  }
-
-  none
+// The fields whose headers contain one of the words. Earlier words are better evidence than later
+// ones, so their fields come first.
+fn fields_named(header: Row, fields: [Int], words: [Str]) -> List<Int> {
+  fields
+    .filter_map(field => {
+      name = header.cell(field).lower_ascii()
+      (try words.find_where(word => name.contains(word)), field)
+    })
+    .sorted()
+    .map(found => found.1)
 }
 
 // The words may be run together, as in "CaseID". Of two that begin alike, the longer comes first.

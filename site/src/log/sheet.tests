@@ -109,3 +109,25 @@ test "a header with no word at all doesn't name the case" {
   text = "{each("", "#")},Case key,Status,Time\n1,K,a,2026-03-01\n1,L,a,2026-03-02\n"
   expect guessed(text).case == 1
 }
+
+test "one change in a case whose rows are far apart makes a field the status or the time" {
+  var text = "Case,State,Step,Filed,Changed\nK,TX,a,2026-01-01,2026-03-01\n"
+  for case in 0..1000 { text.add("{case},TX,a,2026-01-{case % 28 + 1},2026-03-01\n") }
+  expect guessed(text) == Layout { case: 0, status: 1, time: 3, has_header: true }
+  expect guessed("{text}k,TX,b,2026-01-01,2026-03-02")
+    == Layout { case: 0, status: 2, time: 4, has_header: true }
+}
+
+test "a time is found though it's blank in the first 200 rows, if it's there in most" {
+  (blanks, time) = each((249, 3), (250, 2))
+  rows = List.filled_by(500, i => {
+    "{i / 2},a,2026-01-01,{if i < blanks { "" } else { "2026-03-0{i % 2 + 1}" }}"
+  })
+
+  expect guessed("Case,Status,Filed,Changed\n{rows.join("\n")}").time == time
+}
+
+test "an old status is taken only if it alone changes" {
+  (rows, status) = each(("1,a,c,2026-03-01\n1,b,c,2026-03-02", 1), ("1,a,c,2026-03-01", 2))
+  expect guessed("Case,Old status,New status,Time\n{rows}").status == status
+}
