@@ -24,6 +24,8 @@ pub fn Row.cell(self, field: Int) -> Text { with_plain_spaces(@cells.get(field) 
 
 // Any kind of space is a space, even one that doesn't break or has no width.
 pub fn with_plain_spaces(text: Str) -> Text {
+  // Most cells have no such space, and this is far quicker than splitting them.
+  if text.bytes.all(byte => byte is ' '..='~') { return text }
   unicode.split_where(text, c => c.is_space() or c is '\u{200b}' | '\u{feff}').join(" ")
 }
 
@@ -108,58 +110,52 @@ pub fn guess_layout(rows: [Row]) -> Layout? {
 
   // A date that never changes within a case isn't the time of its events, if another does change.
   // To tell which do, the cases have to be found without any of them.
-  dated = unused.filter(field => has_many_times(body, field))
+  dated = unused.filter(field => holds_times(body, field))
   undated = unused.filter(
     field => not dated.any(date => field == date or holds_clocks(sample, date, field))
   )
   if not dated.is_empty()
-      and case_and_status(header, sample, body, undated) is some((case, status))
+      and likeliest_case(header, sample, body, undated) is some(case)
       and not variation.changes(body, case, time, time_in)
-      and changing_time(sample, body, case, dated) is some(changing) {
+      and changing_time(sample, body, case, dated) is some(changing)
+      and likeliest_status(header, body, case, undated) is some(status) {
     return Layout { case, status, time: changing, has_header }.with_time(changing, rows)
   }
 
-  (case, status) = try case_and_status(header, sample, body, unused)
+  case = try likeliest_case(header, sample, body, unused)
+  status = try likeliest_status(header, body, case, unused)
   Layout { case, status, time, has_header }.with_time(time, rows)
 }
 
-// A quick sieve for the fields in which most cells may be times. Its rows are from all over the
-// log, since a sorted one can have its blanks at the top.
-fn has_many_times(body: [Row], field: Int) -> Bool {
-  var rng = random.new(1), found = 0
-  tries = min(body.size, rows_to_guess_from)
-  for i in 0..tries {
-    if is_time(body[if tries == body.size { i } else { rng.below(body.size) }].cell(field)) {
-      found += 1
-    }
-  }
+fn likeliest_case(header: Row, sample: [Row], body: [Row], fields: [Int]) -> Int? {
+  named_status = fields_named(header, fields, status_words).first()
+  left = fields.filter(field => field != named_status)
+  named = fields_named(header, left, case_words)
 
-  found * 4 > tries
+  // A plain header isn't enough, since "ID" or "No" may only number the rows.
+  plain = (named + left.filter(field => not named.has(field))).first_where(
+    field => has_only(number_words, header.cell(field)) and variation.repeats(body, field)
+  )
+  plain else named.first() else try most_numbered(sample, left)
 }
 
-fn changing_time(sample: [Row], body: [Row], case: Int, fields: [Int]) -> Int? {
-  fields
+fn changing_time(sample: [Row], body: [Row], case: Int, dated: [Int]) -> Int? {
+  dated
     .filter(field => variation.changes(body, case, field, time_in))
-    .filter(field => body.count(row => is_time(row.cell(field))) * 2 > body.size)
     .max_by(field => times_in(sample, field))
 }
 
-fn case_and_status(header: Row, sample: [Row], body: [Row], fields: [Int]) -> (Int, Int)? {
-  named = fields_named(header, fields, status_words)
-  case = try likeliest_case(header, sample, body, fields.filter(field => field != named.first()))
-  status = likeliest_status(header, body, case, named.filter(field => field != case))
-    else try fields.first_where(field => field != case)
-  (case, status)
-}
+fn likeliest_status(header: Row, body: [Row], case: Int, fields: [Int]) -> Int? {
+  left = fields.filter(field => field != case)
+  named =
+    fields_named(header, left, status_words).sorted_by(field => is_old_status(header.cell(field)))
+  if named.size < 2 { return named.first() else try left.first() }
 
-// A field such as "Status date" changes within cases too, but that doesn't make it the status.
-fn likeliest_status(header: Row, body: [Row], case: Int, named: [Int]) -> Int? {
-  if named.size < 2 { return named.first() }
-  ranked = named.sorted_by(field => is_old_status(header.cell(field)))
-  ranked.first_where(
-    field => not has_many_times(body, field)
+  // A field such as "Status date" changes within cases too, but that doesn't make it the status.
+  named.first_where(
+    field => not holds_times(body, field)
       and variation.changes(body, case, field, name => some(log.key_of(name)))
-  ) else ranked[0]
+  ) else named[0]
 }
 
 // The word has to be whole, as it is in "OldStatus", and isn't in "Hold status".
@@ -167,15 +163,6 @@ fn is_old_status(name: Str) -> Bool {
   var rest = name.lower_ascii()
   for word in status_words { rest = rest.replace(word, " ") }
   bare_words(rest).any(word => old_words.has(word))
-}
-
-// A plain header isn't enough, since "ID" or "No" may only number the rows.
-fn likeliest_case(header: Row, sample: [Row], body: [Row], fields: [Int]) -> Int? {
-  plain = fields.filter(
-    field => has_only(number_words, header.cell(field)) and variation.repeats(body, field)
-  )
-  candidates = if plain.is_empty() { fields } else { plain[..] }
-  fields_named(header, candidates, case_words).first() else try most_numbered(sample, candidates)
 }
 
 // Takes the time from another field, which may have its own clock beside it and its own order.
@@ -233,6 +220,20 @@ fn times(rows: [Row], layout: Layout, order: DateOrder) -> List<Int> {
 fn times_in(rows: [Row], field: Int) -> (Int, Int) {
   found = rows.map(row => row.cell(field)).filter(cell => is_time(cell))
   (found.size, Set.of(found).size)
+}
+
+// Whether most of the field's cells are times. That's slow to count in a long log, where rows that
+// are drawn from all over it usually leave no doubt.
+fn holds_times(body: [Row], field: Int) -> Bool {
+  if body.size > rows_to_guess_from {
+    var rng = random.new(1)
+    drawn = List.filled_by(rows_to_guess_from, _ => body[rng.below(body.size)].cell(field))
+    found = drawn.count(cell => is_time(cell))
+    if found * 4 < drawn.size { return false }
+    if found * 4 > drawn.size * 3 { return true }
+  }
+
+  body.count(row => is_time(row.cell(field))) * 2 > body.size
 }
 
 fn holds_clocks(rows: [Row], time: Int, field: Int) -> Bool {
