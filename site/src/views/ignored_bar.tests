@@ -230,6 +230,39 @@ test "a note before the first status or after the decision adds no days, but giv
   expect group_sizes(tab) == "February 2026 1, March 2026 5" and tab.count(css(".unplaced")) == 0
 }
 
+// Every case but B begins with a note, and C has nothing else.
+fn open_first_notes() -> BrowserTab {
+  tab = open_log(
+    header
+      + with_carrier("A", "Vela", [("Note", 1), ("Intake", 20), ("Sent", 21), ("Decision", 22)])
+      + with_carrier("B", "Vela", [("Intake", 1), ("Sent", 2), ("Decision", 3), ("Note", 31)])
+      + with_carrier("C", "Orrin", [("Note", 5), ("Note", 7)])
+      + with_carrier("D", "Vela", [("Note", 10), ("Info", 12), ("Sent", 15), ("Decision", 20)])
+      + with_carrier("E", "Orrin", [("Note", 20), ("Intake", 25)])
+  )
+  draw_route(tab, route)
+  ignore(tab, "Note")
+  tab
+}
+
+test "a case begins at its first row though that's ignored, and no day is lost" {
+  tab = open_first_notes()
+  expect kept(tab) == "2 of 3 closed cases" and figures(tab)[1..] == ["5", "2", "10", "0"]
+  expect tab.has_text(css(".figures"), "of 70 days")
+  expect days(tab) == "Intake 32, Info 5, Sent 7, Decision 0"
+  expect tab.has_text(css(".unplaced"), "26 days")
+  tab.click(role(:tab, "Cases"))
+  expect table_rows(tab).sorted() == [
+    "A | Intake → Sent → Decision | Closed | 0 | 21",
+    "B | Intake → Sent → Decision | Closed | 0 | 2",
+    "C | Only ignored rows | Open | 0 | 26 so far",
+    "D | Info → Sent → Decision | Closed | 5 | 10",
+    "E | Intake | Open | 0 | 11 so far",
+  ]
+  tab.click("Count again")
+  expect figures(tab)[1] == "55" and tab.has_text(css(".figures"), "of 98 days")
+}
+
 test "a note that can't be read is still left out" {
   tab = open_noted("A,Note,soon,Northline")
   ignore(tab, "Note")
