@@ -1,6 +1,6 @@
 // Everything that the page knows about a log, once the supervisor's setup is applied to it.
 import ../log/log { Case, Entry, Log }
-import ../log/timestamps { Time }
+import ../log/timestamps { Offset, Time, date_in }
 import ./columns { Column }
 import ./ignoring { Counted }
 import ./journey { Journey }
@@ -59,6 +59,19 @@ pub fn of(log: Log, setup: Setup) -> Study {
     has_no_ignored_row(result.journeys[i], case, log, setup, result.columns)
   }
 
+  // Whatever is ignored, a case begins at its first row. It's in no column only if none of its rows
+  // counts, and then it lasts until the log ends.
+  claim every i, case in log.cases {
+    begins_at_first_row(result.journeys[i], case, ignoring.counted(log, setup).cases[i].offset)
+  }
+
+  claim every i, case in log.cases {
+    shown = result.journeys[i]
+    shown.visits.is_empty()
+        == (every entry in case.entries { not ignoring.counts(entry, log, setup) })
+      and (not shown.visits.is_empty() or shown.ended == result.end)
+  }
+
   counted = ignoring.counted(log, setup)
   found = measure(counted, setup)
   prove every i, case in log.cases {
@@ -94,6 +107,25 @@ fn ignored_and_counted_again(setup: Setup, column: Text) -> Setup {
   after.ignore(column)
   after.count_again(column)
   after
+}
+
+// No row is from before the case began, and it began with one of them. A date alone can be in the
+// offset that the case was read with, or in that of its rows that count.
+spec fn begins_at_first_row(shown: Journey, case: Case, offset: Offset) -> Bool {
+  dates = [date_in(case.offset, shown.started), date_in(offset, shown.started)]
+  (every entry in case.entries {
+    if entry.has_clock {
+      shown.started <= entry.at
+    } else {
+      min(dates[0], dates[1]) <= case.date_of(entry.at)
+    }
+  })
+    and any entry in case.entries {
+      shown.started == entry.at
+        or (not entry.has_clock
+          and dates[1] == case.date_of(entry.at)
+          and timestamps.is_start_of_day(shown.started, offset))
+    }
 }
 
 // The case is only ever in a column that a row that counts put it in, and its order is uncertain

@@ -309,3 +309,28 @@ test "whatever their times and zones, ignored rows leave the study as if they we
   setup.ignore("note")
   expect of(drawn_log(rows), setup) == never_logged
 }
+
+test "in any one zone, ignoring some columns leaves a case's beginning where it was" (
+  first: (Hour, Letter, Bool),
+  rest: List<(Hour, Letter, Bool)>,
+  ignored: List<Letter>,
+) {
+  // The last row is never ignored, so the case keeps its offset.
+  rows = [first] + rest + [(71, 3, true)]
+  whole = written_in(each("", "+11:00", "-08:00"), rows)
+  keys = ignored.filter(status => status < 3).map(status => "s{status}")
+  (before, after) =
+    (of(whole, Setup {}).journeys[0], of(whole, Setup { ignored: keys }).journeys[0])
+  expect after.duration() == before.duration() + (before.started - after.started)
+  expect after.visits[0].from == after.started
+
+  // An ignored row no longer gives a date alone its time, so that may go back to its day's start.
+  if after.started != before.started {
+    day_begins =
+      timestamps.start_of_day(whole.cases[0].date_of(before.started), whole.cases[0].offset)
+    expect after.started == day_begins
+    expect whole.cases[0].entries.any(
+      entry => entry.at == day_begins and not keys.has(whole.statuses[entry.status].key)
+    )
+  }
+}
