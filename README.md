@@ -65,10 +65,14 @@ site/src/rules. They all share three gaps:
   board has all its stops (setup.stet, columns.stet, study.stet). That every status that isn't ignored
   has some column is checked on every call.
 - **An ignored row never makes a detour or a repeated handoff, or makes an order uncertain.** A case's
-  times and stays come from its other rows alone. No ignored column is on the board, and no case is
-  lost (log.stet, ignoring.stet, study.stet). But an ignored row can be the log's last, and then it
-  adds days to every open case, which are detour days if that case is on a detour. That ignored rows
-  don't sway the guessed route or closing columns is only tested.
+  path, outcome and stays come from its other rows alone, but for when the first stay begins. No
+  ignored column is on the board, and no case is lost (log.stet, ignoring.stet, study.stet). But an
+  ignored row can be its case's first or the log's last. Then it adds days to that case or to every
+  open one, which are detour days for a case that's on a detour. That ignored rows don't sway the
+  guessed route or closing columns is only tested.
+- **A case begins at its first row, whatever you ignore.** None of its rows is from before that, and
+  one is from that very time (study.stet). For a date alone, that's proved only to the day, in the
+  offset of either all the case's rows or those that count. Its hour is only tested.
 - **Ignoring a column and counting it again gives the same columns, route and cases as before,** and
   so the same figures. With none of its statuses ignored, a log is measured just as it was read
   (study.stet, ignoring.stet).
@@ -80,9 +84,11 @@ in one column, and a tie is two or more events at the same time in different col
 
 - **Every case is in exactly one path group,** with all the cases that have the same path, and no
   others (paths.stet).
-- **A case's time in columns adds up to its logged duration.** That runs from its first event to its
-  last, or to the log's end if it's open. Its stays leave no gap, each event falls in a stay in its
-  own column, and each stay begins with such an event (journey.stet).
+- **A case's time in columns adds up to its logged duration.** That runs from its first row to its
+  last event, or to the log's end if it's open. Its stays leave no gap, and each event falls in a stay
+  in its own column. Each stay begins with such an event, except that the first can begin sooner, with
+  an ignored row. A case is in no column just when all its rows are ignored, and then it's open and
+  lasts until the log's end (journey.stet, study.stet).
 - **An open case never counts as quickly resolved.** A case is open unless one of its latest events
   is in a closing column. Nor is it quick if a latest event is in a column that's neither closing
   nor on the route, or if it's marked as having a row left out (journey.stet, totals.stet). Which
@@ -120,7 +126,7 @@ in one column, and a tie is two or more events at the same time in different col
 - **Each detour and each repeated handoff is ranked once, costliest first,** with its own days, times
   and cases. The ranked detours' days add up to the figure above the board (costs.stet, totals.stet).
 - **Each column is credited with the stays in it, and no others,** and the columns' totals add up to
-  the cases' durations (totals.stet).
+  the cases' durations, with the days of the cases that have only ignored rows (totals.stet).
 - **The figures above the board count what they say.** A case kept to the route if its path is exactly
   the route. That figure and the median leave out open cases, and include probably closed ones. The
   median has at most half of those cases on either side (totals.stet). That it's midway between the
@@ -162,8 +168,7 @@ These are only tested.
 
 ## Where the brief is silent
 
-- A closed case lasts from its first event to its last. An open one lasts until the log's last time.
-  Ignored rows aren't events, which leaves [two questions for the owner](#ignored-columns).
+- A closed case lasts from its first row to its last event. An open one lasts until the log's last time.
 - A column is guessed to close cases if its English name sounds final and most cases that reach it
   stop there. A name whose first word is "Closed" sounds final, whatever follows. Any other needs a
   word such as "resolved" or "upheld", and none such as "not", "partially" or "pending".
@@ -278,19 +283,20 @@ a saved log.
 
 ## Ignored columns
 
-Two questions for the owner, since the ticket's cases have neither:
-
-- **Should an ignored row lengthen a case?** Here it doesn't, since it isn't one of the case's events.
-  A case begins at its first row that counts, and a closed one ends at its last. So a note after the
-  decision neither reopens a case nor stops it being quick.
-- **Where does a case go if all its rows are ignored?** Every case has to be in a path group, so it
-  stays, under the path "Only ignored rows". It's open, has 0 days, and is in no column. The line
-  above the board counts such cases.
-
-The rest:
-
+- A case begins at its first row that's read, ignored or not. The days before its first row that
+  counts go to the first column that it enters, where they're detour days if that's a detour. Its card
+  is there from the start, and its history names the ignored row, unless one that counts is as early.
+  Its path, its outcome and the order of its ties don't depend on that row.
+- An ignored row after a case has closed adds no days, and doesn't reopen it.
+- A case with only ignored rows is open, under the path "Only ignored rows", and lasts from its first
+  row to the log's end. It's in no column, so the line above the board gives the number of such cases
+  in the whole log, and their days, which count in the total. If you've chosen groups, it also says
+  how many of those days are theirs.
+- An ignored date alone is read in the offset of its case's rows that count, if it has any. It doesn't
+  begin a case ahead of a row that day with a clock.
 - Ignoring a column covers every status that's merged into it. Its rows move no case, so they make
-  no detour, repeated handoff or uncertain order. Nor do they give a date alone its time or offset.
+  no detour, repeated handoff or uncertain order. Nor do they give its time or offset to a date alone
+  that counts.
 - It leaves the board, the notices and the merge hints, and the guesses are made again without it.
 - It isn't offered for a stop on a route that you've drawn or are drawing. If a route that you kept
   from another log has an ignored stop, the route is guessed until you count that column again.
@@ -301,8 +307,8 @@ The rest:
 - Ignored rows still count for the log's start and end, so an open case ages until the last row of
   any kind. They still give a case its other fields, and its "Month opened". If a date alone loses an
   ignored row's offset and so falls just outside the log, the log is stretched to reach it.
-- They aren't listed as left out, or in a case's history. A row that can't be read is left out as
-  before, whatever its status: it marks its case, and isn't among the line's rows.
+- They aren't listed as left out, or among a case's stays. A row that can't be read is left out,
+  whatever its status: it marks its case, and isn't among the line's rows.
 
 ## Limits
 

@@ -364,6 +364,50 @@ pub fn Case.keeping(self, places: [Int?]) -> Case {
   Case { id: @id, entries, offset, has_skipped_rows: @has_skipped_rows }
 }
 
+// A date alone has no time of its own if one of the case's rows that day has a clock.
+pub spec fn has_own_time(entry: Entry, case: Case) -> Bool {
+  entry.has_clock or every other in case.entries {
+    not other.has_clock or case.date_of(other.at) != case.date_of(entry.at)
+  }
+}
+
+// `at` is the row's time, which for a date alone is the start of that day in `offset`.
+pub spec fn is_at(at: Time, entry: Entry, offset: Offset) -> Bool {
+  if entry.has_clock { return at == entry.at }
+  date_in(offset, at) == date_in(0, entry.written.at) and timestamps.is_start_of_day(at, offset)
+}
+
+// `at` isn't after the row's time, or for a date alone, after that day in `offset`.
+pub spec fn is_by(at: Time, entry: Entry, offset: Offset) -> Bool {
+  if entry.has_clock { at <= entry.at } else { date_in(offset, at) <= date_in(0, entry.written.at) }
+}
+
+// The earliest of the rows that `keeping` drops, of those that have a time of their own. A date
+// alone is read in `offset`.
+pub fn Case.first_dropped(self, places: [Int?], offset: Offset) -> Entry? {
+  require every entry in @entries { 0 <= entry.status < places.size }
+  proved require is_dated_by_its_entries(self)
+
+  claim every entry in @entries {
+    if places[entry.status] is none and has_own_time(entry, self) {
+      result is some(first) and is_by(first.at, entry, offset)
+    }
+  }
+
+  claim if result is some(first) {
+    any entry in @entries {
+      places[entry.status] is none and entry.line == first.line and is_at(first.at, entry, offset)
+    }
+  }
+
+  clocked = Set.of(@entries.filter(entry => entry.has_clock).map(entry => @date_of(entry.at)))
+  @entries
+    .filter(entry => places[entry.status] is none)
+    .filter(entry => entry.has_clock or not clocked.has(@date_of(entry.at)))
+    .map(entry => entry_in(offset, entry.written, entry.status, entry.line))
+    .min_by(entry => entry.at)
+}
+
 // The entries in order of time, for the guesses that are made before there's a route. A date alone
 // doesn't put a row ahead of the case's others that day, so here they all have the same time.
 pub fn Case.rough_entries(self) -> List<Entry> {

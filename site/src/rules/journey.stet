@@ -23,6 +23,7 @@ pub type Outcome = open | probably_closed | closed
 pub type Journey {
   pub readonly id: Text,
   pub readonly visits: List<Visit>,
+  // This is the case's first row, even if that's ignored.
   pub readonly started: Time,
   // This is the case's last event if it's closed, and the end of the log if it's open.
   pub readonly ended: Time,
@@ -31,12 +32,41 @@ pub type Journey {
   // Only a case whose rows are all ignored has no visit, and nothing has closed that.
   claim @visits.size > 0 or @outcome == :open
   claim every i in 1..@visits.size { @visits[i].from == @visits[i - 1].to }
-  // A case's time in columns adds up to its duration.
-  claim @visits.sum(visit => visit.time()) == @ended - @started
+  claim @started <= @ended and (@visits.is_empty() or @visits[0].from == @started)
+  // Any other case's time in columns adds up to its duration.
+  claim @visits.is_empty() or @visits.sum(visit => visit.time()) == @ended - @started
 
 // A case whose rows are all ignored hasn't entered any column by the log's end.
 pub fn unplaced(id: Str, log_end: Time) -> Journey {
   Journey { id, visits: [], started: log_end, ended: log_end, outcome: :open }
+}
+
+// The days from an ignored row until the case's first event go to the first column that it enters.
+// This comes after tracing, so that such a row can't sway the order of a tie, or the outcome.
+pub fn Journey.begun_by(take self, ignored: Time?) -> Journey {
+  claim is_begun_by(result, self, ignored)
+
+  started = min(ignored else @started, @started)
+  Journey { id, visits: traced, ended, outcome, .. } = take self
+  var visits = traced
+  if edit visits.first() is some(first) { first.from = started }
+  Journey { id, visits, started, ended, outcome }
+}
+
+// Nothing differs but the start of the case and of its first stay.
+pub spec fn is_begun_by(shown: Journey, traced: Journey, ignored: Time?) -> Bool {
+  shown.started == min(ignored else traced.started, traced.started)
+    and (shown.id, shown.ended, shown.outcome) == (traced.id, traced.ended, traced.outcome)
+    and shown.visits.size == traced.visits.size
+    and every i, visit in traced.visits {
+      (
+        shown.visits[i].column,
+        shown.visits[i].to,
+        shown.visits[i].step,
+        shown.visits[i].is_uncertain,
+      ) == (visit.column, visit.to, visit.step, visit.is_uncertain)
+        and shown.visits[i].from == if i == 0 { shown.started } else { visit.from }
+    }
 }
 
 pub fn Journey.duration(self) -> Int { Int(@ended) - @started }

@@ -1,6 +1,6 @@
 // Everything that the page knows about a log, once the supervisor's setup is applied to it.
-import ../log/log { Case, Entry, Log }
-import ../log/timestamps { Offset, Time, date_in }
+import ../log/log { Case, Entry, Log, is_at, is_by }
+import ../log/timestamps { Offset, Time }
 import ./columns { Column }
 import ./ignoring { Counted }
 import ./journey { Journey }
@@ -42,12 +42,20 @@ spec fn is_traced(
   shown: Journey,
   case: Case,
   events: [Event],
+  ignored: Time?,
   process: Process,
   end: Time,
 ) -> Bool {
-  if events.is_empty() { return shown == journey.unplaced(case.id, end) }
+  if events.is_empty() {
+    return journey.is_begun_by(shown, journey.unplaced(case.id, end), ignored)
+  }
+
   journey.trace(case.id, events, case.has_skipped_rows, process, end) returns _
-    and identical(shown, journey.trace(case.id, events, case.has_skipped_rows, process, end))
+    and journey.is_begun_by(
+      shown,
+      journey.trace(case.id, events, case.has_skipped_rows, process, end),
+      ignored,
+    )
 }
 
 pub fn of(log: Log, setup: Setup) -> Study {
@@ -80,6 +88,24 @@ pub fn of(log: Log, setup: Setup) -> Study {
     only_counted_rows_show(
       found.journeys[i],
       timing.events_of(counted.cases[i], column_numbers(counted, found.columns), found.process),
+      counted.first_ignored[i]?.at,
+      counted.cases[i],
+      counted,
+      case,
+      log,
+      setup,
+      found.columns,
+      found.process,
+    )
+  }
+
+  prove every i, case in log.cases {
+    begins_at_first_row(found.journeys[i], case, counted.cases[i].offset)
+  } by {
+    no_first_row_is_lost(
+      found.journeys[i],
+      timing.events_of(counted.cases[i], column_numbers(counted, found.columns), found.process),
+      counted.first_ignored[i],
       counted.cases[i],
       counted,
       case,
@@ -112,20 +138,9 @@ fn ignored_and_counted_again(setup: Setup, column: Text) -> Setup {
 // No row is from before the case began, and it began with one of them. A date alone can be in the
 // offset that the case was read with, or in that of its rows that count.
 spec fn begins_at_first_row(shown: Journey, case: Case, offset: Offset) -> Bool {
-  dates = [date_in(case.offset, shown.started), date_in(offset, shown.started)]
-  (every entry in case.entries {
-    if entry.has_clock {
-      shown.started <= entry.at
-    } else {
-      min(dates[0], dates[1]) <= case.date_of(entry.at)
-    }
-  })
-    and any entry in case.entries {
-      shown.started == entry.at
-        or (not entry.has_clock
-          and dates[1] == case.date_of(entry.at)
-          and timestamps.is_start_of_day(shown.started, offset))
-    }
+  at = shown.started
+  (every entry in case.entries { is_by(at, entry, case.offset) or is_by(at, entry, offset) })
+    and any entry in case.entries { is_at(at, entry, case.offset) or is_at(at, entry, offset) }
 }
 
 // The case is only ever in a column that a row that counts put it in, and its order is uncertain
@@ -160,10 +175,18 @@ fn measure(log: Counted, setup: Setup) -> Study {
   claim result.journeys.map(journey => journey.id) == log.cases.map(case => case.id)
 
   // It's traced from that case's own rows and mark, against the one process, up to the log's end.
+  // An ignored row can only begin it sooner.
   claim every i, case in log.cases {
     events = timing.events_of(case, column_numbers(log, result.columns), result.process)
     are_events_of(events, case, log, setup, result.columns)
-      and is_traced(result.journeys[i], case, events, result.process, log.end)
+      and is_traced(
+        result.journeys[i],
+        case,
+        events,
+        log.first_ignored[i]?.at,
+        result.process,
+        log.end,
+      )
   }
 
   // It has no detour if some hours for its dates alone, and some order of its ties, only go
@@ -210,10 +233,11 @@ fn measure(log: Counted, setup: Setup) -> Study {
     closing,
   }
 
-  journeys = log.cases.map(case => {
-    if case.entries.is_empty() { return journey.unplaced(case.id, log.end) }
+  journeys = List.filled_by(log.cases.size, i => {
+    (case, ignored) = (log.cases[i], log.first_ignored[i]?.at)
+    if case.entries.is_empty() { return journey.unplaced(case.id, log.end).begun_by(ignored) }
     events = timing.events_of(case, numbers, process)
-    journey.trace(case.id, events, case.has_skipped_rows, process, log.end)
+    journey.trace(case.id, events, case.has_skipped_rows, process, log.end).begun_by(ignored)
   })
 
   Study {

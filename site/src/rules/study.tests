@@ -260,17 +260,18 @@ test "an ignored column leaves the board, and the route and the closing columns 
   expect study.names(study.process.closing) == "Decision"
 }
 
-test "an ignored row neither begins a case nor lengthens a closed one, but an open one ages on" {
+test "an ignored row can begin a case, and an open one ages on, but a closed one doesn't" {
   study = of(log_of(["Note>Intake>Decision>Note>Note", "Intake>Note"]), Setup { ignored: ["note"] })
   expect study.journeys.map(it => (it.outcome, it.duration() / timestamps.day))
-    == [(:closed, 1), (:open, 4)]
+    == [(:closed, 2), (:open, 4)]
 }
 
-test "a case whose rows are all ignored is open, and in no column" {
-  study = of(log_of(["Note>Note", each("Intake>Note>Note", "Note")]), Setup { ignored: ["note"] })
+test "a case whose rows are all ignored is open until the log ends, and in no column" {
+  (other, days) = each(("Intake>Note>Note", 2), ("Note", 1))
+  study = of(log_of(["Note>Note", other]), Setup { ignored: ["note"] })
   found = study.journeys[0]
   expect study.journeys.size == 2 and found.id == "C0" and found.outcome == :open
-  expect found.visits.is_empty() and found.duration() == 0
+  expect found.visits.is_empty() and found.duration() == days * timestamps.day
 }
 
 test "a kept route with an ignored stop gives way to the guess" {
@@ -300,14 +301,40 @@ fn drawn_log(rows: [DrawnRow]) -> Log {
   log.read(sheet.split("{frame}\n{lines.join("")}"), layout)
 }
 
-test "whatever their times and zones, ignored rows leave the study as if they weren't logged" (
+// All that's known of a case, but for when it began. Each stay begins as the one before it ends.
+fn after_its_start(case: Journey) -> Text {
+  stays = case.visits.map(it => "{it.column} {it.to} {it.is_uncertain}")
+  "{case.id} {case.outcome.name} {case.ended} {stays.join(", ")}"
+}
+
+test "whatever their times and zones, ignored rows change nothing but when a case begins" (
   rows: List<DrawnRow>,
 ) {
   var setup = each(Setup {}, Setup { route: ["intake", "sent", "decision"] })
   setup.merge("comment", "note")
   never_logged = of(drawn_log(rows.filter(row => row.name < 4)), setup)
   setup.ignore("note")
-  expect of(drawn_log(rows), setup) == never_logged
+  study = of(drawn_log(rows), setup)
+  expect Study { ..study, journeys: never_logged.journeys } == never_logged
+  expect study.journeys.map(after_its_start) == never_logged.journeys.map(after_its_start)
+  for i, case in study.journeys {
+    expect case.visits.map(it => it.step) == never_logged.journeys[i].visits.map(it => it.step)
+    expect case.started <= never_logged.journeys[i].started
+  }
+}
+
+test "an ignored date alone begins a case as it would if it counted, in the case's offset" {
+  (rows, hours) = each(
+    ("Note,2026-03-01|Intake,2026-03-01 09:00|Decision,2026-03-02 09:00", 24),
+    ("Note,2026-03-01|Note,2026-03-01 10:00|Decision,2026-03-02 09:00", 23),
+    ("Note,2026-03-01|Decision,2026-03-02 09:00+11:00", 33),
+    ("Note,2026-03-01|Note,2026-03-02 10:00+11:00|Decision,2026-03-03", 48),
+    ("Note,2026-03-01|Note,2026-03-02 10:00+11:00", 34),
+  )
+  layout = sheet.Layout { case: 0, status: 1, time: 2, has_header: false }
+  whole = log.read(sheet.split("A," + rows.replace("|", "\nA,")), layout)
+  setup = each(Setup {}, Setup { ignored: ["note"] })
+  expect of(whole, setup).journeys[0].duration() == hours * 3_600_000
 }
 
 test "in any one zone, ignoring some columns leaves a case's beginning where it was" (

@@ -61,10 +61,22 @@ spec fn time_in(column: Int, visits: [Visit]) -> Int {
   visits.sum(visit => if visit.column == column { visit.to - visit.from } else { 0 })
 }
 
+// The days of the cases that have only ignored rows.
+pub fn time_in_no_column(journeys: [Journey]) -> Int {
+  claim result == journeys.sum(unplaced_time)
+
+  journeys.sum(journey => if journey.visits.is_empty() { journey.duration() } else { 0 })
+}
+
+spec fn unplaced_time(journey: Journey) -> Int {
+  if journey.visits.is_empty() { journey.ended - journey.started } else { 0 }
+}
+
 // A column that no case visited has no entry.
 pub fn time_by_column(journeys: [Journey]) -> Map<Int, Int> {
-  // The columns' totals add up to the cases' durations.
-  claim result.values().sum() == journeys.sum(journey => journey.ended - journey.started)
+  // The columns' totals and the days in no column add up to the cases' durations.
+  claim result.values().sum() + journeys.sum(unplaced_time)
+    == journeys.sum(journey => journey.ended - journey.started)
 
   // Each column is credited with the stays in it, and with no others.
   claim every column: Int {
@@ -73,7 +85,8 @@ pub fn time_by_column(journeys: [Journey]) -> Map<Int, Int> {
 
   var times = Map<Int, Int>()
   for done, journey in journeys {
-    invariant times.values().sum() == journeys[..done].sum(it => it.ended - it.started)
+    invariant times.values().sum() + journeys[..done].sum(unplaced_time)
+      == journeys[..done].sum(it => it.ended - it.started)
     invariant every column: Int {
       (times.get(column) else 0) == journeys[..done].sum(it => time_in(column, it.visits))
     }

@@ -1,7 +1,7 @@
 // One case's whole history, with the lines of the log that it comes from.
 import icons { Icon }
 import widgets/dialog
-import ../log/log { Case }
+import ../log/log { Case, Entry }
 import ../rules/journey { Journey, Visit }
 import ../rules/ties { Event }
 import ../state/focus
@@ -16,6 +16,7 @@ pub view CaseDialog() {
     journey = workspace.current.journeys[case]
     logged = workspace.counted_log.cases[case]
     events = workspace.current.events_of(logged, workspace.counted_log)
+    opening = opening_row(workspace.counted_log.first_ignored[case], events)
     <dialog.Dialog class="case" aria-label="Case {journey.id}" on.close={focus.close_case()}>
       <header>
         <h2>"Case {journey.id}"</h2>
@@ -30,6 +31,9 @@ pub view CaseDialog() {
           <i class="{trail.tone_of(visit.step).name}" style.flex-grow={visit.time()}></i>
         }
       </div>
+      if opening is some(entry) {
+        <Opening entry={entry} events={events} journey={journey}/>
+      }
       <ol>
         for i, visit in journey.visits key i {
           <Stay visit={visit} source={source_of(visit, logged, events)}/>
@@ -60,6 +64,21 @@ view OtherFields(case: Int) {
   </dl>
 }
 
+// The first stay begins before any of its own lines, so this says why.
+view Opening(entry: Entry, events: [Event], journey: Journey) {
+  status = workspace.current_log.statuses[entry.status]
+
+  <p class="opening">
+    "This case began with an ignored row, “{status.name}” on line {entry.line}. "
+    if journey.visits.first() is some(first) and events.map(event => event.at).min() is some(at) {
+      "Its time in {workspace.current.name(first.column)} includes the "
+      "{words.exactly(at - entry.at)} before its first row that counts."
+    } else {
+      "It has been open since {words.date_and_time(entry.at)}."
+    }
+  </p>
+}
+
 view Stay(visit: Visit, source: Str) {
   <li>
     <div>
@@ -73,9 +92,7 @@ view Stay(visit: Visit, source: Str) {
 
 view Doubts(journey: Journey) {
   if journey.visits.is_empty() {
-    <p class="doubt">
-      "All of this case's rows are ignored, so it's in no column, and has no days."
-    </p>
+    <p class="doubt">"All of this case's rows are ignored, so its days are in no column."</p>
   }
   if journey.is_uncertain() {
     <p class="doubt">
@@ -89,6 +106,11 @@ view Doubts(journey: Journey) {
       "A tied event or a row that was left out may have reopened this case, so it doesn't count as quick."
     </p>
   }
+}
+
+fn opening_row(first_ignored: Entry?, events: [Event]) -> Entry? {
+  entry = try first_ignored
+  if events.all(event => entry.at < event.at) { entry } else { none }
 }
 
 // A date alone may have been tied to a later time, so this goes by each entry's event.

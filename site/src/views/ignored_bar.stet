@@ -1,7 +1,10 @@
 // Says which columns are ignored, and lets each be counted again.
 import icons { Icon }
 import ../rules/ignoring
+import ../rules/totals
+import ../state/grouping
 import ../state/workspace
+import ./words
 
 pub view IgnoredBar() {
   live ignored = ignoring.ignored_columns(workspace.current_log, workspace.decisions)
@@ -28,7 +31,13 @@ pub view IgnoredBar() {
     </ul>
     if @unplaced > 0 {
       <p class="unplaced">
-        "{@unplaced.with_noun("case has", "cases have")} only ignored rows, and no card."
+        "{@unplaced.with_noun("case has", "cases have")} only ignored rows, and no card. "
+        "That's {words.days(totals.time_in_no_column(workspace.current.journeys))} in no column, "
+        if grouping.choices.is_empty() {
+          "which the total includes."
+        } else {
+          "of which your groups' total includes {words.day_number(totals.time_in_no_column(grouping.journeys))}."
+        }
       </p>
     }
   </div>

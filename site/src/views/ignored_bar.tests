@@ -40,6 +40,8 @@ fn open_noted(rows: Str = "") -> BrowserTab {
 
 fn line(tab: BrowserTab) -> List<Text> { tab.texts(css(".ignored-bar li span")) }
 
+fn unplaced(tab: BrowserTab) -> Text { tab.texts(css(".unplaced")).join("") }
+
 fn kept(tab: BrowserTab) -> Text { tab.texts(css(".detail"))[0] }
 
 // Each column's name and its days.
@@ -202,12 +204,17 @@ test "a case with only ignored rows has a path of its own, and is still counted"
   tab = open_noted(with_carrier("F", "Orrin", [("Note", 3), ("Note", 7)]))
   ignore(tab, "Note")
   expect line(tab) == ["Note: 8 rows"] and figures(tab) == ["75%", "26", "2", "13.5", "0"]
-  expect tab.texts(css(".unplaced")) == ["1 case has only ignored rows, and no card."]
+  expect unplaced(tab)
+    == "1 case has only ignored rows, and no card. That's 28 days in no column, which the total includes."
   expect tab.is_visible("leaving out 2 open cases") and tab.count(css(".case-card")) == 5
-  expect case_row(tab, "F") == "F | Only ignored rows | Open | 0 | 0 so far"
-  expect downloaded(tab).has("F,Only ignored rows,Open,Certain,0,0,Orrin")
+  expect case_row(tab, "F") == "F | Only ignored rows | Open | 0 | 28 so far"
+  expect downloaded(tab).has("F,Only ignored rows,Open,Certain,0,28,Orrin")
   tab.click("F")
   expect tab.has_text(css(".case"), "All of this case's rows are ignored")
+  expect tab.texts(css(".opening")) == [
+    "This case began with an ignored row, “Note” on line 25. It has been open since 3 Mar 2026, 00:00.",
+  ]
+  expect tab.texts(css(".case .total b")) == ["28 d"]
   tab.click("Close")
 
   tab.click("Paths")
@@ -220,11 +227,11 @@ test "a case with only ignored rows has a path of its own, and is still counted"
   expect figures(tab) == ["–", "0", "0", "–", "0"]
 }
 
-test "a note before the first status or after the decision adds no days, but gives the month" {
+test "a note before the first status gives its days and the month, and one after adds none" {
   f = with_carrier("F", "Vela", [("Intake", 2), ("Sent", 3), ("Decision", 5), ("Note", 30)])
   tab = open_noted("F,Note,2026-02-20,\n{f}E,Note,2026-04-02,")
   ignore(tab, "Note")
-  expect case_row(tab, "F") == "F | Intake → Sent → Decision | Closed | 0 | 3"
+  expect case_row(tab, "F") == "F | Intake → Sent → Decision | Closed | 0 | 13"
   expect case_row(tab, "E") == "E | Intake → Sent | Open | 0 | 13 so far"
   compare_by(tab, "Month opened")
   expect group_sizes(tab) == "February 2026 1, March 2026 5" and tab.count(css(".unplaced")) == 0
@@ -250,7 +257,7 @@ test "a case begins at its first row though that's ignored, and no day is lost" 
   expect kept(tab) == "2 of 3 closed cases" and figures(tab)[1..] == ["5", "2", "10", "0"]
   expect tab.has_text(css(".figures"), "of 70 days")
   expect days(tab) == "Intake 32, Info 5, Sent 7, Decision 0"
-  expect tab.has_text(css(".unplaced"), "26 days")
+  expect unplaced(tab).ends_with("That's 26 days in no column, which the total includes.")
   tab.click(role(:tab, "Cases"))
   expect table_rows(tab).sorted() == [
     "A | Intake → Sent → Decision | Closed | 0 | 21",
@@ -261,6 +268,32 @@ test "a case begins at its first row though that's ignored, and no day is lost" 
   ]
   tab.click("Count again")
   expect figures(tab)[1] == "55" and tab.has_text(css(".figures"), "of 98 days")
+}
+
+test "its card is there from the start, and its history says why" {
+  tab = open_first_notes()
+  tab.type("Time in the log", "0")
+  expect lanes(tab) == "Intake 2, Info 0, Sent 0, Decision 0"
+  tab.click("Case A, in Intake")
+  expect tab.texts(css(".opening")) == [
+    "This case began with an ignored row, “Note” on line 2. Its time in Intake includes the 19 d before its first row that counts.",
+  ]
+  expect tab.texts(css(".case .length, .case .total b")) == ["20 d", "1 d", "0 min", "21 d"]
+  tab.click("Close")
+  tab.click("Case B, in Intake")
+  expect tab.is_visible("Case B") and tab.count(css(".opening")) == 0
+}
+
+test "within a group, the columns and the line still add up to the total" {
+  tab = open_first_notes()
+  (carrier, columns, outside, total) = each(
+    ("Orrin", "Intake 11, Info 0, Sent 0, Decision 0", 26, 37),
+    ("Vela", "Intake 21, Info 5, Sent 7, Decision 0", 0, 33),
+  )
+  choose_group(tab, "Carrier", carrier)
+  expect days(tab) == columns and tab.has_text(css(".figures"), "of {total} days")
+  expect unplaced(tab)
+    .ends_with("26 days in no column, of which your groups' total includes {outside}.")
 }
 
 test "a note that can't be read is still left out" {

@@ -14,21 +14,24 @@ const last_date = 31
 
 type Status = Int where 0 <= it < statuses.size
 type Wait = Int where 1 <= it <= 4
+type FirstDate = Int where 1 <= it <= 3
 
 // Each status comes some days after the one before, so there are no ties.
-data Story { first: Status, rest: List<(Wait, Status)>, has_bad_row: Bool } where rest.size <= 7
+data Story { first: Status, rest: List<(Wait, Status)>, has_bad_row: Bool, date: FirstDate = 3 }
+  where rest.size <= 7
+
 type Stories = List<Story> where it.size <= 4
 
-// A note is added to one of the cases on any date, and gets ignored. It moves no case, so the model
-// doesn't look at it.
+// A note is added on any date, to one of the cases or to a case N that has nothing else, and gets
+// ignored. It moves no case, but can begin one.
 type Date = Int where 1 <= it <= last_date
 data Note { case: u8, date: Date }
 
 data Stay { column: Text, days: Int, is_detour: Bool }
-data Case { id: Text, stays: List<Stay>, outcome: Text }
+data Case { id: Text, stays: List<Stay>, outcome: Text, days_in_no_column: Int = 0 }
 
 fn Story.events(self) -> List<(Int, Text)> {
-  var events: List<(Int, Text)> = [(1, statuses[@first])], date = 1
+  var events: List<(Int, Text)> = [(@date, statuses[@first])], date: Int = @date
   for (wait, status) in @rest {
     date += wait
     events.push((date, statuses[status]))
@@ -55,11 +58,13 @@ fn modeled(id: Str, events: [(Int, Text)], has_bad_row: Bool) -> Case {
   Case { id, stays, outcome }
 }
 
-fn Case.days(self) -> Int { @stays.sum(stay => stay.days) }
+fn Case.days(self) -> Int { @stays.sum(stay => stay.days) + @days_in_no_column }
 
 fn Case.detour_days(self) -> Int { @stays.filter(stay => stay.is_detour).sum(stay => stay.days) }
 
-fn Case.path(self) -> Text { @stays.map(stay => stay.column).join(" → ") }
+fn Case.path(self) -> Text {
+  if @stays.is_empty() { "Only ignored rows" } else { @stays.map(stay => stay.column).join(" → ") }
+}
 
 fn Case.row(self) -> Text {
   so_far = if @outcome == "Open" { " so far" } else { "" }
@@ -67,6 +72,7 @@ fn Case.row(self) -> Text {
 }
 
 fn Case.repeated_days(self) -> Int {
+  if @stays.is_empty() { return 0 }
   moves = List.filled_by(@stays.size - 1, i => (@stays[i].column, @stays[i + 1].column))
   List
     .filled_by(moves.size, i => if moves[..i].has(moves[i]) { @stays[i + 1].days } else { 0 })
@@ -101,8 +107,20 @@ test "the figures, the columns and the tables agree with a plain model" (
     if story.has_bad_row { rows.push((3, "C{i},Carrier,soon")) }
   }
 
+  var first_notes = Map<Text, Int>()
   for note in notes {
-    rows.push((note.date, "{cases[note.case % cases.size].id},Note,2026-03-{note.date}"))
+    id = cases.get(note.case % (cases.size + 1))?.id else "N"
+    rows.push((note.date, "{id},Note,2026-03-{note.date}"))
+    first_notes[id] = min(first_notes.get(id) else last_date, note.date)
+  }
+
+  for i, story in stories {
+    noted = first_notes.get("C{i}") else continue
+    if noted < story.date { cases[i + 1].stays[0].days += story.date - noted }
+  }
+
+  if first_notes.get("N") is some(date) {
+    cases.push(Case { id: "N", stays: [], outcome: "Open", days_in_no_column: last_date - date })
   }
 
   // The newest row comes first, so the cases' rows are mixed together.
@@ -114,17 +132,23 @@ test "the figures, the columns and the tables agree with a plain model" (
     expect tab.texts(css(".ignored-bar span")) == ["Note: {notes.size.with_noun("row", "rows")}"]
   }
 
+  expect tab.texts(css(".unplaced")).map(line => Text(line.cut_text("That's ").1 else ""))
+    == cases
+      .filter(case => case.stays.is_empty())
+      .map(case => "{case.days().with_noun("day", "days")} in no column, which the total includes.")
+
   guessed = tab.texts(css(".lane.closing h3"))
   for column in ["Decision", "Withdrawn"] { count_as_closed(tab, column) }
 
   detour_days = cases.sum(case => case.detour_days())
   quick = cases.count(case => case.outcome == "Closed" and case.days() <= 14)
   expect figures(tab)[1..3] == ["{detour_days}", "{quick}"]
+  expect tab.has_text(css(".figures"), "of {cases.sum(case => case.days())} days")
   expect amounts(tab).sum() == detour_days and amounts(tab) == amounts(tab).sorted().reversed()
 
   names = tab.texts(css(".lane h3"))
   stays = cases.flat_map(case => case.stays)
-  endings = cases.map(case => case.stays[case.stays.size - 1].column)
+  endings = cases.filter_map(case => case.stays.last()?.column)
   expect names.sorted() == ["Carrier", "Decision", "Info", "Intake", "Withdrawn"]
   expect lanes(tab) == names.map(name => "{name} {endings.count(it => it == name)}").join(", ")
   expect guesses(tab).sorted()

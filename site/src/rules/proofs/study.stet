@@ -44,6 +44,7 @@ proof fn events_are_counted_rows(
 proof fn only_counted_rows_show(
   shown: Journey,
   events: [Event],
+  ignored: Time?,
   case: Case,
   counted: Counted,
   logged: Case,
@@ -55,15 +56,57 @@ proof fn only_counted_rows_show(
   require log.cases.has(logged)
   require ignoring.is_counted_from(case, counted.statuses, logged, log, setup)
   require are_events_of(events, case, counted, setup, found)
-  require is_traced(shown, case, events, process, counted.end)
+  require is_traced(shown, case, events, ignored, process, counted.end)
   require every j in 0..found.size {
     every i in 0..j { found[i].key != found[j].key }
   }
 
   claim has_no_ignored_row(shown, logged, log, setup, found)
 
-  prove every visit in shown.visits { events.has(Event { at: visit.from, column: visit.column }) }
   prove is_shown_by(shown, events)
 
   events_are_counted_rows(events, case, counted, logged, log, setup, found)
+}
+
+proof fn no_first_row_is_lost(
+  shown: Journey,
+  events: [Event],
+  first: Entry?,
+  case: Case,
+  counted: Counted,
+  logged: Case,
+  log: Log,
+  setup: Setup,
+  found: [Column],
+  process: Process,
+) {
+  require log.cases.has(logged) and log.end <= counted.end
+  require ignoring.is_counted_from(case, counted.statuses, logged, log, setup)
+  require ignoring.is_first_ignored(first, case, logged, log, setup)
+  require are_events_of(events, case, counted, setup, found)
+  require is_traced(shown, case, events, first?.at, process, counted.end)
+
+  claim begins_at_first_row(shown, logged, case.offset)
+
+  at = shown.started
+  own = logged.entries.filter(entry => ignoring.counts(entry, log, setup))
+  prove every event in events { at <= event.at }
+  prove every i, entry in own {
+    is_by(at, case.entries[i], case.offset) and is_by(at, entry, case.offset)
+  }
+
+  prove every entry in logged.entries { not entry.has_clock or at <= entry.at }
+  prove every entry in logged.entries {
+    is_by(at, entry, logged.offset) or is_by(at, entry, case.offset)
+  }
+
+  prove every i, entry in case.entries {
+    logged.entries.has(own[i]) and (is_at(entry.at, own[i], case.offset))
+  }
+
+  prove every event in events {
+    any entry in case.entries { entry.at == event.at }
+  }
+
+  prove if first is some(it) and events.is_empty() { it.at <= counted.end }
 }
