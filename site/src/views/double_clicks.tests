@@ -1,0 +1,35 @@
+// An answer takes its button away, and another column's button can slide under the pointer.
+import test_tabs { css, in_row }
+import ./fixture { case_row, draw_route, figures, in_march, notice, open_log }
+
+with test_tabs
+
+fn ending_in(case: Str, status: Str, date: Int) -> Text {
+  in_march(case, [("Intake", 1), ("Sent", 2), (status, date)])
+}
+
+test "a double-click on Count as closed closes only that column, and a later click closes the next" {
+  set_time_limit(120s)
+  tab = open_log(
+    "Case,Status,Time\n"
+      + ending_in("A", "Decision", 31)
+      + ending_in("B", "Not upheld", 5)
+      + ending_in("C", "Needs info", 9)
+  )
+  tab.resize(1280, 800)
+  draw_route(tab, ["Intake", "Sent", "Decision"])
+  button = in_row("Not upheld", "Count as closed")
+  place = tab.bounding_box(button)
+  tab.double_click(button)
+  expect figures(tab)[1..3] == ["22", "1"] and notice(tab) == ["Needs info: 1 case, 22 days"]
+
+  // The second click did land on the other button.
+  expect (tab.bounding_box("Count as closed").x - place.x).abs() < place.width / 2.0
+  if each(false, true) {
+    tab.click("Undo")
+    expect notice(tab).size == 2 and figures(tab)[1..3] == ["48", "0"]
+  } else {
+    tab.click("Count as closed")
+    expect notice(tab).is_empty() and figures(tab)[1..3] == ["0", "2"]
+  }
+}
