@@ -179,6 +179,9 @@ These are only tested.
 - "Decision deferred" is guessed to close. So in your own log, another notice names every column that
   closes only by a guess, on the route or off it. Confirm each, keep it open, or confirm them all,
   which is one Undo. Until then, the guess stands. Your answers are kept with your merges.
+- A double-click or a double tap on an answer, a merge hint or "Count again" acts once. That goes by
+  the browser's count of clicks, so to answer twice at one spot, pause between them. It's tested only
+  in Chromium.
 - Each notice lists five columns at most, and a button shows the rest. "Confirm all" covers those too.
 - The guessed route is the order in which most cases first reach their columns, preferring one that
   ends closed. Tied columns go in the order that the cases' other times show, with the closing ones

@@ -28,3 +28,4 @@ li { border-bottom: 1px solid var(--border) }
 li small { display: block; color: var(--muted-foreground) }
 .length, .total b { font-variant-numeric: tabular-nums; white-space: nowrap }
 .opening, .doubt { margin: 0.5rem 0 0; color: var(--muted-foreground); font-size: 0.85rem }
+.opening { overflow-wrap: anywhere }

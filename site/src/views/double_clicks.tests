@@ -1,6 +1,6 @@
 // An answer takes its button away, and another column's button can slide under the pointer.
-import test_tabs { BrowserTab, css, in_row }
-import ./fixture { case_row, draw_route, figures, ignore, in_march, notice, open_log }
+import test_tabs { BrowserTab, css, in_row, wait }
+import ./fixture { draw_route, figures, ignore, in_march, notice, open_log }
 
 with test_tabs
 
@@ -73,5 +73,24 @@ test "a double-click on any button above the board decides just what one click d
     expect once != before and (button, decisions(tab)) == (button, once)
     tab.click("Undo")
     expect decisions(tab) == before
+  }
+}
+
+test "separate clicks, taps and key presses each answer" {
+  set_time_limit(120s)
+  tab = open_crowded()
+  way = each("click", "tap", "enter", "space")
+  for left in reverse 0..3 {
+    button = css(".dead-ends li:first-child button:first-child")
+    match way {
+      "click" => tab.click(button)
+      "tap" => {
+        wait(1s)
+        tab.tap(button)
+      }
+      else => tab.press_in(button, way)
+    }
+
+    expect notice(tab).size == left
   }
 }

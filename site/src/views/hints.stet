@@ -4,6 +4,7 @@ import ../rules/closing_guesses
 import ../rules/dead_ends
 import ../rules/synonyms
 import ../state/workspace
+import ./answer_button { AnswerButton }
 import ./words
 
 const most_suggestions = 3
@@ -20,9 +21,9 @@ pub view Hints() {
     <Icon name={icons.merge}/>
     <span>"Two names for one status? Drag one column's heading onto the other."</span>
     for pair in @suggestions.first_items(most_suggestions) key (pair.from, pair.into) {
-      <button class="small" on.click={workspace.merge(pair.from, pair.into)}>
+      <AnswerButton class="small" on.answer={workspace.merge(pair.from, pair.into)}>
         "Merge “{@study.name(pair.from)}” into “{@study.name(pair.into)}”"
-      </button>
+      </AnswerButton>
     }
   </div>
   if @study.columns.is_empty() {
@@ -51,9 +52,9 @@ view ClosingGuesses() {
   <Notice class="guesses" questions={@questions} closing_label="Confirm">
     <b>"Do these columns close a case? "</b>
     "That's a guess. Until you answer, the cases that end there count as closed, and can be quick. "
-    <button class="small" on.click={workspace.confirm_closing(@found.map(it => it.column))}>
+    <AnswerButton class="small" on.answer={workspace.confirm_closing(@found.map(it => it.column))}>
       "Confirm all"
-    </button>
+    </AnswerButton>
   </Notice>
 }
 
@@ -106,20 +107,20 @@ view Answers(question: Question, closing_label: Str) {
   <li>
     <span id={label}><b>{column.name}</b>": {question.facts}"</span>
     <div class="row">
-      <button
+      <AnswerButton
         class="small"
         aria-describedby={label}
-        on.click={workspace.set_closes(column.key, true)}
+        on.answer={workspace.set_closes(column.key, true)}
       >
         {closing_label}
-      </button>
-      <button
+      </AnswerButton>
+      <AnswerButton
         class="small"
         aria-describedby={label}
-        on.click={workspace.set_closes(column.key, false)}
+        on.answer={workspace.set_closes(column.key, false)}
       >
         "Keep open"
-      </button>
+      </AnswerButton>
     </div>
   </li>
 }

@@ -4,6 +4,7 @@ import ../rules/ignoring
 import ../rules/totals
 import ../state/grouping
 import ../state/workspace
+import ./answer_button { AnswerButton }
 import ./words
 
 pub view IgnoredBar() {
@@ -19,13 +20,13 @@ pub view IgnoredBar() {
         label: HtmlName = "ignored-{place}"
         <li>
           <span id={label}>"{column.name}: {column.rows.with_noun("row", "rows")}"</span>
-          <button
+          <AnswerButton
             class="small"
             aria-describedby={label}
-            on.click={workspace.count_again(column.key)}
+            on.answer={workspace.count_again(column.key)}
           >
             "Count again"
-          </button>
+          </AnswerButton>
         </li>
       }
     </ul>
