@@ -13,7 +13,8 @@ never leaves it. It's written in Stet, whose pages are experimental.
 It opens on an invented sample.
 
 1. **Paste a log** with a case number, a status and a time in each row, or choose a CSV file. The
-   page guesses which field is which, counts the rows that it can't read, and lists the first 50.
+   page [guesses which field is which](#guessing-the-fields), counts the rows that it can't read, and
+   lists the first 50.
 2. **Replay** it. Cards move through the columns, and the arrows thicken as they're used. Click a
    card for its history.
 3. **Merge** two names for one status, by dragging one heading onto the other. A column's ⋯ menu
@@ -30,7 +31,7 @@ It opens on an invented sample.
 7. **Download** any of those tables, with every row that matches.
 
 The log and your decisions are kept in the browser until you press Forget it. One log is kept at a
-time, so the dialog for another says that building replaces it.
+time, so "Paste a log" says that building replaces it.
 
 ## The rules
 
@@ -160,6 +161,7 @@ These are only tested.
   which a case was opened. The groups' order, their days per case, and counting those of their cases
   that had several values. When your choices are kept and cleared.
 - Which columns' menus offer to ignore them, and that what's ignored is saved, kept and undone.
+- That a double-click answers once.
 - The arrows, and where the cards are at each moment of the replay.
 - All that the page draws, saves and downloads, including how a table sorts its rows. Page tests read
   its figures, tables, cards, arrows and files back against logs that were worked out by hand. Others
@@ -315,21 +317,52 @@ a saved log.
 
 ## Limits
 
-- A case has one offset for all its dates alone. If its rows have several, as when summer time ends,
-  a row in another offset can fall on the day before or after the one that's written. So can a clock
-  with no zone, which counts as UTC. A date alone then doesn't tie with that row, which can show a
-  false detour. To mend that, give the date a clock.
-- A row with no case number is listed and counted, but marks no case. If it reopened one, that case
-  can still be quick.
+**These can lose your work.**
+
+- "Review the log" replaces the saved log with no warning, and no Undo. That includes another file
+  that you choose there, and a newer log that you built in another tab while that dialog was open.
+- A log of about 5 MB or more can't be saved, and the page says so. After a reload, opening it again
+  erases your merges, route and answers, with no offer to keep them.
+- Merging away a stop while you draw the route takes it off that route, so finish the route first.
 - Separate doesn't change the route, so it doesn't put back a stop that a merge took off. Undo does,
   until a reload, or you can draw the route again.
-- A mistyped first row that's its case's only row is guessed to be a header, so it isn't listed as
-  left out until you clear that checkbox.
-- The other fields are all read the first time that Compare, a history or the Cases file needs one.
-  With 100,000 rows that takes about half a second for 3 fields, and two seconds for 15.
-- The board doesn't scroll during a drag. For a column that's out of sight, use the menus and buttons.
+
+**These can mislead you,** as can a [wrong guess at a field](#guessing-the-fields).
+
+- In a log with the month first and no day after the 12th, one date such as 13/03 swaps the day and
+  the month in every row, with no warning. The dialog's Dates list puts that right.
+- A date such as 26-03-28 is never read with the year first, and no choice mends that. Check the years
+  in the dialog's summary.
+- A time of day in its own field can't be used if the date is padded with midnight in an offset, as in
+  T00:00:00+11:00. That day's rows then tie, which can hide a loop.
+- A date that's padded with 00:00 counts as midnight, ahead of that day's other rows and in certain
+  order. A field such as "Handling time", with 00:45, can be guessed to be the time of day.
+- A case has one offset for all its dates alone. If its rows have several, as when summer time ends,
+  a row in another offset can fall on the day before or after the one that's written. So can a clock
+  with no zone, which counts as UTC. A date alone then doesn't tie with that row. That can show a
+  false detour, or hide a reopening so that the case is quick. To mend that, give the date a clock.
+- A date alone can add a detour to a case that has one anyway, and leave it only probably closed.
+- A row with no case number is listed and counted, but marks no case. A number with an invisible mark,
+  such as U+200E, makes a second case that looks the same, with no warning. If either row reopened a
+  case, that case can still be quick.
+- An ignored row with no readable time still makes its closed case only probably closed, and not quick.
+- One late row, even an ignored one, adds days to every open case, and detour days to those on a
+  detour. Nothing warns of a gap under six months.
+- A move that touches a tie is left out of the repeated handoffs. So if cases are sent on the day they
+  arrive, and only dates are logged, the move after that is missed the first time that it's repeated.
 - A case whose ties can go forward along the route isn't made probably closed by them, though another
   order might have reopened it. "Already in a closing column" goes by the order that's shown.
+- A mistyped first row that's its case's only row is guessed to be a header, so it isn't listed as
+  left out until you clear that checkbox.
+- A move over a stop is drawn as a shortcut even if the case had been there, though Paths counts none.
+- To search the cases for a path, write "Sent > Info". With "→", as the table shows it, none is found.
+
+**These only slow you down.**
+
+- The other fields are all read the first time that Compare, a history or the Cases file needs one.
+  With 100,000 rows that takes about half a second for 3 fields, and two seconds for 15.
+- The dialog reads the log again at every key, which takes over a second with 100,000 rows.
+- The board doesn't scroll during a drag. For a column that's out of sight, use the menus and buttons.
 
 ## The code
 
