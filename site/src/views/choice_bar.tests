@@ -1,7 +1,7 @@
 import test_tabs { BrowserTab, css, open_tab, role }
 import ./fixture {
-  carrier_log, case_row, choose_group, compare_by, downloaded, draw_route, figures, group_sizes,
-  guesses, lanes, open_carriers, paste_log, table_rows,
+  case_row, choose_group, compare_by, downloaded, draw_route, figures, group_sizes, guesses, lanes,
+  open_carriers, paste_log, table_rows,
 }
 
 with test_tabs

@@ -35,18 +35,35 @@ pub const small_log = """
   G,Info,2026-03-23
   """
 
+// Leaves the dialog open, with this text in it.
+pub fn typed(text: Str) -> BrowserTab {
+  tab = open_tab("/")
+  tab.click("Paste a log")
+  tab.type("Rows of the log", text)
+  tab
+}
+
+// Builds the board from what's in the dialog, and skips to the end of the replay.
+pub fn build(tab: BrowserTab) {
+  tab.click("Build the board")
+  tab.type("Time in the log", "1200")
+}
+
 pub fn paste_log(tab: BrowserTab, text: Str) {
   tab.click("Paste a log")
   tab.paste("Rows of the log", text)
-  tab.click("Build the board")
-  skip_to_end(tab)
+  build(tab)
 }
-
-pub fn skip_to_end(tab: BrowserTab) { tab.type("Time in the log", "1200") }
 
 pub fn open_log(text: Str = small_log) -> BrowserTab {
   tab = open_tab("/")
   paste_log(tab, text)
+  tab
+}
+
+pub fn open_routed(text: Str) -> BrowserTab {
+  tab = open_log(text)
+  draw_route(tab, ["Intake", "Sent", "Decision"])
   tab
 }
 
@@ -93,11 +110,7 @@ pub const carrier_log = """
   """
 
 // Opens that log with these rows after it, and draws its route.
-pub fn open_carriers(rows: Str = "") -> BrowserTab {
-  tab = open_log("{carrier_log}\n{rows}")
-  draw_route(tab, ["Intake", "Sent", "Decision"])
-  tab
-}
+pub fn open_carriers(rows: Str = "") -> BrowserTab { open_routed("{carrier_log}\n{rows}") }
 
 pub fn draw_route(tab: BrowserTab, stops: [Str]) {
   tab.press_in("Sample card", "enter")

@@ -1,15 +1,8 @@
-// Logs with a field that could be mistaken for the case number, the status or the time. No field is
-// chosen by hand.
+// Logs with a field that could be mistaken for the case number, the status or the time.
 import test_tabs { BrowserTab, css, open_tab }
-import ./fixture { case_row, draw_route, figures, in_march, open_log, skip_to_end }
+import ./fixture { build, case_row, draw_route, figures, in_march, open_log, open_routed, typed }
 
 with test_tabs
-
-fn open_routed(text: Str) -> BrowserTab {
-  tab = open_log(text)
-  draw_route(tab, ["Intake", "Sent", "Decision"])
-  tab
-}
 
 fn two_cases(first: Str, second: Str) -> List<Text> {
   text = in_march(first, [("Intake", 1), ("Sent", 2), ("Decision", 5)])
@@ -64,8 +57,7 @@ test "nor is it when one time is blank, and that row is left out" {
   tab.click("Paste a log")
   tab.paste("Rows of the log", text)
   expect tab.value("Time") == "2" and tab.texts(css(".skipped li")) == ["Line 21: it has no time."]
-  tab.click("Build the board")
-  skip_to_end(tab)
+  build(tab)
   draw_route(tab, ["Intake", "Sent", "Decision"])
   expect tab.is_visible("59 of 60 closed cases") and figures(tab)[2..] == ["0", "76.6", "0"]
 }
@@ -98,4 +90,46 @@ test "the step is taken, and not a status that never changes" {
   expect tab.texts(css(".lane h3")) == ["Intake", "Sent", "Decision"]
   draw_route(tab, ["Intake", "Sent", "Decision"])
   expect case_row(tab, "A") == "A | Intake → Sent → Intake → Sent → Decision | Closed | 6 | 8"
+}
+
+const audit_log = """
+  Provider,No,Date received,Old status,New status,Date,Clock
+  Vela,1,2026-03-01,New,Intake,2026-03-01,09:00
+  Vela,1,2026-03-01,Intake,Sent,2026-03-02,09:00
+  Vela,1,2026-03-01,Sent,Decision,2026-03-21,21:00
+  Vela,2,2026-03-03,New,Intake,2026-03-03,09:00
+  Vela,2,2026-03-03,Intake,Sent,,
+  Vela,2,2026-03-03,Sent,Decision,2026-03-06,21:00
+  """
+
+// The headers of the fields that the dialog has for the case number, the status, the time and the
+// time of day.
+fn audit_fields(tab: BrowserTab) -> List<Text> {
+  headers = audit_log.lines()[0].split(',').list()
+  ["Case number", "Status", "Time", "Time of day"].map(
+    list => Text(headers[tab.value(list).to_int() else panic("a field has a number")])
+  )
+}
+
+test "every field is found in a log that has a rival for each" {
+  tab = typed(audit_log)
+  expect audit_fields(tab) == ["No", "New status", "Date", "Clock"]
+  expect tab.texts(css(".skipped li")) == ["Line 6: it has no time."]
+  build(tab)
+  draw_route(tab, ["Intake", "Sent", "Decision"])
+  expect case_row(tab, "1") == "1 | Intake → Sent → Decision | Closed | 0 | 20.5"
+  expect case_row(tab, "2") == "2 | Intake → Decision | Probably closed | 0 | 3.5"
+  expect figures(tab)[2..4] == ["0", "12"]
+}
+
+test "her choice of the old status overrules the guess, through a mended row and a reload" {
+  tab = typed(audit_log)
+  tab.type("Status", "4: Old status")
+  tab.type("Rows of the log", audit_log.replace("Sent,,", "Sent,2026-03-04,09:00"))
+  build(tab)
+  tab.reload()
+  expect tab.texts(css(".lane h3")) == ["New", "Intake", "Sent"]
+  expect tab.is_visible("leaving out 2 open cases") and tab.has_text(css(".figures"), "of 39 days")
+  tab.click("Review the log")
+  expect audit_fields(tab) == ["No", "Old status", "Date", "Clock"]
 }

@@ -1,7 +1,7 @@
 import test_tabs { BrowserTab, css, open_blank_tab, open_tab, role }
 import ./fixture {
   case_row, choose_group, compare_by, downloaded, draw_route, figures, group_sizes, guesses, ignore,
-  in_march, lanes, notice, open_log, paste_log, table_rows,
+  in_march, lanes, notice, open_log, open_routed, paste_log, table_rows,
 }
 
 with test_tabs
@@ -32,11 +32,7 @@ fn noted_log(a: Str) -> Text {
 }
 
 // Opens that log with these rows after it, and draws its route.
-fn open_noted(rows: Str = "") -> BrowserTab {
-  tab = open_log(noted_log(case_a()) + rows)
-  draw_route(tab, route)
-  tab
-}
+fn open_noted(rows: Str = "") -> BrowserTab { open_routed(noted_log(case_a()) + rows) }
 
 fn line(tab: BrowserTab) -> List<Text> { tab.texts(css(".ignored-bar li span")) }
 
@@ -282,6 +278,74 @@ test "its card is there from the start, and its history says why" {
   tab.click("Close")
   tab.click("Case B, in Intake")
   expect tab.is_visible("Case B") and tab.count(css(".opening")) == 0
+}
+
+// Opens a log of the cases A and B alone.
+fn open_pair(a: [(Str, Int)], b: [(Str, Int)], more_rows: Str = "") -> BrowserTab {
+  open_routed("Case,Status,Time\n" + in_march("A", a) + in_march("B", b) + more_rows)
+}
+
+test "the days before a tie go to the column that's first in it, and don't sway its order" {
+  tab = open_pair(
+    [("Note", 1), ("Sent", 5), ("Intake", 5), ("Decision", 9)],
+    [("Note", 1), ("Info", 5), ("Intake", 5), ("Sent", 7), ("Decision", 9)],
+  )
+  ignore(tab, "Note")
+  expect figures(tab) == ["50%", "2", "2", "8", "2"] and tab.has_text(css(".figures"), "of 16 days")
+  expect case_row(tab, "A") == "A | Intake → Sent → Decision ? uncertain | Closed | 0 | 8"
+  expect case_row(tab, "B") == "B | Intake → Info → Sent → Decision ? uncertain | Closed | 2 | 8"
+  tab.click("B")
+  expect tab.texts(css(".case .length")) == ["4 d", "2 d", "2 d", "0 min"]
+}
+
+test "an ignored row is named only if it's earlier than the rest, and can cost a case its quickness" {
+  tab = open_pair(
+    [("Note", 1), ("Intake", 1), ("Sent", 2), ("Decision", 15)],
+    [("Note", 1), ("Intake", 2), ("Sent", 3), ("Decision", 16)],
+  )
+  ignore(tab, "Note")
+  expect figures(tab)[2] == "1"
+  expect case_row(tab, "A") == "A | Intake → Sent → Decision | Closed | 0 | 14"
+  expect case_row(tab, "B") == "B | Intake → Sent → Decision | Closed | 0 | 15"
+  tab.click("A")
+  expect tab.is_visible("Case A") and tab.count(css(".opening")) == 0
+  tab.click("Close")
+  tab.click("B")
+  expect tab.has_text(css(".opening"), "an ignored row, “Note” on line 6.")
+}
+
+test "a history names merged statuses as they were logged, whether they're ignored or count" {
+  tab = open_pair(
+    [("Comment", 1), ("Note", 2), ("Received", 4), ("Sent", 5), ("Decision", 8)],
+    [("Intake", 1), ("Sent", 2), ("Decision", 3)],
+  )
+  for (from, into) in [("Comment", "Note"), ("Received", "Intake")] {
+    tab.click("Change {from}")
+    tab.click("Merge into {into}")
+  }
+
+  ignore(tab, "Note")
+  expect line(tab) == ["Note: 2 rows"]
+  expect case_row(tab, "A") == "A | Intake → Sent → Decision | Closed | 0 | 7"
+  tab.click("A")
+  expect tab.texts(css(".opening")) == [
+    "This case began with an ignored row, “Comment” on line 2. Its time in Intake includes the 3 d before its first row that counts.",
+  ]
+  expect tab.texts(css(".case .length"))[0] == "4 d"
+  expect tab.texts(css(".case li small"))[0] == "1 Mar 2026, 00:00 · line 4, as “Received”"
+}
+
+test "a case has only ignored rows if its other row was left out" {
+  tab = open_pair(
+    [("Intake", 1), ("Sent", 2), ("Decision", 11)],
+    [("Note", 3)],
+    more_rows: "B,Intake,",
+  )
+  ignore(tab, "Note")
+  expect tab.has_text(css(".about"), ", 1 row left out")
+  expect case_row(tab, "B") == "B | Only ignored rows | Open | 0 | 8 so far"
+  expect unplaced(tab).ends_with("That's 8 days in no column, which the total includes.")
+  expect tab.has_text(css(".figures"), "of 18 days") and figures(tab)[2] == "1"
 }
 
 test "within a group, the columns and the line still add up to the total" {

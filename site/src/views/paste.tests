@@ -1,21 +1,9 @@
 import test_tabs { BrowserTab, css, open_tab, role }
 import ./fixture {
-  case_row, figures, in_march, lanes, open_log, open_march, paste_log, skip_to_end, small_log,
+  build, case_row, figures, in_march, lanes, open_log, open_march, paste_log, small_log, typed,
 }
 
 with test_tabs
-
-fn typed(text: Str) -> BrowserTab {
-  tab = open_tab("/")
-  tab.click("Paste a log")
-  tab.type("Rows of the log", text)
-  tab
-}
-
-fn build(tab: BrowserTab) {
-  tab.click("Build the board")
-  skip_to_end(tab)
-}
 
 test "a pasted log is summed up, and then builds the board" {
   tab = typed(small_log)
@@ -48,6 +36,18 @@ test "rows that are left out are listed, and can be mended later" {
   build(tab)
   expect tab.has_text(css(".about"), "1 row left out")
     and lanes(tab).ends_with("Info 2, Decision 4")
+}
+
+test "every row that's left out is counted, and the first 50 are listed" {
+  steady = in_march("A", [("Intake", 1), ("Sent", 2), ("Decision", 3)])
+  tab = typed("Case,Status,Time\n{steady}" + in_march("", [("Sent", 2)]).repeat(60))
+  expect tab.texts(css(".skipped p")) == ["60 rows will be left out, unless mended above."]
+  expect tab.texts(css(".skipped li"))
+    == List.filled_by(50, i => "Line {i + 5}: it has no case number.")
+  build(tab)
+  expect tab.texts(css(".about"))
+    == ["Your log: 1 case, 1 Mar 2026 to 3 Mar 2026, 60 rows left out"]
+  expect figures(tab)[2] == "1"
 }
 
 test "a first row that may reopen its case is listed as left out, and isn't taken for a header" {
