@@ -263,7 +263,7 @@ pub fn repeated_handoffs(journey: Journey) -> List<Occurrence> {
   // No wait is counted twice.
   claim result.sum(it => it.time) <= journey.ended - journey.started
 
-  if journey.visits.is_empty() { return [] }
+  if journey.has_only_ignored_rows() { return [] }
   var found = List<Occurrence>(), made = Set<Pattern>()
   for i in 1..journey.visits.size {
     spec visits = journey.visits

@@ -29,12 +29,19 @@ pub type Journey {
   pub readonly ended: Time,
   pub readonly outcome: Outcome,
 }
-  // Only a case whose rows are all ignored has no visit, and nothing has closed that.
-  claim @visits.size > 0 or @outcome == :open
+  // Nothing has closed a case that has only ignored rows.
+  claim not @has_only_ignored_rows() or @outcome == :open
   claim every i in 1..@visits.size { @visits[i].from == @visits[i - 1].to }
-  claim @started <= @ended and (@visits.is_empty() or @visits[0].from == @started)
+  claim @started <= @ended and (@has_only_ignored_rows() or @visits[0].from == @started)
   // Any other case's time in columns adds up to its duration.
-  claim @visits.is_empty() or @visits.sum(visit => visit.time()) == @ended - @started
+  claim @has_only_ignored_rows() or @visits.sum(visit => visit.time()) == @ended - @started
+
+pub fn Journey.has_only_ignored_rows(self) -> Bool {
+  // The claims about days let such a case off, so this mustn't cover one that's in any column.
+  claim result == (@visits.size == 0)
+
+  @visits.is_empty()
+}
 
 // A case whose rows are all ignored hasn't entered any column by the log's end.
 pub fn unplaced(id: Str, log_end: Time) -> Journey {

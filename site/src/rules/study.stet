@@ -75,9 +75,9 @@ pub fn of(log: Log, setup: Setup) -> Study {
 
   claim every i, case in log.cases {
     shown = result.journeys[i]
-    shown.visits.is_empty()
+    shown.has_only_ignored_rows()
         == (every entry in case.entries { not ignoring.counts(entry, log, setup) })
-      and (not shown.visits.is_empty() or shown.ended == result.end)
+      and (not shown.has_only_ignored_rows() or shown.ended == result.end)
   }
 
   counted = ignoring.counted(log, setup)

@@ -65,11 +65,11 @@ spec fn time_in(column: Int, visits: [Visit]) -> Int {
 pub fn time_in_no_column(journeys: [Journey]) -> Int {
   claim result == journeys.sum(unplaced_time)
 
-  journeys.sum(journey => if journey.visits.is_empty() { journey.duration() } else { 0 })
+  journeys.sum(journey => if journey.has_only_ignored_rows() { journey.duration() } else { 0 })
 }
 
 spec fn unplaced_time(journey: Journey) -> Int {
-  if journey.visits.is_empty() { journey.ended - journey.started } else { 0 }
+  if journey.has_only_ignored_rows() { journey.ended - journey.started } else { 0 }
 }
 
 // A column that no case visited has no entry.

@@ -91,7 +91,7 @@ view Stay(visit: Visit, source: Str) {
 }
 
 view Doubts(journey: Journey) {
-  if journey.visits.is_empty() {
+  if journey.has_only_ignored_rows() {
     <p class="doubt">"All of this case's rows are ignored, so its days are in no column."</p>
   }
   if journey.is_uncertain() {

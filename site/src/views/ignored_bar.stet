@@ -9,7 +9,7 @@ import ./words
 
 pub view IgnoredBar() {
   live ignored = ignoring.ignored_columns(workspace.current_log, workspace.decisions)
-  live unplaced = workspace.current.journeys.count(journey => journey.visits.is_empty())
+  live unplaced = workspace.current.journeys.count(journey => journey.has_only_ignored_rows())
 
   if @ignored.is_empty() { return }
 
