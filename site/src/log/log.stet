@@ -22,10 +22,18 @@ pub fn evenly_spaced(name: Str) -> Text {
 // can be found again in another offset.
 pub data Entry { at: Time, has_clock: Bool, status: Int, line: Int, written: Stamp }
 
+pub data IgnoredRow { at: Time, line: Int, status_name: Text }
+
 // `offset` says when the case's days begin, and an entry without a clock is at the start of its
-// day. It has no entries if all its rows are ignored.
-pub data Case { id: Text, entries: List<Entry>, offset: Offset, has_skipped_rows: Bool }
-  where entries.all(entry => entry.has_clock or timestamps.is_start_of_day(entry.at, offset))
+// day. `entries` has the rows that count, which in a Log is all of them. An ignored row matters
+// only because it can begin its case, so just the first is kept.
+pub data Case {
+  id: Text,
+  entries: List<Entry>,
+  first_ignored: IgnoredRow? = none,
+  offset: Offset,
+  has_skipped_rows: Bool,
+} where entries.all(entry => entry.has_clock or timestamps.is_start_of_day(entry.at, offset))
 
 pub fn Case.date_of(self, at: Time) -> Int { date_in(@offset, at) }
 
@@ -57,6 +65,7 @@ pub type Log {
     every entry in case.entries { 0 <= entry.status < @statuses.size }
   }
   claim every case in @cases { case.entries.size > 0 and is_dated_by_its_entries(case) }
+  claim every case in @cases { case.first_ignored is none }
   claim is_span(@start, @end, @cases)
   // The cases' days can be added up, even if each lasts as long as the log.
   claim @cases.size * (@end - @start) <= Int.max_value()
@@ -235,6 +244,7 @@ fn cases_of(records: [Record], skipped: [SkippedRow], names: Map<Text, Text>) ->
   }
 
   claim every case in result { case.entries.size > 0 and is_dated_by_its_entries(case) }
+  claim every case in result { case.first_ignored is none }
   claim result.sum(case => case.entries.size) == records.size
 
   damaged = Set.of(skipped.map(row => row.case))
@@ -339,10 +349,12 @@ fn entry_in(offset: Offset, written: Stamp, status: Int, line: Int) -> Entry {
   Entry { at, has_clock: written.has_clock, status, line, written }
 }
 
-// The case as it would have been read with only some of its rows. `places` has the new position of
-// each status, or none if its rows are to go.
-pub fn Case.keeping(self, places: [Int?]) -> Case {
+// The case as it would have been read with only the rows that count, and with the first of the
+// others beside them. `places` has each status's position among those that count, or none if it's
+// ignored.
+pub fn Case.counted(self, statuses: [Status], places: [Int?]) -> Case {
   require every entry in @entries { 0 <= entry.status < places.size }
+  proved require statuses.size == places.size and is_dated_by_its_entries(self)
 
   spec own = @entries.filter(entry => places[entry.status] is not none)
   claim result.entries.size == own.size and every i, entry in result.entries {
@@ -353,15 +365,46 @@ pub fn Case.keeping(self, places: [Int?]) -> Case {
 
   claim is_dated_by_its_entries(result)
   claim result.id == @id and result.has_skipped_rows == @has_skipped_rows
+  claim result.first_ignored
+    == @earliest_ignored(statuses, places, if own.is_empty() { @offset } else { result.offset })
 
-  kept = @entries.filter(entry => places[entry.status] is not none)
-  offset = offset_of(kept.map(entry => entry.written))
-  entries = kept.map(entry => {
-    status = places[entry.status] else panic("its status is kept")
+  counting = @entries.filter(entry => places[entry.status] is not none)
+  offset = offset_of(counting.map(entry => entry.written))
+  entries = counting.map(entry => {
+    status = places[entry.status] else panic("its status counts")
     entry_in(offset, entry.written, status, entry.line)
   })
 
-  Case { id: @id, entries, offset, has_skipped_rows: @has_skipped_rows }
+  // All of a case's dates alone are read in one offset, so that whole days lie between them.
+  first_ignored =
+    @earliest_ignored(statuses, places, if entries.is_empty() { @offset } else { offset })
+  Case { id: @id, entries, first_ignored, offset, has_skipped_rows: @has_skipped_rows }
+}
+
+// The earliest ignored row that has a time of its own. A date alone is read in `offset`.
+fn Case.earliest_ignored(self, statuses: [Status], places: [Int?], offset: Offset) -> IgnoredRow? {
+  proved require every entry in @entries { 0 <= entry.status < places.size }
+  proved require statuses.size == places.size and is_dated_by_its_entries(self)
+
+  claim every entry in @entries {
+    if places[entry.status] is none and has_own_time(entry, self) {
+      result is some(first) and is_by(first.at, entry, offset)
+    }
+  }
+
+  claim if result is some(first) {
+    any entry in @entries {
+      places[entry.status] is none and entry.line == first.line and is_at(first.at, entry, offset)
+    }
+  }
+
+  clocked = Set.of(@entries.filter(entry => entry.has_clock).map(entry => @date_of(entry.at)))
+  first = try @entries
+    .filter(entry => places[entry.status] is none)
+    .filter(entry => entry.has_clock or not clocked.has(@date_of(entry.at)))
+    .map(entry => entry_in(offset, entry.written, entry.status, entry.line))
+    .min_by(entry => entry.at)
+  IgnoredRow { at: first.at, line: first.line, status_name: statuses[first.status].name }
 }
 
 // A date alone has no time of its own if one of the case's rows that day has a clock.
@@ -380,32 +423,6 @@ pub spec fn is_at(at: Time, entry: Entry, offset: Offset) -> Bool {
 // `at` isn't after the row's time, or for a date alone, after that day in `offset`.
 pub spec fn is_by(at: Time, entry: Entry, offset: Offset) -> Bool {
   if entry.has_clock { at <= entry.at } else { date_in(offset, at) <= date_in(0, entry.written.at) }
-}
-
-// The earliest of the rows that `keeping` drops, of those that have a time of their own. A date
-// alone is read in `offset`.
-pub fn Case.first_dropped(self, places: [Int?], offset: Offset) -> Entry? {
-  require every entry in @entries { 0 <= entry.status < places.size }
-  proved require is_dated_by_its_entries(self)
-
-  claim every entry in @entries {
-    if places[entry.status] is none and has_own_time(entry, self) {
-      result is some(first) and is_by(first.at, entry, offset)
-    }
-  }
-
-  claim if result is some(first) {
-    any entry in @entries {
-      places[entry.status] is none and entry.line == first.line and is_at(first.at, entry, offset)
-    }
-  }
-
-  clocked = Set.of(@entries.filter(entry => entry.has_clock).map(entry => @date_of(entry.at)))
-  @entries
-    .filter(entry => places[entry.status] is none)
-    .filter(entry => entry.has_clock or not clocked.has(@date_of(entry.at)))
-    .map(entry => entry_in(offset, entry.written, entry.status, entry.line))
-    .min_by(entry => entry.at)
 }
 
 // The entries in order of time, for the guesses that are made before there's a route. A date alone

@@ -116,12 +116,16 @@ test "the first and the last date there is are still read, beside any offset" {
     == log.cases[1].date_of(log.cases[1].entries[0].at)
 }
 
-test "a case that keeps some of its rows is as if it had been read without the others" {
+test "a case's rows that count are as if they had been read without the others" {
   rows = "A,Intake,2026-03-02\nA,Sent,2026-03-02 09:00+11:00\n"
-  whole = read_text("{rows}A,Note,2026-03-01 09:00Z").cases[0]
+  log = read_text("{rows}A,Note,2026-03-01 09:00Z")
+  (whole, statuses) = (log.cases[0], log.statuses)
+  note = IgnoredRow { at: log.start, line: 3, status_name: "Note" }
   expect whole.offset == 0
-  expect whole.keeping([0, 1, none]) == read_text(rows).cases[0]
-  expect whole.keeping([0, 1, 2]) == whole
-  expect whole.keeping([none, 0, none]).entries.map(it => (it.status, it.line)) == [(0, 2)]
-  expect whole.keeping([none, none, none]).entries.is_empty()
+  expect whole.counted(statuses, [0, 1, none])
+    == Case { ..read_text(rows).cases[0], first_ignored: note }
+  expect whole.counted(statuses, [0, 1, 2]) == whole
+  expect whole.counted(statuses, [none, 0, none]).entries.map(it => (it.status, it.line))
+    == [(0, 2)]
+  expect whole.counted(statuses, [none, none, none]).entries.is_empty()
 }

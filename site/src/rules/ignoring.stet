@@ -4,14 +4,7 @@ import ../log/timestamps { Time }
 import ./setup { Setup }
 
 // The rows that move cases. It has each of the log's cases, in their order, even one with no row.
-// `first_ignored` has each case's earliest ignored row, whose status is among the whole log's.
-pub data Counted {
-  statuses: List<Status>,
-  cases: List<Case>,
-  first_ignored: List<Entry?>,
-  start: Time,
-  end: Time,
-} where first_ignored.size == cases.size
+pub data Counted { statuses: List<Status>, cases: List<Case>, start: Time, end: Time }
 
 // `rows` counts those of every status that's merged into the column.
 pub data IgnoredColumn { key key: Text, name: Text, rows: Int }
@@ -44,21 +37,16 @@ pub spec fn is_counted_from(
     }
 }
 
-// `first` is one of the case's ignored rows, and none that has a time of its own is earlier.
-pub spec fn is_first_ignored(
-  first: Entry?,
-  case: Case,
-  logged: Case,
-  whole: Log,
-  setup: Setup,
-) -> Bool {
+// `first_ignored` is one of the logged case's ignored rows, and none that has a time of its own is
+// earlier.
+pub spec fn has_first_ignored(case: Case, logged: Case, whole: Log, setup: Setup) -> Bool {
   offset = if case.entries.is_empty() { logged.offset } else { case.offset }
   (every entry in logged.entries {
     if not counts(entry, whole, setup) and log.has_own_time(entry, logged) {
-      first is some(it) and log.is_by(it.at, entry, offset)
+      case.first_ignored is some(it) and log.is_by(it.at, entry, offset)
     }
   })
-    and if first is some(it) {
+    and if case.first_ignored is some(it) {
       any entry in logged.entries {
         not counts(entry, whole, setup)
           and entry.line == it.line
@@ -73,9 +61,7 @@ pub fn counted(whole: Log, setup: Setup) -> Counted {
     is_counted_from(case, result.statuses, whole.cases[i], whole, setup)
   }
 
-  claim every i, case in result.cases {
-    is_first_ignored(result.first_ignored[i], case, whole.cases[i], whole, setup)
-  }
+  claim every i, case in result.cases { has_first_ignored(case, whole.cases[i], whole, setup) }
 
   // The log never gets shorter, and gets longer only to reach a row.
   claim result.start <= whole.start and result.end >= whole.end
@@ -95,24 +81,17 @@ pub fn counted(whole: Log, setup: Setup) -> Counted {
   claim if every status in whole.statuses { not setup.ignores(status.key) } {
     result.statuses == whole.statuses
       and result.cases == whole.cases
-      and (every first in result.first_ignored { first is none })
       and result.start == whole.start
       and result.end == whole.end
   }
 
   statuses = whole.statuses.filter(status => not setup.ignores(status.key))
   if statuses.size == whole.statuses.size {
-    return Counted {
-      statuses,
-      cases: whole.cases,
-      first_ignored: List.filled(whole.cases.size, none),
-      start: whole.start,
-      end: whole.end,
-    }
+    return Counted { statuses, cases: whole.cases, start: whole.start, end: whole.end }
   }
 
   places = whole.statuses.map(status => statuses.find(status))
-  cases = whole.cases.map(case => case.keeping(places))
+  cases = whole.cases.map(case => case.counted(whole.statuses, places))
   prove every case in whole.cases {
     every entry in case.entries {
       (places[entry.status] is not none) == counts(entry, whole, setup)
@@ -126,22 +105,10 @@ pub fn counted(whole: Log, setup: Setup) -> Counted {
     )
   }
 
-  // All of a case's dates alone are read in one offset, so that whole days lie between them.
-  first_ignored = List.filled_by(cases.size, i => {
-    dated = if cases[i].entries.is_empty() { whole.cases[i].offset } else { cases[i].offset }
-    whole.cases[i].first_dropped(places, dated)
-  })
-
   // Open cases age until the last row of any kind. A date alone that's now read in another offset
   // can fall just outside the log.
   (first, last) = log.span_of(cases) else (whole.start, whole.end)
-  Counted {
-    statuses,
-    cases,
-    first_ignored,
-    start: min(first, whole.start),
-    end: max(last, whole.end),
-  }
+  Counted { statuses, cases, start: min(first, whole.start), end: max(last, whole.end) }
 }
 
 // The ignored columns that this log has, in the order in which she ignored them.

@@ -42,10 +42,10 @@ spec fn is_traced(
   shown: Journey,
   case: Case,
   events: [Event],
-  ignored: Time?,
   process: Process,
   end: Time,
 ) -> Bool {
+  ignored = case.first_ignored?.at
   if events.is_empty() {
     return journey.is_begun_by(shown, journey.unplaced(case.id, end), ignored)
   }
@@ -88,7 +88,6 @@ pub fn of(log: Log, setup: Setup) -> Study {
     only_counted_rows_show(
       found.journeys[i],
       timing.events_of(counted.cases[i], column_numbers(counted, found.columns), found.process),
-      counted.first_ignored[i]?.at,
       counted.cases[i],
       counted,
       case,
@@ -105,7 +104,6 @@ pub fn of(log: Log, setup: Setup) -> Study {
     no_first_row_is_lost(
       found.journeys[i],
       timing.events_of(counted.cases[i], column_numbers(counted, found.columns), found.process),
-      counted.first_ignored[i],
       counted.cases[i],
       counted,
       case,
@@ -179,14 +177,7 @@ fn measure(log: Counted, setup: Setup) -> Study {
   claim every i, case in log.cases {
     events = timing.events_of(case, column_numbers(log, result.columns), result.process)
     are_events_of(events, case, log, setup, result.columns)
-      and is_traced(
-        result.journeys[i],
-        case,
-        events,
-        log.first_ignored[i]?.at,
-        result.process,
-        log.end,
-      )
+      and is_traced(result.journeys[i], case, events, result.process, log.end)
   }
 
   // It has no detour if some hours for its dates alone, and some order of its ties, only go
@@ -233,8 +224,8 @@ fn measure(log: Counted, setup: Setup) -> Study {
     closing,
   }
 
-  journeys = List.filled_by(log.cases.size, i => {
-    (case, ignored) = (log.cases[i], log.first_ignored[i]?.at)
+  journeys = log.cases.map(case => {
+    ignored = case.first_ignored?.at
     if case.entries.is_empty() { return journey.unplaced(case.id, log.end).begun_by(ignored) }
     events = timing.events_of(case, numbers, process)
     journey.trace(case.id, events, case.has_skipped_rows, process, log.end).begun_by(ignored)

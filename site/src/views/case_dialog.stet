@@ -1,7 +1,7 @@
 // One case's whole history, with the lines of the log that it comes from.
 import icons { Icon }
 import widgets/dialog
-import ../log/log { Case, Entry }
+import ../log/log { Case, IgnoredRow }
 import ../rules/journey { Journey, Visit }
 import ../rules/ties { Event }
 import ../state/focus
@@ -14,9 +14,8 @@ pub view CaseDialog() {
 
   if @number is some(case) {
     journey = workspace.current.journeys[case]
-    logged = workspace.counted_log.cases[case]
-    events = workspace.current.events_of(logged, workspace.counted_log)
-    opening = opening_row(workspace.counted_log.first_ignored[case], events)
+    counted = workspace.counted_log.cases[case]
+    events = workspace.current.events_of(counted, workspace.counted_log)
     <dialog.Dialog class="case" aria-label="Case {journey.id}" on.close={focus.close_case()}>
       <header>
         <h2>"Case {journey.id}"</h2>
@@ -31,12 +30,12 @@ pub view CaseDialog() {
           <i class="{trail.tone_of(visit.step).name}" style.flex-grow={visit.time()}></i>
         }
       </div>
-      if opening is some(entry) {
-        <Opening entry={entry} events={events} journey={journey}/>
+      if counted.first_ignored is some(row) and events.all(event => row.at < event.at) {
+        <Opening row={row} events={events} journey={journey}/>
       }
       <ol>
         for i, visit in journey.visits key i {
-          <Stay visit={visit} source={source_of(visit, logged, events)}/>
+          <Stay visit={visit} source={source_of(visit, counted, events)}/>
         }
       </ol>
       <p class="total">
@@ -65,16 +64,14 @@ view OtherFields(case: Int) {
 }
 
 // The first stay begins before any of its own lines, so this says why.
-view Opening(entry: Entry, events: [Event], journey: Journey) {
-  status = workspace.current_log.statuses[entry.status]
-
+view Opening(row: IgnoredRow, events: [Event], journey: Journey) {
   <p class="opening">
-    "This case began with an ignored row, “{status.name}” on line {entry.line}. "
+    "This case began with an ignored row, “{row.status_name}” on line {row.line}. "
     if journey.visits.first() is some(first) and events.map(event => event.at).min() is some(at) {
       "Its time in {workspace.current.name(first.column)} includes the "
-      "{words.exactly(at - entry.at)} before its first row that counts."
+      "{words.exactly(at - row.at)} before its first row that counts."
     } else {
-      "It has been open since {words.date_and_time(entry.at)}."
+      "It has been open since {words.date_and_time(row.at)}."
     }
   </p>
 }
@@ -106,11 +103,6 @@ view Doubts(journey: Journey) {
       "A tied event or a row that was left out may have reopened this case, so it doesn't count as quick."
     </p>
   }
-}
-
-fn opening_row(first_ignored: Entry?, events: [Event]) -> Entry? {
-  entry = try first_ignored
-  if events.all(event => entry.at < event.at) { entry } else { none }
 }
 
 // A date alone may have been tied to a later time, so this goes by each entry's event.

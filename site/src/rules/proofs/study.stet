@@ -44,7 +44,6 @@ proof fn events_are_counted_rows(
 proof fn only_counted_rows_show(
   shown: Journey,
   events: [Event],
-  ignored: Time?,
   case: Case,
   counted: Counted,
   logged: Case,
@@ -56,7 +55,7 @@ proof fn only_counted_rows_show(
   require log.cases.has(logged)
   require ignoring.is_counted_from(case, counted.statuses, logged, log, setup)
   require are_events_of(events, case, counted, setup, found)
-  require is_traced(shown, case, events, ignored, process, counted.end)
+  require is_traced(shown, case, events, process, counted.end)
   require every j in 0..found.size {
     every i in 0..j { found[i].key != found[j].key }
   }
@@ -71,7 +70,6 @@ proof fn only_counted_rows_show(
 proof fn no_first_row_is_lost(
   shown: Journey,
   events: [Event],
-  first: Entry?,
   case: Case,
   counted: Counted,
   logged: Case,
@@ -82,9 +80,9 @@ proof fn no_first_row_is_lost(
 ) {
   require log.cases.has(logged) and log.end <= counted.end
   require ignoring.is_counted_from(case, counted.statuses, logged, log, setup)
-  require ignoring.is_first_ignored(first, case, logged, log, setup)
+  require ignoring.has_first_ignored(case, logged, log, setup)
   require are_events_of(events, case, counted, setup, found)
-  require is_traced(shown, case, events, first?.at, process, counted.end)
+  require is_traced(shown, case, events, process, counted.end)
 
   claim begins_at_first_row(shown, logged, case.offset)
 
@@ -108,5 +106,5 @@ proof fn no_first_row_is_lost(
     any entry in case.entries { entry.at == event.at }
   }
 
-  prove if first is some(it) and events.is_empty() { it.at <= counted.end }
+  prove if case.first_ignored is some(it) and events.is_empty() { it.at <= counted.end }
 }
