@@ -4,7 +4,16 @@ import ../log/timestamps { Time }
 import ./setup { Setup }
 
 // The rows that move cases. It has each of the log's cases, in their order, even one with no row.
-pub data Counted { statuses: List<Status>, cases: List<Case>, start: Time, end: Time }
+pub type Counted {
+  pub readonly statuses: List<Status>,
+  pub readonly cases: List<Case>,
+  pub readonly start: Time,
+  pub readonly end: Time,
+}
+  // A case with no row that counts has an ignored one to begin with.
+  claim every case in @cases {
+    case.entries.size > 0 or (case.first_ignored is some(first) and first.at <= @end)
+  }
 
 // `rows` counts those of every status that's merged into the column.
 pub data IgnoredColumn { key key: Text, name: Text, rows: Int }

@@ -43,9 +43,11 @@ pub fn Journey.has_only_ignored_rows(self) -> Bool {
   @visits.is_empty()
 }
 
-// A case whose rows are all ignored hasn't entered any column by the log's end.
-pub fn unplaced(id: Str, log_end: Time) -> Journey {
-  Journey { id, visits: [], started: log_end, ended: log_end, outcome: :open }
+// A case whose rows are all ignored is open from the first of them, and enters no column.
+pub fn in_no_column(id: Str, started: Time, log_end: Time) -> Journey {
+  proved require started <= log_end
+
+  Journey { id, visits: [], started, ended: log_end, outcome: :open }
 }
 
 // The days from an ignored row until the case's first event go to the first column that it enters.

@@ -45,16 +45,18 @@ spec fn is_traced(
   process: Process,
   end: Time,
 ) -> Bool {
-  ignored = case.first_ignored?.at
   if events.is_empty() {
-    return journey.is_begun_by(shown, journey.unplaced(case.id, end), ignored)
+    return shown.has_only_ignored_rows()
+      and shown.id == case.id
+      and case.first_ignored?.at == shown.started
+      and shown.ended == end
   }
 
   journey.trace(case.id, events, case.has_skipped_rows, process, end) returns _
     and journey.is_begun_by(
       shown,
       journey.trace(case.id, events, case.has_skipped_rows, process, end),
-      ignored,
+      case.first_ignored?.at,
     )
 }
 
@@ -226,7 +228,10 @@ fn measure(log: Counted, setup: Setup) -> Study {
 
   journeys = log.cases.map(case => {
     ignored = case.first_ignored?.at
-    if case.entries.is_empty() { return journey.unplaced(case.id, log.end).begun_by(ignored) }
+    if case.entries.is_empty() {
+      return journey.in_no_column(case.id, ignored else panic("a case has some row"), log.end)
+    }
+
     events = timing.events_of(case, numbers, process)
     journey.trace(case.id, events, case.has_skipped_rows, process, log.end).begun_by(ignored)
   })

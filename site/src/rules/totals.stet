@@ -63,19 +63,19 @@ spec fn time_in(column: Int, visits: [Visit]) -> Int {
 
 // The days of the cases that have only ignored rows.
 pub fn time_in_no_column(journeys: [Journey]) -> Int {
-  claim result == journeys.sum(unplaced_time)
+  claim result == journeys.sum(time_outside_columns)
 
   journeys.sum(journey => if journey.has_only_ignored_rows() { journey.duration() } else { 0 })
 }
 
-spec fn unplaced_time(journey: Journey) -> Int {
+spec fn time_outside_columns(journey: Journey) -> Int {
   if journey.has_only_ignored_rows() { journey.ended - journey.started } else { 0 }
 }
 
 // A column that no case visited has no entry.
 pub fn time_by_column(journeys: [Journey]) -> Map<Int, Int> {
   // The columns' totals and the days in no column add up to the cases' durations.
-  claim result.values().sum() + journeys.sum(unplaced_time)
+  claim result.values().sum() + journeys.sum(time_outside_columns)
     == journeys.sum(journey => journey.ended - journey.started)
 
   // Each column is credited with the stays in it, and with no others.
@@ -85,7 +85,7 @@ pub fn time_by_column(journeys: [Journey]) -> Map<Int, Int> {
 
   var times = Map<Int, Int>()
   for done, journey in journeys {
-    invariant times.values().sum() + journeys[..done].sum(unplaced_time)
+    invariant times.values().sum() + journeys[..done].sum(time_outside_columns)
       == journeys[..done].sum(it => it.ended - it.started)
     invariant every column: Int {
       (times.get(column) else 0) == journeys[..done].sum(it => time_in(column, it.visits))

@@ -9,7 +9,7 @@ import ./words
 
 pub view IgnoredBar() {
   live ignored = ignoring.ignored_columns(workspace.current_log, workspace.decisions)
-  live unplaced = workspace.current.journeys.count(journey => journey.has_only_ignored_rows())
+  live in_no_column = workspace.current.journeys.count(journey => journey.has_only_ignored_rows())
 
   if @ignored.is_empty() { return }
 
@@ -30,9 +30,9 @@ pub view IgnoredBar() {
         </li>
       }
     </ul>
-    if @unplaced > 0 {
+    if @in_no_column > 0 {
       <p class="unplaced">
-        "{@unplaced.with_noun("case has", "cases have")} only ignored rows, and no card. "
+        "{@in_no_column.with_noun("case has", "cases have")} only ignored rows, and no card. "
         "That's {words.days(totals.time_in_no_column(workspace.current.journeys))} in no column, "
         if grouping.choices.is_empty() {
           "which the total includes."

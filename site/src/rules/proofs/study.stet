@@ -78,7 +78,7 @@ proof fn no_first_row_is_lost(
   found: [Column],
   process: Process,
 ) {
-  require log.cases.has(logged) and log.end <= counted.end
+  require log.cases.has(logged)
   require ignoring.is_counted_from(case, counted.statuses, logged, log, setup)
   require ignoring.has_first_ignored(case, logged, log, setup)
   require are_events_of(events, case, counted, setup, found)
@@ -105,6 +105,4 @@ proof fn no_first_row_is_lost(
   prove every event in events {
     any entry in case.entries { entry.at == event.at }
   }
-
-  prove if case.first_ignored is some(it) and events.is_empty() { it.at <= counted.end }
 }
