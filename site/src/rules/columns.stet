@@ -27,44 +27,45 @@ pub data Column {
 // How the cases use one column. `depth` adds up how many columns each of them had seen before it.
 data Use { cases: Int = 0, endings: Int = 0, depth: Int = 0 }
 
-pub spec fn is_as_decided(column: Column, log: Counted, setup: Setup) -> Bool {
-  (every status in column.statuses { log.statuses.has(status) })
-    and (every status in log.statuses {
+pub spec fn is_as_decided(column: Column, counted: Counted, setup: Setup) -> Bool {
+  (every status in column.statuses { counted.statuses.has(status) })
+    and (every status in counted.statuses {
       column.statuses.has(status) == (setup.column_of(status.key) == column.key)
     })
-    and column.name == (log.statuses.first_where(it => it.key == column.key)?.name else column.key)
+    and column.name
+      == (counted.statuses.first_where(it => it.key == column.key)?.name else column.key)
     and column.is_guessed == not setup.closes.has(column.key)
     and (column.is_guessed or setup.closes.get(column.key) == column.closes)
 }
 
 // The columns are in the order in which cases tend to reach them, with the closing ones last.
-pub fn infer(log: Counted, setup: Setup) -> List<Column> {
+pub fn infer(counted: Counted, setup: Setup) -> List<Column> {
   // Each merged column has just the statuses that were merged into it, the name of the one that
   // they were merged into, and her word on closing.
-  claim every column in result { is_as_decided(column, log, setup) }
+  claim every column in result { is_as_decided(column, counted, setup) }
   claim every column in result {
-    any status in log.statuses { setup.column_of(status.key) == column.key }
+    any status in counted.statuses { setup.column_of(status.key) == column.key }
   }
 
   claim every j in 0..result.size {
     every i in 0..j { result[i].key != result[j].key }
   }
 
-  keys = log.statuses.map(status => setup.column_of(status.key))
+  keys = counted.statuses.map(status => setup.column_of(status.key))
   var uses = Map<Text, Use>()
-  for case in log.cases {
+  for case in counted.cases {
     invariant every key, _ in uses { keys.has(key) }
 
     count_uses(edit uses, case, keys)
   }
 
   columns = uses.map((key, use) => {
-    statuses = log.statuses
+    statuses = counted.statuses
       .filter(status => setup.column_of(status.key) == key)
       .sorted_by(status => status.key != key)
 
     // A merge that was kept from another log may be into a status of which only the key is left.
-    name = log.statuses.first_where(status => status.key == key)?.name else key
+    name = counted.statuses.first_where(status => status.key == key)?.name else key
     closes = setup.closes.get(key) else (sounds_closing(name) and use.endings * 2 > use.cases)
     Column { key, name, statuses, closes, is_guessed: not setup.closes.has(key) }
   })

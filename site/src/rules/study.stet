@@ -1,4 +1,5 @@
 // Everything that the page knows about a log, once the supervisor's setup is applied to it.
+// Here `whole` is the log as it was read, and `counted` is that without the ignored rows.
 import ../log/log { Case, Entry, Log, is_at, is_by }
 import ../log/timestamps { Offset, Time }
 import ./columns { Column }
@@ -27,13 +28,13 @@ pub data Study {
 spec fn are_events_of(
   events: [Event],
   case: Case,
-  log: Counted,
+  counted: Counted,
   setup: Setup,
   found: [Column],
 ) -> Bool {
   events.size == case.entries.size and every i, entry in case.entries {
     timing.is_timed_right(events[i].at, entry, case)
-      and log.statuses.get(entry.status) is some(status)
+      and counted.statuses.get(entry.status) is some(status)
       and found.get(events[i].column)?.key == setup.column_of(status.key)
   }
 }
@@ -60,71 +61,44 @@ spec fn is_traced(
     )
 }
 
-pub fn of(log: Log, setup: Setup) -> Study {
+pub fn of(whole: Log, setup: Setup) -> Study {
   // All that `measure` claims holds of the rows that count, and no case is lost with the others.
-  claim result == measure(ignoring.counted(log, setup), setup)
-  claim result.journeys.map(journey => journey.id) == log.cases.map(case => case.id)
+  spec counted = ignoring.counted(whole, setup)
+  claim result == measure(counted, setup)
+  claim result.journeys.map(journey => journey.id) == whole.cases.map(case => case.id)
   claim every column in result.columns { not setup.ignored.has(column.key) }
-  claim every i, case in log.cases {
-    has_no_ignored_row(result.journeys[i], case, log, setup, result.columns)
+  claim every i, case in whole.cases {
+    has_no_ignored_row(result.journeys[i], case, whole, setup, result.columns)
+  } by {
+    events = result.events_of(counted.cases[i], counted)
+    only_counted_rows_show(result, i, events, counted, whole, setup)
   }
 
-  // Whatever is ignored, a case begins at its first row. It's in no column only if none of its rows
-  // counts, and then it lasts until the log ends.
-  claim every i, case in log.cases {
-    begins_at_first_row(result.journeys[i], case, ignoring.counted(log, setup).cases[i].offset)
+  // Whatever is ignored, a case begins at its first row.
+  claim every i, case in whole.cases {
+    begins_at_first_row(result.journeys[i], case, counted.cases[i].offset)
+  } by {
+    events = result.events_of(counted.cases[i], counted)
+    no_first_row_is_lost(result, i, events, counted, whole, setup)
   }
 
-  claim every i, case in log.cases {
+  // It's in no column just when none of its rows counts, and then it lasts until the log ends.
+  claim every i, case in whole.cases {
     shown = result.journeys[i]
     shown.has_only_ignored_rows()
-        == (every entry in case.entries { not ignoring.counts(entry, log, setup) })
+        == (every entry in case.entries { not ignoring.counts(entry, whole, setup) })
       and (not shown.has_only_ignored_rows() or shown.ended == result.end)
   }
 
-  counted = ignoring.counted(log, setup)
-  found = measure(counted, setup)
-  prove every i, case in log.cases {
-    has_no_ignored_row(found.journeys[i], case, log, setup, found.columns)
-  } by {
-    only_counted_rows_show(
-      found.journeys[i],
-      timing.events_of(counted.cases[i], column_numbers(counted, found.columns), found.process),
-      counted.cases[i],
-      counted,
-      case,
-      log,
-      setup,
-      found.columns,
-      found.process,
-    )
-  }
-
-  prove every i, case in log.cases {
-    begins_at_first_row(found.journeys[i], case, counted.cases[i].offset)
-  } by {
-    no_first_row_is_lost(
-      found.journeys[i],
-      timing.events_of(counted.cases[i], column_numbers(counted, found.columns), found.process),
-      counted.cases[i],
-      counted,
-      case,
-      log,
-      setup,
-      found.columns,
-      found.process,
-    )
-  }
-
-  found
+  measure(ignoring.counted(whole, setup), setup)
 }
 
 // Ignoring a column and counting it again leaves every figure as it was.
-pub proof fn counting_again_restores(log: Log, setup: Setup, column: Text) {
+pub proof fn counting_again_restores(whole: Log, setup: Setup, column: Text) {
   require not setup.ignored.has(column)
 
   claim if ignored_and_counted_again(setup, column) returns after {
-    identical(after, setup) and if of(log, setup) returns before { of(log, after) == before }
+    identical(after, setup) and if of(whole, setup) returns before { of(whole, after) == before }
   }
 }
 
@@ -148,57 +122,58 @@ spec fn begins_at_first_row(shown: Journey, case: Case, offset: Offset) -> Bool 
 spec fn has_no_ignored_row(
   shown: Journey,
   case: Case,
-  log: Log,
+  whole: Log,
   setup: Setup,
   found: [Column],
 ) -> Bool {
   (every visit in shown.visits {
     any entry in case.entries {
-      ignoring.counts(entry, log, setup)
-        and ignoring.column_key(entry, log.statuses, setup) == found.get(visit.column)?.key
+      ignoring.counts(entry, whole, setup)
+        and ignoring.column_key(entry, whole.statuses, setup) == found.get(visit.column)?.key
     }
   })
     and (not shown.is_uncertain() or any a in case.entries {
-      any b in case.entries { may_be_tied(a, b, log, setup) }
+      any b in case.entries { may_be_tied(a, b, whole, setup) }
     })
 }
 
-spec fn may_be_tied(a: Entry, b: Entry, log: Log, setup: Setup) -> Bool {
-  ignoring.counts(a, log, setup)
-    and ignoring.counts(b, log, setup)
-    and ignoring.column_key(a, log.statuses, setup) != ignoring.column_key(b, log.statuses, setup)
+spec fn may_be_tied(a: Entry, b: Entry, whole: Log, setup: Setup) -> Bool {
+  ignoring.counts(a, whole, setup)
+    and ignoring.counts(b, whole, setup)
+    and ignoring.column_key(a, whole.statuses, setup)
+      != ignoring.column_key(b, whole.statuses, setup)
     and (a.at == b.at or not a.has_clock or not b.has_clock)
 }
 
-fn measure(log: Counted, setup: Setup) -> Study {
+fn measure(counted: Counted, setup: Setup) -> Study {
   // Every case of the log has its journey.
-  claim result.journeys.map(journey => journey.id) == log.cases.map(case => case.id)
+  claim result.journeys.map(journey => journey.id) == counted.cases.map(case => case.id)
 
   // It's traced from that case's own rows and mark, against the one process, up to the log's end.
   // An ignored row can only begin it sooner.
-  claim every i, case in log.cases {
-    events = timing.events_of(case, column_numbers(log, result.columns), result.process)
-    are_events_of(events, case, log, setup, result.columns)
-      and is_traced(result.journeys[i], case, events, result.process, log.end)
+  claim every i, case in counted.cases {
+    events = timing.events_of(case, column_numbers(counted, result.columns), result.process)
+    are_events_of(events, case, counted, setup, result.columns)
+      and is_traced(result.journeys[i], case, events, result.process, counted.end)
   }
 
   // It has no detour if some hours for its dates alone, and some order of its ties, only go
   // forward.
-  claim every i, case in log.cases {
+  claim every i, case in counted.cases {
     every possible: List<Event> {
-      if timing.is_possible(possible, case, column_numbers(log, result.columns))
+      if timing.is_possible(possible, case, column_numbers(counted, result.columns))
           and ties.could_go_forward(possible, result.process) {
         every visit in result.journeys[i].visits { not visit.step.is_detour() }
       }
     }
   }
 
-  claim result.start == log.start and result.end == log.end
+  claim result.start == counted.start and result.end == counted.end
 
   // The columns, the closing ones and the route are as the supervisor decided.
-  claim every column in result.columns { columns.is_as_decided(column, log, setup) }
+  claim every column in result.columns { columns.is_as_decided(column, counted, setup) }
   claim every column in result.columns {
-    any status in log.statuses { setup.column_of(status.key) == column.key }
+    any status in counted.statuses { setup.column_of(status.key) == column.key }
   }
 
   claim every j in 0..result.columns.size {
@@ -217,23 +192,23 @@ fn measure(log: Counted, setup: Setup) -> Study {
   claim result.is_route_guessed == not can_draw(setup.route, result.columns)
   claim result.is_route_guessed or is_drawn(result.process.route, setup.route, result.columns)
 
-  found = columns.infer(log, setup)
-  numbers = column_numbers(log, found)
+  found = columns.infer(counted, setup)
+  numbers = column_numbers(counted, found)
   closing = List.filled_by(found.size, number => number).filter(number => found[number].closes)
   drawn = drawn_route(setup, found)
   process = Process {
-    route: drawn else route_guess.commonest(log.cases, numbers, closing),
+    route: drawn else route_guess.commonest(counted.cases, numbers, closing),
     closing,
   }
 
-  journeys = log.cases.map(case => {
+  journeys = counted.cases.map(case => {
     ignored = case.first_ignored?.at
     if case.entries.is_empty() {
-      return journey.in_no_column(case.id, ignored else panic("a case has some row"), log.end)
+      return journey.in_no_column(case.id, ignored else panic("a case has some row"), counted.end)
     }
 
     events = timing.events_of(case, numbers, process)
-    journey.trace(case.id, events, case.has_skipped_rows, process, log.end).begun_by(ignored)
+    journey.trace(case.id, events, case.has_skipped_rows, process, counted.end).begun_by(ignored)
   })
 
   Study {
@@ -241,25 +216,26 @@ fn measure(log: Counted, setup: Setup) -> Study {
     process,
     is_route_guessed: drawn is none,
     journeys,
-    start: log.start,
-    end: log.end,
+    start: counted.start,
+    end: counted.end,
   }
 }
 
 pub fn Study.name(self, column: Int) -> Text { @columns[column].name }
 
-// The event that each of a case's entries was taken to be. `log` has the rows that were studied.
-pub fn Study.events_of(self, case: Case, log: Counted) -> List<Event> {
-  timing.events_of(case, column_numbers(log, @columns), @process)
+// The event that each of a case's entries was taken to be. `counted` has the rows that were
+// studied.
+pub fn Study.events_of(self, case: Case, counted: Counted) -> List<Event> {
+  timing.events_of(case, column_numbers(counted, @columns), @process)
 }
 
-fn column_numbers(log: Counted, found: [Column]) -> List<Int> {
-  claim result.size == log.statuses.size
+fn column_numbers(counted: Counted, found: [Column]) -> List<Int> {
+  claim result.size == counted.statuses.size
   claim every i, number in result {
-    0 <= number < found.size and found[number].statuses.has(log.statuses[i])
+    0 <= number < found.size and found[number].statuses.has(counted.statuses[i])
   }
 
-  log.statuses.map(
+  counted.statuses.map(
     status => found.find_where(column => column.statuses.has(status))
       else panic("every status has a column")
   )

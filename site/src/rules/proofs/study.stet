@@ -12,97 +12,90 @@ spec fn is_shown_by(found: Journey, events: [Event]) -> Bool {
 }
 
 // The event is in this row's column, and at its time if it has a clock.
-spec fn is_event_of(event: Event, entry: Entry, log: Log, setup: Setup, found: [Column]) -> Bool {
-  ignoring.counts(entry, log, setup)
-    and ignoring.column_key(entry, log.statuses, setup) == found.get(event.column)?.key
+spec fn is_event_of(event: Event, entry: Entry, whole: Log, setup: Setup, found: [Column]) -> Bool {
+  ignoring.counts(entry, whole, setup)
+    and ignoring.column_key(entry, whole.statuses, setup) == found.get(event.column)?.key
     and (event.at == entry.at or not entry.has_clock)
 }
 
-proof fn events_are_counted_rows(
+// What `ignoring.counted` and `measure` say between them of the case at this position.
+spec fn is_measured(
+  found: Study,
+  case: Int,
   events: [Event],
-  case: Case,
   counted: Counted,
-  logged: Case,
-  log: Log,
+  whole: Log,
   setup: Setup,
-  found: [Column],
-) {
-  require log.cases.has(logged)
-  require ignoring.is_counted_from(case, counted.statuses, logged, log, setup)
-  require are_events_of(events, case, counted, setup, found)
-
-  claim every event in events {
-    any entry in logged.entries { is_event_of(event, entry, log, setup, found) }
+) -> Bool {
+  if not (0 <= case < whole.cases.size
+      and case < counted.cases.size
+      and case < found.journeys.size) {
+    return false
   }
 
-  own = logged.entries.filter(entry => ignoring.counts(entry, log, setup))
-  prove every i, event in events {
-    logged.entries.has(own[i]) and is_event_of(event, own[i], log, setup, found)
-  }
+  (logged, own) = (whole.cases[case], counted.cases[case])
+  ignoring.is_counted_from(own, counted.statuses, logged, whole, setup)
+    and ignoring.has_first_ignored(own, logged, whole, setup)
+    and are_events_of(events, own, counted, setup, found.columns)
+    and is_traced(found.journeys[case], own, events, found.process, counted.end)
 }
 
 proof fn only_counted_rows_show(
-  shown: Journey,
+  found: Study,
+  case: Int,
   events: [Event],
-  case: Case,
   counted: Counted,
-  logged: Case,
-  log: Log,
+  whole: Log,
   setup: Setup,
-  found: [Column],
-  process: Process,
 ) {
-  require log.cases.has(logged)
-  require ignoring.is_counted_from(case, counted.statuses, logged, log, setup)
-  require are_events_of(events, case, counted, setup, found)
-  require is_traced(shown, case, events, process, counted.end)
-  require every j in 0..found.size {
-    every i in 0..j { found[i].key != found[j].key }
+  require is_measured(found, case, events, counted, whole, setup)
+  require every j in 0..found.columns.size {
+    every i in 0..j { found.columns[i].key != found.columns[j].key }
   }
 
-  claim has_no_ignored_row(shown, logged, log, setup, found)
+  claim has_no_ignored_row(found.journeys[case], whole.cases[case], whole, setup, found.columns)
 
-  prove is_shown_by(shown, events)
+  logged = whole.cases[case]
+  counting = logged.entries.filter(entry => ignoring.counts(entry, whole, setup))
+  prove is_shown_by(found.journeys[case], events)
+  prove every i, event in events {
+    logged.entries.has(counting[i]) and is_event_of(event, counting[i], whole, setup, found.columns)
+  }
 
-  events_are_counted_rows(events, case, counted, logged, log, setup, found)
+  prove every event in events {
+    any entry in logged.entries { is_event_of(event, entry, whole, setup, found.columns) }
+  }
 }
 
 proof fn no_first_row_is_lost(
-  shown: Journey,
+  found: Study,
+  case: Int,
   events: [Event],
-  case: Case,
   counted: Counted,
-  logged: Case,
-  log: Log,
+  whole: Log,
   setup: Setup,
-  found: [Column],
-  process: Process,
 ) {
-  require log.cases.has(logged)
-  require ignoring.is_counted_from(case, counted.statuses, logged, log, setup)
-  require ignoring.has_first_ignored(case, logged, log, setup)
-  require are_events_of(events, case, counted, setup, found)
-  require is_traced(shown, case, events, process, counted.end)
+  require is_measured(found, case, events, counted, whole, setup)
 
-  claim begins_at_first_row(shown, logged, case.offset)
+  claim begins_at_first_row(found.journeys[case], whole.cases[case], counted.cases[case].offset)
 
-  at = shown.started
-  own = logged.entries.filter(entry => ignoring.counts(entry, log, setup))
+  (logged, own, at) = (whole.cases[case], counted.cases[case], found.journeys[case].started)
+  counting = logged.entries.filter(entry => ignoring.counts(entry, whole, setup))
   prove every event in events { at <= event.at }
-  prove every i, entry in own {
-    is_by(at, case.entries[i], case.offset) and is_by(at, entry, case.offset)
+  prove every i, entry in counting {
+    is_by(at, own.entries[i], own.offset) and is_by(at, entry, own.offset)
   }
 
   prove every entry in logged.entries { not entry.has_clock or at <= entry.at }
   prove every entry in logged.entries {
-    is_by(at, entry, logged.offset) or is_by(at, entry, case.offset)
+    is_by(at, entry, logged.offset) or is_by(at, entry, own.offset)
   }
 
-  prove every i, entry in case.entries {
-    logged.entries.has(own[i]) and (is_at(entry.at, own[i], case.offset))
+  prove every i, entry in own.entries {
+    logged.entries.has(counting[i]) and is_at(entry.at, counting[i], own.offset)
   }
 
   prove every event in events {
-    any entry in case.entries { entry.at == event.at }
+    any entry in own.entries { entry.at == event.at }
   }
 }
