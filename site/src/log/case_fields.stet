@@ -2,6 +2,7 @@
 import time
 import ./log { Case, Entry, Log }
 import ./sheet { Layout, Row }
+import ./spelling
 
 const days_in_400_years = 146_097
 
@@ -54,7 +55,7 @@ fn values_by_line(rows: [Row], left_out: Set<Int>, number: Int) -> Map<Int, Text
     written = row.cells.get(number) else continue
     value = known.get_or_insert_by(written, () => {
       cell = row.cell(number)
-      if cell.is_empty() { "" } else { first_spellings.get_or_insert(log.key_of(cell), cell) }
+      if cell.is_empty() { "" } else { first_spellings.get_or_insert(spelling.key_of(cell), cell) }
     })
 
     if not value.is_empty() { by_line[row.line] = value }

@@ -1,7 +1,7 @@
 // Gathers a sheet's rows into cases. A row that can't be used is listed, and never just dropped.
-import unicode
 import ./case_numbers { are_one_case }
 import ./sheet { Layout, Row }
+import ./spelling
 import ./timestamps { Offset, Stamp, Time, date_in, day }
 
 part proofs/log
@@ -10,13 +10,6 @@ part proofs/log
 pub const max_statuses = 80
 
 pub data Status { key key: Text, name: Text }
-
-// Spellings that differ only in capitals or in spacing have the same key.
-pub fn key_of(name: Str) -> Text { unicode.name_key(evenly_spaced(name)) }
-
-pub fn evenly_spaced(name: Str) -> Text {
-  sheet.with_plain_spaces(name).words().map(word => Text(word)).join(" ")
-}
 
 // `status` is a position in the log's statuses. `written` is the row's own time, from which `at`
 // can be found again in another offset.
@@ -176,7 +169,7 @@ fn read_row(row: Row, id: Str, layout: Layout) -> Reading {
 
   stamp = timestamps.parse(time, layout.date_order)
     else return :left_out(SkippedRow { line: row.line, case: id, fault: :bad_time(time.trim()) })
-  key = key_of(status)
+  key = spelling.key_of(status)
   :used(Record { id, status: Status { key, name: status }, stamp, line: row.line })
 }
 

@@ -3,7 +3,7 @@ import csv
 import json { Json }
 import random
 import unicode
-import ./log
+import ./spelling { bare_words, with_plain_spaces }
 import ./timestamps { DateOrder, Time }
 import ./variation
 
@@ -21,13 +21,6 @@ const number_words = ["case", "complaint", "ticket", "reference", "ref", "id", "
 pub data Row { line: Int, cells: List<Text> }
 
 pub fn Row.cell(self, field: Int) -> Text { with_plain_spaces(@cells.get(field) else "").trim() }
-
-// Any kind of space is a space, even one that doesn't break or has no width.
-pub fn with_plain_spaces(text: Str) -> Text {
-  // Most cells have no such space, and this is far quicker than splitting them.
-  if text.bytes.all(byte => byte is ' '..='~') { return text }
-  unicode.split_where(text, c => c.is_space() or c is '\u{200b}' | '\u{feff}').join(" ")
-}
 
 // Says where each fact is in a row, counting its cells from 0.
 pub data Layout {
@@ -154,7 +147,7 @@ fn likeliest_status(header: Row, body: [Row], case: Int, fields: [Int]) -> Int? 
   // A field such as "Status date" changes within cases too, but that doesn't make it the status.
   named.first_where(
     field => not holds_times(body, field)
-      and variation.changes(body, case, field, name => some(log.key_of(name)))
+      and variation.changes(body, case, field, name => some(spelling.key_of(name)))
   ) else named[0]
 }
 
@@ -269,14 +262,6 @@ fn has_only(words: [Str], name: Str) -> Bool {
   var rest = letters[..]
   while words.first_where(word => rest.starts_with(word)) is some(word) { rest = rest[word.size..] }
   rest.is_empty() and not letters.is_empty()
-}
-
-// The runs of letters and digits, whatever marks are between them.
-pub fn bare_words(name: Str) -> List<Text> {
-  unicode
-    .split_where(name, c => not unicode.is_letter(c) and not unicode.is_digit(c))
-    .filter(word => not word.is_empty())
-    .map(word => word.lower_ascii())
 }
 
 fn time_in(text: Str) -> Time? {

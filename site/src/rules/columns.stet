@@ -1,6 +1,6 @@
 // Infers the board's columns from a log: which there are, their order, and which close a case.
 import ../log/log { Case, Status }
-import ../log/sheet { bare_words }
+import ../log/spelling { bare_words }
 import ./ignoring { Counted }
 import ./setup { Setup }
 

@@ -1,7 +1,7 @@
 // What the supervisor has decided about a log. It names statuses by their keys and not by their
 // positions, so it also fits next month's log. A column's key is that of its main status.
 import json { Json }
-import ../log/log
+import ../log/spelling
 
 pub data Setup {
   // The column for each status that doesn't have its own.
@@ -87,7 +87,7 @@ pub fn Setup.with_plain_keys(self) -> Setup {
   var setup = copy self
   var decided = Set.of(@keys())
   for key in Set.of(@keys()) {
-    plain = log.evenly_spaced(key)
+    plain = spelling.evenly_spaced(key)
     if key == plain { continue }
     setup.respell(key, plain, decided.has(plain))
     decided.add(plain)

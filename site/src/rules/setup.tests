@@ -1,4 +1,5 @@
 import unicode
+import ../log/log
 import ../log/sheet
 
 const plain = "needs info"
