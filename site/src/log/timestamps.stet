@@ -51,6 +51,13 @@ pub fn parse(text: Str, order: DateOrder) -> Stamp? {
   Stamp { at: try Time.of(midnight + since_midnight), has_clock: true, offset }
 }
 
+// For when it isn't yet known whether the day or the month comes first.
+pub fn time_in(text: Str) -> Time? {
+  (parse(text, :day_first) else try parse(text, :month_first)).at
+}
+
+pub fn is_time(text: Str) -> Bool { time_in(text) is not none }
+
 // Databases pad a date with 00:00, even where another field has its time of day.
 pub fn without_midnight(text: Str) -> Text {
   spaced = plainly_spaced(text)

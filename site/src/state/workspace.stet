@@ -3,6 +3,7 @@ import json { Json }
 import storage
 import extra/undo
 import ../log/case_fields { Field }
+import ../log/field_guess
 import ../log/log { Log }
 import ../log/sample
 import ../log/sheet { Layout }
@@ -113,6 +114,6 @@ fn read(pasted: Source) -> Log? {
 
 fn sample_source() -> Source {
   rows = sheet.split(sample.text) catch _ { panic("the sample is well formed") }
-  layout = sheet.guess_layout(rows) else panic("the sample has its fields")
+  layout = field_guess.layout_of(rows) else panic("the sample has its fields")
   Source { text: sample.text, layout }
 }

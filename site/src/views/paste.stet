@@ -2,9 +2,12 @@
 import uploads
 import widgets/dialog
 import ../log/case_numbers
+import ../log/chosen_layout { ChosenLayout }
+import ../log/date_order
+import ../log/field_guess
 import ../log/log { Log }
 import ../log/preview
-import ../log/sheet { Choice, Layout, Row }
+import ../log/sheet { Layout, Row }
 import ../log/timestamps { DateOrder }
 import ../rules/setup { Setup }
 import ../state/replay
@@ -19,13 +22,13 @@ pub view PasteDialog(start: Source?, on.close) {
   var text = start?.text else ""
   var keeps_decisions = true
   var file_problem: Text? = none
-  var chosen = start.map(it => Choice(it.layout, sheet.split(it.text) catch _ {
+  var chosen = start.map(it => ChosenLayout(it.layout, sheet.split(it.text) catch _ {
     panic("only a log that reads can be reviewed")
   }))
 
   live split = preview.rows_of(@text)
   live rows = if @split is :ready(found) { found } else { [] }
-  live layout = @chosen?.layout_for(@rows) else sheet.guess_layout(@rows)
+  live layout = @chosen?.layout_for(@rows) else field_guess.layout_of(@rows)
   live attempt = @layout.map(it => preview.log_of(@rows, it))
   live quoted = @layout.map(it => sheet.quoted_rows(@text, @rows, it)) else []
   live is_changed = @text != (start?.text else "") or @layout != start?.layout
@@ -92,7 +95,7 @@ pub view PasteDialog(start: Source?, on.close) {
     if @split is :refused(message) {
       <Problem message={message}/>
     } else if @layout is some(fields) {
-      <Fields rows={@rows} layout={fields} on.choose={@chosen = Choice(value, @rows)}/>
+      <Fields rows={@rows} layout={fields} on.choose={@chosen = ChosenLayout(value, @rows)}/>
     } else if not @text.is_blank() {
       <Problem message="Each row needs three cells, with commas, tabs or semicolons between them."/>
     }
@@ -135,7 +138,7 @@ view Problem(message: Str) {
 view Fields(rows: [Row], layout: Layout, on.choose: Layout) {
   live names =
     List.filled_by(sheet.width(rows), field => "{field + 1}: {rows.first()?.cell(field) else ""}")
-  live evidence = sheet.order_evidence(rows, layout)
+  live evidence = date_order.evidence(rows, layout)
   live pair = case_numbers.first_pair(layout.body(rows), layout)
 
   <div class="fields">
@@ -155,7 +158,7 @@ view Fields(rows: [Row], layout: Layout, on.choose: Layout) {
       label="Time"
       names={@names}
       field={layout.time}
-      on.choose={on.choose(layout.with_time(value, rows))}
+      on.choose={on.choose(field_guess.with_time(layout, value, rows))}
     />
     if @names.size > 3 {
       <FieldChoice

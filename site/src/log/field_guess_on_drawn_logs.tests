@@ -1,5 +1,6 @@
 // Writes logs whose case number, status and time are known, among fields that look like them, and
 // expects the guess to find those however the fields and the rows are arranged.
+import ./field_guess
 import ./sheet { Row }
 
 const steps = ["Intake", "Sent", "Decision"]
@@ -35,7 +36,7 @@ fn Shape.guessed(self, fields: [List<Text>]) -> List<Text> {
     cells: order.map(field => fields[field][i]),
   })
 
-  layout = sheet.guess_layout(rows) else panic("there are three fields")
+  layout = field_guess.layout_of(rows) else panic("there are three fields")
   [layout.case, layout.status, layout.time].map(field => rows[0].cells[field])
 }
 
