@@ -1,4 +1,5 @@
-// Guesses which fields of a sheet hold the case number, the status and the time.
+// Guesses which fields of a sheet hold the case number, the status and the time. README.md gives a
+// rule for each, and they're `likeliest_case`, `likeliest_status` and `likeliest_time` here.
 import random
 import unicode
 import ./date_order
@@ -18,78 +19,75 @@ const case_words = ["case", "complaint", "ticket", "ref", "number", "id"]
 // A header that's made of these alone names the case itself, and not some fact about it.
 const number_words = ["case", "complaint", "ticket", "reference", "ref", "id", "no", "number"]
 
+// `header` has no cells if the log has none. `sample` is the first rows, and `body` is all of them
+// but the header.
+data Clues { header: Row, sample: [Row], body: List<Row>, repeating: Map<Int, Bool> = Map() }
+
+// This can take the whole log to find out, and the guess at the time asks too.
+fn Clues.repeats(edit self, field: Int) -> Bool {
+  @repeating.get_or_insert_by(field, () => variation.repeats(@body, field))
+}
+
 // Returns none if the rows have fewer than three cells.
 pub fn layout_of(rows: [Row]) -> Layout? {
   sample = rows.first_items(rows_to_guess_from)
-  top = try sample.first()
-  var unused = List.filled_by(sheet.width(sample), field => field)
-  time = try unused.max_by(field => times_in(sample, field))
-  unused.retain(field => field != time and not holds_clocks(sample, time, field))
-
-  // A row whose time is mistyped mustn't pass for a header, or it wouldn't be listed as left out.
-  numbered = try most_numbered(sample, unused)
-  has_header =
-    not is_time(top.cell(time)) and not is_case_in(rows, top.cell(numbered), numbered, time)
-  header = if has_header { top } else { Row { line: 0, cells: [] } }
+  by_times = fields_by_times(sample)
+  fullest = try by_times.first()
+  header = header_of(rows, sample, fullest)
 
   // Exports that are pasted together have the header more than once.
-  body = rows.filter(row => row.cells != header.cells)
+  var clues = Clues { header, sample, body: rows.filter(row => row.cells != header.cells) }
 
-  // A date that never changes within a case isn't the time of its events, if another does change.
-  // To tell which do, the cases have to be found without any of them.
-  dated = unused.filter(field => holds_times(body, field))
-  undated = unused.filter(
-    field => not dated.any(date => field == date or holds_clocks(sample, date, field))
-  )
-  if not dated.is_empty()
-      and likeliest_case(header, sample, body, undated) is some(case)
-      and not variation.changes(body, case, time, time_in)
-      and changing_time(sample, body, case, dated) is some(changing)
-      and likeliest_status(header, body, case, undated) is some(status) {
-    return with_time(Layout { case, status, time: changing, has_header }, changing, rows)
-  }
+  dates = clues.dates_among(by_times)
+  time = clues.likeliest_time(dates)
 
-  case = try likeliest_case(header, sample, body, unused)
-  status = try likeliest_status(header, body, case, unused)
-  with_time(Layout { case, status, time, has_header }, time, rows)
+  // A date only goes ahead of the fullest one by changing within cases that were found without any
+  // date. So then the other dates are out of the running, or the cases might turn out otherwise.
+  left = fields_besides(if time == fullest { dates[..1] } else { dates }, sample)
+  case = try clues.likeliest_case(left)
+  status = try clues.likeliest_status(case, left)
+  with_time(Layout { case, status, time, has_header: not header.cells.is_empty() }, time, rows)
 }
 
-fn likeliest_case(header: Row, sample: [Row], body: [Row], fields: [Int]) -> Int? {
-  named_status = fields_named(header, fields, status_words).first()
+// A plainly headed field whose values repeat goes first, then one whose header has a word for a
+// case, and then the one with the most digits.
+fn Clues.likeliest_case(edit self, fields: [Int]) -> Int? {
+  named_status = fields_named(@header, fields, status_words).first()
   left = fields.filter(field => field != named_status)
-  named = fields_named(header, left, case_words)
+  named = fields_named(@header, left, case_words)
 
   // A plain header isn't enough, since "ID" or "No" may only number the rows.
   plain = (named + left.filter(field => not named.has(field))).first_where(
-    field => has_only(number_words, header.cell(field)) and variation.repeats(body, field)
+    field => has_only(number_words, @header.cell(field)) and @repeats(field)
   )
-  plain else named.first() else try most_numbered(sample, left)
+  plain else named.first() else try most_numbered(@sample, left)
 }
 
-fn changing_time(sample: [Row], body: [Row], case: Int, dated: [Int]) -> Int? {
-  dated
-    .filter(field => variation.changes(body, case, field, time_in))
-    .max_by(field => times_in(sample, field))
+// A date that changes within a case goes ahead of one that never does, and otherwise `dates` is in
+// order.
+fn Clues.likeliest_time(edit self, dates: [Int]) -> Int {
+  if dates.size == 1 { return dates[0] }
+
+  // To tell which change, the cases have to be found without any of them, and leave a status.
+  undated = fields_besides(dates, @sample)
+  if undated.size < 2 { return dates[0] }
+  case = @likeliest_case(undated) else panic("only one of those fields is set aside for the status")
+  dates.first_where(field => variation.changes(@body, case, field, time_in)) else dates[0]
 }
 
-fn likeliest_status(header: Row, body: [Row], case: Int, fields: [Int]) -> Int? {
+// Among the fields whose headers suggest a status, one that changes within a case goes first, and
+// an old status last. With no such header, it's the first field that's left.
+fn Clues.likeliest_status(self, case: Int, fields: [Int]) -> Int? {
   left = fields.filter(field => field != case)
   named =
-    fields_named(header, left, status_words).sorted_by(field => is_old_status(header.cell(field)))
+    fields_named(@header, left, status_words).sorted_by(field => is_old_status(@header.cell(field)))
   if named.size < 2 { return named.first() else try left.first() }
 
   // A field such as "Status date" changes within cases too, but that doesn't make it the status.
   named.first_where(
-    field => not holds_times(body, field)
-      and variation.changes(body, case, field, name => some(spelling.key_of(name)))
+    field => not holds_times(@body, field)
+      and variation.changes(@body, case, field, name => some(spelling.key_of(name)))
   ) else named[0]
-}
-
-// The word has to be whole, as it is in "OldStatus", and isn't in "Hold status".
-fn is_old_status(name: Str) -> Bool {
-  var rest = name.lower_ascii()
-  for word in status_words { rest = rest.replace(word, " ") }
-  bare_words(rest).any(word => old_words.has(word))
 }
 
 // Takes the time from another field, which may have its own clock beside it and its own order.
@@ -97,19 +95,54 @@ pub fn with_time(layout: Layout, time: Int, rows: [Row]) -> Layout {
   sample = rows.first_items(rows_to_guess_from)
 
   // Another date may have a clock too, so this takes the nearest, and prefers the one that follows.
-  clock = List
-    .filled_by(sheet.width(sample), field => field)
+  clock = all_fields(sample)
     .filter(field => holds_clocks(sample, time, field))
     .min_by(field => ((field - time).abs(), field < time))
   timed = Layout { ..layout, time, clock }
   Layout { ..timed, date_order: date_order.likelier(rows, timed) }
 }
 
-// Counts the times, and then the different ones, since an event's time varies more than a date
-// that belongs to the whole case.
-fn times_in(rows: [Row], field: Int) -> (Int, Int) {
-  found = rows.map(row => row.cell(field)).filter(cell => is_time(cell))
-  (found.size, Set.of(found).size)
+// It has no cells if the first row is no header. A row whose time is mistyped mustn't pass for one,
+// or it wouldn't be listed as left out.
+fn header_of(rows: [Row], sample: [Row], time: Int) -> Row {
+  top = rows[0]
+  is_event = is_time(top.cell(time))
+    or (most_numbered(sample, fields_besides([time], sample)) is some(case)
+      and is_case_in(rows, top.cell(case), case, time))
+  if is_event { Row { line: 0, cells: [] } } else { top }
+}
+
+fn all_fields(rows: [Row]) -> List<Int> { List.filled_by(sheet.width(rows), field => field) }
+
+// The fields that hold none of these dates, and no time of day for one.
+fn fields_besides(dates: [Int], sample: [Row]) -> List<Int> {
+  all_fields(sample)
+    .filter(field => not dates.any(date => field == date or holds_clocks(sample, date, field)))
+}
+
+// The field with the most times comes first, and then the one with the most different times, since
+// an event's time varies more than a date that belongs to the whole case.
+fn fields_by_times(sample: [Row]) -> List<Int> {
+  all_fields(sample).sorted_by(field => {
+    found = sample.map(row => row.cell(field)).filter(cell => is_time(cell))
+    (-found.size, -Set.of(found).size)
+  })
+}
+
+// The first of these fields, and each other that mostly holds times and isn't its time of day.
+fn Clues.dates_among(self, fields: [Int]) -> List<Int> {
+  fullest = fields[0]
+  fields.filter(
+    field => field == fullest
+      or (not holds_clocks(@sample, fullest, field) and holds_times(@body, field))
+  )
+}
+
+// The word has to be whole, as it is in "OldStatus", and isn't in "Hold status".
+fn is_old_status(name: Str) -> Bool {
+  var rest = name.lower_ascii()
+  for word in status_words { rest = rest.replace(word, " ") }
+  bare_words(rest).any(word => old_words.has(word))
 }
 
 // Whether most of the field's cells are times. That's slow to count in a long log, where rows that
