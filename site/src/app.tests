@@ -1,7 +1,7 @@
 import test_tabs { css, open_tab, role, wait }
 import ./views/fixture {
-  choose_group, compare_by, downloaded, figures, group_sizes, ignore, in_march, lanes,
-  open_carriers, open_log,
+  choose_group, compare_by, downloaded, draw_route, figures, group_sizes, in_march, lanes,
+  open_carriers, open_log, use_menu,
 }
 
 with test_tabs
@@ -71,9 +71,7 @@ test "a log of 32,000 rows is read, measured and replayed" {
   }
 
   tab = open_log(text)
-  tab.press_in("Sample card", "enter")
-  for i, name in ["Intake", "Carrier", "Decision"] { tab.click("Add {name} as stop {i + 1}") }
-  tab.click("Use this route")
+  draw_route(tab, ["Intake", "Carrier", "Decision"])
   expect tab.texts(css(".figure")) == ["90%", "5,000", "10,000", "10", "10,000"]
   tab.click("Replay")
   wait(1s)
@@ -101,7 +99,7 @@ test "half of 100,000 rows can be ignored" {
   set_time_limit(300s)
   events = [("Intake", 1), ("Note", 3), ("Decision", 11), ("Note", 30)]
   tab = open_log(List.filled_by(25_000, case => in_march("{case}", events)).join(""))
-  ignore(tab, "Note")
+  use_menu(tab, "Note", "Ignore this column")
   expect tab.is_visible("Note: 50,000 rows") and figures(tab) == ["100%", "0", "25,000", "10", "0"]
 }
 

@@ -1,7 +1,7 @@
 import test_tabs { BrowserTab, css, open_tab, role }
 import ./fixture {
   case_row, choose_group, compare_by, downloaded, draw_route, figures, group_sizes, guesses, lanes,
-  open_carriers, paste_log, table_rows,
+  open_carriers, paste_log, table_rows, use_menu,
 }
 
 with test_tabs
@@ -101,8 +101,7 @@ test "a detour narrows the board within the choices, until they change, and Comp
 test "choices outlast a merge, Undo, a route and a closing answer, and aren't steps for Undo" {
   tab = open_vela()
   tab.click("Detours")
-  tab.click("Change Info")
-  tab.click("Merge into Intake")
+  use_menu(tab, "Info", "Merge into Intake")
   expect table_rows(tab) == ["Sent → Intake → Sent | Loop | 2 | 2 | 43 88%"]
   choose_group(tab, "Month opened", "March 2026")
   tab.click("Undo")

@@ -1,23 +1,13 @@
 // An answer takes its button away, and another column's button can slide under the pointer.
 import test_tabs { BrowserTab, css, in_row, wait }
-import ./fixture { draw_route, figures, ignore, in_march, notice, open_log }
+import ./fixture { ending_in, figures, notice, open_march, use_menu }
 
 with test_tabs
 
-fn ending_in(case: Str, status: Str, date: Int) -> Text {
-  in_march(case, [("Intake", 1), ("Sent", 2), (status, date)])
-}
-
 test "a double-click on Count as closed closes only that column, and a later click closes the next" {
   set_time_limit(120s)
-  tab = open_log(
-    "Case,Status,Time\n"
-      + ending_in("A", "Decision", 31)
-      + ending_in("B", "Not upheld", 5)
-      + ending_in("C", "Needs info", 9)
-  )
+  tab = open_march(ending_in("B", "Not upheld") + ending_in("C", "Needs info", date: 9))
   tab.resize(1280, 800)
-  draw_route(tab, ["Intake", "Sent", "Decision"])
   button = in_row("Not upheld", "Count as closed")
   place = tab.bounding_box(button)
   tab.double_click(button)
@@ -36,15 +26,14 @@ test "a double-click on Count as closed closes only that column, and a later cli
 
 // Each list above the board has several columns, whose names are about as wide as each other.
 fn open_crowded() -> BrowserTab {
-  var text = "Case,Status,Time\n" + ending_in("A", "Decision", 31)
+  var rows = ""
   for name in ["Queue", "Resolved", "Note"] {
-    for n in 1..=3 { text.add(ending_in("{name}{n}", "{name} {n}", n + 4)) }
+    for n in 1..=3 { rows.add(ending_in("{name}{n}", "{name} {n}", date: n + 4)) }
   }
 
-  tab = open_log(text)
+  tab = open_march(rows)
   tab.resize(1280, 800)
-  draw_route(tab, ["Intake", "Sent", "Decision"])
-  for n in 1..=3 { ignore(tab, "Note {n}") }
+  for n in 1..=3 { use_menu(tab, "Note {n}", "Ignore this column") }
   tab
 }
 

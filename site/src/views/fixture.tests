@@ -72,6 +72,11 @@ pub fn in_march(case: Str, events: [(Str, Int)]) -> Text {
   events.map(((status, date)) => "{case},{status},2026-03-{date.zero_pad(2)}\n").join("")
 }
 
+// A case that goes through Intake and Carrier to this status.
+pub fn ending_in(case: Str, status: Str, date: Int = 5) -> Text {
+  in_march(case, [("Intake", 1), ("Carrier", 2), (status, date)])
+}
+
 // Opens these rows beside a case A, which keeps to the route and ends the log on 31 March. The
 // route is drawn, and isn't left to the guess.
 pub fn open_march(rows: Str) -> BrowserTab {
@@ -112,15 +117,21 @@ pub const carrier_log = """
 // Opens that log with these rows after it, and draws its route.
 pub fn open_carriers(rows: Str = "") -> BrowserTab { open_routed("{carrier_log}\n{rows}") }
 
-pub fn draw_route(tab: BrowserTab, stops: [Str]) {
-  tab.press_in("Sample card", "enter")
+// Adds these stops to a new route, and leaves it unfinished.
+pub fn begin_route(tab: BrowserTab, stops: [Str]) {
+  tab.press_in(css(".route-bar .sample-card"), "enter")
   for i, name in stops { tab.click("Add {name} as stop {i + 1}") }
+}
+
+pub fn draw_route(tab: BrowserTab, stops: [Str]) {
+  begin_route(tab, stops)
   tab.click("Use this route")
 }
 
-pub fn ignore(tab: BrowserTab, column: Str) {
+// Picks an item from a column's menu.
+pub fn use_menu(tab: BrowserTab, column: Str, item: Str) {
   tab.click("Change {column}")
-  tab.click("Ignore this column")
+  tab.click(item)
 }
 
 // The share that kept to the route, the detour days, the quick cases, the median and the ties.

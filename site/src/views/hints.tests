@@ -1,11 +1,9 @@
 import test_tabs { css, in_row, open_tab }
-import ./fixture { case_row, figures, guesses, in_march, notice, open_march, paste_log }
+import ./fixture {
+  case_row, ending_in, figures, guesses, in_march, notice, open_march, paste_log, use_menu,
+}
 
 with test_tabs
-
-fn ending_in(case: Str, status: Str, date: Int = 5) -> Text {
-  in_march(case, [("Intake", 1), ("Carrier", 2), (status, date)])
-}
 
 test "a column where cases stay is named, and they're open until she counts it as closed" {
   tab = open_march(ending_in("C", "Not upheld"))
@@ -55,8 +53,7 @@ test "a column that she has set from its menu is never named" {
   for (column, setting) in [
     ("Withdrawn", "open"), ("Not upheld", "closed"), ("Not upheld", "open"),
   ] {
-    tab.click("Change {column}")
-    tab.click("Count cases here as {setting}")
+    use_menu(tab, column, "Count cases here as {setting}")
   }
 
   expect notice(tab).is_empty() and figures(tab)[1] == "52"
@@ -64,8 +61,7 @@ test "a column that she has set from its menu is never named" {
 
 test "merged statuses are asked about as one column" {
   tab = open_march(ending_in("C", "Not upheld") + ending_in("D", "Unfounded", date: 30))
-  tab.click("Change Unfounded")
-  tab.click("Merge into Not upheld")
+  use_menu(tab, "Unfounded", "Merge into Not upheld")
   expect notice(tab) == ["Not upheld: 2 cases, 27 days"]
   tab.click("Count as closed")
   expect figures(tab)[1] == "0"
@@ -159,7 +155,6 @@ test "a notice is short again for the next log" {
 test "two outcomes that begin with Closed aren't suggested as one, but she can merge them" {
   tab = open_march(ending_in("F", "Closed - upheld") + ending_in("G", "Closed - no jurisdiction"))
   expect tab.texts(css(".hints button")).is_empty()
-  tab.click("Change Closed - no jurisdiction")
-  tab.click("Merge into Closed - upheld")
+  use_menu(tab, "Closed - no jurisdiction", "Merge into Closed - upheld")
   expect guesses(tab) == ["Closed - upheld: 2 cases", "Decision: 1 case"]
 }

@@ -1,7 +1,7 @@
 import test_tabs { BrowserTab, css, open_blank_tab, open_tab, role }
 import ./fixture {
-  case_row, choose_group, compare_by, downloaded, draw_route, figures, group_sizes, guesses, ignore,
-  in_march, lanes, notice, open_log, open_routed, paste_log, table_rows,
+  begin_route, case_row, choose_group, compare_by, downloaded, draw_route, figures, group_sizes,
+  guesses, in_march, lanes, notice, open_log, open_routed, paste_log, table_rows, use_menu,
 }
 
 with test_tabs
@@ -17,7 +17,7 @@ fn case_a() -> Text {
   with_carrier("A", "Northline", [("Intake", 1), ("Sent", 2), ("Note", 4), ("Decision", 8)])
 }
 
-// The ticket's log, which ends on 31 March.
+// Case A's rows, and then four cases with notes among their moves. The log ends on 31 March.
 fn noted_log(a: Str) -> Text {
   b = [("Intake", 1), ("Note", 2), ("Sent", 3), ("Note", 5), ("Sent", 9), ("Decision", 21)]
   c = [("Intake", 2), ("Sent", 3), ("Info", 5), ("Note", 6), ("Sent", 9), ("Decision", 31)]
@@ -61,7 +61,7 @@ test "ignoring Note changes the figures, and its days count where the cases were
   tab = open_noted()
   expect kept(tab) == "0 of 4 closed cases" and figures(tab)[1] == "51" and figures(tab)[4] == "1"
   expect tab.count(css(".ignored-bar")) == 0
-  ignore(tab, "Note")
+  use_menu(tab, "Note", "Ignore this column")
   expect line(tab) == ["Note: 6 rows"] and figures(tab) == ["75%", "26", "2", "13.5", "0"]
   expect tab.texts(css(".detail"))[..2] == ["3 of 4 closed cases", "36% of 72 days · see where"]
   expect days(tab) == "Intake 11, Sent 57, Info 4, Decision 0"
@@ -70,7 +70,7 @@ test "ignoring Note changes the figures, and its days count where the cases were
 
 test "the findings, a history and the Cases file follow" {
   tab = open_noted()
-  ignore(tab, "Note")
+  use_menu(tab, "Note", "Ignore this column")
   expect table_rows(tab) == ["Sent → Info → Sent | Loop | 1 | 1 | 26 36%"]
   tab.click("Repeated handoffs")
   expect tab.is_visible("No case made the same handoff twice.")
@@ -88,7 +88,7 @@ test "the findings, a history and the Cases file follow" {
 
 test "so do the arrows and the replay" {
   tab = open_noted()
-  ignore(tab, "Note")
+  use_menu(tab, "Note", "Ignore this column")
   expect tab.count(css(".arrow")) == 4
   expect tab.is_visible(css(`[aria-label="Intake to Sent: 5 moves"]`))
   tab.type("Time in the log", "220")
@@ -98,8 +98,8 @@ test "so do the arrows and the replay" {
 
 test "ignoring and counting again are each one step for Undo, and outlast a reload" {
   tab = open_noted()
-  ignore(tab, "Note")
-  ignore(tab, "Info")
+  use_menu(tab, "Note", "Ignore this column")
+  use_menu(tab, "Info", "Ignore this column")
   expect line(tab) == ["Note: 6 rows", "Info: 1 row"] and kept(tab) == "4 of 4 closed cases"
   expect tab.is_visible("No case took a detour.") and days(tab) == "Intake 11, Sent 61, Decision 0"
   tab.click("Undo")
@@ -115,7 +115,7 @@ test "ignoring and counting again are each one step for Undo, and outlast a relo
 test "each column is counted again by its own button, and then the page is as it was" {
   tab = open_noted()
   before = tab.screen()
-  for column in ["Note", "Info"] { ignore(tab, column) }
+  for column in ["Note", "Info"] { use_menu(tab, column, "Ignore this column") }
   tab.click(css(".ignored-bar li:first-child button"))
   expect line(tab) == ["Info: 1 row"]
   tab.click("Count again")
@@ -126,12 +126,11 @@ test "a stop can be ignored on a guessed route, but not on one that she has draw
   tab = open_log(noted_log(case_a()))
   expect stops(tab) == ["Intake", "Sent", "Note", "Decision"]
   expect route.all(stop => can_ignore(tab, stop))
-  ignore(tab, "Note")
+  use_menu(tab, "Note", "Ignore this column")
   expect stops(tab) == ["Intake", "Sent", "Decision"]
   draw_route(tab, route)
   expect not route.any(stop => can_ignore(tab, stop)) and can_ignore(tab, "Info")
-  tab.press_in("Sample card", "enter")
-  tab.click("Add Info as stop 1")
+  begin_route(tab, ["Info"])
   expect not can_ignore(tab, "Info") and not can_ignore(tab, "Intake")
 }
 
@@ -140,25 +139,23 @@ test "an ignored column leaves the notices and the hints, and can't be a stop or
     in_march("F", [("Intake", 1), ("Withdrawn", 2)]) + in_march("G", [("Intake", 1), ("Parked", 2)])
   )
   expect guesses(tab).has("Withdrawn: 1 case") and notice(tab) == ["Parked: 1 case, 29 days"]
-  tab.click("Change Withdrawn")
-  tab.click("Count cases here as open")
+  use_menu(tab, "Withdrawn", "Count cases here as open")
   expect tab.texts(css(".hints button")) == ["Merge “Parked” into “Withdrawn”"]
   tab.click("Undo")
-  for column in ["Withdrawn", "Parked", "Note"] { ignore(tab, column) }
+  for column in ["Withdrawn", "Parked", "Note"] { use_menu(tab, column, "Ignore this column") }
   expect guesses(tab) == ["Decision: 4 cases"] and notice(tab).is_empty()
   expect tab.count(css(".hints button")) == 0
   expect menu(tab, "Info").filter(item => item.starts_with("Merge"))
     == route.map(stop => "Merge into {stop}")
-  tab.press_in("Sample card", "enter")
+  begin_route(tab, [])
   expect tab.count(css(".stop-slot")) == 4
 }
 
 test "ignoring covers the statuses that are merged in, and they come back as one column" {
   f = [("Intake", 1), ("Comment", 2), ("Sent", 4), ("Decision", 6)]
   tab = open_noted(with_carrier("F", "Vela", f))
-  tab.click("Change Comment")
-  tab.click("Merge into Note")
-  ignore(tab, "Note")
+  use_menu(tab, "Comment", "Merge into Note")
+  use_menu(tab, "Note", "Ignore this column")
   expect line(tab) == ["Note: 7 rows"] and kept(tab) == "4 of 5 closed cases"
   expect figures(tab)[2..4] == ["3", "7"]
   tab.click("Count again")
@@ -169,10 +166,9 @@ test "ignoring covers the statuses that are merged in, and they come back as one
 
 test "her choice of a group outlasts both, and an ignored row still gives a carrier" {
   a = in_march("A", [("Intake", 1), ("Sent", 2), ("Decision", 8)])
-  tab = open_log(noted_log(a + with_carrier("A", "Northline", [("Note", 4)])))
-  draw_route(tab, route)
+  tab = open_routed(noted_log(a + with_carrier("A", "Northline", [("Note", 4)])))
   choose_group(tab, "Carrier", "Vela")
-  ignore(tab, "Note")
+  use_menu(tab, "Note", "Ignore this column")
   expect tab.is_visible("Remove Carrier: Vela") and line(tab) == ["Note: 6 rows"]
   expect kept(tab) == "1 of 2 closed cases" and figures(tab)[1] == "26"
   expect group_sizes(tab) == "Vela 2, Northline 3"
@@ -183,7 +179,7 @@ test "her choice of a group outlasts both, and an ignored row still gives a carr
 
 test "what's ignored goes to the next log with her merges, and is named if that log has it" {
   tab = open_noted()
-  ignore(tab, "Note")
+  use_menu(tab, "Note", "Ignore this column")
   paste_log(tab, header + in_march("A", [("Intake", 1), ("Sent", 2), ("Decision", 8)]))
   expect tab.count(css(".ignored-bar")) == 0
   paste_log(tab, header + case_a())
@@ -198,7 +194,7 @@ test "what's ignored goes to the next log with her merges, and is named if that 
 
 test "a case with only ignored rows has a path of its own, and is still counted" {
   tab = open_noted(with_carrier("F", "Orrin", [("Note", 3), ("Note", 7)]))
-  ignore(tab, "Note")
+  use_menu(tab, "Note", "Ignore this column")
   expect line(tab) == ["Note: 8 rows"] and figures(tab) == ["75%", "26", "2", "13.5", "0"]
   expect unplaced(tab)
     == "1 case has only ignored rows, and no card. That's 28 days in no column, which the total includes."
@@ -226,7 +222,7 @@ test "a case with only ignored rows has a path of its own, and is still counted"
 test "a note before the first status gives its days and the month, and one after adds none" {
   f = with_carrier("F", "Vela", [("Intake", 2), ("Sent", 3), ("Decision", 5), ("Note", 30)])
   tab = open_noted("F,Note,2026-02-20,\n{f}E,Note,2026-04-02,")
-  ignore(tab, "Note")
+  use_menu(tab, "Note", "Ignore this column")
   expect case_row(tab, "F") == "F | Intake → Sent → Decision | Closed | 0 | 13"
   expect case_row(tab, "E") == "E | Intake → Sent | Open | 0 | 13 so far"
   compare_by(tab, "Month opened")
@@ -235,7 +231,7 @@ test "a note before the first status gives its days and the month, and one after
 
 // Every case but B begins with a note, and C has nothing else.
 fn open_first_notes() -> BrowserTab {
-  tab = open_log(
+  tab = open_routed(
     header
       + with_carrier("A", "Vela", [("Note", 1), ("Intake", 20), ("Sent", 21), ("Decision", 22)])
       + with_carrier("B", "Vela", [("Intake", 1), ("Sent", 2), ("Decision", 3), ("Note", 31)])
@@ -243,8 +239,7 @@ fn open_first_notes() -> BrowserTab {
       + with_carrier("D", "Vela", [("Note", 10), ("Info", 12), ("Sent", 15), ("Decision", 20)])
       + with_carrier("E", "Orrin", [("Note", 20), ("Intake", 25)])
   )
-  draw_route(tab, route)
-  ignore(tab, "Note")
+  use_menu(tab, "Note", "Ignore this column")
   tab
 }
 
@@ -290,7 +285,7 @@ test "the days before a tie go to the column that's first in it, and don't sway 
     [("Note", 1), ("Sent", 5), ("Intake", 5), ("Decision", 9)],
     [("Note", 1), ("Info", 5), ("Intake", 5), ("Sent", 7), ("Decision", 9)],
   )
-  ignore(tab, "Note")
+  use_menu(tab, "Note", "Ignore this column")
   expect figures(tab) == ["50%", "2", "2", "8", "2"] and tab.has_text(css(".figures"), "of 16 days")
   expect case_row(tab, "A") == "A | Intake → Sent → Decision ? uncertain | Closed | 0 | 8"
   expect case_row(tab, "B") == "B | Intake → Info → Sent → Decision ? uncertain | Closed | 2 | 8"
@@ -303,7 +298,7 @@ test "an ignored row is named only if it's earlier than the rest, and can cost a
     [("Note", 1), ("Intake", 1), ("Sent", 2), ("Decision", 15)],
     [("Note", 1), ("Intake", 2), ("Sent", 3), ("Decision", 16)],
   )
-  ignore(tab, "Note")
+  use_menu(tab, "Note", "Ignore this column")
   expect figures(tab)[2] == "1"
   expect case_row(tab, "A") == "A | Intake → Sent → Decision | Closed | 0 | 14"
   expect case_row(tab, "B") == "B | Intake → Sent → Decision | Closed | 0 | 15"
@@ -319,12 +314,9 @@ test "a history names merged statuses as they were logged, whether they're ignor
     [("Comment", 1), ("Note", 2), ("Received", 4), ("Sent", 5), ("Decision", 8)],
     [("Intake", 1), ("Sent", 2), ("Decision", 3)],
   )
-  for (from, into) in [("Comment", "Note"), ("Received", "Intake")] {
-    tab.click("Change {from}")
-    tab.click("Merge into {into}")
-  }
-
-  ignore(tab, "Note")
+  use_menu(tab, "Comment", "Merge into Note")
+  use_menu(tab, "Received", "Merge into Intake")
+  use_menu(tab, "Note", "Ignore this column")
   expect line(tab) == ["Note: 2 rows"]
   expect case_row(tab, "A") == "A | Intake → Sent → Decision | Closed | 0 | 7"
   tab.click("A")
@@ -341,7 +333,7 @@ test "a case has only ignored rows if its other row was left out" {
     [("Note", 3)],
     more_rows: "B,Intake,",
   )
-  ignore(tab, "Note")
+  use_menu(tab, "Note", "Ignore this column")
   expect tab.has_text(css(".about"), ", 1 row left out")
   expect case_row(tab, "B") == "B | Only ignored rows | Open | 0 | 8 so far"
   expect unplaced(tab).ends_with("That's 8 days in no column, which the total includes.")
@@ -362,7 +354,7 @@ test "within a group, the columns and the line still add up to the total" {
 
 test "a note that can't be read is still left out" {
   tab = open_noted("A,Note,soon,Northline")
-  ignore(tab, "Note")
+  use_menu(tab, "Note", "Ignore this column")
   expect line(tab) == ["Note: 6 rows"] and tab.has_text(css(".about"), ", 1 row left out")
   expect case_row(tab, "A") == "A | Intake → Sent → Decision | Probably closed | 0 | 7"
 }
@@ -370,7 +362,7 @@ test "a note that can't be read is still left out" {
 test "every column can be ignored, and then the board says that it's empty" {
   set_time_limit(120s)
   tab = open_log(noted_log(case_a()))
-  for column in tab.texts(css(".lane h3")) { ignore(tab, column) }
+  for column in tab.texts(css(".lane h3")) { use_menu(tab, column, "Ignore this column") }
   expect tab.is_visible("Every column is ignored, so the board is empty.") and line(tab).size == 5
   expect figures(tab) == ["–", "0", "0", "–", "0"]
   tab.click("Paths")
@@ -381,8 +373,8 @@ test "every column can be ignored, and then the board says that it's empty" {
 test "two tabs see what each other ignores" {
   first = open_noted()
   second = open_tab("/")
-  ignore(first, "Note")
-  ignore(second, "Info")
+  use_menu(first, "Note", "Ignore this column")
+  use_menu(second, "Info", "Ignore this column")
   expect [line(first), line(second)].all(it => it == ["Note: 6 rows", "Info: 1 row"])
 }
 

@@ -1,6 +1,7 @@
 import test_tabs { BrowserTab, css, open_tab }
 import ./fixture {
   case_row, figures, in_march, lanes, open_log, open_march, paste_log, small_log, table_rows,
+  use_menu,
 }
 
 with test_tabs
@@ -8,22 +9,17 @@ with test_tabs
 const apart = "Intake 1, Carrier 0, Provider 0, Info 1, Decision 5"
 const merged = "Intake 1, Carrier 0, Info 1, Decision 5"
 
-fn choose(tab: BrowserTab, column: Str, item: Str) {
-  tab.click("Change {column}")
-  tab.click(item)
-}
-
 test "merging adds the columns' days together, and can be undone, redone and reversed" {
   tab = open_log()
   expect tab.is_disabled("Undo")
-  choose(tab, "Provider", "Merge into Carrier")
+  use_menu(tab, "Provider", "Merge into Carrier")
   expect lanes(tab) == merged and tab.texts(css(".lane footer"))[1] == "21 days in all"
   tab.click("Undo")
   expect lanes(tab) == apart
   tab.click("Redo")
   tab.reload()
   expect lanes(tab) == merged
-  choose(tab, "Carrier", "Separate Provider")
+  use_menu(tab, "Carrier", "Separate Provider")
   expect lanes(tab) == apart
 }
 
@@ -61,14 +57,14 @@ test "the sample's two pairs of synonyms are suggested, and nothing else is" {
 test "a log in another language has no closing column until she names one" {
   tab = open_log("1,Recibida,2026-03-01\n1,Cerrada,2026-03-02")
   expect tab.has_text(css(".stage"), "every case counts as open")
-  choose(tab, "Cerrada", "Count cases here as closed")
+  use_menu(tab, "Cerrada", "Count cases here as closed")
   expect tab.texts(css(".lane .role")) == ["Stop 1", "Stop 2 · closes"]
   expect not tab.has_text(css(".stage"), "every case counts as open")
 }
 
 test "merges carry over to the next log, unless she says not" {
   tab = open_log()
-  choose(tab, "Provider", "Merge into Carrier")
+  use_menu(tab, "Provider", "Merge into Carrier")
   paste_log(tab, small_log)
   expect lanes(tab) == merged and tab.is_disabled("Undo")
   tab.click("Paste a log")
@@ -81,8 +77,8 @@ test "merges carry over to the next log, unless she says not" {
 test "two tabs see each other's merges, and neither can undo the other's" {
   first = open_log()
   second = open_tab("/")
-  choose(first, "Provider", "Merge into Carrier")
-  choose(second, "Info", "Merge into Carrier")
+  use_menu(first, "Provider", "Merge into Carrier")
+  use_menu(second, "Info", "Merge into Carrier")
   expect [lanes(first), lanes(second)].all(it => it == "Intake 1, Carrier 1, Decision 5")
   expect first.is_disabled("Undo")
 }
@@ -113,10 +109,10 @@ test "whatever the headings' lengths, they fit their columns and the cards are l
 test "a kept merge still holds, and can be separated, in a log that lacks its main status" {
   referred = in_march("2", [("Intake", 1), ("Referral completed", 2)])
   tab = open_log(in_march("1", [("Intake", 1), ("With carrier", 2)]) + referred)
-  choose(tab, "Referral completed", "Merge into With carrier")
+  use_menu(tab, "Referral completed", "Merge into With carrier")
   paste_log(tab, referred)
   expect figures(tab)[2] == "0" and lanes(tab) == "Intake 0, with carrier 1"
-  choose(tab, "with carrier", "Separate Referral completed")
+  use_menu(tab, "with carrier", "Separate Referral completed")
   expect lanes(tab) == "Intake 0, Referral completed 1"
 }
 
@@ -152,8 +148,8 @@ test "what was saved about a status with such a space still holds, and can be ch
   expect tab.texts(css(".lane .role")) == ["Stop 1 · 2 names", "Stop 2 · closes"]
   expect figures(tab)[2] == "1" and not tab.has_text(css(".stage"), "This is a guess")
 
-  choose(tab, "Caso cerrado", "Count cases here as open")
-  choose(tab, "Intake", "Separate On hold")
+  use_menu(tab, "Caso cerrado", "Count cases here as open")
+  use_menu(tab, "Intake", "Separate On hold")
   tab.reload()
   expect figures(tab)[2] == "0" and tab.count(css(".lane")) == 3
 }

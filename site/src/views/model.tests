@@ -2,7 +2,7 @@
 // rules. No claim says what a view draws, so this is what ties the proved figures to the screen.
 import test_tabs { BrowserTab, css, role }
 import ./fixture {
-  choose_group, compare_by, figures, guesses, ignore, lanes, open_march, table_rows,
+  choose_group, compare_by, figures, guesses, lanes, open_march, table_rows, use_menu,
 }
 
 with test_tabs
@@ -80,10 +80,11 @@ fn Case.repeated_days(self) -> Int {
 }
 
 // The guess depends on the drawn cases, so this overrules it where it's wrong.
-fn count_as_closed(tab: BrowserTab, column: Str) {
-  if tab.texts(css(".lane.closing h3")).has(column) { return }
-  tab.click("Change {column}")
-  tab.click("Count cases here as closed")
+fn close_the_endings(tab: BrowserTab) {
+  for column in ["Decision", "Withdrawn"] {
+    if tab.texts(css(".lane.closing h3")).has(column) { continue }
+    use_menu(tab, column, "Count cases here as closed")
+  }
 }
 
 // The number beside each bar in the table of findings.
@@ -125,10 +126,9 @@ test "the figures, the columns and the tables agree with a plain model" (
 
   // The newest row comes first, so the cases' rows are mixed together.
   tab = open_march(rows.sorted().reversed().map(row => row.1).join("\n"))
-  tab.click("Change Provider")
-  tab.click("Merge into Carrier")
+  use_menu(tab, "Provider", "Merge into Carrier")
   if not notes.is_empty() {
-    ignore(tab, "Note")
+    use_menu(tab, "Note", "Ignore this column")
     expect tab.texts(css(".ignored-bar span")) == ["Note: {notes.size.with_noun("row", "rows")}"]
   }
 
@@ -138,7 +138,7 @@ test "the figures, the columns and the tables agree with a plain model" (
       .map(case => "{case.days().with_noun("day", "days")} in no column, which the total includes.")
 
   guessed = tab.texts(css(".lane.closing h3"))
-  for column in ["Decision", "Withdrawn"] { count_as_closed(tab, column) }
+  close_the_endings(tab)
 
   detour_days = cases.sum(case => case.detour_days())
   quick = cases.count(case => case.outcome == "Closed" and case.days() <= 14)
@@ -219,9 +219,8 @@ test "within a category, each carrier's row and its figures agree with that mode
   }
 
   tab = open_march(text)
-  tab.click("Change Provider")
-  tab.click("Merge into Carrier")
-  for column in ["Decision", "Withdrawn"] { count_as_closed(tab, column) }
+  use_menu(tab, "Provider", "Merge into Carrier")
+  close_the_endings(tab)
   choose_group(tab, "Field 5", "Billing")
   compare_by(tab, "Field 4")
   rows = table_rows(tab).map(row => row.split_text(" | ").map(cell => Text(cell)))

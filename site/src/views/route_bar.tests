@@ -1,16 +1,11 @@
 import test_tabs { BrowserTab, css, wait }
-import ./fixture { open_log, paste_log, small_log }
+import ./fixture { begin_route, draw_route, open_log, paste_log, small_log, use_menu }
 
 with test_tabs
 
 const tray = css(".route-bar .sample-card")
 
 fn route(tab: BrowserTab) -> Text { tab.texts(css(".route-bar .stop")).join(" > ") }
-
-fn draw(tab: BrowserTab, names: [Str]) {
-  tab.press_in(tray, "enter")
-  for i, name in names { tab.click("Add {name} as stop {i + 1}") }
-}
 
 fn hover_over(tab: BrowserTab, lane: Int, time: Duration) {
   for x in [30.0, 40.0] { tab.point_at(css("#lane-{lane}"), x, 70.0) }
@@ -20,8 +15,7 @@ fn hover_over(tab: BrowserTab, lane: Int, time: Duration) {
 test "the route is a guess until one is drawn, and cases are then measured against that" {
   tab = open_log()
   expect route(tab) == "Intake > Carrier > Decision" and tab.has_text(css(".route-bar"), "a guess")
-  draw(tab, ["Intake", "Provider", "Decision"])
-  tab.click("Use this route")
+  draw_route(tab, ["Intake", "Provider", "Decision"])
   tab.reload()
   expect route(tab) == "Intake > Provider > Decision"
   expect not tab.has_text(css(".route-bar"), "a guess")
@@ -66,7 +60,7 @@ test "a drag that's given up adds no stop" {
 
 test "a half-drawn route can't be used, and canceling it changes nothing" {
   tab = open_log()
-  draw(tab, ["Info", "Intake"])
+  begin_route(tab, ["Info", "Intake"])
   tab.click("Take back a stop")
   expect route(tab) == "Info" and tab.is_disabled("Use this route")
   tab.click("Cancel")
@@ -75,9 +69,8 @@ test "a half-drawn route can't be used, and canceling it changes nothing" {
 
 test "a draft survives a merge, but not another log" {
   tab = open_log()
-  draw(tab, ["Provider", "Info"])
-  tab.click("Change Provider")
-  tab.click("Merge into Carrier")
+  begin_route(tab, ["Provider", "Info"])
+  use_menu(tab, "Provider", "Merge into Carrier")
   expect route(tab) == "Info"
   paste_log(tab, "{small_log}\nH,Intake,2026-03-09")
   expect route(tab) == "Intake > Carrier > Decision"
@@ -85,8 +78,7 @@ test "a draft survives a merge, but not another log" {
 
 test "ending the route at a column doesn't close the cases that wait there" {
   tab = open_log()
-  draw(tab, ["Intake", "Info"])
-  tab.click("Use this route")
+  draw_route(tab, ["Intake", "Info"])
   expect tab.has_text(css(".stage"), "The route ends at Info, where cases count as open.")
 }
 
