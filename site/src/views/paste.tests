@@ -174,10 +174,11 @@ test "her choice of fields outlasts mending a row of a file from Windows" {
   tab = typed("")
   tab.add_file("log.csv", "text/csv", text.bytes)
   tab.drop_files(css(".drop-zone"), ["log.csv"])
-  tab.type("Status", "3: New status")
+  expect tab.value("Status") == "2"
+  tab.type("Status", "2: Old status")
   tab.type("Rows of the log", tab.value("Rows of the log").replace("soon", "2026-03-02"))
   build(tab)
-  expect case_row(tab, "1") == "1 | Closed → Reopened | Open | 0 | 1 so far"
+  expect case_row(tab, "1") == "1 | New → Closed | Closed | 0 | 1"
 }
 
 test "her choices outlast a change to any one line, now or on review, but not another log" {
