@@ -1,6 +1,6 @@
-const layout = Layout { case: 0, status: 1, time: 2, has_header: false }
+import ./example_logs { log_of, plain_layout }
 
-fn fields_in(text: Str, chosen: Layout = layout) -> List<Field> {
+fn fields_in(text: Str, chosen: Layout = plain_layout) -> List<Field> {
   rows = sheet.split(text)
   others(log.read(rows, chosen), rows, chosen)
 }
@@ -68,8 +68,7 @@ test "a log's own “Not given” isn't taken for a blank" {
 
 // The month of a case with rows at these times.
 fn month_for(times: [Str]) -> Text {
-  rows = sheet.split(times.map(at => "A,x,{at}\n").join(""))
-  month_opened(log.read(rows, layout)).values[0].name()
+  month_opened(log_of(times.map(at => "A,x,{at}\n").join(""))).values[0].name()
 }
 
 test "a case was opened in the month of its first event, in the offset of its dates alone" {

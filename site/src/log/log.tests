@@ -1,9 +1,7 @@
-const layout = Layout { case: 0, status: 1, time: 2, has_header: false }
-
-fn read_text(text: Str) -> Log { read(sheet.split(text), layout) }
+import ./example_logs { log_of, plain_layout }
 
 test "rows are gathered by case, and spellings of a status are one status" {
-  log = read_text("A,With carrier,2026-03-05\nB,Intake,2026-03-01\nA, WITH  Carrier,2026-03-03\n")
+  log = log_of("A,With carrier,2026-03-05\nB,Intake,2026-03-01\nA, WITH  Carrier,2026-03-03\n")
   expect log.statuses.map(status => status.name) == ["With carrier", "Intake"]
   expect log.cases.map(case => case.id) == ["A", "B"]
   expect log.cases[0].entries.map(entry => (entry.status, entry.line)) == [(0, 1), (0, 3)]
@@ -11,7 +9,7 @@ test "rows are gathered by case, and spellings of a status are one status" {
 }
 
 test "a row that can't be used is listed, and marks its case" {
-  log = read_text(
+  log = log_of(
     "A,Intake,2026-03-01\nA,Reopened,soon\n,Intake,2026-03-01\nB,,2026-03-01\nC,x,1/3/26"
   )
   expect log.skipped.map(row => row.line) == [2, 3, 4]
@@ -20,7 +18,7 @@ test "a row that can't be used is listed, and marks its case" {
 }
 
 test "for the guesses, a date alone ties with the case's other rows that day, and with no others" {
-  log = read_text(
+  log = log_of(
     "A,Intake,2026-03-01 09:00\nA,Carrier,2026-03-01\nA,Decision,2026-03-02 12:00\nB,Intake,2026-03-01 06:00"
   )
   expect log.cases[0].rough_entries().map(entry => entry.at - log.start) == [0, 0, day * 3 / 2]
@@ -28,19 +26,19 @@ test "for the guesses, a date alone ties with the case's other rows that day, an
 }
 
 test "a log needs an event, and no more statuses than a board can show" {
-  expect read_text("A,Intake,soon") fails Unusable.no_events
+  expect log_of("A,Intake,soon") fails Unusable.no_events
   lines = List.filled_by(max_statuses + 1, n => "A,status {n},2026-03-01")
-  expect read_text(lines[1..].join("\n")).statuses.size == max_statuses
-  expect read_text(lines.join("\n")) fails Unusable.too_many_statuses(81)
+  expect log_of(lines[1..].join("\n")).statuses.size == max_statuses
+  expect log_of(lines.join("\n")) fails Unusable.too_many_statuses(81)
 }
 
 test "a mistyped year is pointed out" {
-  expect read_text("A,x,2026-03-01\nA,y,2062-03-02\nB,x,2026-03-04").outlying_entry()?.line == 2
-  expect read_text("A,x,2026-03-01\nA,y,2026-06-02").outlying_entry() is none
+  expect log_of("A,x,2026-03-01\nA,y,2062-03-02\nB,x,2026-03-04").outlying_entry()?.line == 2
+  expect log_of("A,x,2026-03-01\nA,y,2026-06-02").outlying_entry() is none
 }
 
 test "a year that's mistyped into the past is the one that's pointed out" {
-  log = read_text("A,x,2026-03-01\nA,Closed,2026-03-02\nA,Reopened,2025-03-04")
+  log = log_of("A,x,2026-03-01\nA,Closed,2026-03-02\nA,Reopened,2025-03-04")
   expect log.outlying_entry()?.line == 3
 }
 
@@ -49,7 +47,7 @@ type Small = Int where 0 <= it <= 3
 test "every row becomes an entry or is listed as skipped" (rows: List<(Small, Small, Small)>) {
   // A day of 0 is no date.
   lines = rows.map(((case, status, date)) => "C{case},S{status},2026-03-0{date}")
-  log = read_text((lines + ["Z,S0,2026-03-01"]).join("\n"))
+  log = log_of((lines + ["Z,S0,2026-03-01"]).join("\n"))
   used = log.cases.flat_map(case => case.entries.map(entry => entry.line))
   expect (used + log.skipped.map(row => row.line)).sorted()
     == List.filled_by(rows.size + 1, i => i + 1)
@@ -62,7 +60,7 @@ test "whichever row has whichever wrong year, its line is the one that's pointed
   year: Year,
 ) {
   lines = List.filled_by(4, i => "A,x,{if i == wrong { year } else { 2026 }}-03-0{i + 1}")
-  expect read_text(lines.join("\n")).outlying_entry()?.line
+  expect log_of(lines.join("\n")).outlying_entry()?.line
     == if year == 2026 { none } else { some(wrong + 1) }
 }
 
@@ -88,7 +86,7 @@ test "a case has the rows with its number under the first spelling, in any capit
     if is_good { lines.get_or_insert(case, []).push(i + 1) } else { marked.add(case) }
   }
 
-  cases = read(sheet.split(text), Layout { ..layout, ignores_capitals }).cases
+  cases = read(sheet.split(text), Layout { ..plain_layout, ignores_capitals }).cases
   expect cases.map(it => (it.id, it.entries.map(entry => entry.line), it.has_skipped_rows))
     == lines.map((case, own) => (numbers[case], own, marked.has(case)))
 }
@@ -96,7 +94,7 @@ test "a case has the rows with its number under the first spelling, in any capit
 // When the date alone in this case begins, in hours after that date's midnight in UTC.
 fn start_beside(times: [Str]) -> Int {
   rows = "A,x,2026-03-10\nB,x,2026-03-10\n" + times.map(at => "A,y,2026-03-{at}\n").join("")
-  cases = read_text(rows).cases
+  cases = log_of(rows).cases
   (cases[0].entries[0].at - cases[1].entries[0].at) / (day / 24)
 }
 
@@ -111,19 +109,19 @@ test "a date alone is in the offset of its own case's earliest row that has one"
 
 test "the first and the last date there is are still read, beside any offset" {
   (date, zone) = (each("0000-01-01", "9999-12-31"), each("+23:59", "-23:59"))
-  log = read_text("A,x,{date}\nA,y,2026-03-01 09:00{zone}\nB,x,{date}")
+  log = log_of("A,x,{date}\nA,y,2026-03-01 09:00{zone}\nB,x,{date}")
   expect log.cases[0].date_of(log.cases[0].entries[0].at)
     == log.cases[1].date_of(log.cases[1].entries[0].at)
 }
 
 test "a case's rows that count are as if they had been read without the others" {
   rows = "A,Intake,2026-03-02\nA,Sent,2026-03-02 09:00+11:00\n"
-  log = read_text("{rows}A,Note,2026-03-01 09:00Z")
+  log = log_of("{rows}A,Note,2026-03-01 09:00Z")
   (whole, statuses) = (log.cases[0], log.statuses)
   note = IgnoredRow { at: log.start, line: 3, status_name: "Note" }
   expect whole.offset == 0
   expect whole.counted(statuses, [0, 1, none])
-    == Case { ..read_text(rows).cases[0], first_ignored: note }
+    == Case { ..log_of(rows).cases[0], first_ignored: note }
   expect whole.counted(statuses, [0, 1, 2]) == whole
   expect whole.counted(statuses, [none, 0, none]).entries.map(it => (it.status, it.line))
     == [(0, 2)]

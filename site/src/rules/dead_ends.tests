@@ -1,5 +1,4 @@
-import ../log/log
-import ../log/sheet
+import ../log/example_logs { log_of }
 import ../log/timestamps { day }
 import ./setup { Setup }
 
@@ -37,7 +36,6 @@ test "every column off the route that holds most of its cases is named, unless s
     .sorted_by(status => -stays[status].sum())
     .map(status => (Text(statuses[status]), Int(stays[status].size), stays[status].sum() * day))
 
-  layout = sheet.Layout { case: 0, status: 1, time: 2, has_header: false }
-  found = study.of(log.read(sheet.split(rows), layout), decisions)
+  found = study.of(log_of(rows), decisions)
   expect find(found).map(it => (found.name(it.column), it.cases, it.time)) == expected
 }

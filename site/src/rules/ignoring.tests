@@ -1,9 +1,5 @@
-import ../log/sheet
+import ../log/example_logs { log_of }
 import ../log/timestamps { day }
-
-fn log_of(text: Str) -> Log {
-  log.read(sheet.split(text), sheet.Layout { case: 0, status: 1, time: 2, has_header: false })
-}
 
 const noted = """
   A,Note,2026-03-01

@@ -1,4 +1,5 @@
 import unicode
+import ../log/example_logs { plain_layout }
 import ../log/log
 import ../log/sheet
 
@@ -80,8 +81,7 @@ test "whatever a status is called, a key that was saved for it, then or now, fin
 ) {
   name = "x{before}{each(" ", "\u{a0}", " \u{2000}")}{after}"
   rows = [sheet.Row { line: 1, cells: ["1", name, "2026-03-01"] }]
-  layout = sheet.Layout { case: 0, status: 1, time: 2, has_header: false }
-  key = log.read(rows, layout).statuses[0].key
+  key = log.read(rows, plain_layout).statuses[0].key
   earlier_key = unicode.name_key(unicode.trim(name).words().map(word => Text(word)).join(" "))
   expect Setup { route: [each(earlier_key, key)] }.with_plain_keys().route == [key]
 }

@@ -1,41 +1,28 @@
 import unicode
-import ../log/sheet
-
-// Each case is its statuses, one day apart, as in "Intake>Carrier".
-fn log_of(cases: [Str]) -> Log {
-  var text = ""
-  for number, case in cases {
-    for day, status in case.split('>').list() { text.add("C{number},{status},2026-03-{day + 1}\n") }
-  }
-
-  log.read(sheet.split(text), sheet.Layout { case: 0, status: 1, time: 2, has_header: false })
+import ../log/example_logs {
+  Hour, Letter, TimedRow, daily_log, dated_log, log_of, mixed_cases, plain_layout, written_in,
 }
+import ../log/sheet
 
 fn Study.names(self, numbers: [Int]) -> Text { numbers.map(number => @name(number)).join(">") }
 
-const mixed = [
-  "Intake>Withdrawn", "Intake>Carrier>Info>Carrier>Decision", "Intake>Carrier>Decision",
-  "Intake>Carrier>Decision", "Intake>Provider>Decision", "Intake", "Intake", "Intake",
-]
-
 test "columns come in the order that cases reach them, and closing ones last" {
-  study = of(log_of(mixed), Setup {})
+  study = of(daily_log(mixed_cases), Setup {})
   expect study.names([0, 1, 2, 3, 4, 5]) == "Intake>Carrier>Provider>Info>Withdrawn>Decision"
   expect study.names(study.process.closing) == "Withdrawn>Decision"
 }
 
 test "the route is guessed from the closed cases, until one is drawn" {
-  guessed = of(log_of(mixed), Setup {})
+  guessed = of(daily_log(mixed_cases), Setup {})
   expect guessed.is_route_guessed
     and guessed.names(guessed.process.route) == "Intake>Carrier>Decision"
-  drawn = of(log_of(mixed), Setup { route: ["intake", "decision"] })
+  drawn = of(daily_log(mixed_cases), Setup { route: ["intake", "decision"] })
   expect not drawn.is_route_guessed and drawn.names(drawn.process.route) == "Intake>Decision"
-  expect of(log_of(mixed), Setup { route: ["intake", "hearing"] }).is_route_guessed
+  expect of(daily_log(mixed_cases), Setup { route: ["intake", "hearing"] }).is_route_guessed
 }
 
 test "columns that always tie keep the order of the rows, until a route is drawn" {
-  rows = sheet.split("1,Intake,2026-03-01\n1,Carrier,2026-03-01\n1,Info,2026-03-02")
-  tied = log.read(rows, sheet.Layout { case: 0, status: 1, time: 2, has_header: false })
+  tied = log_of("1,Intake,2026-03-01\n1,Carrier,2026-03-01\n1,Info,2026-03-02")
   expect of(tied, Setup {}).names([0, 1, 2]) == "Intake>Carrier>Info"
   expect of(tied, Setup { route: ["carrier", "intake"] }).names([0, 1, 2]) == "Carrier>Intake>Info"
 }
@@ -43,7 +30,7 @@ test "columns that always tie keep the order of the rows, until a route is drawn
 test "a column where open cases pile up isn't taken to close them" {
   status =
     each("With carrier", "Awaiting decision", "Not resolved", "Unresolved", "READY_FOR_DECISION")
-  expect of(log_of(["Intake>{status}"]), Setup {}).journeys[0].outcome == :open
+  expect of(daily_log(["Intake>{status}"]), Setup {}).journeys[0].outcome == :open
 }
 
 test "a word that turns a name around does so whatever mark or space is beside it" (mark: Char) {
@@ -51,12 +38,12 @@ test "a word that turns a name around does so whatever mark or space is beside i
   word = each("pending", "Not", "AWAITING", "reopened")
   name = each("Decision {mark}{word}{mark}", "{word}{mark}final decision")
   rows = [sheet.Row { line: 1, cells: ["1", name, "2026-03-01"] }]
-  found = log.read(rows, sheet.Layout { case: 0, status: 1, time: 2, has_header: false })
+  found = log.read(rows, plain_layout)
   expect of(found, Setup {}).journeys[0].outcome == :open
 }
 
 test "a column that sounds final doesn't close, if cases mostly go on from it" {
-  study = of(log_of(["Decision>Closed", "Decision>Closed", "Decision"]), Setup {})
+  study = of(daily_log(["Decision>Closed", "Decision>Closed", "Decision"]), Setup {})
   expect study.names(study.process.closing) == "Closed"
 }
 
@@ -70,27 +57,27 @@ test "a name that begins with Closed closes, whatever follows, if most cases sto
   first = each("Closed", "CLOSED", "[closed]")
   gap = each(" ", " - ", "_", ": ", "—", "\u{a0}")
   name = first + following.map(word => gap + reasons[word]).join("")
-  study = of(log_of(["Intake>{name}", if goes_on { "{name}>Intake" } else { name }]), Setup {})
+  study = of(daily_log(["Intake>{name}", if goes_on { "{name}>Intake" } else { name }]), Setup {})
   expect study.journeys[0].outcome == if goes_on { :open } else { :closed }
 }
 
 test "Closed has to be the whole first word for that" {
   status = each("Not closed", "To be closed", "Case closed - no response", "Closedown pending")
-  expect of(log_of(["Intake>{status}"]), Setup {}).journeys[0].outcome == :open
+  expect of(daily_log(["Intake>{status}"]), Setup {}).journeys[0].outcome == :open
 }
 
 test "the supervisor's word on closing overrules the guess" {
   var setup = Setup {}
   setup.closes["cerrado"] = true
   setup.closes["decision"] = false
-  study = of(log_of(["Intake>Cerrado", "Intake>Decision"]), setup)
+  study = of(daily_log(["Intake>Cerrado", "Intake>Decision"]), setup)
   expect study.journeys.map(journey => journey.outcome) == [:closed, :open]
 }
 
 test "merged statuses are one column, and separating them undoes that" {
   var setup = Setup {}
   setup.merge("provider", "carrier")
-  study = of(log_of(mixed), setup)
+  study = of(daily_log(mixed_cases), setup)
   expect study.names(study.journeys[4].path()) == "Intake>Carrier>Decision"
   setup.separate("provider")
   expect setup == Setup {}
@@ -105,28 +92,16 @@ test "a merge carries earlier merges and the route along" {
   expect setup.route == ["c", "d"]
 }
 
-type Letter = Int where 0 <= it <= 3
-
 test "no merging changes how long an open case has taken" (merges: List<(Letter, Letter)>) {
   var setup = Setup {}
   for (from, into) in merges {
     setup.merge(setup.column_of("s{from}"), setup.column_of("s{into}"))
   }
 
-  study = of(log_of(["s0>s1>s2>s3", "s3>s0"]), setup)
+  study = of(daily_log(["s0>s1>s2>s3", "s3>s0"]), setup)
   expect study.journeys.map(journey => journey.duration())
     == [3 * timestamps.day, 3 * timestamps.day]
   expect study.columns.sum(column => column.statuses.size) == 4
-}
-
-// Each case is its statuses, with their dates in March.
-fn dated_log(cases: [List<(Text, Int)>]) -> Log {
-  var text = ""
-  for number, case in cases {
-    for (status, date) in case { text.add("C{number},{status},2026-03-{date}\n") }
-  }
-
-  log.read(sheet.split(text), sheet.Layout { case: 0, status: 1, time: 2, has_header: false })
 }
 
 test "other cases' ties don't make a detour of the only order that the log shows" {
@@ -190,31 +165,14 @@ test "whichever kinds of space its cells have, a log is studied as if they were 
     odd.push(sheet.Row { line: i + 1, cells: cells.map(cell => cell.replace(" ", spaces[space])) })
   }
 
-  layout = sheet.Layout { case: 0, status: 1, time: 2, has_header: false }
-  expect of(log.read(odd, layout), Setup {}) == of(log.read(plain, layout), Setup {})
+  expect of(log.read(odd, plain_layout), Setup {}) == of(log.read(plain, plain_layout), Setup {})
 }
 
-type Hour = Int where 0 <= it < 72
 type OffsetHours = Int where -23 <= it <= 23
 
-// Each row is an hour since 1 March began, a status, and whether the row shows its time of day.
-fn written_in(zone: Str, rows: [(Hour, Letter, Bool)]) -> Log {
-  lines = rows.map(((hours, status, has_clock)) => {
-    clock = if has_clock { " {hours % 24}:00{zone}" } else { "" }
-    "C,s{status},2026-03-0{hours / 24 + 1}{clock}"
-  })
-
-  log.read(sheet.split(lines.join("\n")), sheet.Layout {
-    case: 0,
-    status: 1,
-    time: 2,
-    has_header: false,
-  })
-}
-
 test "a case goes the same way in whichever offset its clocks are, by a drawn or a guessed route" (
-  first: (Hour, Letter, Bool),
-  rest: List<(Hour, Letter, Bool)>,
+  first: TimedRow,
+  rest: List<TimedRow>,
   offset: OffsetHours,
 ) {
   setup = each(Setup {}, Setup { route: ["s0", "s1", "s2"] })
@@ -229,9 +187,7 @@ test "a case goes the same way in whichever offset its clocks are, by a drawn or
 }
 
 test "a date alone doesn't turn the guessed route against that day's clocks" {
-  newest_first: List<(Hour, Letter, Bool)> = [
-    (30, 3, true), (12, 2, true), (9, 1, true), (8, 0, false),
-  ]
+  newest_first: List<TimedRow> = [(30, 3, true), (12, 2, true), (9, 1, true), (8, 0, false)]
   visits = of(written_in("", newest_first), Setup {}).journeys[0].visits
   expect visits.map(visit => visit.step) == List.filled(4, :onward(0))
 }
@@ -253,7 +209,7 @@ test "whichever rows have only a date, a case that never goes back keeps to its 
 }
 
 test "an ignored column leaves the board, and the route and the closing columns are guessed again" {
-  noted = log_of(["Intake>Note>Decision>Note", "Intake>Note>Decision>Note"])
+  noted = daily_log(["Intake>Note>Decision>Note", "Intake>Note>Decision>Note"])
   expect of(noted, Setup {}).process.closing.is_empty()
   study = of(noted, Setup { ignored: ["note"] })
   expect study.columns.size == 2 and study.names(study.process.route) == "Intake>Decision"
@@ -261,14 +217,15 @@ test "an ignored column leaves the board, and the route and the closing columns 
 }
 
 test "an ignored row can begin a case, and an open one ages on, but a closed one doesn't" {
-  study = of(log_of(["Note>Intake>Decision>Note>Note", "Intake>Note"]), Setup { ignored: ["note"] })
+  study =
+    of(daily_log(["Note>Intake>Decision>Note>Note", "Intake>Note"]), Setup { ignored: ["note"] })
   expect study.journeys.map(it => (it.outcome, it.duration() / timestamps.day))
     == [(:closed, 2), (:open, 4)]
 }
 
 test "a case whose rows are all ignored is open until the log ends, and in no column" {
   (other, days) = each(("Intake>Note>Note", 2), ("Note", 1))
-  study = of(log_of(["Note>Note", other]), Setup { ignored: ["note"] })
+  study = of(daily_log(["Note>Note", other]), Setup { ignored: ["note"] })
   found = study.journeys[0]
   expect study.journeys.size == 2 and found.id == "C0" and found.outcome == :open
   expect found.visits.is_empty() and found.duration() == days * timestamps.day
@@ -276,7 +233,7 @@ test "a case whose rows are all ignored is open until the log ends, and in no co
 
 test "a kept route with an ignored stop gives way to the guess" {
   setup = Setup { route: ["intake", "info", "decision"], ignored: ["info"] }
-  study = of(log_of(mixed), setup)
+  study = of(daily_log(mixed_cases), setup)
   expect study.is_route_guessed and study.names(study.process.route) == "Intake>Carrier>Decision"
 }
 
@@ -297,8 +254,7 @@ fn drawn_log(rows: [DrawnRow]) -> Log {
   // These give both logs the same cases in the same order, and the same start and end.
   frame =
     "true,Intake,2026-03-03\nfalse,Sent,2026-03-03\nZ,Intake,2026-02-01\nZ,Decision,2026-04-01"
-  layout = sheet.Layout { case: 0, status: 1, time: 2, has_header: false }
-  log.read(sheet.split("{frame}\n{lines.join("")}"), layout)
+  log_of("{frame}\n{lines.join("")}")
 }
 
 // All that's known of a case, but for when it began. Each stay begins as the one before it ends.
@@ -331,15 +287,14 @@ test "an ignored date alone begins a case as it would if it counted, in the case
     ("Note,2026-03-01|Note,2026-03-02 10:00+11:00|Decision,2026-03-03", 48),
     ("Note,2026-03-01|Note,2026-03-02 10:00+11:00", 34),
   )
-  layout = sheet.Layout { case: 0, status: 1, time: 2, has_header: false }
-  whole = log.read(sheet.split("A," + rows.replace("|", "\nA,")), layout)
+  whole = log_of("A," + rows.replace("|", "\nA,"))
   setup = each(Setup {}, Setup { ignored: ["note"] })
   expect of(whole, setup).journeys[0].duration() == hours * 3_600_000
 }
 
 test "in any one zone, ignoring some columns leaves a case's beginning where it was" (
-  first: (Hour, Letter, Bool),
-  rest: List<(Hour, Letter, Bool)>,
+  first: TimedRow,
+  rest: List<TimedRow>,
   ignored: List<Letter>,
 ) {
   // The last row is never ignored, so the case keeps its offset.

@@ -1,12 +1,10 @@
-import ../log/log
-import ../log/sheet
+import ../log/example_logs { log_of }
 import ./setup { Setup }
 
 // Each ending has one case. They all close, follow Intake and never meet, so they look alike.
 fn suggested(endings: [Text]) -> List<List<Text>> {
   text = endings.map(name => "{name},Intake,2026-03-01\n{name},{name},2026-03-02\n").join("")
-  layout = sheet.Layout { case: 0, status: 1, time: 2, has_header: false }
-  found = study.of(log.read(sheet.split(text), layout), Setup {})
+  found = study.of(log_of(text), Setup {})
   suggest(found).map(pair => [found.name(pair.from), found.name(pair.into)].sorted())
 }
 
