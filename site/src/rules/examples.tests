@@ -1,6 +1,7 @@
 // A small process and a short way to write its cases, for the tests of the rules.
 import ./journey { Journey }
 import ./process { Process }
+import ./study { Study }
 import ./ties { Event }
 
 pub const intake = 0
@@ -24,4 +25,9 @@ pub fn traced(events: [(Int, Int)], has_skipped_rows: Bool = false) -> Journey {
 // A case of any shape, from generated events.
 pub fn drawn_case(first: Column, rest: [(Day, Column)]) -> Journey {
   traced(rest.map(((at, column)) => (Int(at), Int(column))) + [(0, Int(first))])
+}
+
+// The names of these columns, as in "Intake>Carrier".
+pub fn names(found: Study, columns: [Int]) -> Text {
+  columns.map(column => found.name(column)).join(">")
 }

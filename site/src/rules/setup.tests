@@ -3,6 +3,15 @@ import ../log/example_logs { plain_layout }
 import ../log/log
 import ../log/sheet
 
+test "a merge carries earlier merges and the route along" {
+  var setup = Setup { route: ["a", "b", "d"] }
+  setup.merge("x", "b")
+  setup.merge("b", "c")
+  expect setup.column_of("x") == "c" and setup.route == ["a", "c", "d"]
+  setup.merge("a", "d")
+  expect setup.route == ["c", "d"]
+}
+
 const plain = "needs info"
 const odd = "needs\u{a0}info"
 

@@ -1,6 +1,9 @@
+import ../log/example_logs { TimedRow, written_in }
 import ../log/timestamps { Stamp, day }
 import ./examples { carrier, decision, intake, needs_info, official, withdrawn }
 import ./journey { Journey }
+import ./setup { Setup }
+import ./study
 
 const hour = day / 24
 
@@ -49,4 +52,22 @@ test "a decided case isn't surely closed if a date alone may have reopened it on
   end = last_day.map(row => row.0).max() else 0
   was_reopened = last_day.any(row => row.1 != decision and row.0 < end)
   expect was_reopened or traced(rows + last_day).outcome != :closed
+}
+
+type OffsetHours = Int where -23 <= it <= 23
+
+test "a case goes the same way in whichever offset its clocks are, by a drawn or a guessed route" (
+  first: TimedRow,
+  rest: List<TimedRow>,
+  offset: OffsetHours,
+) {
+  setup = each(Setup {}, Setup { route: ["s0", "s1", "s2"] })
+  zone = "{if offset < 0 { "-" } else { "+" }}{offset.abs()}:{each("00", "45")}"
+  studies = ["", zone].map(it => study.of(written_in(it, [first] + rest), setup))
+  stays = studies.map(
+    found => found.journeys[0].visits.map(
+      it => (found.name(it.column), it.time(), it.step, it.is_uncertain)
+    )
+  )
+  expect stays[1] == stays[0]
 }
