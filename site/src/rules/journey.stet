@@ -208,7 +208,10 @@ pub fn trace(
 ) -> Journey {
   require events.size > 0
 
-  // The duration is the logged one.
+  // The brief's rules come first, but for the one on path groups, which is in paths.stet.
+
+  // A case's duration is the logged one, and Journey claims that its time in columns adds up to
+  // that.
   claim every event in events { result.started <= event.at <= result.ended }
   claim any event in events { event.at == result.started }
   claim every event in events {
@@ -217,66 +220,39 @@ pub fn trace(
     }
   }
 
-  // A case is open unless one of its latest events closes it, and isn't open if they all do.
+  // An open case is never quick, since only a `closed` one can be. A case is open unless one of its
+  // latest events closes it, and just when it ends in a column that doesn't.
   claim result.outcome == :open
     or any event in events { is_latest(event, events) and process.closes(event.column) }
-  claim result.outcome != :open or any event in events {
-    is_latest(event, events) and not process.closes(event.column)
-  }
-
-  // If just some of them do, it ends in a closing column, unless its ties can follow the route.
   claim (result.outcome != :open) == process.closes(result.visits[result.visits.size - 1].column)
-  claim result.outcome != :open or ties.could_follow(events, process) or every event in events {
-    not (is_latest(event, events) and process.closes(event.column))
-  }
 
-  // Either way, no day after a latest closing event is blamed on a detour.
-  claim every event in events {
-    if is_latest(event, events) and process.closes(event.column) {
-      every visit in result.visits { visit.to <= event.at or not visit.step.is_detour() }
-    }
-  }
-
-  // It isn't surely closed if a row is missing, or if it may have ended in a column off the route.
-  claim if has_skipped_rows { result.outcome != :closed }
-  claim every event in events {
-    if result.outcome == :closed and is_latest(event, events) {
-      process.closes(event.column) or process.route.has(event.column)
-    }
-  }
-
-  // Nor if it was in a closing column until a tie that may have reopened it. A case whose ties can
-  // follow the route is in no such doubt.
-  claim every event in events {
-    if result.outcome == :closed and is_latest(event, events) and not process.closes(event.column) {
-      ties.could_follow(events, process) or every visit in result.visits {
-        not (process.closes(visit.column) and visit.from < event.at <= visit.to)
-      }
-    }
-  }
-
-  claim if ties.could_follow(events, process) and not has_skipped_rows {
-    result.outcome != :probably_closed
-  }
-
-  // There's no other ground for doubt. So however far a case strayed, it's surely closed if it has
-  // all its rows and its latest events all close it.
+  // Nor is it `closed` if a row that was left out, or a tied event, may have reopened it. There's
+  // no other ground for doubt.
   claim if result.outcome != :open {
     (result.outcome == :probably_closed)
       == (has_skipped_rows or may_have_reopened(events, result.visits, process))
   }
 
-  claim result.outcome == :closed or has_skipped_rows or any event in events {
-    is_latest(event, events) and not process.closes(event.column)
+  // Tied events are marked as uncertain, and every event is shown in its column.
+  claim every event in events { shows(result.visits, event, is_tied(event, events)) }
+  claim result.is_uncertain() == any event in events { is_tied(event, events) }
+
+  // A tie invents no detour.
+  claim if ties.could_go_forward(events, process) {
+    every visit in result.visits { not visit.step.is_detour() }
+  } by {
+    exits_are_no_detours(result.visits, events, process)
   }
 
-  // Every event is shown in its column, and marked if it's tied.
-  claim every event in events { shows(result.visits, event, is_tied(event, events)) }
+  claim if ties.could_follow(events, process) {
+    every visit in result.visits { visit.step is :onward(_) }
+  }
+
+  // The rest go beyond the brief.
 
   // No stay is made up or cut in two, and none is marked without a tie.
   claim every visit in result.visits { is_logged(visit, events) }
   claim every i in 1..result.visits.size { result.visits[i].column != result.visits[i - 1].column }
-  claim result.is_uncertain() == any event in events { is_tied(event, events) }
 
   // So a move between two unmarked stays happened, whatever order any ties came in.
   claim every visit in result.visits { visit.is_uncertain or is_undisputed(visit, events) } by {
@@ -302,21 +278,31 @@ pub fn trace(
     wrong_ways_show(result.visits, events, process.route)
   }
 
-  // No detour is invented.
-  claim if ties.could_follow(events, process) {
-    every visit in result.visits { visit.step is :onward(_) }
+  // A case isn't open if all its latest events close it. Nor is it if just some do, unless its ties
+  // can follow the route.
+  claim result.outcome != :open or any event in events {
+    is_latest(event, events) and not process.closes(event.column)
   }
 
-  claim every exit in process.closing {
-    if ties.could_exit(events, exit, process) {
-      every visit in result.visits { not visit.step.is_detour() }
+  claim result.outcome != :open or ties.could_follow(events, process) or every event in events {
+    not (is_latest(event, events) and process.closes(event.column))
+  }
+
+  // Either way, no day after a latest closing event is blamed on a detour.
+  claim every event in events {
+    if is_latest(event, events) and process.closes(event.column) {
+      every visit in result.visits { visit.to <= event.at or not visit.step.is_detour() }
     }
-  } by {
-    exits_are_no_detours(result.visits, events, process)
   }
 
-  claim if ties.could_go_forward(events, process) {
-    every visit in result.visits { not visit.step.is_detour() }
+  // A case that has all its rows is in no doubt if its ties can follow the route. And however far
+  // it strayed, it's surely closed if its latest events all close it.
+  claim if ties.could_follow(events, process) and not has_skipped_rows {
+    result.outcome != :probably_closed
+  }
+
+  claim result.outcome == :closed or has_skipped_rows or any event in events {
+    is_latest(event, events) and not process.closes(event.column)
   }
 
   ordered = ties.in_order(events, process, log_end)

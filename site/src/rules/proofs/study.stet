@@ -55,9 +55,15 @@ proof fn only_counted_rows_show(
 
   claim has_no_ignored_row(found.journeys[case], whole.cases[case], whole, setup, found.columns)
 
-  logged = whole.cases[case]
-  counting = logged.entries.filter(entry => ignoring.counts(entry, whole, setup))
+  (logged, own) = (whole.cases[case], counted.cases[case])
+  if not events.is_empty() {
+    traced = journey.trace(own.id, events, own.has_skipped_rows, found.process, counted.end)
+    prove is_shown_by(traced, events)
+    prove found.journeys[case].is_uncertain() == traced.is_uncertain()
+  }
+
   prove is_shown_by(found.journeys[case], events)
+  counting = logged.entries.filter(entry => ignoring.counts(entry, whole, setup))
   prove every i, event in events {
     logged.entries.has(counting[i]) and is_event_of(event, counting[i], whole, setup, found.columns)
   }
