@@ -6,9 +6,10 @@ import ./views/case_dialog { CaseDialog }
 import ./views/choice_bar { ChoiceBar }
 import ./views/figures { Figures }
 import ./views/findings { Findings, FocusBar }
-import ./views/hints { Hints }
 import ./views/ignored_bar { IgnoredBar }
 import ./views/masthead { Masthead }
+import ./views/merge_hints { MergeHints }
+import ./views/notices { Notices }
 import ./views/player { Player }
 import ./views/route_bar { RouteBar }
 
@@ -23,7 +24,8 @@ view Page() {
     // And this gets it when the last ignored column is counted again.
     <section id="stage" class="stage" aria-label="The board" tabindex="-1">
       <RouteBar/>
-      <Hints/>
+      <MergeHints/>
+      <Notices/>
       <IgnoredBar/>
       <FocusBar/>
       <Board/>

@@ -1,7 +1,7 @@
 import test_tabs { css, role }
 import ./fixture {
-  carrier_log, case_row, downloaded, draw_route, figures, in_march, notice, open_carriers, open_log,
-  open_march, table_rows,
+  carrier_log, case_row, dead_end_notice, downloaded, draw_route, figures, in_march, open_carriers,
+  open_log, open_march, table_rows,
 }
 
 with test_tabs
@@ -76,7 +76,7 @@ test "an appeal that's decided at the same time leaves its case probably closed"
   tab = open_march(in_march("E", each(events.list(), events.reversed())))
   expect case_row(tab, "E")
     == "E | Intake → Carrier → Decision → Appeal → Decision ? uncertain | Probably closed | 0 | 8"
-  expect figures(tab) == ["50%", "0", "0", "19", "1"] and notice(tab).is_empty()
+  expect figures(tab) == ["50%", "0", "0", "19", "1"] and dead_end_notice(tab).is_empty()
 }
 
 test "a tie with the carrier casts doubt on a case that was decided before, and on no other" {

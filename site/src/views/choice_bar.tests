@@ -1,7 +1,7 @@
 import test_tabs { BrowserTab, css, open_tab, role }
 import ./fixture {
-  case_row, choose_group, compare_by, downloaded, draw_route, figures, group_sizes, guesses, lanes,
-  open_carriers, paste_log, table_rows, use_menu,
+  case_row, choose_group, closing_guess_notice, compare_by, downloaded, draw_route, figures,
+  group_sizes, lanes, open_carriers, paste_log, table_rows, use_menu,
 }
 
 with test_tabs
@@ -80,7 +80,7 @@ test "a group without detours leaves their columns empty" {
   tab = open_carriers()
   choose_group(tab, "Carrier", "Northline")
   expect lanes(tab) == "Intake 0, Sent 0, Info 0, Decision 2"
-  expect guesses(tab) == ["Decision: 4 cases"]
+  expect closing_guess_notice(tab) == ["Decision: 4 cases"]
   tab.click("Detours")
   expect tab.is_visible("No case took a detour.")
   choose_group(tab, "Carrier", "Vela")

@@ -1,6 +1,6 @@
 // An answer takes its button away, and another column's button can slide under the pointer.
 import test_tabs { BrowserTab, css, in_row, wait }
-import ./fixture { ending_in, figures, notice, open_march, use_menu }
+import ./fixture { dead_end_notice, ending_in, figures, open_march, use_menu }
 
 with test_tabs
 
@@ -11,16 +11,17 @@ test "a double-click on Count as closed closes only that column, and a later cli
   button = in_row("Not upheld", "Count as closed")
   place = tab.bounding_box(button)
   tab.double_click(button)
-  expect figures(tab)[1..3] == ["22", "1"] and notice(tab) == ["Needs info: 1 case, 22 days"]
+  expect figures(tab)[1..3] == ["22", "1"]
+    and dead_end_notice(tab) == ["Needs info: 1 case, 22 days"]
 
   // The second click did land on the other button.
   expect (tab.bounding_box("Count as closed").x - place.x).abs() < place.width / 2.0
   if each(false, true) {
     tab.click("Undo")
-    expect notice(tab).size == 2 and figures(tab)[1..3] == ["48", "0"]
+    expect dead_end_notice(tab).size == 2 and figures(tab)[1..3] == ["48", "0"]
   } else {
     tab.click("Count as closed")
-    expect notice(tab).is_empty() and figures(tab)[1..3] == ["0", "2"]
+    expect dead_end_notice(tab).is_empty() and figures(tab)[1..3] == ["0", "2"]
   }
 }
 
@@ -80,6 +81,6 @@ test "separate clicks, taps and key presses each answer" {
       else => tab.press_in(button, way)
     }
 
-    expect notice(tab).size == left
+    expect dead_end_notice(tab).size == left
   }
 }

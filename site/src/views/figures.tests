@@ -1,5 +1,5 @@
 import test_tabs { BrowserTab, css }
-import ./fixture { case_row, figures, in_march, notice, open_log, open_march, small_log }
+import ./fixture { case_row, dead_end_notice, figures, in_march, open_log, open_march, small_log }
 
 with test_tabs
 
@@ -47,11 +47,11 @@ test "with no closed case, there's no share and no median" {
 test "a case that ends in “Closed - no jurisdiction” is closed, and took no detour" {
   tab = open_march(in_march("B", [("Intake", 1), ("Closed - no jurisdiction", 3)]))
   expect figures(tab) == ["50%", "0", "1", "16", "0"]
-  expect tab.is_visible("No case took a detour.") and notice(tab).is_empty()
+  expect tab.is_visible("No case took a detour.") and dead_end_notice(tab).is_empty()
   expect case_row(tab, "B") == "B | Intake → Closed - no jurisdiction | Closed | 0 | 2"
 }
 
 test "a case in “Decision [pending]” is open, and so isn't quick" {
   tab = open_march(in_march("B", [("Intake", 1), ("Decision [pending]", 3)]))
-  expect figures(tab)[2] == "0" and notice(tab) == ["Decision [pending]: 1 case, 28 days"]
+  expect figures(tab)[2] == "0" and dead_end_notice(tab) == ["Decision [pending]: 1 case, 28 days"]
 }

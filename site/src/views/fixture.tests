@@ -137,11 +137,11 @@ pub fn use_menu(tab: BrowserTab, column: Str, item: Str) {
 // The share that kept to the route, the detour days, the quick cases, the median and the ties.
 pub fn figures(tab: BrowserTab) -> List<Text> { tab.texts(css(".figure")) }
 
-// What the notice about unfinished cases says of each column that it names.
-pub fn notice(tab: BrowserTab) -> List<Text> { tab.texts(css(".dead-ends li span")) }
+// What “Are these cases finished?” says of each column that it names.
+pub fn dead_end_notice(tab: BrowserTab) -> List<Text> { tab.texts(css(".dead-ends li span")) }
 
-// The same, for the notice about columns that close only by a guess.
-pub fn guesses(tab: BrowserTab) -> List<Text> { tab.texts(css(".guesses li span")) }
+// The same, for “Do these columns close a case?”.
+pub fn closing_guess_notice(tab: BrowserTab) -> List<Text> { tab.texts(css(".guesses li span")) }
 
 // Each column's name, and the number of cases in it.
 pub fn lanes(tab: BrowserTab) -> Text {

@@ -1,7 +1,8 @@
 import test_tabs { BrowserTab, css, open_blank_tab, open_tab, role }
 import ./fixture {
-  begin_route, case_row, choose_group, compare_by, downloaded, draw_route, figures, group_sizes,
-  guesses, in_march, lanes, notice, open_log, open_routed, paste_log, table_rows, use_menu,
+  begin_route, case_row, choose_group, closing_guess_notice, compare_by, dead_end_notice,
+  downloaded, draw_route, figures, group_sizes, in_march, lanes, open_log, open_routed, paste_log,
+  table_rows, use_menu,
 }
 
 with test_tabs
@@ -138,12 +139,13 @@ test "an ignored column leaves the notices and the hints, and can't be a stop or
   tab = open_noted(
     in_march("F", [("Intake", 1), ("Withdrawn", 2)]) + in_march("G", [("Intake", 1), ("Parked", 2)])
   )
-  expect guesses(tab).has("Withdrawn: 1 case") and notice(tab) == ["Parked: 1 case, 29 days"]
+  expect closing_guess_notice(tab).has("Withdrawn: 1 case")
+    and dead_end_notice(tab) == ["Parked: 1 case, 29 days"]
   use_menu(tab, "Withdrawn", "Count cases here as open")
   expect tab.texts(css(".hints button")) == ["Merge “Parked” into “Withdrawn”"]
   tab.click("Undo")
   for column in ["Withdrawn", "Parked", "Note"] { use_menu(tab, column, "Ignore this column") }
-  expect guesses(tab) == ["Decision: 4 cases"] and notice(tab).is_empty()
+  expect closing_guess_notice(tab) == ["Decision: 4 cases"] and dead_end_notice(tab).is_empty()
   expect tab.count(css(".hints button")) == 0
   expect menu(tab, "Info").filter(item => item.starts_with("Merge"))
     == route.map(stop => "Merge into {stop}")

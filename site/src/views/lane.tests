@@ -43,17 +43,6 @@ test "a heading merges when it's dropped on another column, and not otherwise" {
   expect lanes(tab) == merged
 }
 
-test "the sample's two pairs of synonyms are suggested, and nothing else is" {
-  tab = open_tab("/")
-  suggested: List<Text> = [
-    "Merge “Received” into “Intake”",
-    "Merge “Sent to carrier” into “With carrier”",
-  ]
-  expect tab.texts(css(".hints button")) == suggested
-  for button in suggested { tab.click(button) }
-  expect tab.count(css(".lane")) == 6 and tab.count(css(".hints button")) == 0
-}
-
 test "a log in another language has no closing column until she names one" {
   tab = open_log("1,Recibida,2026-03-01\n1,Cerrada,2026-03-02")
   expect tab.has_text(css(".stage"), "every case counts as open")

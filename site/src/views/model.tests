@@ -2,7 +2,7 @@
 // rules. No claim says what a view draws, so this is what ties the proved figures to the screen.
 import test_tabs { BrowserTab, css, role }
 import ./fixture {
-  choose_group, compare_by, figures, guesses, lanes, open_march, table_rows, use_menu,
+  choose_group, closing_guess_notice, compare_by, figures, lanes, open_march, table_rows, use_menu,
 }
 
 with test_tabs
@@ -151,7 +151,7 @@ test "the figures, the columns and the tables agree with a plain model" (
   endings = cases.filter_map(case => case.stays.last()?.column)
   expect names.sorted() == ["Carrier", "Decision", "Info", "Intake", "Withdrawn"]
   expect lanes(tab) == names.map(name => "{name} {endings.count(it => it == name)}").join(", ")
-  expect guesses(tab).sorted()
+  expect closing_guess_notice(tab).sorted()
     == guessed
       .map(name => "{name}: {endings.count(it => it == name).with_noun("case", "cases")}")
       .sorted()

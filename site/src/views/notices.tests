@@ -1,6 +1,7 @@
 import test_tabs { css, in_row, open_tab }
 import ./fixture {
-  case_row, ending_in, figures, guesses, in_march, notice, open_march, paste_log, use_menu,
+  case_row, closing_guess_notice, dead_end_notice, ending_in, figures, in_march, open_march,
+  paste_log, use_menu,
 }
 
 with test_tabs
@@ -8,23 +9,23 @@ with test_tabs
 test "a column where cases stay is named, and they're open until she counts it as closed" {
   tab = open_march(ending_in("C", "Not upheld"))
   open_row = "C | Intake → Carrier → Not upheld | Open | 26 | 30 so far"
-  expect notice(tab) == ["Not upheld: 1 case, 26 days"] and case_row(tab, "C") == open_row
+  expect dead_end_notice(tab) == ["Not upheld: 1 case, 26 days"] and case_row(tab, "C") == open_row
 
   tab.click("Count as closed")
   expect case_row(tab, "C") == "C | Intake → Carrier → Not upheld | Closed | 0 | 4"
   expect figures(tab) == ["50%", "0", "1", "17", "0"] and tab.count(css(".dead-ends")) == 0
 
   tab.click("Undo")
-  expect notice(tab) == ["Not upheld: 1 case, 26 days"] and case_row(tab, "C") == open_row
+  expect dead_end_notice(tab) == ["Not upheld: 1 case, 26 days"] and case_row(tab, "C") == open_row
 }
 
 test "a column that she keeps open isn't named again, and its cases aren't quick" {
   tab = open_march(ending_in("D", "Decision pending"))
-  expect notice(tab) == ["Decision pending: 1 case, 26 days"]
+  expect dead_end_notice(tab) == ["Decision pending: 1 case, 26 days"]
 
   tab.click(in_row("Decision pending", "Keep open"))
   tab.reload()
-  expect notice(tab).is_empty() and figures(tab) == ["100%", "26", "0", "30", "0"]
+  expect dead_end_notice(tab).is_empty() and figures(tab) == ["100%", "26", "0", "30", "0"]
   expect case_row(tab, "D") == "D | Intake → Carrier → Decision pending | Open | 26 | 30 so far"
 }
 
@@ -35,47 +36,49 @@ test "each answer is for its own column, and can be undone and is kept" {
       + ending_in("E", "Partially upheld")
   )
   both: List<Text> = ["Partially upheld: 1 case, 26 days", "Not upheld: 2 cases, 3 days"]
-  expect notice(tab) == both
+  expect dead_end_notice(tab) == both
 
   tab.click(in_row("Partially upheld", "Keep open"))
-  expect notice(tab) == both[1..]
+  expect dead_end_notice(tab) == both[1..]
   tab.click("Undo")
-  expect notice(tab) == both
+  expect dead_end_notice(tab) == both
 
   tab.click(in_row("Not upheld", "Count as closed"))
   tab.reload()
-  expect notice(tab) == both[..1] and figures(tab)[1] == "26"
+  expect dead_end_notice(tab) == both[..1] and figures(tab)[1] == "26"
 }
 
 test "a column that she has set from its menu is never named" {
   tab = open_march(ending_in("C", "Not upheld") + ending_in("D", "Withdrawn"))
-  expect notice(tab) == ["Not upheld: 1 case, 26 days"]
+  expect dead_end_notice(tab) == ["Not upheld: 1 case, 26 days"]
   for (column, setting) in [
     ("Withdrawn", "open"), ("Not upheld", "closed"), ("Not upheld", "open"),
   ] {
     use_menu(tab, column, "Count cases here as {setting}")
   }
 
-  expect notice(tab).is_empty() and figures(tab)[1] == "52"
+  expect dead_end_notice(tab).is_empty() and figures(tab)[1] == "52"
 }
 
 test "merged statuses are asked about as one column" {
   tab = open_march(ending_in("C", "Not upheld") + ending_in("D", "Unfounded", date: 30))
   use_menu(tab, "Unfounded", "Merge into Not upheld")
-  expect notice(tab) == ["Not upheld: 2 cases, 27 days"]
+  expect dead_end_notice(tab) == ["Not upheld: 2 cases, 27 days"]
   tab.click("Count as closed")
   expect figures(tab)[1] == "0"
 }
 
 test "she's asked about each column that closes by a guess, and can keep one open" {
   tab = open_march(ending_in("B", "Decision deferred"))
-  expect guesses(tab) == ["Decision: 1 case", "Decision deferred: 1 case"]
+  expect closing_guess_notice(tab) == ["Decision: 1 case", "Decision deferred: 1 case"]
   expect figures(tab)[2] == "1"
 
   tab.click(in_row("Decision deferred", "Keep open"))
   if each(false, true) { tab.reload() }
   expect case_row(tab, "B") == "B | Intake → Carrier → Decision deferred | Open | 26 | 30 so far"
-  expect figures(tab)[2] == "0" and guesses(tab) == ["Decision: 1 case"] and notice(tab).is_empty()
+  expect figures(tab)[2] == "0"
+    and closing_guess_notice(tab) == ["Decision: 1 case"]
+    and dead_end_notice(tab).is_empty()
 }
 
 test "she can confirm every guess at once, which is one Undo" {
@@ -83,7 +86,7 @@ test "she can confirm every guess at once, which is one Undo" {
   tab.click("Confirm all")
   expect tab.count(css(".guesses")) == 0 and figures(tab)[2] == "1"
   tab.click("Undo")
-  expect guesses(tab) == ["Decision: 1 case", "Decision deferred: 1 case"]
+  expect closing_guess_notice(tab) == ["Decision: 1 case", "Decision deferred: 1 case"]
 
   tab.click("Redo")
   tab.reload()
@@ -93,11 +96,11 @@ test "she can confirm every guess at once, which is one Undo" {
 test "the guess that closes the most cases comes first, and she can confirm it alone" {
   tab = open_march(ending_in("B", "Closed in error") + ending_in("C", "Closed in error"))
   both: List<Text> = ["Closed in error: 2 cases", "Decision: 1 case"]
-  expect guesses(tab) == both
+  expect closing_guess_notice(tab) == both
   tab.click(in_row("Closed in error", "Confirm"))
-  expect guesses(tab) == both[1..] and figures(tab)[2] == "2"
+  expect closing_guess_notice(tab) == both[1..] and figures(tab)[2] == "2"
   tab.click("Undo")
-  expect guesses(tab) == both
+  expect closing_guess_notice(tab) == both
 }
 
 test "the sample opens with no question about its guesses" {
@@ -114,11 +117,11 @@ fn numbered_endings(name: Str, count: Int) -> Text {
 test "a notice lists five columns, and its button shows the rest" {
   tab = open_march(numbered_endings("Queue", 8))
   all = List.filled_by(8, i => "Queue {i + 1}: 1 case, {29 - i} days")
-  expect notice(tab) == all[..5]
+  expect dead_end_notice(tab) == all[..5]
   tab.click("Show 3 more")
-  expect notice(tab) == all
+  expect dead_end_notice(tab) == all
   tab.click("Show fewer")
-  expect notice(tab) == all[..5]
+  expect dead_end_notice(tab) == all[..5]
 }
 
 test "no list above the board has more than five columns until she asks, and none is lost" {
@@ -149,12 +152,5 @@ test "a notice is short again for the next log" {
   tab = open_march(numbered_endings("Queue", 8))
   tab.click("Show 3 more")
   paste_log(tab, numbered_endings("Queue", 9))
-  expect notice(tab).size == 5
-}
-
-test "two outcomes that begin with Closed aren't suggested as one, but she can merge them" {
-  tab = open_march(ending_in("F", "Closed - upheld") + ending_in("G", "Closed - no jurisdiction"))
-  expect tab.texts(css(".hints button")).is_empty()
-  use_menu(tab, "Closed - no jurisdiction", "Merge into Closed - upheld")
-  expect guesses(tab) == ["Closed - upheld: 2 cases", "Decision: 1 case"]
+  expect dead_end_notice(tab).size == 5
 }

@@ -1,31 +1,18 @@
-// Advice that appears above the board when the setup looks unfinished.
-import icons { Icon }
+// The warnings and the questions that appear above the board when the setup looks unfinished.
 import ../rules/closing_guesses
 import ../rules/dead_ends
-import ../rules/synonyms
 import ../state/workspace
 import ./answer_button { AnswerButton }
 import ./words
 
-const most_suggestions = 3
 const most_questions = 5
 
 // A column that a notice asks about, and what it says of that column's cases.
 data Question { key column: Int, facts: Text }
 
-pub view Hints() {
+pub view Notices() {
   live study = workspace.current
-  live suggestions = synonyms.suggest(@study)
 
-  <div class="hints">
-    <Icon name={icons.merge}/>
-    <span>"Two names for one status? Drag one column's heading onto the other."</span>
-    for pair in @suggestions.first_items(most_suggestions) key (pair.from, pair.into) {
-      <AnswerButton class="small" on.answer={workspace.merge(pair.from, pair.into)}>
-        "Merge “{@study.name(pair.from)}” into “{@study.name(pair.into)}”"
-      </AnswerButton>
-    }
-  </div>
   if @study.columns.is_empty() {
     <p class="alert warning" role="status">"Every column is ignored, so the board is empty."</p>
   } else if @study.process.closing.is_empty() {
