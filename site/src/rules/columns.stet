@@ -2,7 +2,7 @@
 import ../log/log { Case, Status }
 import ../log/spelling { bare_words }
 import ./ignoring { Counted }
-import ./setup { Setup }
+import ./setup { Setup, column_name }
 
 const closing_words = [
   "closed", "resolved", "decision", "decided", "withdrawn", "dismissed", "rejected", "upheld",
@@ -63,9 +63,7 @@ pub fn infer(counted: Counted, setup: Setup) -> List<Column> {
     statuses = counted.statuses
       .filter(status => setup.column_of(status.key) == key)
       .sorted_by(status => status.key != key)
-
-    // A merge that was kept from another log may be into a status of which only the key is left.
-    name = counted.statuses.first_where(status => status.key == key)?.name else key
+    name = column_name(key, counted.statuses)
     closes = setup.closes.get(key) else (sounds_closing(name) and use.endings * 2 > use.cases)
     Column { key, name, statuses, closes, is_guessed: not setup.closes.has(key) }
   })

@@ -1,7 +1,7 @@
 // Sets aside the rows of the columns that the supervisor ignores.
 import ../log/log { Case, Entry, Log, Status }
 import ../log/timestamps { Time }
-import ./setup { Setup }
+import ./setup { Setup, column_name }
 
 // The rows that move cases. It has each of the log's cases, in their order, even one with no row.
 pub type Counted {
@@ -140,7 +140,7 @@ pub fn ignored_columns(whole: Log, setup: Setup) -> List<IgnoredColumn> {
 
   setup.ignored.filter(key => keys.has(key)).map(key => IgnoredColumn {
     key,
-    name: whole.statuses.first_where(status => status.key == key)?.name else key,
+    name: column_name(key, whole.statuses),
     rows: whole.cases.sum(case => case.entries.count(entry => keys.get(entry.status) == key)),
   })
 }

@@ -1,6 +1,7 @@
 // What the supervisor has decided about a log. It names statuses by their keys and not by their
 // positions, so it also fits next month's log. A column's key is that of its main status.
 import json { Json }
+import ../log/log { Status }
 import ../log/spelling
 
 pub data Setup {
@@ -17,6 +18,12 @@ pub data Setup {
 pub Setup is Json
 
 pub fn Setup.column_of(self, status: Str) -> Text { @merged_into.get(status) else status }
+
+// A column goes by its main status's name. A merge that was kept from another log may be into a
+// status of which only the key is left.
+pub fn column_name(column: Str, statuses: [Status]) -> Text {
+  statuses.first_where(status => status.key == column)?.name else column
+}
 
 // Moves all the statuses of one column into another, which takes its place on the route.
 pub fn Setup.merge(edit self, from: Str, into: Str) {

@@ -1,6 +1,5 @@
 import unicode
 import ../log/example_logs { plain_layout }
-import ../log/log
 import ../log/sheet
 
 test "a merge carries earlier merges and the route along" {

@@ -7,7 +7,7 @@ import ./workspace
 
 pub live detours = costs.ranked_detours(grouping.journeys)
 pub live handoffs = costs.ranked_handoffs(grouping.journeys)
-pub live groups = paths.group(grouping.journeys)
+pub live path_groups = paths.group(grouping.journeys)
 
 pub type Finding = pattern(Pattern) | path(List<Int>)
 
@@ -39,7 +39,7 @@ pub fn close_case() { @open_case = none }
 
 pub fn cases_of(finding: Finding) -> List<Int> {
   match finding {
-    :path(path) => @groups.first_where(group => group.path == path)?.cases else []
+    :path(path) => @path_groups.first_where(group => group.path == path)?.cases else []
     :pattern(pattern) => {
       among = if pattern.kind is :handoff { @handoffs } else { @detours }
       among.first_where(cost => cost.pattern == pattern)?.cases else []

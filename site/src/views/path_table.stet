@@ -12,7 +12,7 @@ import ./finding_parts { Bar, FocusButton }
 import ./trail
 import ./words
 
-// `place` is the row's position among the groups. A group of open cases has no median.
+// `place` is the row's position among the path groups. A group of open cases has no median.
 data PathRow {
   place: Int,
   verdict: Text,
@@ -26,7 +26,7 @@ pub PathRow is fields.Fields
 
 pub view PathTable() {
   live rows = List
-    .filled_by(focus.groups.size, place => row_for(place, focus.groups[place]))
+    .filled_by(focus.path_groups.size, place => row_for(place, focus.path_groups[place]))
     .sorted_by(row => -row.detour_time)
   live most = @rows.map(row => row.cases).max() else 0
   live columns = [
@@ -41,7 +41,7 @@ pub view PathTable() {
   <div class="row"><DownloadButton on.click={save(@table.matching_rows())}/></div>
   <data_table.Table table={@table} label="Paths">
     view cell(row, field) {
-      group = focus.groups.get(row.place) else return
+      group = focus.path_groups.get(row.place) else return
       match field {
         "trail" => {
           <FocusButton finding={:path(group.path)}/>
@@ -76,7 +76,7 @@ fn row_for(place: Int, group: PathGroup) -> PathRow {
 fn save(rows: [PathRow]) {
   header: List<Text> = ["Path", "Verdict", "Uncertain", "Median days", "Detour days", "Cases"]
   download.save("Paths", header, rows.map(row => [
-    trail.as_text(focus.groups[row.place].path),
+    trail.as_text(focus.path_groups[row.place].path),
     row.verdict,
     "{row.uncertain}",
     row.median.map(in_days) else "",
