@@ -19,7 +19,7 @@ pub data IgnoredRow { at: Time, line: Int, status_name: Text }
 
 // `offset` says when the case's days begin, and an entry without a clock is at the start of its
 // day. `entries` has the rows that count, which in a Log is all of them. An ignored row matters
-// only because it can begin its case, so just the first is kept.
+// only because it can begin its case, so the case has just the first.
 pub data Case {
   id: Text,
   entries: List<Entry>,
