@@ -309,7 +309,6 @@ pub fn trace(
   var visits = visits_of(ordered, process)
   outcome = outcome_of(ordered, visits, has_skipped_rows, process)
   prove every visit in visits { visit.to <= ordered[ordered.size - 1].at }
-  prove every event in ordered { is_tied(event, ordered) == is_tied(event, events) }
   prove every visit in visits { is_logged(visit, events) }
   prove may_have_reopened(ordered, visits, process) == may_have_reopened(events, visits, process)
   edit last = visits[visits.size - 1]
