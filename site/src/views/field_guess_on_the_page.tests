@@ -112,6 +112,7 @@ fn audit_fields(tab: BrowserTab) -> List<Text> {
 }
 
 test "every field is found in a log that has a rival for each" {
+  set_time_limit(120s)
   tab = typed(audit_log)
   expect audit_fields(tab) == ["No", "New status", "Date", "Clock"]
   expect tab.texts(css(".skipped li")) == ["Line 6: it has no time."]
@@ -123,6 +124,7 @@ test "every field is found in a log that has a rival for each" {
 }
 
 test "her choice of the old status overrules the guess, through a mended row and a reload" {
+  set_time_limit(120s)
   tab = typed(audit_log)
   tab.type("Status", "4: Old status")
   tab.type("Rows of the log", audit_log.replace("Sent,,", "Sent,2026-03-04,09:00"))

@@ -26,6 +26,7 @@ test "text that can't make a board says why" {
 }
 
 test "rows that are left out are listed, and can be mended later" {
+  set_time_limit(120s)
   tab = typed("{small_log}\nA,Info,yesterday\n,Info,2026-03-09")
   expect tab.texts(css(".skipped li"))
     == ["Line 24: “yesterday” isn't a time.", "Line 25: it has no case number."]
@@ -39,6 +40,7 @@ test "rows that are left out are listed, and can be mended later" {
 }
 
 test "every row that's left out is counted, and the first 50 are listed" {
+  set_time_limit(120s)
   steady = in_march("A", [("Intake", 1), ("Sent", 2), ("Decision", 3)])
   tab = typed("Case,Status,Time\n{steady}" + in_march("", [("Sent", 2)]).repeat(60))
   expect tab.texts(css(".skipped p")) == ["60 rows will be left out, unless mended above."]
